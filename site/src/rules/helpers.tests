@@ -1,0 +1,13 @@
+import ./sound { Length, Sound }
+
+// Makes a syllable of each symbol: - short, = long, + overlong, ? long or short, and , slight.
+pub fn sounds_of(symbols: Str) -> List<Sound> {
+  symbols.char_list().filter(symbol => symbol != ' ').map(symbol => match symbol {
+    '-' => Sound { lengths: [:short] }
+    '=' => Sound { lengths: [:long] }
+    '+' => Sound { lengths: [:overlong] }
+    '?' => Sound { lengths: [:long, :short] }
+    ',' => Sound { lengths: [:short], is_slight: true }
+    else => panic("unknown symbol")
+  })
+}
