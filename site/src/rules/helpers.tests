@@ -11,3 +11,16 @@ pub fn sounds_of(symbols: Str) -> List<Sound> {
     else => panic("unknown symbol")
   })
 }
+
+pub fn symbols_of(sounds: [Sound]) -> Text {
+  symbols = sounds.map(sound => match sound.lengths[..] {
+    [] => "!"
+    [:short] => "-"
+    [:long] => "="
+    [:overlong] => "+"
+    [:overlong, :long] => "*"
+    else => "?"
+  })
+
+  symbols.join(" ")
+}

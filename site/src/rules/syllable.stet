@@ -1,0 +1,63 @@
+// Turns a typed line into syllables that can be scanned.
+import ./divide { spelling, words_of }
+import ./sound { Length, Sound }
+import ./weigh { Doubt, Setting, weigh }
+
+// `text` is the poet's own, from the offset `from` in her line. If the syllable is read as
+// overlong, its short part begins at `tail_at` in that text.
+pub data Syllable {
+  text: Text,
+  from: Size,
+  tail_at: Size,
+  ends_word: Bool,
+  sound: Sound,
+  doubt: Doubt?,
+}
+
+pub fn Syllable.is_readable(self) -> Bool { not @sound.lengths.is_empty() }
+
+pub fn syllables_of(line: Str) -> List<Syllable> {
+  settings = settings_of(line)
+  List.filled_by(settings.size, at => {
+    (setting, next) = (settings[at], settings.get(at + 1))
+    (from, to) = (setting.part[0].from, setting.part[setting.part.size - 1].to)
+    weighed = weigh(setting, next)
+    Syllable {
+      text: line[from..to],
+      from,
+      tail_at: (tail_start(setting, next) else to) - from,
+      ends_word: setting.ends_word,
+      sound: Sound { lengths: weighed.lengths, is_slight: is_slight(settings, at) },
+      doubt: weighed.doubt,
+    }
+  })
+}
+
+fn settings_of(line: Str) -> List<Setting> {
+  words_of(line).flat_map(word => {
+    spelled = word.spelling()
+    List.filled_by(word.parts.size, at => Setting {
+      part: word.parts[at],
+      word: spelled,
+      starts_word: at == 0,
+      ends_word: at == word.parts.size - 1,
+    })
+  })
+}
+
+// The long part takes one consonant after a short vowel, as in dar|d, and none in yaa|r.
+fn tail_start(setting: Setting, next: Setting?) -> Size? {
+  closing = setting.part[try setting.vowel_at()..].filter(letter => letter.kind == :consonant)
+  closing.get(if setting.has_long_vowel(next) { 0 } else { 1 })?.from
+}
+
+// The e of jaa-e, and the r of yaa-r, trail off a long syllable just as the r of yaar does.
+fn is_slight(settings: [Setting], at: Size) -> Bool {
+  setting = settings[at]
+  if setting.starts_word or not setting.ends_word { return false }
+  before = settings[at - 1]
+  if setting.vowel_at() is none { return weigh(before, setting).lengths.first() == Length.long }
+  spelling(setting.part) is "e" | "ye" | "o"
+    and before.closing_consonants() == 0
+    and before.has_long_vowel(setting)
+}

@@ -1,0 +1,62 @@
+import ./helpers { symbols_of }
+
+// As well as the symbols of `sounds_of`, * is overlong or long, and ! is unreadable.
+fn weighed(line: Str) -> Text {
+  symbols_of(syllables_of(line).map(syllable => syllable.sound))
+}
+
+test "a syllable's length comes from its vowel and the consonants after it" {
+  expect weighed("qa-lam baa-zaar dard dost") == "- = = + + +"
+  expect weighed("khvaab pyaar dukh ja-haaN aaNkh") == "+ + = - = +"
+  expect weighed("meh-fil shoh-rat shehr koh she'r") == "= = = = + + +"
+}
+
+test "small words and final vowels are doubtful, and other words of one syllable aren't" {
+  expect weighed("hai kaa ka meN yeh woh hun") == "? ? ? ? ? ? ?"
+  expect weighed("kyaa kya jaa kyoN na kih") == "= = = = - -"
+  expect weighed("ai-sii za-maa-na ha-zaa-roN") == "= ? - = ? - = ?"
+  expect weighed("ko-ii me-raa de-khaa aur mo-hab-bat") == "? ? ? ? = ? * ? = ="
+}
+
+test "a consonant may run on into a vowel, and has to before a link" {
+  expect weighed("aa-khir is dard") == "= ? = +"
+  expect weighed("yaar ab dost ab") == "* = + ="
+  expect weighed("ham 'ishq") == "= +"
+  expect weighed(each("dil-e naa-daaN", "dil-e-nādāñ", "di-le naadaaN")) == "- ? = ="
+  expect weighed("naqsh-e gul o koh-e sho-khii-e") == "= ? - ? = ? = ? ?"
+}
+
+expect weighed("dil دل 42 xyz yaa-r") == "= ! ! ! = -"
+
+test "only a sound that trails off a long syllable is slight" {
+  slight = syllables_of("jaa-e yaa-r hu-e dil-e yaar-d ke").filter(it => it.sound.is_slight)
+  expect slight.map(it => it.from) == [4, 10]
+}
+
+test "an overlong syllable is split where its short part begins" {
+  tails = syllables_of("yaar dard āñkh dost shehr").map(it => "{it.text[it.tail_at..]}")
+  expect tails == ["r", "d", "kh", "st", "r"]
+}
+
+type Piece = Int where 0 <= it < 16
+
+const pieces: List<Text> = [
+  "a", "ā", "i", "e", "o", "h", "k", "r", "N", "ñ", "'", "-", ".", " ", "د", "n",
+]
+
+test "the syllables hold every letter that was typed, unchanged and in order" (
+  chosen: List<Piece>,
+) {
+  line = chosen.map(piece => pieces[piece]).join("")
+  syllables = syllables_of(line)
+  expect only_letters(syllables.map(it => it.text).join("")) == only_letters(line)
+  for syllable in syllables {
+    expect line[syllable.from..].starts_with(syllable.text)
+      and syllable.tail_at <= syllable.text.size
+    expect (syllable.doubt is none) == (syllable.sound.lengths.size < 2)
+  }
+}
+
+fn only_letters(text: Str) -> List<Char> {
+  text.char_list().filter(c => c is not '-' | '.' | ' ' | '\'')
+}

@@ -1,0 +1,128 @@
+// Works out which lengths a syllable may have, from its letters and its neighbors.
+import ./divide { Part, spelling }
+import ./sound { Length }
+
+// Why a syllable can be read in two ways.
+pub table Doubt | reason: Str {
+  small_word    | "Small words like this one are said either way."
+  word_ending   | "A vowel that ends a word can be held or clipped."
+  link          | "The linking e or o can be held or clipped."
+  grafting      | "Its last consonant can stay, or run on into the vowel that follows."
+  soft_vowel    | "This vowel is often lightened in verse."
+}
+
+pub data Weighed { lengths: List<Length>, doubt: Doubt? = none }
+
+// A syllable among its neighbors. `word` is the whole word's standard spelling.
+pub data Setting { part: Part, word: Text, starts_word: Bool, ends_word: Bool }
+
+const small_words: List<Text> = [
+  "bhii", "do", "hai", "haiN", "hii", "ho", "hoN", "huuN", "jo", "kaa", "ke", "kii", "ko", "maiN",
+  "meN", "ne", "pe", "saa", "se", "sii", "so", "thaa", "the", "thii", "thiiN", "to", "tuu", "vo",
+  "voh", "vuh", "ye", "yeh", "yih", "yuuN",
+]
+
+const short_words: List<Text> = ["ba", "kih", "na", "nah"]
+
+const soft_starts: List<Text> = [
+  "koi", "koii", "mera", "meraa", "mere", "meri", "merii", "tera", "teraa", "tere", "teri", "terii",
+]
+
+// The izaafat of dil-e, or the o that means "and".
+pub fn Setting.is_link(self) -> Bool { spelling(@part) is "e" | "o" }
+
+pub fn Setting.vowel_at(self) -> Size? { @part.find_where(letter => letter.is_vowel()) }
+
+pub fn Setting.closing_consonants(self) -> Size {
+  vowel = @vowel_at() else return 0
+  @part[vowel..].count(letter => letter.kind == :consonant)
+}
+
+// The e of mehfil and the o of shohrat are short, but the o of koh and andoh is long.
+pub fn Setting.has_long_vowel(self, next: Setting?) -> Bool {
+  at = @vowel_at() else return false
+  vowel = @part[at]
+  if @part.get(at + 1)?.sound != "h" or vowel.sound is not "e" | "o" {
+    return vowel.kind == :long_vowel
+  }
+
+  vowel.sound == "o" and (@ends_word or next is some(after) and after.is_link())
+}
+
+// A syllable that can't be read has no lengths at all, so no line that holds it can scan.
+pub fn weigh(setting: Setting, next: Setting?) -> Weighed {
+  if setting.part.any(letter => letter.kind == :foreign) { return Weighed { lengths: [] } }
+  if setting.vowel_at() is none {
+    is_one_consonant = setting.part.size == 1 and setting.part[0].kind == :consonant
+    return Weighed { lengths: if is_one_consonant { [:short] } else { [] } }
+  }
+
+  if setting.is_link() {
+    return either(if setting.starts_word or not setting.ends_word { :link } else { :word_ending })
+  }
+
+  if setting.starts_word and setting.ends_word and weigh_whole_word(setting) is some(known) {
+    return known
+  }
+
+  if setting.closing_consonants() > 0 {
+    weigh_closed(setting, next)
+  } else {
+    weigh_open(setting, next)
+  }
+}
+
+fn weigh_whole_word(setting: Setting) -> Weighed? {
+  if short_words.has(setting.word) { return firm(:short) }
+  if setting.word == "aur" {
+    return Weighed { lengths: [:overlong, :long], doubt: :soft_vowel }
+  }
+
+  if small_words.has(with_long_vowel(setting)) { return either(:small_word) }
+  if setting.closing_consonants() == 0 { firm(:long) } else { none }
+}
+
+// No other word of one syllable ends in a short vowel, so ka and kya stand for kaa and kyaa.
+fn with_long_vowel(setting: Setting) -> Text {
+  if setting.closing_consonants() > 0 { return setting.word }
+  setting.part
+    .map(letter => letter.sound.repeat(if letter.kind == :short_vowel { 2 } else { 1 }))
+    .join("")
+}
+
+fn weigh_closed(setting: Setting, next: Setting?) -> Weighed {
+  letters = setting.closing_consonants() + if setting.has_long_vowel(next) { 2 } else { 1 }
+  (whole, grafted) = (length_of(letters), length_of(letters - 1))
+  after = next else return firm(whole)
+  if after.is_link() { return firm(grafted) }
+  if after.vowel_at() != 0 or grafted == whole { return firm(whole) }
+  Weighed { lengths: [whole, grafted], doubt: :grafting }
+}
+
+fn weigh_open(setting: Setting, next: Setting?) -> Weighed {
+  spelled = spelling(setting.part)
+  if setting.ends_word {
+    return if spelled.ends_with("aaN") { firm(:long) } else { either(:word_ending) }
+  }
+
+  if not setting.has_long_vowel(next) { return firm(:short) }
+
+  following = next.map(after => after.part[0])
+  is_soft = setting.starts_word and soft_starts.has(setting.word)
+    or (spelled.ends_with("ii") or spelled.ends_with("uu"))
+      and following is some(letter)
+      and letter.is_vowel()
+    or (spelled.ends_with("e") or spelled.ends_with("o")) and following?.sound == "h"
+  if is_soft { either(:soft_vowel) } else { firm(:long) }
+}
+
+// Prosodists count a syllable's letters as Urdu script writes them, where a long vowel adds one.
+table length_of(letters: Int) -> Length {
+  1    => :short
+  2    => :long
+  else => :overlong
+}
+
+fn firm(length: Length) -> Weighed { Weighed { lengths: [length] } }
+
+fn either(doubt: Doubt) -> Weighed { Weighed { lengths: [:long, :short], doubt } }
