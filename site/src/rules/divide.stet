@@ -49,7 +49,7 @@ fn unquoted(word: [Letter]) -> [Letter] {
 fn divide(chunk: [Letter]) -> List<Part> {
   var parts = List<Part>(), start = 0, has_vowel = false
   for at, letter in chunk {
-    if not letter.is_vowel() { continue }
+    if not letter.is_vowel() or is_silent(chunk, at) { continue }
     if has_vowel {
       cut = at - onset_size(chunk[..at])
       parts.push(chunk[start..cut])
@@ -61,6 +61,11 @@ fn divide(chunk: [Letter]) -> List<Part> {
 
   parts.push(chunk[start..])
   parts
+}
+
+// Duniyaa and dariyaa are usually spelled with an i that isn't spoken.
+fn is_silent(chunk: [Letter], at: Size) -> Bool {
+  at == 3 and spelling(chunk).first_chars(6) is "duniya" | "dariya"
 }
 
 // How many of these letters go with the vowel that follows them.

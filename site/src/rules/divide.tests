@@ -19,6 +19,7 @@ test "a word with no hyphens is divided before each vowel's consonant" {
   expect divided("huaa koii gaii gae aaiina") == "hu|aa ko|ii ga|ii ga|e aa|ii|na"
   expect divided("achchhaa izhaar paRhaa tanhaa") == "ach|chhaa iz|haar pa|Rhaa tan|haa"
   expect divided("tumhaare unheN ma'luum aaNkheN") == "tu|mhaa|re u|nheN ma'|luum aaN|kheN"
+  expect divided("duniyaa dariyaa dekhiye") == "duni|yaa dari|yaa de|khi|ye"
 }
 
 test "the usual spellings of a word are heard alike" {

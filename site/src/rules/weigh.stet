@@ -22,7 +22,7 @@ const small_words: List<Text> = [
   "voh", "vuh", "ye", "yeh", "yih", "yuuN",
 ]
 
-const short_words: List<Text> = ["ba", "kih", "na", "nah"]
+const short_words: List<Text> = ["ba", "kih", "na", "nah", "zi"]
 
 const soft_starts: List<Text> = [
   "koi", "koii", "mera", "meraa", "mere", "meri", "merii", "tera", "teraa", "tere", "teri", "terii",

@@ -1,0 +1,25 @@
+// The list of meters and the allowances that are in force. A line is only ever judged by these.
+import ./allowance { Allowance }
+import ./pattern { Place }
+import ./scan { scan }
+import ./scansion { can_scan }
+import ./sound { Sound }
+
+pub data Meter { key name: Text, places: List<Place> }
+
+pub data Prosody { meters: List<Meter>, allowed: List<Allowance> }
+
+pub fn fits(sounds: [Sound], meter: Meter, allowed: [Allowance]) -> Bool {
+  claim result == can_scan(sounds, meter.places, allowed, 0)
+
+  scan(sounds, meter.places, allowed) is not none
+}
+
+// The listed meters that some way of saying the line fills, in the list's order.
+pub fn Prosody.fitting(self, sounds: [Sound]) -> List<Meter> {
+  claim every meter: Meter {
+    result.has(meter) == (@meters.has(meter) and can_scan(sounds, meter.places, @allowed, 0))
+  }
+
+  @meters.filter(meter => fits(sounds, meter, @allowed))
+}
