@@ -1,3 +1,6 @@
+import ./allowance { Allowance }
+import ./pattern
+import ./prosody { Meter, Prosody }
 import ./sound { Length, Sound }
 
 // Makes a syllable of each symbol: - short, = long, + overlong, ? long or short, and , slight.
@@ -23,4 +26,13 @@ pub fn symbols_of(sounds: [Sound]) -> Text {
   })
 
   symbols.join(" ")
+}
+
+// A list whose meters are named A, B, C and so on, with every allowance in force.
+pub fn prosody_of(notations: [Str]) -> Prosody {
+  meters = List.filled_by(notations.size, at => {
+    Meter { name: "{"ABCDEF"[at..at + 1]}", places: pattern.parse(notations[at]) }
+  })
+
+  Prosody { meters, allowed: Allowance.all }
 }

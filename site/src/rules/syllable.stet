@@ -19,7 +19,8 @@ pub fn Syllable.is_readable(self) -> Bool { not @sound.lengths.is_empty() }
 pub fn syllables_of(line: Str) -> List<Syllable> {
   settings = settings_of(line)
   List.filled_by(settings.size, at => {
-    (setting, next) = (settings[at], settings.get(at + 1))
+    setting = settings[at]
+    next: read Setting? = settings.get(at + 1)
     (from, to) = (setting.part[0].from, setting.part[setting.part.size - 1].to)
     weighed = weigh(setting, next)
     Syllable {
@@ -46,7 +47,7 @@ fn settings_of(line: Str) -> List<Setting> {
 }
 
 // The long part takes one consonant after a short vowel, as in dar|d, and none in yaa|r.
-fn tail_start(setting: Setting, next: Setting?) -> Size? {
+fn tail_start(setting: Setting, next: read Setting?) -> Size? {
   closing = setting.part[try setting.vowel_at()..].filter(letter => letter.kind == :consonant)
   closing.get(if setting.has_long_vowel(next) { 0 } else { 1 })?.from
 }

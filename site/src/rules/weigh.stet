@@ -39,7 +39,7 @@ pub fn Setting.closing_consonants(self) -> Size {
 }
 
 // The e of mehfil and the o of shohrat are short, but the o of koh and andoh is long.
-pub fn Setting.has_long_vowel(self, next: Setting?) -> Bool {
+pub fn Setting.has_long_vowel(self, next: read Setting?) -> Bool {
   at = @vowel_at() else return false
   vowel = @part[at]
   if @part.get(at + 1)?.sound != "h" or vowel.sound is not "e" | "o" {
@@ -50,7 +50,7 @@ pub fn Setting.has_long_vowel(self, next: Setting?) -> Bool {
 }
 
 // A syllable that can't be read has no lengths at all, so no line that holds it can scan.
-pub fn weigh(setting: Setting, next: Setting?) -> Weighed {
+pub fn weigh(setting: Setting, next: read Setting?) -> Weighed {
   if setting.part.any(letter => letter.kind == :foreign) { return Weighed { lengths: [] } }
   if setting.vowel_at() is none {
     is_one_consonant = setting.part.size == 1 and setting.part[0].kind == :consonant
@@ -90,7 +90,7 @@ fn with_long_vowel(setting: Setting) -> Text {
     .join("")
 }
 
-fn weigh_closed(setting: Setting, next: Setting?) -> Weighed {
+fn weigh_closed(setting: Setting, next: read Setting?) -> Weighed {
   letters = setting.closing_consonants() + if setting.has_long_vowel(next) { 2 } else { 1 }
   (whole, grafted) = (length_of(letters), length_of(letters - 1))
   after = next else return firm(whole)
@@ -99,7 +99,7 @@ fn weigh_closed(setting: Setting, next: Setting?) -> Weighed {
   Weighed { lengths: [whole, grafted], doubt: :grafting }
 }
 
-fn weigh_open(setting: Setting, next: Setting?) -> Weighed {
+fn weigh_open(setting: Setting, next: read Setting?) -> Weighed {
   spelled = spelling(setting.part)
   if setting.ends_word {
     return if spelled.ends_with("aaN") { firm(:long) } else { either(:word_ending) }
