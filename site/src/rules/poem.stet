@@ -1,0 +1,131 @@
+// A poem's meter isn't stored. It's whichever of the listed meters fit every accepted line, and
+// there's always at least one.
+import ./line { Line }
+import ./prosody { Meter, Prosody, fits }
+import ./scansion { can_scan }
+import ./sound { Length }
+
+pub data Verse { line: Line, is_accepted: Bool = false }
+
+pub type Poem { pub readonly prosody: Prosody, pub readonly verses: List<Verse> }
+  claim is_in_one_meter(@verses, @prosody)
+
+spec fn is_in_one_meter(verses: [Verse], prosody: Prosody) -> Bool {
+  (every verse in verses { not verse.is_accepted })
+    or any meter in prosody.meters { fits_accepted(meter, verses, prosody) }
+}
+
+pub spec fn fits_accepted(meter: Meter, verses: [Verse], prosody: Prosody) -> Bool {
+  every verse in verses {
+    if verse.is_accepted {
+      can_scan(verse.line.sounds, meter.places, prosody.allowed, 0)
+    }
+  }
+}
+
+spec fn words(verses: [Verse]) -> [Text] { verses.map(verse => verse.line.text) }
+
+// The list may have changed since these lines were accepted. The meter that fits most of them is
+// kept, and those that it doesn't fit are opened again.
+pub fn Poem.new(prosody: Prosody, verses: [Verse]) -> Poem {
+  claim result.prosody == prosody and words(result.verses) == words(verses)
+  claim every at in 0..verses.size {
+    if result.verses[at].is_accepted { verses[at].is_accepted }
+  }
+
+  claim if is_in_one_meter(verses, prosody) { result.verses == verses }
+
+  if prosody.meters.any(meter => holds_all(verses, meter, prosody)) {
+    return Poem { prosody, verses }
+  }
+
+  best: read Meter? =
+    prosody.meters.max_by(meter => verses.count(verse => holds(verse, meter, prosody)))
+  settled = verses.map(verse => {
+    Verse { line: verse.line, is_accepted: best is some(meter) and holds(verse, meter, prosody) }
+  })
+
+  Poem { prosody, verses: settled }
+}
+
+fn holds(verse: Verse, meter: Meter, prosody: Prosody) -> Bool {
+  verse.is_accepted and fits(verse.line.sounds, meter, prosody.allowed)
+}
+
+fn holds_all(verses: [Verse], meter: Meter, prosody: Prosody) -> Bool {
+  claim result == fits_accepted(meter, verses, prosody)
+
+  verses.all(verse => not verse.is_accepted or holds(verse, meter, prosody))
+}
+
+pub fn Poem.has_meter(self) -> Bool { @verses.any(verse => verse.is_accepted) }
+
+// The meters that the poem may be in. Until a line is accepted, that's all of them.
+pub fn Poem.meters(self) -> List<Meter> {
+  claim every meter: Meter {
+    result.has(meter) == (@prosody.meters.has(meter) and fits_accepted(meter, @verses, @prosody))
+  }
+
+  @prosody.meters.filter(meter => holds_all(@verses, meter, @prosody))
+}
+
+// Returns false if none of the poem's meters fits the line.
+pub fn Poem.accept(edit self, at: Size) -> Bool {
+  require at < @verses.size
+  spec sounds = old @verses[at].line.sounds
+  claim result == any meter in old @meters() { can_scan(sounds, meter.places, @prosody.allowed, 0) }
+  claim if result {
+    @verses
+      == (old @verses).with_item_at(at, Verse { line: old @verses[at].line, is_accepted: true })
+  } else {
+    identical(self, old self)
+  }
+
+  if not @meters().any(meter => fits(@verses[at].line.sounds, meter, @prosody.allowed)) {
+    return false
+  }
+
+  @verses[at].is_accepted = true
+  true
+}
+
+pub fn Poem.reopen(edit self, at: Size) {
+  require at < @verses.size
+  claim words(@verses) == words(old @verses)
+
+  @verses[at].is_accepted = false
+}
+
+// An accepted line stays accepted if it still fits when it's said this way.
+pub fn Poem.answer(edit self, at: Size, syllable: Int, length: Length?) {
+  require at < @verses.size
+  claim words(@verses) == words(old @verses)
+
+  was_accepted = @verses[at].is_accepted
+  @verses[at] = Verse { line: @verses[at].line.answered(syllable, length) }
+  if was_accepted { _ = @accept(at) }
+}
+
+// This is the only way in which a line's words change, and they become just what she typed.
+pub fn Poem.rewrite(edit self, at: Size, text: Str) {
+  require at < @verses.size
+  claim words(@verses) == words(old @verses).with_item_at(at, text)
+
+  if text != @verses[at].line.text {
+    @verses[at] = Verse { line: @verses[at].line.rewritten(text) }
+  }
+}
+
+pub fn Poem.insert(edit self, at: Size, text: Str) {
+  require at <= @verses.size
+  claim words(@verses) == words(old @verses[..at]) + [text] + words(old @verses[at..])
+
+  @verses.insert(at, Verse { line: Line(text) })
+}
+
+pub fn Poem.remove(edit self, at: Size) {
+  require at < @verses.size
+  claim @verses == (old @verses).without(at)
+
+  _ = @verses.remove(at)
+}

@@ -1,0 +1,42 @@
+import ./helpers { prosody_of }
+
+// In these lines, dil is long, na is short and hai is either.
+fn poem_of(lines: [Str], notations: [Str]) -> Poem {
+  Poem(prosody_of(notations), lines.map(text => Verse { line: Line(text) }))
+}
+
+fn Poem.names(self) -> Text { @meters().map(meter => meter.name).join("") }
+
+fn Poem.accepted(self) -> List<Bool> { @verses.map(verse => verse.is_accepted) }
+
+test "each accepted line narrows the meter, and a line in another meter is refused" {
+  var poem = poem_of(["hai dil", "na dil", "dil dil"], ["= =", "- =", "= = ="])
+  expect not poem.has_meter() and poem.names() == "ABC"
+  expect poem.accept(0) and poem.names() == "AB"
+  expect poem.accept(1) and poem.names() == "B"
+  expect not poem.accept(2)
+  poem.remove(1)
+  expect poem.accept(1) and poem.names() == "A"
+}
+
+test "a line is opened again by new words, or by an answer that breaks the meter" {
+  var poem = poem_of(["hai dil", "na dil"], ["= =", "- ="])
+  expect poem.accept(0) and poem.accept(1)
+  poem.answer(0, 0, :short)
+  poem.rewrite(1, "na dil")
+  expect poem.accepted() == [true, true]
+  poem.answer(0, 0, :long)
+  expect poem.accepted() == [false, true]
+  poem.rewrite(1, "na gul")
+  expect poem.accepted() == [false, false]
+}
+
+test "when the list changes, as few lines as possible are opened again" {
+  var poem = poem_of(["na dil", "dil dil", "gul gul"], ["x ="])
+  expect poem.accept(0) and poem.accept(1) and poem.accept(2)
+  expect Poem(poem.prosody, poem.verses) == poem
+  expect Poem(prosody_of(["- =", "= ="]), poem.verses).accepted() == [false, true, true]
+  expect Poem(Prosody { ..poem.prosody, allowed: [] }, poem.verses).accepted()
+    == [false, true, true]
+  expect Poem(prosody_of([]), poem.verses).accepted() == [false, false, false]
+}
