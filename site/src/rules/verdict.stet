@@ -1,0 +1,104 @@
+// What the page says about a line.
+import ./interview { Question, decides, next_question }
+import ./poem { Poem, fits_accepted }
+import ./prosody { Meter, Prosody }
+import ./repair { Alignment, align }
+import ./scan { scan }
+import ./scansion { Placing, accounts_for, can_scan }
+import ./sound { Sound }
+
+// Past this, it's surely several lines run together, and no repair would mean anything.
+pub const max_syllables = 60
+const nearest_shown = 3
+
+pub data Match { meter: Meter, placings: List<Placing> }
+pub data Comparison { meter: Meter, alignment: Alignment }
+
+// A line only stumbles against the meter of its own poem. With no accepted line to set that meter,
+// one that fits nothing is merely unlisted, and `nearest` is there to compare it with.
+pub type Verdict =
+  | blank
+  | unreadable(at: Size)
+  | too_long
+  | scans(matches: List<Match>, question: Question?)
+  | stumbles(against: Comparison, elsewhere: List<Meter>)
+  | unlisted(nearest: List<Comparison>)
+
+pub fn judge(poem: Poem, at: Size) -> Verdict {
+  require at < poem.verses.size
+  spec sounds = poem.verses[at].line.sounds
+  spec allowed = poem.prosody.allowed
+
+  // A line is said to scan just when it can, in a listed meter that fits every accepted line.
+  claim (result is :scans(..)) == any meter in poem.prosody.meters {
+    fits_accepted(meter, poem.verses, poem.prosody) and can_scan(sounds, meter.places, allowed, 0)
+  }
+
+  claim if result is :scans(matches, question) {
+    (every found in matches {
+      poem.prosody.meters.has(found.meter)
+        and fits_accepted(found.meter, poem.verses, poem.prosody)
+        and accounts_for(found.placings, sounds, found.meter.places, allowed, 0)
+    })
+      and if question is some(asked) {
+        asked.at < sounds.size and decides(sounds, asked.at, Prosody {
+          meters: matches.map(found => found.meter),
+          allowed,
+        })
+      }
+  }
+
+  // She's never told to mend a line for missing the list, or one that she has had accepted.
+  claim if result is :stumbles(against, _) {
+    poem.has_meter()
+      and not poem.verses[at].is_accepted
+      and fits_accepted(against.meter, poem.verses, poem.prosody)
+  }
+
+  claim if poem.verses[at].is_accepted { result is :scans(..) }
+
+  line = poem.verses[at].line
+  carried = Prosody { meters: poem.meters(), allowed: poem.prosody.allowed }
+  matches = matches_of(line.sounds, carried)
+  if not matches.is_empty() {
+    left = Prosody { meters: matches.map(found => found.meter), allowed: carried.allowed }
+    return :scans(matches, next_question(line.sounds, left))
+  }
+
+  if line.syllables.is_empty() { return :blank }
+  if line.syllables.find_where(syllable => not syllable.is_readable()) is some(first) {
+    return :unreadable(first)
+  }
+
+  if line.syllables.size > max_syllables { return :too_long }
+
+  nearest = compare(line.sounds, carried)
+  if poem.has_meter() and nearest.first() is some(against) {
+    return :stumbles(against, poem.prosody.fitting(line.sounds))
+  }
+
+  :unlisted(nearest[..min(nearest.size, nearest_shown)])
+}
+
+fn matches_of(sounds: [Sound], prosody: Prosody) -> List<Match> {
+  claim result.is_empty()
+    == every meter in prosody.meters { not can_scan(sounds, meter.places, prosody.allowed, 0) }
+  claim every found in result {
+    prosody.meters.has(found.meter)
+      and accounts_for(found.placings, sounds, found.meter.places, prosody.allowed, 0)
+  }
+
+  prosody.meters.filter_map(meter => Match {
+    meter,
+    placings: try scan(sounds, meter.places, prosody.allowed),
+  })
+}
+
+// The line laid along each meter, with the nearest first.
+fn compare(sounds: [Sound], prosody: Prosody) -> List<Comparison> {
+  claim every compared in result { prosody.meters.has(compared.meter) }
+
+  prosody.meters
+    .map(meter => Comparison { meter, alignment: align(sounds, meter.places, prosody.allowed) })
+    .sorted_by(compared => compared.alignment.cost)
+}
