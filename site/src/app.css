@@ -1,0 +1,27 @@
+/* The masthead ends in a row of small arches, like the arcades of a Lucknow imambara. */
+.masthead {
+  padding: 1.5rem 1rem 2.1rem;
+  color: #fdf6e3;
+  background:
+    radial-gradient(circle at 50% 100%, var(--ground) 9px, #cfa54f 9.5px 10.5px, transparent 11px)
+      bottom / 24px 12px repeat-x,
+    var(--night);
+}
+
+.masthead > div, main { max-width: 78rem; margin-inline: auto }
+.masthead > div { display: flex; flex-wrap: wrap; align-items: baseline; gap: 0.2rem 1.25rem }
+h1 { margin: 0; font-size: clamp(1.6rem, 4vw, 2.2rem); font-weight: 500; letter-spacing: 0; color: inherit }
+.masthead p { margin: 0; color: #e3cf9f }
+
+main { box-sizing: content-box; padding: 1rem 1rem 3rem }
+
+.workshop {
+  display: grid;
+  grid-template-columns: minmax(0, 1fr) 24rem;
+  align-items: start;
+  gap: 1.25rem;
+}
+
+@media (max-width: 62rem) {
+  .workshop { grid-template-columns: minmax(0, 1fr) }
+}

@@ -1,0 +1,6 @@
+import test_tabs { BrowserTab, css }
+
+pub fn headline(tab: BrowserTab) -> Text { tab.texts(css(".headline h2")).join(" | ") }
+
+// How each line of the poem stands.
+pub fn standings(tab: BrowserTab) -> List<Text> { tab.texts(css(".standing")) }

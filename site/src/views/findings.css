@@ -1,0 +1,15 @@
+.headline {
+  --tone: var(--muted-foreground);
+  --wash: var(--ground);
+  display: grid;
+  grid-template-columns: auto minmax(0, 1fr);
+  gap: 0.1rem 0.8rem;
+}
+
+.headline.good { --tone: var(--green); --wash: var(--green-wash) }
+.headline.asking { --tone: var(--gold); --wash: var(--gold-wash) }
+.headline.bad { --tone: var(--red); --wash: var(--red-wash) }
+
+.seal { grid-row: span 2; display: grid; place-items: center; width: 2.75rem; height: 2.75rem; border-radius: 50%; font-size: 1.3rem; color: var(--tone); background: var(--wash) }
+.headline h2 { margin: 0; font-size: 1.4rem; overflow-wrap: anywhere }
+.headline p { margin: 0; color: var(--muted-foreground) }

@@ -1,0 +1,61 @@
+// The whole poem, in couplets, with the meter that it carries.
+import ../state
+import ./marks { Rhythm }
+import ./status { StatusIcon, status_of }
+
+pub view Sheet() {
+  <section class="panel sheet" aria-label="The poem">
+    <h2>{state.saved_poem.title}</h2>
+    if not state.saved_poem.note.is_empty() { <p class="note">{state.saved_poem.note}</p> }
+    <ol class="lines">
+      for index in 0..state.poem.verses.size { <Row index={index}/> }
+    </ol>
+    <CarriedMeter/>
+  </section>
+}
+
+view Row(index: Size) {
+  verse = state.poem.verses.get(index) else return
+  verdict = state.verdicts.get(index) else return
+  status = status_of(verdict, verse.is_accepted)
+
+  <li>
+    <button
+      class="plain"
+      aria-label="Line {index + 1}"
+      aria-describedby="words-{index} status-{index}"
+      aria-current={if index == state.at { "true" } else { "false" }}
+      on.click={choose(index)}
+    >
+      <span class="line-number">{index + 1}</span>
+      <span class="verse" id="words-{index}">{verse.line.text}</span>
+      <small class="standing {status.tone}" id="status-{index}">
+        <StatusIcon status={status}/>{status.label}
+      </small>
+    </button>
+  </li>
+}
+
+fn choose(index: Size) {
+  state.choose(index)
+  Window.focus("line")
+}
+
+view CarriedMeter() {
+  <div class="carried">
+    <h3 class="eyebrow">"The poem’s meter"</h3>
+    if not state.poem.has_meter() {
+      <p class="muted">"Not set yet. The first line that you accept sets it for the rest."</p>
+    } else {
+      meters = state.poem.meters()
+      if meters.size > 1 {
+        <p class="muted">"Each of these fits every accepted line. A later line may decide."</p>
+      }
+      for meter in meters {
+        <div class="meter">
+          <strong class="verse">{meter.name}</strong><Rhythm places={meter.places}/>
+        </div>
+      }
+    }
+  </div>
+}
