@@ -4,6 +4,7 @@ import ./rules/classical { classical }
 import ./rules/examples
 import ./rules/notebook { Notebook }
 import ./rules/poem { Poem }
+import ./rules/sound { Length }
 import ./rules/verdict { judge }
 
 live store = storage.slot("notebook", Notebook(classical(), examples.beyond_the_stars))
@@ -33,3 +34,20 @@ fn change_poem(change: pure fn(edit Poem, Size)) {
 }
 
 pub fn write(text: Str) { change_poem((edit it, index) => it.rewrite(index, text)) }
+
+pub fn answer(syllable: Size, length: Length?) {
+  change_poem((edit it, index) => it.answer(index, syllable, length))
+}
+
+// Goes on to the next line that isn't accepted, or else to a new one.
+pub fn accept() {
+  change_poem((edit it, index) => {
+    if it.accept(index) and it.verses[index..].all(later => later.is_accepted) {
+      it.insert(it.verses.size, "")
+    }
+  })
+
+  @chosen = @at + (@poem.verses[@at..].find_where(later => not later.is_accepted) else 0)
+}
+
+pub fn reopen() { change_poem((edit it, index) => it.reopen(index)) }

@@ -18,7 +18,31 @@ pub view Desk() {
       autocomplete="off"
       value={state.verse.line.text}
       on.input={state.write(value)}
+      on.keydown.enter.prevent={go_on()}
     ></textarea>
     <Findings line={state.verse.line} verdict={state.verdict}/>
+    <footer class="row"><Acceptance/></footer>
   </section>
+}
+
+view Acceptance() {
+  if state.verse.is_accepted {
+    <span class="badge success">"Accepted"</span>
+    <button on.click={state.reopen()}>"Reopen this line"</button>
+  } else if state.verdict is :scans(_, question) {
+    <button class.primary={question is none} on.click={accept()}>
+      if question is none { "Accept this line" } else { "Not sure: let the next line decide" }
+    </button>
+  }
+}
+
+// Enter doesn't skip a question, but takes her to it.
+fn go_on() {
+  if state.verdict is not :scans(_, question) { return }
+  if question is none { accept() } else { Window.focus("answer-0") }
+}
+
+fn accept() {
+  state.accept()
+  Window.focus("line")
 }

@@ -13,3 +13,6 @@
 .seal { grid-row: span 2; display: grid; place-items: center; width: 2.75rem; height: 2.75rem; border-radius: 50%; font-size: 1.3rem; color: var(--tone); background: var(--wash) }
 .headline h2 { margin: 0; font-size: 1.4rem; overflow-wrap: anywhere }
 .headline p { margin: 0; color: var(--muted-foreground) }
+
+.reading { display: grid; grid-template-columns: minmax(0, 1fr); gap: 0.5rem }
+.reading h3 { margin: 0; font-size: 1.05rem; font-weight: 500; color: var(--muted-foreground) }

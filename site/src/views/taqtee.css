@@ -51,3 +51,9 @@
 .beat:not(.sound) .tile { border-color: var(--fault); background: var(--fault-wash); color: var(--fault) }
 .beat.missing .tile { border-style: dashed }
 .beat.unfinished .tile { border: 2px dashed var(--rule); background: none; color: var(--muted-foreground) }
+
+.doubtful { cursor: pointer }
+.doubtful:hover { filter: brightness(1.12) }
+.doubtful .verse { text-decoration: underline dotted; text-underline-offset: 0.22em }
+.answered .verse { text-decoration: underline double }
+.asked .tile { box-shadow: 0 0 0 1px var(--paper), 0 0 0 4px var(--gold-line); z-index: 1 }

@@ -1,0 +1,63 @@
+import test_tabs { css, open_tab }
+import ../helpers { headline, meters, standings }
+
+with test_tabs
+
+test "the one deciding syllable is asked about, and the answer names the meter" {
+  tab = open_tab("/")
+  expect headline(tab) == "How do you say “aur”?"
+  expect tab.texts(css(".leaves"))
+    == ["Then it’s Mutaqārib musamman sālim", "Then it’s Mutaqārib musamman mahzūf"]
+  expect tab.texts(css(".asked .verse")) == ["au", "r", "aur"]
+  tab.click("In one beat: long")
+  expect headline(tab) == "It scans in Mutaqārib musamman mahzūf"
+  expect tab.count(css(".answer")) == 0
+}
+
+test "an accepted line carries its meter to the next, which then needs no question" {
+  tab = open_tab("/")
+  expect standings(tab) == ["Has a question", "Has a question", "Scans", "Not in the list"]
+  tab.click("In full: long + short")
+  tab.click("Accept this line")
+  expect meters(tab) == ["Mutaqārib musamman sālim"]
+  expect standings(tab) == ["Accepted", "Scans", "Scans", "Stumbles"]
+  expect tab.value("Your line") == "a-bhī 'ishq ke im-ti-hāñ aur bhī haiñ"
+  tab.click("Line 1")
+  tab.click("Reopen this line")
+  expect meters(tab) == []
+}
+
+test "a poet who isn't sure can leave it to a later line" {
+  tab = open_tab("/")
+  tab.click("Not sure: let the next line decide")
+  expect meters(tab) == ["Mutaqārib musamman sālim", "Mutaqārib musamman mahzūf"]
+  tab.click("Line 3")
+  tab.click("Accept this line")
+  expect meters(tab) == ["Mutaqārib musamman sālim"]
+  expect standings(tab) == ["Accepted", "Scans", "Accepted", "Stumbles"]
+}
+
+test "Enter goes to an open question, accepts a line that scans, and does nothing otherwise" {
+  tab = open_tab("/")
+  tab.press_in("Your line", "enter")
+  expect tab.is_focused("In full: long + short")
+  tab.press("enter")
+  tab.press("enter")
+  tab.click("Line 4")
+  tab.press("enter")
+  expect standings(tab) == ["Accepted", "Scans", "Scans", "Stumbles"]
+  tab.type("Your line", "ti-re sām-ne ās-māñ aur bhī haiñ")
+  tab.press("enter")
+  expect standings(tab) == ["Accepted", "Scans", "Scans", "Accepted", "Empty"]
+}
+
+test "an answer can be changed or taken back on its tile" {
+  tab = open_tab("/")
+  tab.click("In one beat: long")
+  tab.click("aur long")
+  tab.click("I say it in full (long + short)")
+  expect headline(tab) == "It scans in Mutaqārib musamman sālim"
+  tab.click("au long")
+  tab.click("Whichever the meter needs")
+  expect headline(tab) == "How do you say “aur”?"
+}
