@@ -102,7 +102,7 @@ fn seated_tile(
 }
 
 // A beat that fills no place stays with the one before it.
-fn home(from: Size, to: Size) -> Size {
+pub fn home(from: Size, to: Size) -> Size {
   if from == to { max(from - 1, 0) } else { from }
 }
 

@@ -4,7 +4,7 @@ import ./pattern
 // The allowances that the line needs, or none if it doesn't scan.
 fn needs(line: Str, notation: Str, allowed: [Allowance] = Allowance.all) -> List<Allowance>? {
   found = try scan(sounds_of(line), pattern.parse(notation), allowed)
-  found.flat_map(placing => [placing.head.allowance, placing.tail?.allowance].filter_map(it => it))
+  found.flat_map(placing => placing.allowances())
 }
 
 expect needs("- = =", "- = =") == some([])

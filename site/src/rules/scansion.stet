@@ -14,6 +14,10 @@ pub fn Placing.end(self) -> Size {
   if @tail is some(tail) { tail.to } else { @head.to }
 }
 
+pub fn Placing.allowances(self) -> List<Allowance> {
+  [@head.allowance, @tail?.allowance].filter_map(allowance => allowance)
+}
+
 // The beat is what the pattern asks for, or else what an allowance that's in force permits.
 pub spec fn is_fair(seat: Seat, places: [Place], allowed: [Allowance]) -> Bool {
   (beat, from, to) = (seat.beat, seat.from, seat.to)

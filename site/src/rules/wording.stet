@@ -1,7 +1,14 @@
 // Puts what was found into the words of someone who's about to say the line aloud.
+import ./chart { home, weights_of }
+import ./feet { foot_at }
 import ./line { Line }
+import ./pattern { Place, Weight }
+import ./repair { Step }
+import ./scansion { Placing }
 import ./sound { Length }
 import ./syllable { Syllable }
+
+pub fn in_words(weights: [Weight]) -> Text { weights.map(weight => weight.name).join(" + ") }
 
 // What it is to give a doubtful syllable this length.
 pub fn manner(syllable: Syllable, length: Length) -> Text {
@@ -25,4 +32,48 @@ pub fn named(line: Line, at: Size) -> Text {
   if first == last { return "“{syllables[at].text}”" }
   end = syllables[last].from + syllables[last].text.size
   "“{syllables[at].text}” in “{line.text[syllables[first].from..end]}”"
+}
+
+// A heading, and what there is to say under it.
+pub data Remark { topic: Text, text: Text }
+
+// One remark for each place where the line and the pattern part ways.
+pub fn differences(line: Line, places: [Place], steps: [Step]) -> List<Remark> {
+  steps.filter_map(step => {
+    fault = try step.fault()
+    at = step.syllable
+    wanted = in_words(weights_of(places[step.from..step.to]))
+    text = match fault {
+      :misfit => "{named(line, at)} is {as_said(line, at)}, where the pattern has {wanted}."
+      :extra => "{named(line, at)} is one syllable more than the pattern has room for."
+      :missing => "The pattern has another {wanted} syllable before {named(line, at)}."
+      :unfinished => "The pattern goes on with {wanted}."
+    }
+
+    Remark { topic: "Foot {foot_at(places, home(step.from, step.to)) + 1}", text }
+  })
+}
+
+fn as_said(line: Line, at: Size) -> Text {
+  lengths = line.sounds[at].lengths.map(length => length.label).join(" or ")
+  if line.answer_at(at) is none { lengths } else { "{lengths} as you say it" }
+}
+
+// What a line that scans relies on: the syllables that aren't said in full, and the allowances.
+pub fn conditions(line: Line, placings: [Placing]) -> List<Remark> {
+  var relied_on = Map<Text, List<Text>>()
+  for at, placing in placings {
+    syllable = line.syllables[at]
+    if syllable.sound.lengths.first() == placing.length { continue }
+    relied_on.get_or_insert(manner(syllable, placing.length), []).push(named(line, at))
+  }
+
+  for at, placing in placings {
+    for allowance in placing.allowances() {
+      relied_on.get_or_insert("Allowance: {allowance.title.lower_ascii()}", [])
+        .push(named(line, at))
+    }
+  }
+
+  relied_on.map((topic, syllables) => Remark { topic, text: syllables.join(", ") })
 }

@@ -16,3 +16,11 @@
 
 .reading { display: grid; grid-template-columns: minmax(0, 1fr); gap: 0.5rem }
 .reading h3 { margin: 0; font-size: 1.05rem; font-weight: 500; color: var(--muted-foreground) }
+
+.nearest { --gap: 0.4rem }
+.nearest button { white-space: normal }
+
+.remarks { display: grid; gap: 0.35rem; margin: 0; padding: 0.75rem 1rem; border-radius: 10px; list-style: none; background: var(--ground); overflow-wrap: anywhere }
+.remarks li { margin: 0 }
+.remarks b { margin-inline-end: 0.4rem }
+.remarks span { font: 1.08rem/1.4 var(--font-heading) }

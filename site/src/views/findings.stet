@@ -2,10 +2,11 @@
 import ../rules/chart { chart, steps_of }
 import ../rules/interview { Question }
 import ../rules/line { Line }
-import ../rules/verdict { Match, Verdict, max_syllables }
-import ../rules/wording { named }
+import ../rules/prosody { Meter }
+import ../rules/verdict { Comparison, Match, Verdict, max_syllables }
+import ../rules/wording { Remark, conditions, differences, named }
 import ./question { Answers }
-import ./status { Status, StatusIcon }
+import ./status { Status, StatusIcon, only_stops_short }
 import ./taqtee { Taqtee }
 
 pub view Findings(line: Line, verdict: Verdict) {
@@ -23,8 +24,8 @@ pub view Findings(line: Line, verdict: Verdict) {
       "It has over {max_syllables} syllables. Give each line a place of its own."
     </Headline>
     :scans(matches, question) => <Scans line={line} matches={matches} question={question}/>
-    :stumbles(_, _) => <Headline status={:stumbles} title="It stumbles">""</Headline>
-    :unlisted(_) => <Headline status={:unlisted} title="This rhythm isn’t in the list">""</Headline>
+    :stumbles(against, elsewhere) => <Stumbles line={line} against={against} elsewhere={elsewhere}/>
+    :unlisted(nearest) => <Unlisted line={line} nearest={nearest}/>
   }
 }
 
@@ -52,8 +53,70 @@ view Scans(line: Line, matches: [Match], question: Question?) {
         feet={chart(line, found.meter.places, steps_of(found.placings))}
         asked={question?.at}
       />
+      if question is none { <Remarks remarks={conditions(line, found.placings)}/> }
     </div>
   }
+}
+
+view Stumbles(line: Line, against: Comparison, elsewhere: [Meter]) {
+  remarks = differences(line, against.meter.places, against.alignment.steps)
+  is_short = only_stops_short(against.alignment)
+
+  <Headline
+    status={if is_short { :unfinished } else { :stumbles }}
+    title={
+      if is_short {
+        "It stops short of the poem’s meter"
+      } else {
+        "It stumbles in {remarks.size.with_noun("place", "places")}"
+      }
+    }
+  >
+    "Your accepted lines are in {against.meter.name}. "
+    if not is_short { "Repairing what’s marked would bring it into step. " }
+    if elsewhere.first() is some(other) { "By itself, the line would fit {other.name}." }
+  </Headline>
+  <Taqtee line={line} feet={chart(line, against.meter.places, against.alignment.steps)}/>
+  <Remarks remarks={remarks}/>
+}
+
+view Unlisted(line: Line, nearest: [Comparison]) {
+  var compared_name = ""
+
+  <Headline status={:unlisted} title="This rhythm isn’t in the list">
+    "That doesn’t make it wrong. It may be a meter that the list lacks, or a line that you’re still writing."
+  </Headline>
+
+  compared =
+    nearest.first_where(it => it.meter.name == @compared_name) else nearest.first() else return
+
+  <div class="row nearest" role="group" aria-label="Compare with">
+    <span class="muted">"Compare with"</span>
+    for near in nearest key near.meter.name {
+      <button
+        class="small"
+        aria-pressed={near.meter == compared.meter}
+        on.click={@compared_name = near.meter.name}
+      >
+        {near.meter.name}
+      </button>
+    }
+  </div>
+  <Taqtee
+    line={line}
+    feet={chart(line, compared.meter.places, compared.alignment.steps)}
+    is_comparison={true}
+  />
+  <Remarks remarks={differences(line, compared.meter.places, compared.alignment.steps)}/>
+}
+
+view Remarks(remarks: [Remark]) {
+  if remarks.is_empty() { return }
+  <ul class="remarks">
+    for index, remark in remarks key index {
+      <li><b>{remark.topic}</b>" "<span>{remark.text}</span></li>
+    }
+  </ul>
 }
 
 view Headline(status: Status, title: Str, children: view()) {

@@ -3,8 +3,6 @@ import ../rules/chart { weights_of }
 import ../rules/feet { split_into_feet }
 import ../rules/pattern { Place, Weight }
 
-pub fn in_words(weights: [Weight]) -> Text { weights.map(weight => weight.name).join(" + ") }
-
 pub view Marks(weights: [Weight]) {
   <span class="marks" aria-hidden="true">
     for index, weight in weights key index { <i class="mark-{weight.name}"></i> }

@@ -28,7 +28,7 @@
 .beat { display: grid; justify-items: center; align-content: start }
 .beat.ends-word:not(:last-child) { margin-inline-end: 4px }
 .beat small { min-height: 1.3rem; padding-top: 2px; font-size: 0.68rem; line-height: 1.2; text-align: center; color: var(--gold) }
-.beat:not(.sound) small { max-width: 3rem; font-weight: 600; color: var(--fault) }
+.beat:not(.sound) small { max-width: 3.4rem; font-weight: 600; color: var(--fault) }
 
 .tile {
   display: grid;

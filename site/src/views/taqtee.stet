@@ -5,9 +5,9 @@ import ../rules/line { Line }
 import ../rules/pattern { Weight }
 import ../rules/sound { Length }
 import ../rules/syllable { Syllable }
-import ../rules/wording { manner }
+import ../rules/wording { in_words, manner }
 import ../state
-import ./marks { Marks, in_words }
+import ./marks { Marks }
 
 // A line that's only being compared with a pattern has differences, and not faults.
 pub view Taqtee(line: Line, feet: [Foot], asked: Size? = none, is_comparison: Bool = false) {
@@ -75,7 +75,7 @@ fn shown_weights(tile: Tile) -> List<Weight> {
 
 fn caption(tile: Tile) -> Text {
   match tile.fault {
-    some(:misfit) => "needs {in_words(tile.wanted)}"
+    some(:misfit) => "pattern has {in_words(tile.wanted)}"
     some(:extra) => "extra"
     some(:missing) => "gap"
     some(:unfinished) => ""
