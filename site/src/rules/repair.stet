@@ -28,11 +28,16 @@ fn Step.next_syllable(self) -> Size {
   if @has_syllable() { @syllable + 1 } else { @syllable }
 }
 
-// Changing a syllable is a little easier than adding or dropping one. Stopping short counts as
-// about one fault, however much is left, since the line may still be being typed.
-fn Step.cost(self) -> Int {
+// Changing a syllable is a little easier than adding or dropping one, unless it has to go from
+// overlong to short. Stopping short counts as about one fault, however much is left, since the
+// line may still be being typed.
+fn Step.cost(self, sounds: [Sound], places: [Place]) -> Int {
   match @move {
     :fits(_) => 0
+    :fault(:misfit)
+      if sounds[@syllable].lengths == [:overlong]
+        and @to == @from + 1
+        and places[@from].kind.weight == :short => 15
     :fault(:misfit) => 10
     :fault(:extra | :missing) => 11
     :fault(:unfinished) => 10 + @to - @from
@@ -61,7 +66,7 @@ fn cheapest_routes(sounds: [Sound], places: [Place], allowed: [Allowance]) -> Li
   for syllable in reverse 0..=sounds.size {
     for at in reverse 0..=places.size {
       for step in steps_from(sounds, places, allowed, syllable, at) {
-        cost = step.cost() + routes[step.next_syllable()][step.to].cost
+        cost = step.cost(sounds, places) + routes[step.next_syllable()][step.to].cost
         edit best = routes[syllable][at]
         if best.first is none or cost < best.cost { best = Route { first: step, cost } }
       }

@@ -19,6 +19,7 @@ expect faults("= - = - = - = - - =", khafif) == ["missing 3 3..4"]
 expect faults("= - = = -", khafif) == ["unfinished 5 5..11"]
 expect faults("= = = = - = - - - - =", khafif) == ["misfit 1 1..2", "misfit 7 7..8"]
 expect faults("- + = -", "- = = = -") == ["misfit 1 1..3"]
+expect faults("- = = + = =", "- = = / - = =") == ["extra 2 2..2"]
 expect faults("", "= =") == ["unfinished 0 0..2"]
 
 type Symbol = Int where 0 <= it < 5

@@ -19,6 +19,7 @@
 
 .nearest { --gap: 0.4rem }
 .nearest button { white-space: normal }
+.nearest button[aria-pressed="true"] { background: var(--long); color: #fff }
 
 .remarks { display: grid; gap: 0.35rem; margin: 0; padding: 0.75rem 1rem; border-radius: 10px; list-style: none; background: var(--ground); overflow-wrap: anywhere }
 .remarks li { margin: 0 }

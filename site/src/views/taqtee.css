@@ -13,6 +13,7 @@
 
 .foot {
   display: grid;
+  align-content: start;
   gap: 0.35rem;
   margin: 0;
   padding: 0.45rem 0.45rem 0;
