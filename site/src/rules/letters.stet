@@ -66,6 +66,8 @@ fn combine(first: Letter, second: Letter, text: Str) -> Letter? {
     ("a" | "o", "u") if not starts_with_any(rest, "u") => (:long_vowel, "au")
     ("b" | "c" | "ch" | "d" | "g" | "j" | "k" | "p" | "R" | "s" | "t", "h") =>
       (:consonant, "{first.sound}h")
+    // A plain rh usually stands for the Rh of paRh, but sharh and tarh end in two sounds.
+    ("r", "h") if ends_with_any(text[..first.from], ["sha", "ta"]) => return none
     // Before a vowel these are nearly always two sounds, as in izhaar and sarhad.
     ("z" | "r", "h") if not starts_with_vowel(rest) => (:consonant, "{first.sound}h")
     ("kh", "v") => (:consonant, "kh")
@@ -87,4 +89,8 @@ fn starts_with_vowel(text: Str) -> Bool { starts_with_any(text, "aeiouāīūēō
 
 fn starts_with_any(text: Str, choices: Str) -> Bool {
   not text.is_empty() and choices.contains(unicode.lower(text.first_chars(1)))
+}
+
+fn ends_with_any(text: Str, choices: [Str]) -> Bool {
+  choices.any(choice => text.last_bytes(choice.size).lower_ascii() == choice)
 }
