@@ -7,3 +7,5 @@ pub fn standings(tab: BrowserTab) -> List<Text> { tab.texts(css(".standing")) }
 
 // The meters that the poem may be in.
 pub fn meters(tab: BrowserTab) -> List<Text> { tab.texts(css(".carried strong")) }
+
+pub fn lines(tab: BrowserTab) -> List<Text> { tab.texts(css(".lines .verse")) }

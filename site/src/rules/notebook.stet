@@ -60,3 +60,24 @@ pub fn Notebook.keep(edit self, poem: Poem) {
     SavedLine { text: verse.line.text, answers: verse.line.answers, is_accepted: verse.is_accepted }
   })
 }
+
+// Opens the new poem too.
+pub fn Notebook.add_poem(edit self, poem: SavedPoem) {
+  claim @poems == old @poems + [poem] and @open == (old @poems).size
+
+  @poems.push(poem)
+  @open = @poems.size - 1
+}
+
+pub fn Notebook.remove_open_poem(edit self) {
+  var left = copy @poems
+  _ = left.remove(@open)
+  if left.is_empty() { left.push(SavedPoem {}) }
+  self = Notebook { ..self, poems: left, open: max(@open - 1, 0) }
+}
+
+// A poem with no title goes by its first line, as a ghazal does.
+pub fn SavedPoem.heading(self) -> Text {
+  if not @title.is_blank() { return @title }
+  @lines.first_where(line => not line.text.is_blank())?.text else "Untitled poem"
+}

@@ -1,5 +1,5 @@
 import ./classical { classical }
-import ./examples { beyond_the_stars }
+import ./examples { all, beyond_the_stars }
 
 test "a poem comes back from JSON with its words, answers and accepted lines" {
   var notebook = Notebook(classical(), beyond_the_stars)
@@ -17,3 +17,16 @@ test "a line that's saved as accepted, but doesn't scan, is opened again" {
 }
 
 expect Notebook(classical(), SavedPoem {}).poem().verses == [Verse { line: Line("") }]
+
+test "every line of the examples can be accepted, but for the one slip" {
+  refused = all.flat_map(example => {
+    var poem = Notebook(classical(), example).poem(), left = List<Text>()
+    for at, line in example.lines {
+      if not poem.accept(at) { left.push(line.text) }
+    }
+
+    left
+  })
+
+  expect refused == ["tu-mhā-re sām-ne ās-māñ aur bhī haiñ"]
+}

@@ -1,4 +1,5 @@
 // The line that's being worked on.
+import icons { Icon }
 import ../state
 import ./findings { Findings }
 
@@ -21,7 +22,16 @@ pub view Desk() {
       on.keydown.enter.prevent={go_on()}
     ></textarea>
     <Findings line={state.verse.line} verdict={state.verdict}/>
-    <footer class="row"><Acceptance/></footer>
+    <footer class="row">
+      <Acceptance/>
+      <button
+        class="ghost end"
+        disabled={state.poem.verses.size == 1 and state.verse.line.text.is_empty()}
+        on.click={state.remove_line()}
+      >
+        <Icon name={icons.trash_2}/>"Remove this line"
+      </button>
+    </footer>
   </section>
 }
 

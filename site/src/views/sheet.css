@@ -1,5 +1,7 @@
 .sheet { display: grid; grid-template-columns: minmax(0, 1fr); gap: 0.75rem; padding: 1.25rem }
-h2 { margin: 0; font-size: 1.3rem }
+.title { margin: -0.25rem -0.5rem; width: auto; padding-inline: 0.5rem; border-color: transparent; background: none; box-shadow: none; font-family: var(--font-heading); font-size: 1.3rem; font-weight: 600 }
+.title:hover { border-color: var(--rule) }
+.add { justify-self: start; margin-top: -0.5rem }
 h3, p { margin: 0 }
 .note { font-size: 0.875rem; color: var(--muted-foreground) }
 

@@ -1,15 +1,25 @@
 // The whole poem, in couplets, with the meter that it carries.
+import icons { Icon }
 import ../state
 import ./marks { Rhythm }
 import ./status { StatusIcon, status_of }
 
 pub view Sheet() {
   <section class="panel sheet" aria-label="The poem">
-    <h2>{state.saved_poem.title}</h2>
+    <input
+      class="title verse"
+      aria-label="Title"
+      placeholder="Untitled poem"
+      value={state.saved_poem.title}
+      on.input={state.set_title(value)}
+    />
     if not state.saved_poem.note.is_empty() { <p class="note">{state.saved_poem.note}</p> }
     <ol class="lines">
       for index in 0..state.poem.verses.size { <Row index={index}/> }
     </ol>
+    <button class="ghost small add" on.click={add_line()}>
+      <Icon name={icons.plus}/>"Add a line"
+    </button>
     <CarriedMeter/>
   </section>
 }
@@ -38,6 +48,11 @@ view Row(index: Size) {
 
 fn choose(index: Size) {
   state.choose(index)
+  Window.focus("line")
+}
+
+fn add_line() {
+  state.add_line()
   Window.focus("line")
 }
 

@@ -1,0 +1,87 @@
+import test_tabs { css, open_tab }
+import ./helpers { headline, lines, meters, standings }
+
+with test_tabs
+
+test "a new poem leaves the old one in the notebook, and pressing twice makes only one" {
+  tab = open_tab("/")
+  tab.click("Start a poem")
+  tab.click("Start a poem")
+  expect tab.is_focused("Your line") and standings(tab) == ["Empty"]
+  tab.type("Your line", "koii ummiid bar nahiiN aatii")
+  tab.click("Notebook")
+  expect tab.texts(css("[role=menuitemradio]"))
+    == ["Iqbal: Beyond the stars", "koii ummiid bar nahiiN aatii"]
+  tab.click("Iqbal: Beyond the stars")
+  expect headline(tab) == "How do you say “aur”?"
+}
+
+test "a pasted poem is given a place for each line" {
+  tab = open_tab("/")
+  tab.click("Start a poem")
+  tab.paste("Your line", "koii ummiid bar nahiiN aatii\n\nkoii suurat nazar nahiiN aatii\n")
+  expect lines(tab) == ["koii ummiid bar nahiiN aatii", "koii suurat nazar nahiiN aatii"]
+  expect tab.value("Your line") == "koii ummiid bar nahiiN aatii"
+}
+
+test "changing an accepted line opens it again, and Undo takes back all the typing at once" {
+  tab = open_tab("/")
+  tab.click("Line 3")
+  tab.click("Accept this line")
+  tab.click("Line 3")
+  tab.type("Your line", "tū")
+  tab.type("Your line", "tū shā")
+  expect meters(tab) == []
+  tab.click("Undo")
+  expect standings(tab) == ["Scans", "Scans", "Accepted", "Stumbles"]
+  tab.click("Redo")
+  expect tab.value("Your line") == "tū shā" and tab.is_disabled("Redo")
+}
+
+test "lines can be added and removed, down to one empty line" {
+  tab = open_tab("/")
+  tab.click("Add a line")
+  tab.click("Add a line")
+  expect standings(tab).size == 5
+  for _ in 0..5 { tab.click("Remove this line") }
+  expect standings(tab) == ["Empty"] and tab.is_disabled("Remove this line")
+}
+
+test "deleting the only poem leaves an empty one, and can be undone" {
+  tab = open_tab("/")
+  tab.type("Title", "For Thursday")
+  tab.click("Notebook")
+  tab.click("Delete this poem")
+  expect standings(tab) == ["Empty"] and tab.value("Title") == ""
+  tab.click("Undo")
+  expect standings(tab).size == 4 and tab.value("Title") == "For Thursday"
+}
+
+test "an example is added beside her poems" {
+  tab = open_tab("/")
+  tab.click("Notebook")
+  tab.click("Add an example")
+  tab.click("Mir: Speak softly")
+  expect standings(tab) == ["Scans", "Has a question"]
+  tab.click("Accept this line")
+  expect headline(tab) == "It scans in Hazaj musaddas mahzūf"
+}
+
+test "two tabs share one poem, and neither can undo the other's work" {
+  (one, other) = (open_tab("/"), open_tab("/"))
+  one.click("Line 4")
+  one.type("Your line", "ti-re")
+  expect not one.is_disabled("Undo")
+  other.click("Line 4")
+  other.click("Remove this line")
+  expect one.value("Your line") == "tū shā-hīñ hai par-vāz hai kām te-rā"
+    and one.is_disabled("Undo")
+}
+
+test "she can go on working when the browser won't save" {
+  tab = open_tab("/")
+  tab.set_storage_full(true)
+  tab.type("Your line", "tū shā-hīñ hai par-vāz hai kām te-rā")
+  tab.click("Accept this line")
+  expect standings(tab) == ["Accepted", "Scans", "Scans", "Stumbles"]
+}

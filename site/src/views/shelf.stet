@@ -1,0 +1,45 @@
+// Starts, opens and deletes poems.
+import icons { Icon }
+import widgets/menus
+import widgets/toasts
+import ../rules/examples
+import ../rules/notebook { SavedPoem }
+import ../state
+
+pub view Shelf() {
+  <div class="row">
+    <button class="primary" on.click={start_poem()}>
+      <Icon name={icons.feather}/>"Start a poem"
+    </button>
+    <menus.Menu>
+      view label() { <Icon name={icons.book_open}/>"Notebook" }
+      for index, poem in state.notebook.poems key index {
+        <menus.RadioItem checked={index == state.notebook.open} on.click={state.open_poem(index)}>
+          {poem.heading()}
+        </menus.RadioItem>
+      }
+      <hr/>
+      <menus.Submenu>
+        view label() { "Add an example" }
+        for example in examples.all key example.title {
+          <menus.MenuItem on.click={state.add_poem(example)}>{example.title}</menus.MenuItem>
+        }
+      </menus.Submenu>
+      <menus.MenuItem on.click={remove_poem()}>"Delete this poem"</menus.MenuItem>
+    </menus.Menu>
+  </div>
+}
+
+// A poem that's still empty will do as the new one.
+fn start_poem() {
+  is_empty = state.saved_poem.title.is_blank()
+    and state.saved_poem.note.is_empty()
+    and state.saved_poem.lines.all(line => line.text.is_blank())
+  if not is_empty { state.add_poem(SavedPoem {}) }
+  Window.focus("line")
+}
+
+fn remove_poem() {
+  state.remove_poem()
+  toasts.show("The poem is deleted. Undo brings it back.")
+}
