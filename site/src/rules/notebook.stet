@@ -43,6 +43,13 @@ pub fn Notebook.prosody(self) -> Prosody {
   Prosody { meters, allowed: @allowed }
 }
 
+pub fn Notebook.set_prosody(edit self, prosody: Prosody) {
+  claim @poems == old @poems
+
+  @meters = prosody.meters.map(saved_meter)
+  @allowed = prosody.allowed
+}
+
 // The open poem, which always has a line to type in.
 pub fn Notebook.poem(self) -> Poem {
   verses = @poems[@open].lines.map(saved => {

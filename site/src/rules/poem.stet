@@ -129,3 +129,9 @@ pub fn Poem.remove(edit self, at: Size) {
 
   _ = @verses.remove(at)
 }
+
+// How many accepted lines would be opened again if the list became this one.
+pub fn Poem.reopened_by(self, prosody: Prosody) -> Int {
+  @verses.count(verse => verse.is_accepted)
+    - Poem(prosody, @verses).verses.count(verse => verse.is_accepted)
+}

@@ -38,5 +38,6 @@ test "when the list changes, as few lines as possible are opened again" {
   expect Poem(prosody_of(["- =", "= ="]), poem.verses).accepted() == [false, true, true]
   expect Poem(Prosody { ..poem.prosody, allowed: [] }, poem.verses).accepted()
     == [false, true, true]
+  expect poem.reopened_by(prosody_of(["- =", "= ="])) == 1
   expect Poem(prosody_of([]), poem.verses).accepted() == [false, false, false]
 }
