@@ -41,3 +41,15 @@ h2, h3 { font-family: var(--font-heading); letter-spacing: 0; text-wrap: pretty 
 }
 
 .verse { font-family: var(--font-heading) }
+
+/* A wide panel, with a narrow one beside it. */
+.workshop {
+  display: grid;
+  grid-template-columns: minmax(0, 1fr) 24rem;
+  align-items: start;
+  gap: 1.25rem;
+}
+
+@media (max-width: 62rem) {
+  .workshop { grid-template-columns: minmax(0, 1fr) }
+}

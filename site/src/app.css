@@ -17,14 +17,3 @@ main { box-sizing: content-box; padding: 1rem 1rem 3rem }
 
 .toolbar { display: flex; flex-wrap: wrap; align-items: center; gap: 0.75rem; margin-bottom: 1rem }
 .toolbar .end { margin-inline-start: auto }
-
-.workshop {
-  display: grid;
-  grid-template-columns: minmax(0, 1fr) 24rem;
-  align-items: start;
-  gap: 1.25rem;
-}
-
-@media (max-width: 62rem) {
-  .workshop { grid-template-columns: minmax(0, 1fr) }
-}

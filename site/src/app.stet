@@ -1,9 +1,19 @@
 import icons { Icon }
+import widgets/tabs
 import widgets/toasts
 import ./state
 import ./views/desk { Desk }
+import ./views/editor { MeterEditor }
+import ./views/meters { Meters }
 import ./views/sheet { Sheet }
 import ./views/shelf { Shelf }
+
+table Room | label: Str {
+  check    | "Check"
+  meters   | "Meters"
+}
+
+var room = Room.check
 
 view Page() {
   <header class="masthead">
@@ -14,6 +24,15 @@ view Page() {
   </header>
   <main>
     <div class="toolbar">
+      <tabs.Tabs
+        id="rooms"
+        aria-label="Sections"
+        items={Room.all}
+        selected={@room}
+        on.select={@room = value}
+      >
+        view label(shown) { {shown.label} }
+      </tabs.Tabs>
       <div class="row end">
         <button
           class="ghost icon"
@@ -33,10 +52,16 @@ view Page() {
         >
           <Icon name={icons.redo_2}/>
         </button>
-        <Shelf/>
+        <Shelf on.open={@room = :check}/>
       </div>
     </div>
-    <div class="workshop"><Desk/><Sheet/></div>
+    <tabs.Panel id="rooms">
+      match @room {
+        :check => <div class="workshop"><Desk/><Sheet/></div>
+        :meters => <Meters/>
+      }
+    </tabs.Panel>
   </main>
+  <MeterEditor/>
   <toasts.ToastList/>
 }

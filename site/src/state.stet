@@ -5,6 +5,7 @@ import ./rules/classical { classical }
 import ./rules/examples
 import ./rules/notebook { Notebook, SavedPoem }
 import ./rules/poem { Poem }
+import ./rules/prosody { Prosody }
 import ./rules/sound { Length }
 import ./rules/verdict { judge }
 
@@ -143,3 +144,5 @@ pub fn remove_poem() {
   change(saved => saved.remove_open_poem())
   choose(0)
 }
+
+pub fn set_prosody(prosody: Prosody) { change(saved => saved.set_prosody(prosody)) }

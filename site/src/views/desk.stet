@@ -1,6 +1,9 @@
 // The line that's being worked on.
 import icons { Icon }
+import ../rules/drafting { Draft, draft_of, rhythm_of }
+import ../rules/verdict { Comparison }
 import ../state
+import ./editor
 import ./findings { Findings }
 
 pub view Desk() {
@@ -43,6 +46,10 @@ view Acceptance() {
     <button class.primary={question is none} on.click={accept()}>
       if question is none { "Accept this line" } else { "Not sure: let the next line decide" }
     </button>
+  } else if state.verdict is :unlisted(nearest) {
+    <button on.click={list_rhythm(nearest.first())}>"Add its rhythm to the list"</button>
+  } else if state.verdict is :stumbles(against, _) {
+    <button on.click={editor.open(draft_of(against.meter))}>"Edit this meter’s pattern"</button>
   }
 }
 
@@ -55,4 +62,10 @@ fn go_on() {
 fn accept() {
   state.accept()
   Window.focus("line")
+}
+
+fn list_rhythm(nearest: read Comparison?) {
+  editor.open(Draft {
+    notation: rhythm_of(state.verse.line.sounds, nearest, state.poem.prosody.allowed),
+  })
 }

@@ -6,15 +6,27 @@ import ../rules/examples
 import ../rules/notebook { SavedPoem }
 import ../state
 
-pub view Shelf() {
+pub view Shelf(on.open) {
   <div class="row">
-    <button class="primary" on.click={start_poem()}>
+    <button
+      class="primary"
+      on.click={
+        on.open()
+        start_poem()
+      }
+    >
       <Icon name={icons.feather}/>"Start a poem"
     </button>
     <menus.Menu>
       view label() { <Icon name={icons.book_open}/>"Notebook" }
       for index, poem in state.notebook.poems key index {
-        <menus.RadioItem checked={index == state.notebook.open} on.click={state.open_poem(index)}>
+        <menus.RadioItem
+          checked={index == state.notebook.open}
+          on.click={
+            state.open_poem(index)
+            on.open()
+          }
+        >
           {poem.heading()}
         </menus.RadioItem>
       }
@@ -22,7 +34,14 @@ pub view Shelf() {
       <menus.Submenu>
         view label() { "Add an example" }
         for example in examples.all key example.title {
-          <menus.MenuItem on.click={state.add_poem(example)}>{example.title}</menus.MenuItem>
+          <menus.MenuItem
+            on.click={
+              state.add_poem(example)
+              on.open()
+            }
+          >
+            {example.title}
+          </menus.MenuItem>
         }
       </menus.Submenu>
       <menus.MenuItem on.click={remove_poem()}>"Delete this poem"</menus.MenuItem>
