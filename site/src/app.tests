@@ -21,6 +21,7 @@ test "what can't be scanned gets a helpful sentence" {
   expect headline(tab) == "Type a line in Roman letters"
   tab.type("Your line", "dil-e دل")
   expect headline(tab) == "I can’t read “دل”"
-  tab.type("Your line", "dil ".repeat(61))
+  tab.type("Your line", "")
+  tab.paste("Your line", " dil".repeat(61))
   expect headline(tab) == "That’s more than one line"
 }

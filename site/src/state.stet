@@ -7,7 +7,7 @@ import ./rules/notebook { Notebook, SavedPoem }
 import ./rules/poem { Poem }
 import ./rules/prosody { Prosody }
 import ./rules/sound { Length }
-import ./rules/verdict { judge }
+import ./rules/verdict { judge, nearest_meters }
 
 data Snapshot { notebook: Notebook, chosen: Size }
 
@@ -34,6 +34,12 @@ pub live verdicts = List.filled_by(@poem.verses.size, index => judge(@poem, inde
 pub live at = min(@chosen, @poem.verses.size - 1)
 pub live verse = @poem.verses[@at]
 pub live verdict = @verdicts[@at]
+
+pub live nearest = if @verdict == :unlisted {
+  nearest_meters(@verse.line.sounds, @poem.prosody)
+} else {
+  []
+}
 
 pub live can_undo = @history.can_undo()
 pub live can_redo = @history.can_redo()

@@ -85,3 +85,14 @@ test "she can go on working when the browser won't save" {
   tab.click("Accept this line")
   expect standings(tab) == ["Accepted", "Scans", "Scans", "Stumbles"]
 }
+
+test "a long ghazal can be pasted, and still be typed in" {
+  tab = open_tab("/")
+  tab.click("Start a poem")
+  tab.paste("Your line", "aaj mausam bahut achchhaa lag rahaa thaa sab ko\n".repeat(30))
+  tab.type("Your line", "hazaaroN khvaahisheN aisii ki har khvaahish pe dam nikle")
+  expect standings(tab).count(it => it == "Not in the list") == 29
+  tab.click("Accept this line")
+  tab.type("Your line", "bahut nikle mire armaan lekin phir bhii kam nikle")
+  expect standings(tab).count(it => it == "Stumbles") == 28
+}

@@ -15,14 +15,14 @@ pub data Match { meter: Meter, placings: List<Placing> }
 pub data Comparison { meter: Meter, alignment: Alignment }
 
 // A line only stumbles against the meter of its own poem. With no accepted line to set that meter,
-// one that fits nothing is merely unlisted, and `nearest` is there to compare it with.
+// one that fits nothing is merely unlisted.
 pub type Verdict =
   | blank
   | unreadable(at: Size)
   | too_long
   | scans(matches: List<Match>, question: Question?)
   | stumbles(against: Comparison, elsewhere: List<Meter>)
-  | unlisted(nearest: List<Comparison>)
+  | unlisted
 
 pub fn judge(poem: Poem, at: Size) -> Verdict {
   require at < poem.verses.size
@@ -72,12 +72,15 @@ pub fn judge(poem: Poem, at: Size) -> Verdict {
 
   if line.syllables.size > max_syllables { return :too_long }
 
-  nearest = compare(line.sounds, carried)
-  if poem.has_meter() and nearest.first() is some(against) {
-    return :stumbles(against, poem.prosody.fitting(line.sounds))
-  }
+  if not poem.has_meter() { return :unlisted }
+  :stumbles(compare(line.sounds, carried)[0], poem.prosody.fitting(line.sounds))
+}
 
-  :unlisted(nearest[..min(nearest.size, nearest_shown)])
+// The listed meters that come closest to an unlisted line. This is the slowest thing that the page
+// does, so it's kept out of `judge`, and only done for the line that's in view.
+pub fn nearest_meters(sounds: [Sound], prosody: Prosody) -> List<Comparison> {
+  compared = compare(sounds, prosody)
+  compared[..min(compared.size, nearest_shown)]
 }
 
 fn matches_of(sounds: [Sound], prosody: Prosody) -> List<Match> {

@@ -17,7 +17,7 @@ fn verdict_on(
     :scans(matches, question) =>
       "scans {names(matches.map(it => it.meter))}{if question is none { "" } else { "?" }}"
     :stumbles(against, elsewhere) => "stumbles in {against.meter.name}, fits [{names(elsewhere)}]"
-    :unlisted(nearest) => "unlisted, near [{names(nearest.map(it => it.meter))}]"
+    :unlisted => "unlisted, near [{names(nearest_meters(Line(text).sounds, prosody_of(notations)).map(it => it.meter))}]"
   }
 }
 

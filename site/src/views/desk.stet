@@ -46,8 +46,8 @@ view Acceptance() {
     <button class.primary={question is none} on.click={accept()}>
       if question is none { "Accept this line" } else { "Not sure: let the next line decide" }
     </button>
-  } else if state.verdict is :unlisted(nearest) {
-    <button on.click={list_rhythm(nearest.first())}>"Add its rhythm to the list"</button>
+  } else if state.verdict is :unlisted {
+    <button on.click={list_rhythm(state.nearest.first())}>"Add its rhythm to the list"</button>
   } else if state.verdict is :stumbles(against, _) {
     <button on.click={editor.open(draft_of(against.meter))}>"Edit this meter’s pattern"</button>
   }

@@ -5,6 +5,7 @@ import ../rules/line { Line }
 import ../rules/prosody { Meter }
 import ../rules/verdict { Comparison, Match, Verdict, max_syllables }
 import ../rules/wording { Remark, conditions, differences, named }
+import ../state
 import ./question { Answers }
 import ./status { Status, StatusIcon, only_stops_short }
 import ./taqtee { Taqtee }
@@ -25,7 +26,7 @@ pub view Findings(line: Line, verdict: Verdict) {
     </Headline>
     :scans(matches, question) => <Scans line={line} matches={matches} question={question}/>
     :stumbles(against, elsewhere) => <Stumbles line={line} against={against} elsewhere={elsewhere}/>
-    :unlisted(nearest) => <Unlisted line={line} nearest={nearest}/>
+    :unlisted => <Unlisted line={line} nearest={state.nearest}/>
   }
 }
 

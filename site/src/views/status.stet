@@ -25,7 +25,7 @@ pub fn status_of(verdict: Verdict, is_accepted: Bool) -> Status {
     } else {
       :stumbles
     }
-    :unlisted(_) => :unlisted
+    :unlisted => :unlisted
   }
 }
 
