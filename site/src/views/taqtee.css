@@ -58,3 +58,6 @@
 .doubtful .verse { text-decoration: underline dotted; text-underline-offset: 0.22em }
 .answered .verse { text-decoration: underline double }
 .asked .tile { box-shadow: 0 0 0 1px var(--paper), 0 0 0 4px var(--gold-line); z-index: 1 }
+
+.beat .tile { transition: translate 0.08s }
+.beat.lit.lit .tile { translate: 0 -5px; background: #e8bf6a; color: #2a2005 }

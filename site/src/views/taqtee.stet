@@ -7,25 +7,34 @@ import ../rules/sound { Length }
 import ../rules/syllable { Syllable }
 import ../rules/wording { in_words, manner }
 import ../state
+import ./drum { Drum }
 import ./marks { Marks }
 
 // A line that's only being compared with a pattern has differences, and not faults.
 pub view Taqtee(line: Line, feet: [Foot], asked: Size? = none, is_comparison: Bool = false) {
+  var lit: (Size, Size)? = none
+
   <ol class="taqtee" class.comparison={is_comparison} aria-label="The line in feet">
     for index, foot in feet key index {
       <li class="foot" class.before-pause={foot.is_before_pause}>
         <span class="foot-name">{foot.name}</span>
         <div class="beats">
           for at, tile in foot.tiles key at {
-            <Beat line={line} tile={tile} is_asked={asked is not none and tile.syllable == asked}/>
+            <Beat
+              line={line}
+              tile={tile}
+              is_asked={asked is not none and tile.syllable == asked}
+              is_lit={@lit == (index, at)}
+            />
           }
         </div>
       </li>
     }
   </ol>
+  <Drum feet={feet} lit={edit @lit}/>
 }
 
-view Beat(line: Line, tile: Tile, is_asked: Bool) {
+view Beat(line: Line, tile: Tile, is_asked: Bool, is_lit: Bool) {
   <div
     class="beat {tile.fault?.name else "sound"}"
     class.long={shown_weights(tile).has(:long)}
@@ -33,6 +42,7 @@ view Beat(line: Line, tile: Tile, is_asked: Bool) {
     class.uncounted={tile.fault is none and tile.wanted.is_empty()}
     class.ends-word={tile.ends_word}
     class.asked={is_asked}
+    class.lit={is_lit}
   >
     if tile.syllable is some(at)
         and line.syllables.get(at) is some(syllable)
