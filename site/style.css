@@ -53,3 +53,7 @@ h2, h3 { font-family: var(--font-heading); letter-spacing: 0; text-wrap: pretty 
 @media (max-width: 62rem) {
   .workshop { grid-template-columns: minmax(0, 1fr) }
 }
+
+@media print {
+  html, body { background: none }
+}

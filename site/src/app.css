@@ -17,3 +17,7 @@ main { box-sizing: content-box; padding: 1rem 1rem 3rem }
 
 .toolbar { display: flex; flex-wrap: wrap; align-items: center; gap: 0.75rem; margin-bottom: 1rem }
 .toolbar .end { margin-inline-start: auto }
+
+@media print {
+  .masthead, .toolbar { display: none }
+}

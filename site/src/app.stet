@@ -5,11 +5,13 @@ import ./state
 import ./views/desk { Desk }
 import ./views/editor { MeterEditor }
 import ./views/meters { Meters }
+import ./views/recital { Recital }
 import ./views/sheet { Sheet }
 import ./views/shelf { Shelf }
 
 table Room | label: Str {
   check    | "Check"
+  recite   | "Recite"
   meters   | "Meters"
 }
 
@@ -58,6 +60,7 @@ view Page() {
     <tabs.Panel id="rooms">
       match @room {
         :check => <div class="workshop"><Desk/><Sheet/></div>
+        :recite => <Recital/>
         :meters => <Meters/>
       }
     </tabs.Panel>

@@ -1,0 +1,102 @@
+// The sheet to read from at the gathering: her own words, with the rhythm marked over them.
+import icons { Icon }
+import widgets/toasts
+import ../rules/line { Line }
+import ../rules/pieces { pieces_of }
+import ../rules/scansion { Placing }
+import ../state
+import ./marks { Rhythm }
+import ./status { status_of }
+
+pub view Recital() {
+  var shows_marks = true
+  live written = state.poem.verses.filter(verse => not verse.line.text.is_blank())
+  live accepted = @written.count(verse => verse.is_accepted)
+
+  <section class="panel recital" class.bare={not @shows_marks} aria-label="The reading sheet">
+    if @written.is_empty() {
+      <p class="empty">
+        "Nothing to recite yet. Type a line under Check, and it will be set out here."
+      </p>
+      return
+    }
+    <div class="row tools">
+      <label>
+        <input type="checkbox" role="switch" checked={edit @shows_marks}/>"Mark the rhythm"
+      </label>
+      <button class="end" on.click={copy_poem()}><Icon name={icons.clipboard_copy}/>"Copy"</button>
+      <button on.click={Window.print()}><Icon name={icons.printer}/>"Print"</button>
+    </div>
+    <header>
+      <h2>{state.saved_poem.heading()}</h2>
+      if state.poem.has_meter() and state.poem.meters() is [meter] {
+        <p class="verse">{meter.name}</p>
+        <Rhythm places={meter.places}/>
+      }
+    </header>
+    <ol>
+      for index in 0..state.poem.verses.size { <Row index={index}/> }
+    </ol>
+    <p class="tally">
+      if @accepted == @written.size {
+        "Every line is accepted. Irshād!"
+      } else {
+        "Lines accepted: {@accepted} of {@written.size}."
+      }
+    </p>
+    if @shows_marks and @accepted > 0 {
+      <p class="key">"Say the "<span class="clipped">"highlighted"</span>" syllables lightly."</p>
+    }
+  </section>
+}
+
+// Only an accepted line with one meter has a reading that's settled enough to mark.
+view Row(index: Size) {
+  verse = state.poem.verses.get(index) else return
+  verdict = state.verdicts.get(index) else return
+
+  if verse.line.text.is_blank() { return }
+  <li class.ends-couplet={index % 2 == 1}>
+    if verse.is_accepted and verdict is :scans([only], _) {
+      <MarkedLine line={verse.line} placings={only.placings}/>
+    } else {
+      <p class="verse words">{verse.line.text}</p>
+      <small>
+        if verse.is_accepted {
+          "Accepted, but its meter is undecided"
+        } else {
+          "Not accepted yet · {status_of(verdict, false).label}"
+        }
+      </small>
+    }
+  </li>
+}
+
+view MarkedLine(line: Line, placings: [Placing]) {
+  <p class="verse words">
+    for index, piece in pieces_of(line) key index {
+      if piece.syllable is some(at) and placings.get(at) is some(placing) {
+        is_clipped = line.syllables.get(at)?.sound.lengths.first() != placing.length
+        <span class="syllable said-{placing.length.name}" class.clipped={is_clipped}>
+          {piece.text}
+        </span>
+      } else {
+        <span class="between">{piece.text}</span>
+      }
+    }
+  </p>
+}
+
+action copy_poem() {
+  skip if running
+
+  couplets = state.poem.verses
+    .map(verse => verse.line.text)
+    .chunks(2)
+    .map(pair => pair.filter(text => not text.is_blank()).join("\n"))
+  if await Clipboard.write(couplets.filter(text => not text.is_empty()).join("\n\n")) {
+    toasts.show("Copied, just as you typed it.", kind: :success)
+  } else {
+    toasts.show("This browser wouldn’t copy it.", kind: :error)
+  }
+}

@@ -1,0 +1,35 @@
+import test_tabs { css, open_tab }
+
+with test_tabs
+
+const first = "Dil-e-nādāñ, tujhe huā kyā hai?"
+const second = "āḳhir is dard kī davā kyā hai!"
+
+test "the sheet has her words just as typed, marked once they're accepted" {
+  tab = open_tab("/")
+  tab.click("Start a poem")
+  tab.paste("Your line", "{first}\n{second}\nham haiñ")
+  tab.click("Accept this line")
+  tab.click("Accept this line")
+  tab.click("Recite")
+  expect tab.texts(css(".words")) == [first, second, "ham haiñ"]
+  expect tab.texts(css(".words .clipped")) == ["e", "ḳhir"]
+  expect tab.texts(css(".said-short")) == ["Dil", "e", "tu", "hu", "ḳhir", "da"]
+  expect tab.texts(css(".said-overlong")) == ["dard"]
+  expect tab.is_visible("Khafīf musaddas makhbūn") and tab.is_visible("Lines accepted: 2 of 3.")
+  expect tab.texts(css("li small")) == ["Not accepted yet · Stops short"]
+  tab.click("Copy")
+  expect tab.copied() == "{first}\n{second}\n\nham haiñ"
+}
+
+test "an empty line doesn't keep a poem from being ready, and an empty poem says what to do" {
+  tab = open_tab("/")
+  tab.click("Start a poem")
+  tab.click("Recite")
+  expect tab.has_text(css(".recital"), "Nothing to recite yet.")
+  tab.click("Start a poem")
+  tab.paste("Your line", first)
+  tab.click("Accept this line")
+  tab.click("Recite")
+  expect tab.is_visible("Every line is accepted. Irshād!")
+}
