@@ -4,6 +4,7 @@ import widgets/toasts
 import ./state
 import ./views/desk { Desk }
 import ./views/editor { MeterEditor }
+import ./views/guide { Guide }
 import ./views/meters { Meters }
 import ./views/recital { Recital }
 import ./views/sheet { Sheet }
@@ -13,6 +14,7 @@ table Room | label: Str {
   check    | "Check"
   recite   | "Recite"
   meters   | "Meters"
+  guide    | "How to type"
 }
 
 var room = Room.check
@@ -62,6 +64,7 @@ view Page() {
         :check => <div class="workshop"><Desk/><Sheet/></div>
         :recite => <Recital/>
         :meters => <Meters/>
+        :guide => <Guide/>
       }
     </tabs.Panel>
   </main>

@@ -1,0 +1,50 @@
+// Explains how to spell a line. The samples are read by the same code as her own lines.
+import ../rules/chart { weights_in }
+import ../rules/line { Line }
+import ./marks { Marks }
+
+table Tip  | title: Str                     | sample: Str               | detail: Str {
+  lengths  | "Short and long"               | "qa-lam ki-taab"          | "A syllable that ends in a short a, i or u is short. A long vowel or a closing consonant makes it long, and both together make a long and a short."
+  vowels   | "Double the long vowels"       | "baa-dal dii-pak suu-raj" | "Write aa, ii and uu, or ā, ī and ū. The vowels e, o, ai and au are long already. A single a is read as short, so yar isn’t yaar."
+  nasals   | "Mark a nasal with N"          | "jaaN jaan"               | "Write N, ñ or .n for a vowel that’s said through the nose. It adds no length, as a full n does."
+  hyphens  | "Divide with hyphens"          | "si-rhaa-ne mazhab"       | "Your hyphens always count. Leave them out, and the page divides the word itself. Check its tiles, and add a hyphen if it has misheard."
+  links    | "Hang the izaafat on a hyphen" | "dil-e naa-daaN"          | "The consonant before a linking e or o moves over to it, so dil-e is said di-le. The link itself can be long or short."
+  ain      | "Write ain as an apostrophe"   | "ma'-luum she'r"          | "It counts as a consonant. Pairs such as kh, sh and bh count as one."
+  doubts   | "Some syllables go either way" | "hai ai-sii aur"          | "Small words and final vowels can be held or clipped. You’re asked only when it decides the meter, but you can press any dotted tile to say how you speak it."
+  grafting | "Words can run together"       | "aa-khir is"              | "A last consonant may run on into the next word’s vowel, so aa-khir is can be said aa-khi-ris."
+}
+
+pub view Guide() {
+  <section class="panel stack" aria-label="How to type">
+    <h2>"How to type a line"</h2>
+    <p class="muted">
+      "Spell it as you say it. The page has no dictionary, and goes by your letters alone, so it can allow a reading that a teacher’s ear wouldn’t."
+    </p>
+    <div class="tips">
+      for tip in Tip.all {
+        <article>
+          <Sample line={Line(tip.sample)}/>
+          <h3>{tip.title}</h3>
+          <p>{tip.detail}</p>
+        </article>
+      }
+    </div>
+  </section>
+}
+
+view Sample(line: Line) {
+  <div class="sample">
+    for syllable in line.syllables key syllable.from {
+      lengths = syllable.sound.lengths
+      <span
+        class="syllable"
+        class.ends-word={syllable.ends_word}
+        role="img"
+        aria-label="{syllable.text}: {lengths.map(length => length.label).join(" or ")}"
+      >
+        for length in lengths { <Marks weights={weights_in(length)}/> }
+        <span class="verse">{syllable.text}</span>
+      </span>
+    }
+  </div>
+}

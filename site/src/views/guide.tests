@@ -1,0 +1,20 @@
+import test_tabs { css, open_tab }
+
+test "the guide's samples are read as its words say" with test_tabs {
+  tab = open_tab("/")
+  tab.click("How to type")
+  for reading in [
+    "qa: short",
+    "lam: long",
+    "taab: long + short",
+    "jaaN: long",
+    "jaan: long + short",
+    "maz: long",
+    "dil: short",
+    "e: long or short",
+    "she'r: long + short",
+    "khir: long or short",
+  ] {
+    expect tab.count(css(".syllable[aria-label=\"{reading}\"]")) == 1
+  }
+}
