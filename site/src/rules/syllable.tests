@@ -26,6 +26,7 @@ test "a consonant may run on into a vowel, and has to before a link" {
   expect weighed("naqsh-e gul o koh-e sho-khii-e") == "= ? - ? = ? = ? ?"
 }
 
+expect weighed("dil o-jhal e-laan") == "? = ? = +"
 expect weighed("parh sharh Tarh") == "= + +"
 expect weighed("dil دل 42 xyz yaa-r") == "= ! ! ! = -"
 

@@ -6,7 +6,7 @@ import ./sound { Length }
 pub table Doubt | reason: Str {
   small_word    | "Small words like this one are said either way."
   word_ending   | "A vowel that ends a word can be held or clipped."
-  link          | "The linking e or o can be held or clipped."
+  link          | "An e or o that stands alone can be held or clipped."
   grafting      | "Its last consonant can stay, or run on into the vowel that follows."
   soft_vowel    | "This vowel is often lightened in verse."
 }
@@ -28,8 +28,8 @@ const soft_starts: List<Text> = [
   "koi", "koii", "mera", "meraa", "mere", "meri", "merii", "tera", "teraa", "tere", "teri", "terii",
 ]
 
-// The izaafat of dil-e, or the o that means "and".
-pub fn Setting.is_link(self) -> Bool { spelling(@part) is "e" | "o" }
+// The izaafat of dil-e, or the o that means "and". The o that begins o-jhal is neither.
+pub fn Setting.is_link(self) -> Bool { spelling(@part) is "e" | "o" and (@ends_word or not @starts_word) }
 
 pub fn Setting.vowel_at(self) -> Size? { @part.find_where(letter => letter.is_vowel()) }
 
@@ -57,10 +57,7 @@ pub fn weigh(setting: Setting, next: read Setting?) -> Weighed {
     return Weighed { lengths: if is_one_consonant { [:short] } else { [] } }
   }
 
-  if setting.is_link() {
-    return either(if setting.starts_word or not setting.ends_word { :link } else { :word_ending })
-  }
-
+  if setting.is_link() { return either(:link) }
   if setting.starts_word and setting.ends_word and weigh_whole_word(setting) is some(known) {
     return known
   }
