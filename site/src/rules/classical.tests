@@ -113,3 +113,9 @@ test "some verses fit two meters until someone says how they're spoken" {
 expect meters_of(
   each("", "dil-e-naadaaN tujhe huaa kyaa", "aaj mausam bahut achchhaa lag rahaa thaa")
 ) == []
+
+test "each meter's famous verse is in that meter" {
+  for it in entries {
+    expect (it.verse, meters_of(it.verse)) == (it.verse, [it.meter.name])
+  }
+}

@@ -29,7 +29,9 @@ const soft_starts: List<Text> = [
 ]
 
 // The izaafat of dil-e, or the o that means "and". The o that begins o-jhal is neither.
-pub fn Setting.is_link(self) -> Bool { spelling(@part) is "e" | "o" and (@ends_word or not @starts_word) }
+pub fn Setting.is_link(self) -> Bool {
+  spelling(@part) is "e" | "o" and (@ends_word or not @starts_word)
+}
 
 pub fn Setting.vowel_at(self) -> Size? { @part.find_where(letter => letter.is_vowel()) }
 

@@ -1,5 +1,6 @@
 // Tells the poet what was found in her line.
 import ../rules/chart { chart, steps_of }
+import ../rules/classical { famous_verse }
 import ../rules/interview { Question }
 import ../rules/line { Line }
 import ../rules/prosody { Meter }
@@ -39,7 +40,10 @@ view Scans(line: Line, matches: [Match], question: Question?) {
     <Answers line={line} question={asked}/>
   } else if matches is [only] {
     <Headline status={:scans} title="It scans in {only.meter.name}">
-      "Every syllable is accounted for."
+      "Every syllable is accounted for. "
+      if famous_verse(only.meter) is some(verse) and not state.poem.has_meter() {
+        "It’s the meter of {verse}."
+      }
     </Headline>
   } else {
     <Headline status={:scans} title="It scans in {matches.size} meters">

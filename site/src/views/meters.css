@@ -1,6 +1,8 @@
 h2, p { margin: 0 }
 h2 { font-size: 1.4rem }
-.name { font-size: 1.08rem }
+.name { display: grid; white-space: normal }
+.name .verse { font-size: 1.1rem }
+.name small { font-weight: 400; color: var(--muted-foreground) }
 .actions { display: inline-flex; gap: 0.15rem }
 
 .allowance { display: grid; grid-template-columns: auto minmax(0, 1fr); align-items: start; gap: 0.75rem }

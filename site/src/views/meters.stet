@@ -4,7 +4,7 @@ import icons { Icon }
 import extra/data_table
 import widgets/toasts
 import ../rules/allowance { Allowance }
-import ../rules/classical { classical }
+import ../rules/classical { classical, famous_verse }
 import ../rules/drafting { Draft, draft_of, with_restored }
 import ../rules/pattern { notation_of }
 import ../rules/prosody { Meter, Prosody }
@@ -56,7 +56,10 @@ view MeterTable() {
       view cell(row, field) {
         meter = state.poem.prosody.meters.first_where(it => it.name == row.name) else return
         match field {
-          "name" => <span class="verse name">{meter.name}</span>
+          "name" => <span class="name">
+            <span class="verse">{meter.name}</span>
+            <small>{famous_verse(meter) else "Your own pattern"}</small>
+          </span>
           "notation" => <Rhythm places={meter.places}/>
           else => <Actions meter={meter}/>
         }

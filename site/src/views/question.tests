@@ -11,6 +11,7 @@ test "the one deciding syllable is asked about, and the answer names the meter" 
   expect tab.texts(css(".asked .verse")) == ["au", "r", "aur"]
   tab.click("In one beat: long")
   expect headline(tab) == "It scans in Mutaqārib musamman mahzūf"
+  expect tab.has_text(css(".headline"), "It’s the meter of Mir’s “faqīrāna ā-e sadā kar chale”.")
   expect tab.count(css(".answer")) == 0
 }
 
