@@ -105,6 +105,12 @@ pub fn answer(syllable: Size, length: Length?) {
   change_poem((edit it, index) => it.answer(index, syllable, length))
 }
 
+pub fn forget_answers() {
+  change_poem((edit it, index) => {
+    for given in copy it.verses[index].line.answers { it.answer(index, given.at, none) }
+  })
+}
+
 // Goes on to the next line that isn't accepted, or else to a new one.
 pub fn accept() {
   change_poem((edit it, index) => {

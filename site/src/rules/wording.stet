@@ -77,3 +77,11 @@ pub fn conditions(line: Line, placings: [Placing]) -> List<Remark> {
 
   relied_on.map((topic, syllables) => Remark { topic, text: syllables.join(", ") })
 }
+
+// What she has said about the line so far, in the line's order.
+pub fn answers_given(line: Line) -> Text {
+  said = line.answers.sorted_by(answer => answer.at).map(answer => {
+    "{named(line, answer.at)} {manner(line.syllables[answer.at], answer.length).lower_ascii()}"
+  })
+  said.join(", ")
+}

@@ -8,3 +8,6 @@ textarea {
   line-height: 1.35;
   resize: none;
 }
+
+.given { margin: 0; color: var(--muted-foreground); overflow-wrap: anywhere }
+footer { padding-top: 1rem; border-top: 1px solid var(--rule) }

@@ -2,6 +2,7 @@
 import icons { Icon }
 import ../rules/drafting { Draft, draft_of, rhythm_of }
 import ../rules/verdict { Comparison }
+import ../rules/wording { answers_given }
 import ../state
 import ./editor
 import ./findings { Findings }
@@ -25,6 +26,12 @@ pub view Desk() {
       on.keydown.enter.prevent={go_on()}
     ></textarea>
     <Findings line={state.verse.line} verdict={state.verdict}/>
+    if not state.verse.line.answers.is_empty() {
+      <p class="given">
+        <span>"You say {answers_given(state.verse.line)}."</span>" "
+        <button class="link" on.click={state.forget_answers()}>"Forget my answers"</button>
+      </p>
+    }
     <footer class="row">
       <Acceptance/>
       <button

@@ -62,3 +62,15 @@ test "an answer can be changed or taken back on its tile" {
   tab.click("Whichever the meter needs")
   expect headline(tab) == "How do you say “aur”?"
 }
+
+test "her answers are shown, and can be forgotten without reopening the line" {
+  tab = open_tab("/")
+  tab.click("In full: long + short")
+  tab.click("se short")
+  tab.click("I say it clipped (short)")
+  tab.click("Accept this line")
+  tab.click("Line 1")
+  expect tab.is_visible("You say “se” clipped, “aur” in full.")
+  tab.click("Forget my answers")
+  expect headline(tab) == "How do you say “aur”?" and standings(tab)[0] == "Accepted"
+}
