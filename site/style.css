@@ -20,6 +20,15 @@
   --red-wash: light-dark(#fce7e2, #402229);
   --long: light-dark(#303a7a, #5260b8);
   --short: light-dark(#e4e6f6, #30345a);
+
+  /* The look's own surfaces are put on the same paper. */
+  --background: light-dark(#fffcf4, #1e2039);
+  --card: light-dark(#fffcf4, #1e2039);
+  --popover: light-dark(#fffcf4, #262947);
+  --secondary: light-dark(#ebdfc6, #363a63);
+  --muted: light-dark(#f4ecdc, #282b49);
+  --accent: light-dark(#ebdfc6, #363a63);
+  --border: light-dark(#e0d3b8, #3a3c5e);
 }
 
 html, body { background: var(--ground) }

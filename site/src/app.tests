@@ -1,4 +1,4 @@
-import test_tabs { css, open_tab }
+import test_tabs { css, open_blank_tab, open_tab }
 import ./helpers { headline, standings }
 
 with test_tabs
@@ -24,4 +24,30 @@ test "what can't be scanned gets a helpful sentence" {
   tab.type("Your line", "")
   tab.paste("Your line", " dil".repeat(61))
   expect headline(tab) == "That’s more than one line"
+}
+
+test "every section fits a phone, even with the longest meter" {
+  tab = open_tab("/")
+  tab.resize(360, 740)
+  tab.type("Your line", "")
+  tab.paste("Your line", "vo jo ham meN tum meN qaraar thaa tumheN yaad ho ki na yaad ho")
+  tab.click("Accept this line")
+  tab.click("Line 1")
+  for section in ["Check", "Recite", "Meters", "How to type"] {
+    tab.click(section)
+    expect not tab.overflows_horizontally(css("html"))
+  }
+}
+
+test "on a touch screen, choosing a line shows it without raising the keyboard" {
+  tab = open_blank_tab()
+  tab.add_touch_screen()
+  tab.visit("/")
+  tab.tap("Line 3")
+  expect headline(tab) == "It scans in Mutaqārib musamman sālim" and not tab.is_focused("Your line")
+}
+
+test "no run of clicks and keys breaks the page" {
+  set_time_limit(120s)
+  open_tab("/").run_random_steps(150)
 }

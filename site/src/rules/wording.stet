@@ -83,5 +83,6 @@ pub fn answers_given(line: Line) -> Text {
   said = line.answers.sorted_by(answer => answer.at).map(answer => {
     "{named(line, answer.at)} {manner(line.syllables[answer.at], answer.length).lower_ascii()}"
   })
+
   said.join(", ")
 }

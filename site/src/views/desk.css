@@ -11,3 +11,4 @@ textarea {
 
 .given { margin: 0; color: var(--muted-foreground); overflow-wrap: anywhere }
 footer { padding-top: 1rem; border-top: 1px solid var(--rule) }
+textarea::placeholder { font-style: italic }

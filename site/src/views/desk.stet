@@ -6,6 +6,8 @@ import ../rules/wording { answers_given }
 import ../state
 import ./editor
 import ./findings { Findings }
+import ./focus { return_to_line }
+import ./legend { Legend }
 
 pub view Desk() {
   <section class="panel desk" aria-label="The chosen line">
@@ -17,7 +19,7 @@ pub view Desk() {
       class="verse"
       rows="1"
       aria-label="Your line"
-      placeholder="dil-e naa-daaN tu-jhe hu-aa kyaa hai"
+      placeholder="Type a line, or paste a whole poem"
       spellcheck="false"
       autocapitalize="none"
       autocomplete="off"
@@ -26,6 +28,7 @@ pub view Desk() {
       on.keydown.enter.prevent={go_on()}
     ></textarea>
     <Findings line={state.verse.line} verdict={state.verdict}/>
+    if state.verdict is :scans(..) | :stumbles(..) | :unlisted { <Legend/> }
     if not state.verse.line.answers.is_empty() {
       <p class="given">
         <span>"You say {answers_given(state.verse.line)}."</span>" "
@@ -68,7 +71,7 @@ fn go_on() {
 
 fn accept() {
   state.accept()
-  Window.focus("line")
+  return_to_line()
 }
 
 fn list_rhythm(nearest: read Comparison?) {

@@ -1,4 +1,5 @@
-h2 { margin: 0 }
+.editor { width: 38rem; max-width: calc(100vw - 2rem) }
+h2 { margin: 0; font-size: 1.4rem }
 .notation, code { font-family: ui-monospace, "DejaVu Sans Mono", monospace; font-variant-ligatures: none }
 .keys { display: flex; flex-wrap: wrap; gap: 0.35rem }
 .keys code { font-weight: 700 }

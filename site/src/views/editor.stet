@@ -36,7 +36,7 @@ view Form(first: Draft, on.close) {
 
   title = if first.replaces is none { "Add a meter" } else { "Edit a meter" }
 
-  <dialog.AlertDialog aria-label={title} on.close={on.close()}>
+  <dialog.AlertDialog class="editor" aria-label={title} on.close={on.close()}>
     <form on.submit={save()}>
       <h2>{title}</h2>
       <label>"Name" <input autofocus value={edit @draft.name}/></label>

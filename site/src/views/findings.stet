@@ -14,7 +14,7 @@ import ./taqtee { Taqtee }
 pub view Findings(line: Line, verdict: Verdict) {
   match verdict {
     :blank => <Headline status={:blank} title="Type a line in Roman letters">
-      "Put a hyphen between syllables, double the long vowels, and write N for a nasal: ha-zaa-roN khvaa-hi-sheN ai-sii."
+      "Put a hyphen between syllables, double the long vowels, and write N for a nasal. For example: dil-e naa-daaN tu-jhe hu-aa kyaa hai. Enter accepts a line that scans."
     </Headline>
     :unreadable(at) => <Headline
       status={:unreadable}
@@ -79,7 +79,11 @@ view Stumbles(line: Line, against: Comparison, elsewhere: [Meter]) {
   >
     "Your accepted lines are in {against.meter.name}. "
     if not is_short { "Repairing what’s marked would bring it into step. " }
-    if elsewhere.first() is some(other) { "By itself, the line would fit {other.name}." }
+    if elsewhere.first() is some(other) {
+      "By itself, the line would fit {other.name}."
+    } else if not is_short {
+      "By itself, it may be in a meter that the list lacks."
+    }
   </Headline>
   <Taqtee line={line} feet={chart(line, against.meter.places, against.alignment.steps)}/>
   <Remarks remarks={remarks}/>

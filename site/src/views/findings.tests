@@ -38,6 +38,7 @@ test "a syllable too many, one too few and an unfinished line are each told apar
   tab = open_in_khafif()
   tab.type("Your line", "āḳhir is dard kī davā ab kyā hai")
   expect remarks(tab) == ["Foot 3 “hai” is one syllable more than the pattern has room for."]
+  expect tab.has_text(css(".headline"), "By itself, it may be in a meter that the list lacks.")
   tab.type("Your line", "āḳhir is dil kī davā kyā hai")
   expect remarks(tab) == ["Foot 2 The pattern has another long syllable before “da” in “davā”."]
   tab.type("Your line", "āḳhir is dard kī")

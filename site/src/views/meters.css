@@ -8,3 +8,4 @@ h2 { font-size: 1.4rem }
 .allowance { display: grid; grid-template-columns: auto minmax(0, 1fr); align-items: start; gap: 0.75rem }
 .allowance span { display: grid }
 .allowance small { font-weight: 400; color: var(--muted-foreground) }
+.pattern { font-size: 0.8rem }

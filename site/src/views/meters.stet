@@ -60,7 +60,7 @@ view MeterTable() {
             <span class="verse">{meter.name}</span>
             <small>{famous_verse(meter) else "Your own pattern"}</small>
           </span>
-          "notation" => <Rhythm places={meter.places}/>
+          "notation" => <span class="pattern"><Rhythm places={meter.places}/></span>
           else => <Actions meter={meter}/>
         }
       }

@@ -4,6 +4,7 @@ import ../rules/interview { Question }
 import ../rules/line { Line }
 import ../rules/wording { manner }
 import ../state
+import ./focus { return_to_line }
 import ./marks { Marks }
 
 pub view Answers(line: Line, question: Question) {
@@ -18,7 +19,7 @@ pub view Answers(line: Line, question: Question) {
         aria-describedby="leaves-{index}"
         on.click={
           state.answer(question.at, option.length)
-          Window.focus("line")
+          return_to_line()
         }
       >
         <span class="sample">

@@ -1,6 +1,7 @@
 // The whole poem, in couplets, with the meter that it carries.
 import icons { Icon }
 import ../state
+import ./focus { return_to_line }
 import ./marks { Rhythm }
 import ./status { StatusIcon, status_of }
 
@@ -48,7 +49,7 @@ view Row(index: Size) {
 
 fn choose(index: Size) {
   state.choose(index)
-  Window.focus("line")
+  return_to_line()
 }
 
 fn add_line() {

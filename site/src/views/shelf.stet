@@ -1,5 +1,6 @@
 // Starts, opens and deletes poems.
 import icons { Icon }
+import unicode
 import widgets/menus
 import widgets/toasts
 import ../rules/examples
@@ -9,7 +10,7 @@ import ../state
 pub view Shelf(on.open) {
   <div class="row">
     <button
-      class="primary"
+      class.primary={not state.saved_poem.note.is_empty()}
       on.click={
         on.open()
         start_poem()
@@ -27,7 +28,7 @@ pub view Shelf(on.open) {
             on.open()
           }
         >
-          {poem.heading()}
+          {unicode.truncate(poem.heading(), 36)}
         </menus.RadioItem>
       }
       <hr/>

@@ -1,3 +1,5 @@
+.stage { display: flex; flex-wrap: wrap; align-items: center; justify-content: space-between; gap: 0.5rem 1rem }
+
 .taqtee {
   --fault: var(--red);
   --fault-wash: var(--red-wash);

@@ -14,24 +14,26 @@ import ./marks { Marks }
 pub view Taqtee(line: Line, feet: [Foot], asked: Size? = none, is_comparison: Bool = false) {
   var lit: (Size, Size)? = none
 
-  <ol class="taqtee" class.comparison={is_comparison} aria-label="The line in feet">
-    for index, foot in feet key index {
-      <li class="foot" class.before-pause={foot.is_before_pause}>
-        <span class="foot-name">{foot.name}</span>
-        <div class="beats">
-          for at, tile in foot.tiles key at {
-            <Beat
-              line={line}
-              tile={tile}
-              is_asked={asked is not none and tile.syllable == asked}
-              is_lit={@lit == (index, at)}
-            />
-          }
-        </div>
-      </li>
-    }
-  </ol>
-  <Drum feet={feet} lit={edit @lit}/>
+  <div class="stage">
+    <ol class="taqtee" class.comparison={is_comparison} aria-label="The line in feet">
+      for index, foot in feet key index {
+        <li class="foot" class.before-pause={foot.is_before_pause}>
+          <span class="foot-name">{foot.name}</span>
+          <div class="beats">
+            for at, tile in foot.tiles key at {
+              <Beat
+                line={line}
+                tile={tile}
+                is_asked={asked is not none and tile.syllable == asked}
+                is_lit={@lit == (index, at)}
+              />
+            }
+          </div>
+        </li>
+      }
+    </ol>
+    <Drum feet={feet} lit={edit @lit}/>
+  </div>
 }
 
 view Beat(line: Line, tile: Tile, is_asked: Bool, is_lit: Bool) {
