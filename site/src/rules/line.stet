@@ -22,6 +22,9 @@ pub type Line {
 // Answers that the text doesn't leave open are dropped.
 pub fn Line.new(text: Str, answers: [Answer] = []) -> Line {
   claim result.text == text
+  claim if answers.is_empty() {
+    result.sounds == result.syllables.map(syllable => syllable.sound)
+  }
 
   syllables = syllables_of(text)
   kept = answers.filter(answer => is_open_to(answer, syllables))

@@ -52,6 +52,9 @@ pub fn Notebook.set_prosody(edit self, prosody: Prosody) {
 
 // The open poem, which always has a line to type in.
 pub fn Notebook.poem(self) -> Poem {
+  spec texts = @poems[@open].lines.map(saved => saved.text)
+  claim if not texts.is_empty() { result.verses.map(verse => verse.line.text) == texts }
+
   verses = @poems[@open].lines.map(saved => {
     Verse { line: Line(saved.text, answers: saved.answers), is_accepted: saved.is_accepted }
   })

@@ -34,18 +34,30 @@ pub fn judge(poem: Poem, at: Size) -> Verdict {
     fits_accepted(meter, poem.verses, poem.prosody) and can_scan(sounds, meter.places, allowed, 0)
   }
 
-  claim if result is :scans(matches, question) {
-    (every found in matches {
-      poem.prosody.meters.has(found.meter)
-        and fits_accepted(found.meter, poem.verses, poem.prosody)
-        and accounts_for(found.placings, sounds, found.meter.places, allowed, 0)
-    })
-      and if question is some(asked) {
-        asked.at < sounds.size and decides(sounds, asked.at, Prosody {
-          meters: matches.map(found => found.meter),
-          allowed,
-        })
-      }
+  // The meters that are named are just those, and each has every syllable accounted for.
+  claim if result is :scans(matches, _) {
+    every meter: Meter {
+      meters_of(matches).has(meter)
+        == (poem.meters().has(meter) and can_scan(sounds, meter.places, allowed, 0))
+    }
+  }
+
+  claim if result is :scans(matches, _) {
+    every found in matches {
+      accounts_for(found.placings, sounds, found.meter.places, allowed, 0)
+    }
+  }
+
+  // She's asked about a syllable only if it decides among them, and is asked if any does.
+  claim if result is :scans(matches, some(asked)) {
+    asked.at < sounds.size
+      and decides(sounds, asked.at, Prosody { meters: meters_of(matches), allowed })
+  }
+
+  claim if result is :scans(matches, none) {
+    every syllable in 0..sounds.size {
+      not decides(sounds, syllable, Prosody { meters: meters_of(matches), allowed })
+    }
   }
 
   // She's never told to mend a line for missing the list, or one that she has had accepted.
@@ -61,7 +73,7 @@ pub fn judge(poem: Poem, at: Size) -> Verdict {
   carried = Prosody { meters: poem.meters(), allowed: poem.prosody.allowed }
   matches = matches_of(line.sounds, carried)
   if not matches.is_empty() {
-    left = Prosody { meters: matches.map(found => found.meter), allowed: carried.allowed }
+    left = Prosody { meters: meters_of(matches), allowed: carried.allowed }
     return :scans(matches, next_question(line.sounds, left))
   }
 
@@ -83,9 +95,16 @@ pub fn nearest_meters(sounds: [Sound], prosody: Prosody) -> List<Comparison> {
   compared[..min(compared.size, nearest_shown)]
 }
 
+fn meters_of(matches: [Match]) -> List<Meter> { matches.map(found => found.meter) }
+
 fn matches_of(sounds: [Sound], prosody: Prosody) -> List<Match> {
   claim result.is_empty()
     == every meter in prosody.meters { not can_scan(sounds, meter.places, prosody.allowed, 0) }
+  claim every meter: Meter {
+    meters_of(result).has(meter)
+      == (prosody.meters.has(meter) and can_scan(sounds, meter.places, prosody.allowed, 0))
+  }
+
   claim every found in result {
     prosody.meters.has(found.meter)
       and accounts_for(found.placings, sounds, found.meter.places, prosody.allowed, 0)
