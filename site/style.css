@@ -7,7 +7,7 @@
   --font-size: 0.9375rem;
   --font-heading: "Iowan Old Style", "Palatino Linotype", Palatino, Georgia, "Liberation Serif", serif;
 
-  --ground: light-dark(#f4ecdc, #14152a);
+  --ground: light-dark(#f7f1e4, #14152a);
   --paper: light-dark(#fffcf4, #1e2039);
   --rule: light-dark(#e0d3b8, #3a3c5e);
   --night: light-dark(#232a5c, #0d0e1f);
@@ -25,9 +25,9 @@
   --background: light-dark(#fffcf4, #1e2039);
   --card: light-dark(#fffcf4, #1e2039);
   --popover: light-dark(#fffcf4, #262947);
-  --secondary: light-dark(#ebdfc6, #363a63);
-  --muted: light-dark(#f4ecdc, #282b49);
-  --accent: light-dark(#ebdfc6, #363a63);
+  --secondary: light-dark(#f0e6d0, #363a63);
+  --muted: light-dark(#f7f1e4, #282b49);
+  --accent: light-dark(#f0e6d0, #363a63);
   --border: light-dark(#e0d3b8, #3a3c5e);
 }
 
