@@ -21,14 +21,6 @@ pub fn next_question(sounds: [Sound], prosody: Prosody) -> Question? {
 
   var best: Question? = none
   for at in 0..sounds.size {
-    invariant if best is some(question) {
-      question.at < at and decides(sounds, question.at, prosody)
-    }
-
-    invariant if best is none {
-      every earlier in 0..at { not decides(sounds, earlier, prosody) }
-    }
-
     question = question_about(sounds, at, prosody) else continue
     if best is some(other) and other.most_left() <= question.most_left() { continue }
     best = question

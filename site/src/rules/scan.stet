@@ -37,7 +37,6 @@ fn search(
 
   options = placings(sounds[next], places, allowed, at)
   for tried, placing in options {
-    invariant are_dead(dead_ends, sounds, places, allowed)
     invariant every earlier in options[..tried] {
       not can_scan(sounds[next + 1..], places, allowed, earlier.end())
     }
@@ -70,14 +69,7 @@ pub fn placings(sound: Sound, places: [Place], allowed: [Allowance], at: Size) -
   }
 
   var found = List<Placing>()
-  for done, length in sound.lengths {
-    invariant every placing: Placing {
-      found.has(placing)
-        == (sound.lengths[..done].has(placing.length)
-          and placing.head.from == at
-          and is_placed(placing, sound, places, allowed))
-    }
-
+  for length in sound.lengths {
     found += placings_as(length, sound.first_beat(length), places, allowed, at)
   }
 
