@@ -16,6 +16,7 @@ h1 { margin: 0; font-size: clamp(1.6rem, 4vw, 2.2rem); font-weight: 500; letter-
 main { box-sizing: content-box; padding: 1rem 1rem 3rem }
 
 .toolbar { display: flex; flex-wrap: wrap; align-items: center; gap: 0.75rem; margin-bottom: 1rem }
+.toolbar .end :global(button:not(.ghost, .primary, [role^="menuitem"])) { background: var(--paper); box-shadow: inset 0 0 0 1px var(--rule) }
 .toolbar .end { margin-inline-start: auto }
 
 @media print {
