@@ -25,9 +25,9 @@
   --background: light-dark(#fffcf4, #1e2039);
   --card: light-dark(#fffcf4, #1e2039);
   --popover: light-dark(#fffcf4, #262947);
-  --secondary: light-dark(#f2e9d6, #363a63);
+  --secondary: light-dark(#f2e9d6, #32365c);
   --muted: light-dark(#f7f1e4, #282b49);
-  --accent: light-dark(#f2e9d6, #363a63);
+  --accent: light-dark(#f2e9d6, #32365c);
   --border: light-dark(#e0d3b8, #3a3c5e);
 }
 
