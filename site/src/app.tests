@@ -1,4 +1,4 @@
-import test_tabs { css, open_blank_tab, open_tab }
+import test_tabs { BrowserTab, css, open_blank_tab, open_tab }
 import ./helpers { headline, standings }
 
 with test_tabs
@@ -50,4 +50,29 @@ test "on a touch screen, choosing a line shows it without raising the keyboard" 
 test "no run of clicks and keys breaks the page" {
   set_time_limit(120s)
   open_tab("/").run_random_steps(150)
+}
+
+// The bars and cups inside some element, as = and -.
+fn drawn_marks(tab: BrowserTab, inside: Str) -> Text {
+  all = tab.count(css("{inside} i"))
+  marks = List.filled_by(
+    all,
+    at => if tab.count(css("{inside} i:nth-child({at + 1}).mark-long")) == 1 { "=" } else { "-" },
+  )
+  marks.join("")
+}
+
+test "the marks that are drawn are those of the line and of its meter" {
+  tab = open_tab("/")
+  tab.type("Your line", "dil-e nādāñ tujhe huā kyā hai")
+  expect tab.texts(css(".beat:has(.mark-short) .verse")) == ["dil", "e", "tu", "hu"]
+  tab.click("Accept this line")
+  feet = [1, 2, 3].map(foot => drawn_marks(tab, ".carried .marks:nth-child({foot})"))
+  expect feet == ["=-==", "-=-=", "--="] and tab.count(css(".carried .free")) == 3
+}
+
+test "the chosen line is placed in its couplet" {
+  tab = open_tab("/")
+  tab.click("Line 3")
+  expect tab.texts(css(".desk .eyebrow")) == ["Couplet 2, first line"]
 }

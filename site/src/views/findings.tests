@@ -30,6 +30,7 @@ test "a stumble is located, and the words are left as they were typed" {
   expect headline(tab) == "It stumbles in 1 place"
   expect remarks(tab) == ["Foot 2 “dā” in “dārū” is long, where the pattern has short."]
   expect tab.texts(css(".misfit .verse")) == ["dā"]
+  expect tab.texts(css(".misfit small")) == ["pattern has short"]
   expect tab.value("Your line") == "āḳhir is dard kī dārū kyā hai"
   expect not tab.is_visible("Accept this line")
 }
