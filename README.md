@@ -29,7 +29,7 @@ The rules are in site/src/rules, which has no vars or views. scansion.stet defin
 | A pattern that's missing from the list is never called wrong. | A line is said to stumble only against a meter that the poem's accepted lines have set, and an accepted line never is. |
 
 **Only tested:**
-- Reading Roman letters as syllables, and deciding which lengths each may have. The proofs take these as given, and assume that the reading ends. It's tested on over fifty well-known lines, which also test the 25 patterns.
+- Reading Roman letters as syllables, and deciding which lengths each may have. The proofs take these as given, and assume that the reading ends. It's tested on over fifty well-known lines, which also test the 25 patterns. The lines and patterns were written from memory, and no Urdu prosodist has reviewed them.
 - Where a repair is needed. On generated lines, mending just what's marked makes the line scan. Several repairs are often equally small, and one is shown.
 - Which question comes first, and the meters that are listed under each answer.
 - Which lines are reopened when a change to the list leaves no meter for them all: those that the best remaining meter doesn't fit.

@@ -25,9 +25,10 @@
   --background: light-dark(#fffcf4, #1e2039);
   --card: light-dark(#fffcf4, #1e2039);
   --popover: light-dark(#fffcf4, #262947);
-  --secondary: light-dark(#f2e9d6, #32365c);
+  --secondary: light-dark(#f2e9d6, #2d3052);
   --muted: light-dark(#f7f1e4, #282b49);
-  --accent: light-dark(#f2e9d6, #32365c);
+  --accent: light-dark(#f2e9d6, #2d3052);
+  --input: light-dark(#857a63, #8589b0);
   --border: light-dark(#e0d3b8, #3a3c5e);
 }
 

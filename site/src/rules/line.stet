@@ -14,10 +14,12 @@ pub type Line {
   // What's scanned is the whole of her text, and an answer can only choose among a syllable's own
   // lengths.
   claim @syllables == syllables_of(@text) and @sounds.size == @syllables.size
-  claim every at in 0..@sounds.size {
-    @sounds[at].is_slight == @syllables[at].sound.is_slight
-      and every length in @sounds[at].lengths { @syllables[at].sound.lengths.has(length) }
-  }
+  claim every at in 0..@sounds.size { is_within(@sounds[at], @syllables[at].sound) }
+
+spec fn is_within(said: Sound, spelled: Sound) -> Bool {
+  said.is_slight == spelled.is_slight
+    and every length in said.lengths { spelled.lengths.has(length) }
+}
 
 // Answers that the text doesn't leave open are dropped.
 pub fn Line.new(text: Str, answers: [Answer] = []) -> Line {
@@ -28,8 +30,15 @@ pub fn Line.new(text: Str, answers: [Answer] = []) -> Line {
 
   syllables = syllables_of(text)
   kept = answers.filter(answer => is_open_to(answer, syllables))
-  sounds = List.filled_by(syllables.size, at => narrowed(syllables[at].sound, answer_in(kept, at)))
-  Line { text, syllables, answers: kept, sounds }
+  Line { text, syllables, answers: kept, sounds: as_answered(syllables, kept) }
+}
+
+fn as_answered(syllables: [Syllable], answers: [Answer]) -> List<Sound> {
+  claim result.size == syllables.size
+  claim every at in 0..result.size { is_within(result[at], syllables[at].sound) }
+  claim if answers.is_empty() { result == syllables.map(syllable => syllable.sound) }
+
+  List.filled_by(syllables.size, at => narrowed(syllables[at].sound, answer_in(answers, at)))
 }
 
 fn is_open_to(answer: Answer, syllables: [Syllable]) -> Bool {
@@ -38,7 +47,8 @@ fn is_open_to(answer: Answer, syllables: [Syllable]) -> Bool {
 }
 
 fn narrowed(sound: Sound, answer: Length?) -> Sound {
-  Sound { ..sound, lengths: sound.lengths.filter(length => answer is none or answer == length) }
+  chosen = answer else return sound
+  Sound { ..sound, lengths: sound.lengths.filter(length => length == chosen) }
 }
 
 fn answer_in(answers: [Answer], at: Int) -> Length? {
