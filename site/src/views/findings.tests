@@ -74,3 +74,43 @@ test "a rhythm that's not in the list is compared, and never called a stumble" {
   tab.click("Mutaqārib musamman sālim")
   expect tab.texts(css(".foot-name")) == ["fa‘ūlun", "fa‘ūlun", "fa‘ūlun", "fa‘ūlun"]
 }
+
+fn open_with(line: Str) -> BrowserTab {
+  tab = open_tab("/")
+  tab.click("Start a poem")
+  tab.paste("Your line", line)
+  tab
+}
+
+test "a future verb leaves two meters open, until she says on its tile that it's clipped" {
+  (line, nasal) = each(
+    ("khaak ho jaaeNge ham tum ko khabar hone tak", "eN"),
+    ("ḳhaak ho jā.eñge ham tum ko ḳhabar hone tak", "eñ"),
+  )
+  tab = open_with(line)
+  expect tab.texts(css(".reading h3"))
+    == ["As Ramal musamman makhbūn mahzūf", "As Munsarih musamman matvī"]
+  expect headline(tab) == "How do you say “ho”?"
+  tab.click("{nasal} short")
+  tab.click("I say it clipped (short)")
+  expect headline(tab) == "It scans in Ramal musamman makhbūn mahzūf"
+  expect tab.value("Your line") == line
+}
+
+test "a future verb is clipped to suit the poem's meter, and the page says so" {
+  tab = open_with("aah ko chaahiye ik 'umr asar hone tak")
+  tab.click("Accept this line")
+  tab.paste("Your line", "khaak ho jaaeNge ham tum ko khabar hone tak")
+  expect headline(tab) == "It scans in Ramal musamman makhbūn mahzūf"
+  expect remarks(tab)[0] == "Clipped “ho”, “eN” in “jaaeNge”, “ge” in “jaaeNge”, “ko”"
+}
+
+test "a future verb is held or clipped with no question, where only one way fits" {
+  held = open_with("kis kis ko bataaeNge judaaii kaa sabab ham")
+  expect headline(held) == "It scans in Hazaj musamman akhrab makfūf"
+  expect held.count(css(".doubtful[aria-label=\"eN long\"]")) == 1
+  clipped = open_with("uNgliyaaN uTTheNgii suukhe hue baaloN kii taraf")
+  expect headline(clipped) == "It scans in Ramal musamman makhbūn mahzūf"
+  expect clipped.texts(css(".foot:nth-child(1) .long .verse")) == ["uNg", "yaaN", "uT"]
+  expect clipped.is_visible("TheN short")
+}
