@@ -1,0 +1,49 @@
+// A word that can be said in two ways is compared with two plain respellings, one for each way.
+// That's done in every style of typing, and every syllable of the line is compared.
+import ./syllable { syllables_of }
+
+type Style { nasal: Text, has_macrons: Bool, divider: Text }
+
+fn any_style() -> Style {
+  Style { nasal: each("N", "ñ", ".n"), has_macrons: each(false, true), divider: each("-", "") }
+}
+
+// The line is given with doubled vowels and N, and with | where a hyphen is up to her.
+fn Style.typed(self, line: Str) -> Text {
+  plain = line.replace("N", @nasal).replace("|", @divider)
+  if @has_macrons {
+    plain.replace("aa", "ā").replace("ii", "ī").replace("uu", "ū")
+  } else {
+    plain
+  }
+}
+
+fn lengths_in(line: Str) -> List<List<Length>> { syllables_of(line).map(it => it.sound.lengths) }
+
+// The lengths that each syllable has in any of these lines, with the fullest first.
+fn lengths_in_any(lines: [Str]) -> List<List<Length>> {
+  readings = lines.map(line => lengths_in(line.replace("|", "-")))
+  fullest_first: List<Length> = [:overlong, :long, :short]
+  List.filled_by(readings[0].size, at => {
+    fullest_first.filter(length => readings.any(reading => reading[at].has(length)))
+  })
+}
+
+test "a future verb's nasal syllable is held or clipped, unless it's the word's first" {
+  style = any_style()
+  stem = each("d", "jaa|", "jaa|y", "uT|Th", "maaN|g", "pa|huN|ch", "sam|jhaa|")
+  (vowel, last) = each(("e", "e"), ("e", "ii"), ("uu", "aa"), ("uu", "ii"), ("e", "i"), ("uu", "a"))
+  after = each("", " gul", " aur")
+
+  // With d for g, it's no longer a future verb.
+  held = "ham {stem}{vowel}N|d{last}{after}"
+  clipped = "ham {stem}iN|d{last}{after}"
+  expect lengths_in(style.typed("ham {stem}{vowel}N|g{last}{after}"))
+    == if stem.has('|') { lengths_in_any([held, clipped]) } else { lengths_in_any([held]) }
+}
+
+test "a long vowel stays long before a nasal that's not in a future ending" {
+  style = any_style()
+  word = each("ba|heN|gaa", "ba|huuN|ge", "ba|haaN|ge", "ba|heN|ke", "ba|heN|ger", "ba|heN|ge|raa")
+  expect lengths_in(style.typed(word))[1] == [:long]
+}
