@@ -9,6 +9,7 @@ pub table Doubt | reason: Str {
   link          | "An e or o that stands alone can be held or clipped."
   grafting      | "Its last consonant can stay, or run on into the vowel that follows."
   soft_vowel    | "This vowel is often lightened in verse."
+  future        | "In a future ending such as -eNge or -uuNgaa, this syllable can be held or clipped."
 }
 
 pub data Weighed { lengths: List<Length>, doubt: Doubt? = none }
@@ -27,6 +28,9 @@ const short_words: List<Text> = ["ba", "kih", "na", "nah", "zi"]
 const soft_starts: List<Text> = [
   "koi", "koii", "mera", "meraa", "mere", "meri", "merii", "tera", "teraa", "tere", "teri", "terii",
 ]
+
+// A word's last vowel is often typed single, as in karuuNga.
+const future_endings: List<Text> = ["eNge", "eNgi", "eNgii", "uuNga", "uuNgaa", "uuNgi", "uuNgii"]
 
 // The izaafat of dil-e, or the o that means "and". The o that begins o-jhal is neither.
 pub fn Setting.is_link(self) -> Bool {
@@ -51,6 +55,18 @@ pub fn Setting.has_long_vowel(self, next: read Setting?) -> Bool {
   vowel.sound == "o" and (@ends_word or next is some(after) and after.is_link())
 }
 
+// The eN of jaaeNge, but not the deN of deNge, which is the whole of the verb's stem.
+fn Setting.starts_future_ending(self, next: read Setting?) -> Bool {
+  last = next else return false
+  if @starts_word or @ends_word or not last.ends_word { return false }
+  future_endings.any(ending => spelling(@part + last.part).ends_with(ending))
+}
+
+// Prosodists count a syllable's letters as Urdu script writes them, where a long vowel adds one.
+fn Setting.letters(self, next: read Setting?) -> Int {
+  @closing_consonants() + if @has_long_vowel(next) { 2 } else { 1 }
+}
+
 // A syllable that can't be read has no lengths at all, so no line that holds it can scan.
 pub fn weigh(setting: Setting, next: read Setting?) -> Weighed {
   if setting.part.any(letter => letter.kind == :foreign) { return Weighed { lengths: [] } }
@@ -64,11 +80,30 @@ pub fn weigh(setting: Setting, next: read Setting?) -> Weighed {
     return known
   }
 
-  if setting.closing_consonants() > 0 {
-    weigh_closed(setting, next)
+  letters = setting.letters(next)
+  plain = if setting.closing_consonants() > 0 {
+    weigh_letters(letters, next)
   } else {
     weigh_open(setting, next)
   }
+
+  // Some syllables can also be said with a letter fewer.
+  if setting.starts_future_ending(next) {
+    return plain.widened(weigh_letters(letters - 1, next), :future)
+  }
+
+  plain
+}
+
+// Opens the lengths of a second reading too, with the fullest first.
+fn Weighed.widened(self, second: Weighed, doubt: Doubt) -> Weighed {
+  claim every length: Length {
+    result.lengths.has(length) == (@lengths.has(length) or second.lengths.has(length))
+  }
+
+  fullest_first: List<Length> = [:overlong, :long, :short]
+  lengths = fullest_first.filter(length => @lengths.has(length) or second.lengths.has(length))
+  if lengths == @lengths { self } else { Weighed { lengths, doubt } }
 }
 
 fn weigh_whole_word(setting: Setting) -> Weighed? {
@@ -89,8 +124,8 @@ fn with_long_vowel(setting: Setting) -> Text {
     .join("")
 }
 
-fn weigh_closed(setting: Setting, next: read Setting?) -> Weighed {
-  letters = setting.closing_consonants() + if setting.has_long_vowel(next) { 2 } else { 1 }
+// The last of the letters moves over to a link, and may run on into any other vowel that follows.
+fn weigh_letters(letters: Int, next: read Setting?) -> Weighed {
   (whole, grafted) = (length_of(letters), length_of(letters - 1))
   after = next else return firm(whole)
   if after.is_link() { return firm(grafted) }
@@ -115,7 +150,6 @@ fn weigh_open(setting: Setting, next: read Setting?) -> Weighed {
   if is_soft { either(:soft_vowel) } else { firm(:long) }
 }
 
-// Prosodists count a syllable's letters as Urdu script writes them, where a long vowel adds one.
 table length_of(letters: Int) -> Length {
   1    => :short
   2    => :long

@@ -42,6 +42,8 @@ test "a future verb's nasal syllable is held or clipped, unless it's the word's 
     == if stem.has('|') { lengths_in_any([held, clipped]) } else { lengths_in_any([held]) }
 }
 
+expect lengths_in(each("jaa-eNg-e", "jaa-e-ñge")) == lengths_in("jaaeNge")
+
 test "a long vowel stays long before a nasal that's not in a future ending" {
   style = any_style()
   word = each("ba|heN|gaa", "ba|huuN|ge", "ba|haaN|ge", "ba|heN|ke", "ba|heN|ger", "ba|heN|ge|raa")

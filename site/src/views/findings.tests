@@ -102,7 +102,7 @@ test "a future verb is clipped to suit the poem's meter, and the page says so" {
   tab.click("Accept this line")
   tab.paste("Your line", "khaak ho jaaeNge ham tum ko khabar hone tak")
   expect headline(tab) == "It scans in Ramal musamman makhbūn mahzūf"
-  expect remarks(tab)[0] == "Clipped “ho”, “eN” in “jaaeNge”, “ge” in “jaaeNge”, “ko”"
+  expect remarks(tab)[0] == "Clipped “eN” in “jaaeNge”, “ge” in “jaaeNge”, “ko”"
 }
 
 test "a future verb is held or clipped with no question, where only one way fits" {

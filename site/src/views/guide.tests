@@ -14,6 +14,8 @@ test "the guide's samples are read as its words say" with test_tabs {
     "e: long or short",
     "she'r: long + short",
     "khir: long or short",
+    "eN: long or short",
+    "deN: long",
   ] {
     expect tab.count(css(".syllable[aria-label=\"{reading}\"]")) == 1
   }
