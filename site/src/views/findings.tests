@@ -114,3 +114,18 @@ test "a future verb is held or clipped with no question, where only one way fits
   expect clipped.texts(css(".foot:nth-child(1) .long .verse")) == ["uNg", "yaaN", "uT"]
   expect clipped.is_visible("TheN short")
 }
+
+test "a nasal before g is said as a full n where the meter needs it" {
+  tab = open_with("guloñ meñ rañg bhare bād-e-nau-bahār chale")
+  expect headline(tab) == "It scans in Mujtas musamman makhbūn mahzūf"
+  expect tab.is_visible("rañ long") and tab.is_visible("g short")
+  tab.type("Your line", "")
+  tab.paste("Your line", "phir ye haNgaama ai khudaa kyaa hai")
+  expect headline(tab) == "It scans in Khafīf musaddas makhbūn"
+  expect tab.count(css(".doubtful[aria-label=\"haN long\"]")) == 1
+}
+
+test "a line that needs a nasal said only through the nose says so" {
+  tab = open_with("uNgliyaaN uTTheNgii suukhe hue baaloN kii taraf")
+  expect remarks(tab)[0] == "In one beat “uNg” in “uNgliyaaN”"
+}
