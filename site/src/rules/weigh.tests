@@ -49,3 +49,23 @@ test "a long vowel stays long before a nasal that's not in a future ending" {
   word = each("ba|heN|gaa", "ba|huuN|ge", "ba|haaN|ge", "ba|heN|ke", "ba|heN|ger", "ba|heN|ge|raa")
   expect lengths_in(style.typed(word))[1] == [:long]
 }
+
+test "a nasal between a short vowel and g or k has the lengths of a full n, and of no n" {
+  style = any_style()
+  (start, stop) = (each("ra", "u", "aa|hi"), each("g", "gh", "k", "kh"))
+  rest = each("{stop}", "{stop} gul", "{stop} aur", "{stop}-e gul", "{stop}|lii", "|{stop}aa|ma")
+  expect lengths_in(style.typed("ham {start}N{rest}"))
+    == lengths_in_any(["ham {start}n{rest}", "ham {start}{rest}"])
+}
+
+test "any other nasal adds no length" {
+  style = any_style()
+  line = each("haN|sii", "muNh", "baNd aur", "paN|qaa", "maaNg", "aaN|khaa", "baiN|gan", "haN gul")
+  expect lengths_in(style.typed(line)) == lengths_in_any([line.replace("N", "")])
+}
+
+test "the short part of a full n's syllable is the g or k" {
+  line = any_style().typed(each("raNg", "paNkh", "uNg|lii"))
+  first = syllables_of(line)[0]
+  expect first.text[first.tail_at..] is "g" | "kh"
+}
