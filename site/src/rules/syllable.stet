@@ -1,7 +1,7 @@
 // Turns a typed line into syllables that can be scanned.
 import ./divide { spelling, words_of }
-import ./sound { Length, Sound }
-import ./weigh { Doubt, Setting, weigh }
+import ./sound { Sound }
+import ./weigh { Doubt, Setting, weigh, weigh_plainly }
 
 // `text` is the poet's own, from the offset `from` in her line. If the syllable is read as
 // overlong, its short part begins at `tail_at` in that text.
@@ -46,10 +46,11 @@ fn settings_of(line: Str) -> List<Setting> {
   })
 }
 
-// The long part takes one consonant after a short vowel, as in dar|d, and none in yaa|r.
+// The long part takes one consonant after a short vowel, as in dar|d, and none in yaa|r or raN|g.
 fn tail_start(setting: Setting, next: read Setting?) -> Size? {
   closing = setting.part[try setting.vowel_at()..].filter(letter => letter.kind == :consonant)
-  closing.get(if setting.has_long_vowel(next) { 0 } else { 1 })?.from
+  is_long_already = setting.has_long_vowel(next) or setting.may_have_full_n(next)
+  closing.get(if is_long_already { 0 } else { 1 })?.from
 }
 
 // The e of jaa-e, and the r of yaa-r, trail off a long syllable just as the r of yaar does.
@@ -57,7 +58,14 @@ fn is_slight(settings: [Setting], at: Size) -> Bool {
   setting = settings[at]
   if setting.starts_word or not setting.ends_word { return false }
   before = settings[at - 1]
-  if setting.vowel_at() is none { return weigh(before, setting).lengths.first() == Length.long }
+  if setting.vowel_at() is none {
+    // A slight sound can't be drawn out to end a line. So there, the second reading of raN-g
+    // doesn't make its g slight, which would take an ending away from the plain reading.
+    is_last = at == settings.size - 1
+    weighed = if is_last { weigh_plainly(before, setting) } else { weigh(before, setting) }
+    return weighed.lengths.has(:long)
+  }
+
   spelling(setting.part) is "e" | "ye" | "o"
     and before.closing_consonants() == 0
     and before.has_long_vowel(setting)

@@ -10,6 +10,8 @@ pub table Doubt | reason: Str {
   grafting      | "Its last consonant can stay, or run on into the vowel that follows."
   soft_vowel    | "This vowel is often lightened in verse."
   future        | "In a future ending such as -eNge or -uuNgaa, this syllable can be held or clipped."
+  nasal         | "Before g or k, a nasal can be said as a full n, or only through the nose."
+  grafted_nasal | "Its nasal can be a full n or only through the nose, and its last consonant can stay or run on into the vowel that follows."
 }
 
 pub data Weighed { lengths: List<Length>, doubt: Doubt? = none }
@@ -59,7 +61,17 @@ pub fn Setting.has_long_vowel(self, next: read Setting?) -> Bool {
 fn Setting.starts_future_ending(self, next: read Setting?) -> Bool {
   last = next else return false
   if @starts_word or @ends_word or not last.ends_word { return false }
-  future_endings.any(ending => spelling(@part + last.part).ends_with(ending))
+  spelled = spelling(@part) + spelling(last.part)
+  future_endings.any(ending => spelled.ends_with(ending))
+}
+
+// The nasal of raNg or haNgaama, which has a short vowel before it and a g or k after it.
+pub fn Setting.may_have_full_n(self, next: read Setting?) -> Bool {
+  at = @vowel_at() else return false
+  letters = if not @ends_word and next is some(after) { @part + after.part } else { @part }
+  letters[at].kind == :short_vowel
+    and letters.get(at + 1)?.kind == :nasal
+    and letters.get(at + 2)?.sound is some("g" | "gh" | "k" | "kh")
 }
 
 // Prosodists count a syllable's letters as Urdu script writes them, where a long vowel adds one.
@@ -67,27 +79,20 @@ fn Setting.letters(self, next: read Setting?) -> Int {
   @closing_consonants() + if @has_long_vowel(next) { 2 } else { 1 }
 }
 
-// A syllable that can't be read has no lengths at all, so no line that holds it can scan.
+// Some syllables have a second reading, with a letter more or a letter fewer than the plain one.
 pub fn weigh(setting: Setting, next: read Setting?) -> Weighed {
-  if setting.part.any(letter => letter.kind == :foreign) { return Weighed { lengths: [] } }
-  if setting.vowel_at() is none {
-    is_one_consonant = setting.part.size == 1 and setting.part[0].kind == :consonant
-    return Weighed { lengths: if is_one_consonant { [:short] } else { [] } }
-  }
+  // A second reading never takes a length away.
+  claim every length in weigh_plainly(setting, next).lengths { result.lengths.has(length) }
 
-  if setting.is_link() { return either(:link) }
-  if setting.starts_word and setting.ends_word and weigh_whole_word(setting) is some(known) {
-    return known
-  }
+  plain = weigh_plainly(setting, next)
+  if plain.lengths.is_empty() { return plain }
 
   letters = setting.letters(next)
-  plain = if setting.closing_consonants() > 0 {
-    weigh_letters(letters, next)
-  } else {
-    weigh_open(setting, next)
+  if setting.may_have_full_n(next) {
+    doubt: Doubt = if plain.doubt == :grafting { :grafted_nasal } else { :nasal }
+    return plain.widened(weigh_letters(letters + 1, next), doubt)
   }
 
-  // Some syllables can also be said with a letter fewer.
   if setting.starts_future_ending(next) {
     return plain.widened(weigh_letters(letters - 1, next), :future)
   }
@@ -104,6 +109,26 @@ fn Weighed.widened(self, second: Weighed, doubt: Doubt) -> Weighed {
   fullest_first: List<Length> = [:overlong, :long, :short]
   lengths = fullest_first.filter(length => @lengths.has(length) or second.lengths.has(length))
   if lengths == @lengths { self } else { Weighed { lengths, doubt } }
+}
+
+// A syllable that can't be read has no lengths at all, so no line that holds it can scan.
+pub fn weigh_plainly(setting: Setting, next: read Setting?) -> Weighed {
+  if setting.part.any(letter => letter.kind == :foreign) { return Weighed { lengths: [] } }
+  if setting.vowel_at() is none {
+    is_one_consonant = setting.part.size == 1 and setting.part[0].kind == :consonant
+    return Weighed { lengths: if is_one_consonant { [:short] } else { [] } }
+  }
+
+  if setting.is_link() { return either(:link) }
+  if setting.starts_word and setting.ends_word and weigh_whole_word(setting) is some(known) {
+    return known
+  }
+
+  if setting.closing_consonants() > 0 {
+    weigh_letters(setting.letters(next), next)
+  } else {
+    weigh_open(setting, next)
+  }
 }
 
 fn weigh_whole_word(setting: Setting) -> Weighed? {

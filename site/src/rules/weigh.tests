@@ -1,5 +1,7 @@
 // A word that can be said in two ways is compared with two plain respellings, one for each way.
 // That's done in every style of typing, and every syllable of the line is compared.
+import ./helpers { prosody_of }
+import ./line { Line }
 import ./syllable { syllables_of }
 
 type Style { nasal: Text, has_macrons: Bool, divider: Text }
@@ -69,3 +71,14 @@ test "the short part of a full n's syllable is the g or k" {
   first = syllables_of(line)[0]
   expect first.text[first.tail_at..] is "g" | "kh"
 }
+
+test "a line scans with a nasal before g wherever it scans without it, even if g stands alone" {
+  line =
+    each("raN-g", "raN-g dil", "raN-g ab", "siNg-h", "siNg-h dil", "raNg", "raNg ab", "raN-gii")
+  prosody = prosody_of([each("=", "- =", "- -", "- - =", "- // =", "- - // =", "= =")])
+  without = prosody.fitting(Line(line.replace("N", "")).sounds)
+  expect without.all(meter => prosody.fitting(Line(line).sounds).has(meter))
+}
+
+expect prosody_of(["= // ="]).fitting(Line("raN-g dil").sounds).size == 1
+expect lengths_in("دaNg") == [[]]

@@ -9,3 +9,10 @@ test "each way of saying a doubtful syllable has its own words" {
 
   expect manners == ["Held or Clipped", "In full or In one beat", "Kept apart or Run on"]
 }
+
+test "a nasal before g has words for each of its readings, and a reason that covers them" {
+  syllables = Line("raNg gul raNg-e raNg ab").syllables.filter(it => it.text == "raNg")
+  expect syllables.map(it => it.sound.lengths.map(length => manner(it, length)).join(" or "))
+    == ["In full or In one beat", "Held or Clipped", "In full or In one beat or Clipped"]
+  expect syllables.filter_map(it => it.doubt?.name) == ["nasal", "nasal", "grafted_nasal"]
+}

@@ -6,7 +6,8 @@ import ./marks { Marks }
 table Tip  | title: Str                     | sample: Str               | detail: Str {
   lengths  | "Short and long"               | "qa-lam ki-taab"          | "A syllable that ends in a short a, i or u is short. A long vowel or a closing consonant makes it long, and both together make a long and a short."
   vowels   | "Double the long vowels"       | "baa-dal dii-pak suu-raj" | "Write aa, ii and uu, or ā, ī and ū. The vowels e, o, ai and au are long already. A single a is read as short, so yar isn’t yaar."
-  nasals   | "Mark a nasal with N"          | "jaaN jaan"               | "Write N, ñ or .n for a vowel that’s said through the nose. A full n adds length, but a nasal doesn’t."
+  nasals   | "Mark a nasal with N"          | "jaaN jaan"               | "Write N, ñ or .n for a vowel that’s said through the nose. A full n adds length, but most nasals don’t."
+  full_n   | "A nasal before g or k"        | "raNg haN-gaa-ma"         | "After a short vowel, and before g, gh, k or kh in the same word, a nasal can be a full n or only through the nose. So raNg and uNglii each have two readings."
   hyphens  | "Divide with hyphens"          | "si-rhaa-ne mazhab"       | "Your hyphens always count. Leave them out, and the page divides the word itself. Check its tiles, and add a hyphen if it has misheard."
   links    | "Hang the izaafat on a hyphen" | "dil-e naa-daaN"          | "The consonant before a linking e or o moves over to it, so dil-e is said di-le. The link itself can be long or short."
   ain      | "Write ain as an apostrophe"   | "ma'-luum she'r"          | "It counts as a consonant. Pairs such as kh, sh and bh count as one."

@@ -16,6 +16,8 @@ test "the guide's samples are read as its words say" with test_tabs {
     "khir: long or short",
     "eN: long or short",
     "deN: long",
+    "raNg: long + short or long",
+    "haN: long or short",
   ] {
     expect tab.count(css(".syllable[aria-label=\"{reading}\"]")) == 1
   }
