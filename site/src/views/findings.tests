@@ -129,3 +129,10 @@ test "a line that needs a nasal said only through the nose says so" {
   tab = open_with("uNgliyaaN uTTheNgii suukhe hue baaloN kii taraf")
   expect remarks(tab)[0] == "In one beat “uNg” in “uNgliyaaN”"
 }
+
+test "an ain after a long vowel can go uncounted, and the page says so" {
+  tab = open_with("ghazab kiyaa tire vaa'de pe e'tibaar kiyaa")
+  expect headline(tab) == "It scans in Mujtas musamman makhbūn mahzūf"
+  expect tab.is_visible("vaa' long") and tab.is_visible("e' long")
+  expect remarks(tab).has("In one beat “vaa'” in “vaa'de”, “e'” in “e'tibaar”")
+}
