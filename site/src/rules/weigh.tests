@@ -82,3 +82,18 @@ test "a line scans with a nasal before g wherever it scans without it, even if g
 
 expect prosody_of(["= // ="]).fitting(Line("raN-g dil").sounds).size == 1
 expect lengths_in("دaNg") == [[]]
+
+test "an ain that closes a syllable after a long vowel has the lengths of a consonant, and of none" {
+  (style, ain) = (any_style(), each("'", "’", "ʿ"))
+  start = each("vaa", "e", "sho", "ba|'ii", "mau|zuu", "mai")
+  rest = each("de", "ti|baar", "shaa aur", "la-e gul")
+  expect lengths_in(style.typed("ham {start}{ain}|{rest}"))
+    == lengths_in_any(["ham {start}l|{rest}", "ham {start}|{rest}"])
+}
+
+test "any other ain counts as a consonant" {
+  style = any_style()
+  word = each("she'r", "baa'd|shaah", "vi|daa'", "ma'|luum", "shu|'aa'", "vaa|'iz", "vaa'-iz")
+  line = "{word}{each("", " gul", " aur", "-e gul")}"
+  expect lengths_in(style.typed(line)) == lengths_in_any([line.replace("'", "l")])
+}
