@@ -12,6 +12,7 @@ pub table Doubt | reason: Str {
   future        | "In a future ending such as -eNge or -uuNgaa, this syllable can be held or clipped."
   nasal         | "Before g or k, a nasal can be said as a full n, or only through the nose."
   grafted_nasal | "Its nasal can be a full n or only through the nose, and its last consonant can stay or run on into the vowel that follows."
+  ain           | "An ain after a long vowel can be sounded, or lost in the vowel."
 }
 
 pub data Weighed { lengths: List<Length>, doubt: Doubt? = none }
@@ -74,6 +75,15 @@ pub fn Setting.may_have_full_n(self, next: read Setting?) -> Bool {
     and letters.get(at + 2)?.sound is some("g" | "gh" | "k" | "kh")
 }
 
+// The ain of vaa'de, which closes its syllable after a long vowel and has a consonant after it.
+fn Setting.may_lose_ain(self, next: read Setting?) -> Bool {
+  at = @vowel_at() else return false
+  @part[at].kind == :long_vowel
+    and spelling(@part[at + 1..]) == "'"
+    and not @ends_word
+    and next?.part[0].kind == :consonant
+}
+
 // Prosodists count a syllable's letters as Urdu script writes them, where a long vowel adds one.
 fn Setting.letters(self, next: read Setting?) -> Int {
   @closing_consonants() + if @has_long_vowel(next) { 2 } else { 1 }
@@ -97,6 +107,7 @@ pub fn weigh(setting: Setting, next: read Setting?) -> Weighed {
     return plain.widened(weigh_letters(letters - 1, next), :future)
   }
 
+  if setting.may_lose_ain(next) { return plain.widened(weigh_letters(letters - 1, next), :ain) }
   plain
 }
 

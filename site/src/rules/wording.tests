@@ -16,3 +16,6 @@ test "a nasal before g has words for each of its readings, and a reason that cov
     == ["In full or In one beat", "Held or Clipped", "In full or In one beat or Clipped"]
   expect syllables.filter_map(it => it.doubt?.name) == ["nasal", "nasal", "grafted_nasal"]
 }
+
+expect Line("jaaeNge haNgaama vaa'de").syllables.filter_map(it => it.doubt?.name)
+  == ["future", "word_ending", "nasal", "word_ending", "ain", "word_ending"]

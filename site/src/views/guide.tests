@@ -18,6 +18,7 @@ test "the guide's samples are read as its words say" with test_tabs {
     "deN: long",
     "raNg: long + short or long",
     "haN: long or short",
+    "vaa': long + short or long",
   ] {
     expect tab.count(css(".syllable[aria-label=\"{reading}\"]")) == 1
   }
