@@ -29,6 +29,8 @@ test "a consonant may run on into a vowel, and has to before a link" {
 expect weighed("dil o-jhal e-laan") == "? = ? = +"
 expect weighed("parh sharh Tarh") == "= + +"
 expect weighed("raNg-e gul") == "? ? ="
+expect weighed("subh-e gul") == "= ? ="
+expect weighed("haNsii muNh maaNg deNge she'r vidaa' ma'luum mujh") == "- ? = + = ? + - + = + ="
 expect weighed("dil دل 42 xyz yaa-r") == "= ! ! ! = -"
 
 test "only a sound that trails off a long syllable is slight" {

@@ -136,3 +136,9 @@ test "an ain after a long vowel can go uncounted, and the page says so" {
   expect tab.is_visible("vaa' long") and tab.is_visible("e' long")
   expect remarks(tab).has("In one beat “vaa'” in “vaa'de”, “e'” in “e'tibaar”")
 }
+
+test "subh ends in two sounds, however it's divided" {
+  tab = open_with(each("subh hotii hai shaam hotii hai", "sub-h hotii hai shaam hotii hai"))
+  expect headline(tab) == "It scans in Khafīf musaddas makhbūn"
+  expect tab.is_visible("sub long") and tab.is_visible("h short")
+}
