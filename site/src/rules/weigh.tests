@@ -97,3 +97,21 @@ test "any other ain counts as a consonant" {
   line = "{word}{each("", " gul", " aur", "-e gul")}"
   expect lengths_in(style.typed(line)) == lengths_in_any([line.replace("'", "l")])
 }
+
+test "subh, vajh and fath are weighed as dard is, and their short part is the h" {
+  style = any_style()
+  word = each("subh", "Subh", "ṣubḥ", "SUBH", "vajh", "wajh", "fath", "fatḥ")
+  before = each("", "ham ", "dam-e-", "be|", "‘")
+  after = each("", ",", " gul", " aur", "-e gul", "-o-shaam", "|dam")
+  line = style.typed("{before}{word}{after}")
+  expect lengths_in(line) == lengths_in_any(["{before}dard{after}"])
+  syllable =
+    syllables_of(line).first_where(it => it.text.ends_with(word)) else panic("no such word")
+  expect syllable.text[syllable.tail_at..] is "h" | "H" | "ḥ"
+}
+
+test "in any other word, a consonant and its h are one sound" {
+  word = each("mujh", "dukh", "shubh", "sabh", "rath", "faath", "subhaav", "vajhal", "fathar")
+  line = "{word}{each("", " gul", " aur", "-e gul")}"
+  expect lengths_in(line) == lengths_in(line.replace("h", ""))
+}
