@@ -1,6 +1,6 @@
 // Divides a line into words and syllables. The poet's own hyphens always divide. Where she leaves
 // them out, each vowel takes the one consonant before it.
-import ./letters { Letter, letters_of }
+import ./letters { Letter, letters_of, parted }
 
 // A syllable's letters, of which there's always at least one.
 pub type Part = List<Letter>
@@ -21,12 +21,17 @@ const nasal_words: List<Text> = [
 // In tumhaaraa and unheN, the h only breathes on the letter before it.
 const breathed_stems: List<Text> = ["tumh", "unh", "inh", "jinh"]
 
+// These end in two sounds, though mujh and dukh end in one. They're looked for in a syllable, to
+// find the subh of subhdam and pass over su-bhaav.
+const sounded_h_words: List<Text> = ["fath", "subh", "vajh"]
+
 pub fn words_of(text: Str) -> List<Word> {
   runs(letters_of(text), apart_at: :gap).filter_map(letters => {
     chunks = runs(unquoted(letters), apart_at: :divider)
     if chunks.is_empty() { return none }
     var word = Word { parts: chunks.flat_map(chunk => divide(chunk)) }
     hear_final_nasal(edit word)
+    for edit part in word.parts { hear_final_h(edit part, text) }
     word
   })
 }
@@ -84,4 +89,13 @@ fn hear_final_nasal(edit word: Word) {
   if part.size > 1 {
     part[part.size - 1] = Letter { ..part[part.size - 1], kind: :nasal, sound: "N" }
   }
+}
+
+fn has_sounded_h(part: [Letter]) -> Bool {
+  spelled = spelling(part)
+  sounded_h_words.any(word => spelled.ends_with(word))
+}
+
+fn hear_final_h(edit part: Part, text: Str) {
+  if has_sounded_h(part) and part.pop() is some(last) { part += parted(last, text) }
 }

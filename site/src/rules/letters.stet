@@ -16,11 +16,8 @@ const dividers: List<Text> = ["-", ".", "·", "‐", "‑"]
 const nasals: List<Text> = ["ñ", "ṅ", "ṁ", "ṃ", "ṉ"]
 
 pub fn letters_of(text: Str) -> List<Letter> {
-  var letters = List<Letter>(), from = 0
-  for written in unicode.graphemes(text) {
-    (kind, sound) = classify(written)
-    letter = Letter { kind, sound, from, to: from + written.size }
-    from = letter.to
+  var letters = List<Letter>()
+  for letter in uncombined(text, 0) {
     if letters.last() is some(last) and combine(last, letter, text) is some(both) {
       letters[letters.size - 1] = both
     } else if is_capital_nasal(letters.last(), letter, text) {
@@ -28,6 +25,18 @@ pub fn letters_of(text: Str) -> List<Letter> {
     } else {
       letters.push(letter)
     }
+  }
+
+  letters
+}
+
+// A letter for each character of a text that begins at the offset `start`.
+fn uncombined(text: Str, start: Size) -> List<Letter> {
+  var letters = List<Letter>(), from = start
+  for written in unicode.graphemes(text) {
+    (kind, sound) = classify(written)
+    letters.push(Letter { kind, sound, from, to: from + written.size })
+    from += written.size
   }
 
   letters
@@ -76,6 +85,11 @@ fn combine(first: Letter, second: Letter, text: Str) -> Letter? {
   }
 
   Letter { kind, sound, from: first.from, to: second.to }
+}
+
+// The letters that were combined into this one, as the b and h of bh were.
+pub fn parted(letter: Letter, text: Str) -> List<Letter> {
+  uncombined(text[letter.from..letter.to], letter.from)
 }
 
 // A capital N is a nasal after a small vowel, as in nahiiN, but not in Naqsh or DIN.

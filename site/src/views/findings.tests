@@ -1,4 +1,4 @@
-import test_tabs { BrowserTab, css, open_tab }
+import test_tabs { BrowserTab, css, open_tab, role }
 import ../helpers { headline, meters }
 
 with test_tabs
@@ -140,5 +140,5 @@ test "an ain after a long vowel can go uncounted, and the page says so" {
 test "subh ends in two sounds, however it's divided" {
   tab = open_with(each("subh hotii hai shaam hotii hai", "sub-h hotii hai shaam hotii hai"))
   expect headline(tab) == "It scans in Khafīf musaddas makhbūn"
-  expect tab.is_visible("sub long") and tab.is_visible("h short")
+  expect tab.is_visible(role(:img, "sub long")) and tab.is_visible(role(:img, "h short"))
 }

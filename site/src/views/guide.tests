@@ -19,6 +19,8 @@ test "the guide's samples are read as its words say" with test_tabs {
     "raNg: long + short or long",
     "haN: long or short",
     "vaa': long + short or long",
+    "subh: long + short",
+    "mujh: long",
   ] {
     expect tab.count(css(".syllable[aria-label=\"{reading}\"]")) == 1
   }
