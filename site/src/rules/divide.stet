@@ -91,6 +91,8 @@ fn hear_final_nasal(edit word: Word) {
   }
 }
 
+pub fn Word.has_sounded_h(self) -> Bool { @parts.any(part => has_sounded_h(part)) }
+
 fn has_sounded_h(part: [Letter]) -> Bool {
   spelled = spelling(part)
   sounded_h_words.any(word => spelled.ends_with(word))

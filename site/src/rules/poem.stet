@@ -1,5 +1,6 @@
 // A poem's meter isn't stored. It's whichever of the listed meters fit every accepted line, and
 // there's always at least one.
+import ./divide { words_of }
 import ./line { Line }
 import ./prosody { Meter, Prosody, fits }
 import ./scansion { can_scan }
@@ -39,8 +40,13 @@ pub fn Poem.new(prosody: Prosody, verses: [Verse]) -> Poem {
     return Poem { prosody, verses }
   }
 
-  best: read Meter? =
-    prosody.meters.max_by(meter => verses.count(verse => holds(verse, meter, prosody)))
+  // A saved line with subh, vajh or fath may have been accepted with one sound at that word's end,
+  // so in a tie it's the one to give way.
+  sure = verses.filter(verse => not words_of(verse.line.text).any(word => word.has_sounded_h()))
+  best: read Meter? = prosody.meters.max_by(meter => {
+    (verses.count(it => holds(it, meter, prosody)), sure.count(it => holds(it, meter, prosody)))
+  })
+
   settled = verses.map(verse => {
     Verse { line: verse.line, is_accepted: best is some(meter) and holds(verse, meter, prosody) }
   })
