@@ -15,7 +15,7 @@ table Tip  | title: Str                     | sample: Str               | detail
   final_h  | "Subh ends in two sounds"      | "subh mujh"               | "So do vajh, fath, sharh and tarh, also in subh-e and subh-dam. Mujh, dukh and the like end in one."
   doubts   | "Some syllables go either way" | "hai ai-sii aur"          | "Small words and final vowels can be held or clipped. You’re asked only when it decides the meter, but you can press any dotted tile to say how you speak it."
   grafting | "Words can run together"       | "aa-khir is"              | "A last consonant may run on into the next word’s vowel, so aa-khir is can be said aa-khi-ris."
-  future   | "Future verbs can be clipped"  | "jaa-eN-ge deN-ge"        | "In a word that ends in -eNge, -eNgii, -uuNgaa or -uuNgii, the syllable with the nasal can be held or clipped, unless it’s the word’s first."
+  future   | "Future verbs can be clipped"  | "jaa-eN-ge deN-ge"        | "In a word that ends in eNge, eNgii, uuNgaa or uuNgii, the syllable with the nasal can be held or clipped, unless it’s the word’s first."
 }
 
 pub view Guide() {

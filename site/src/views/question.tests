@@ -74,3 +74,16 @@ test "her answers are shown, and can be forgotten without reopening the line" {
   tab.click("Forget my answers")
   expect headline(tab) == "How do you say “aur”?" and standings(tab)[0] == "Accepted"
 }
+
+test "a nasal or an ain that decides the meter is asked about, with its own reason" {
+  (ending, syllable, reason) = each(
+    ("raNg bhii haiN", "“raNg”", "a nasal can be said as a full n, or only through the nose."),
+    ("raNg ab ik", "“raNg”", "and its last consonant can stay or run on"),
+    ("vaa'daa kar", "“vaa'” in “vaa'daa”", "An ain after a long vowel can be sounded, or lost"),
+  )
+  tab = open_tab("/")
+  tab.type("Your line", "sitaaroN se aage jahaaN {ending}")
+  expect headline(tab) == "How do you say {syllable}?" and tab.has_text(css(".headline"), reason)
+  tab.click("In one beat: long")
+  expect headline(tab) == "It scans in Mutaqārib musamman mahzūf"
+}
