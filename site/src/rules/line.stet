@@ -15,26 +15,64 @@ pub type Line {
   // lengths.
   claim @syllables == syllables_of(@text) and @sounds.size == @syllables.size
   claim every at in 0..@sounds.size { is_within(@sounds[at], @syllables[at].sound) }
+  // Her answers are followed, and they touch no other syllable.
+  claim agree(@answers) and every answer in @answers { is_open_to(answer, @syllables) }
+  claim follows(@sounds, @answers, @syllables)
 
 spec fn is_within(said: Sound, spelled: Sound) -> Bool {
   said.is_slight == spelled.is_slight
     and every length in said.lengths { spelled.lengths.has(length) }
 }
 
-// Answers that the text doesn't leave open are dropped.
+// A syllable that she has answered for has just that length, and any other has all of its own.
+spec fn follows(sounds: [Sound], answers: [Answer], syllables: [Syllable]) -> Bool {
+  sounds.size == syllables.size and every at in 0..sounds.size {
+    (every answer in answers {
+      if answer.at == at { sounds[at].lengths == [answer.length] }
+    }) and (sounds[at] == syllables[at].sound or any answer in answers { answer.at == at })
+  }
+}
+
+// No syllable is given two lengths.
+spec fn agree(answers: [Answer]) -> Bool {
+  every one in answers {
+    every other in answers {
+      if one.at == other.at { one.length == other.length }
+    }
+  }
+}
+
+// Answers that the text doesn't leave open are dropped, and so is one that contradicts an earlier.
 pub fn Line.new(text: Str, answers: [Answer] = []) -> Line {
   claim result.text == text
   claim if answers.is_empty() {
     result.sounds == result.syllables.map(syllable => syllable.sound)
   }
 
+  claim every answer in result.answers { answers.has(answer) }
+  claim if agree(answers) {
+    result.answers == answers.filter(answer => is_open_to(answer, result.syllables))
+  }
+
   syllables = syllables_of(text)
-  kept = answers.filter(answer => is_open_to(answer, syllables))
+  kept = usable(answers, syllables)
   Line { text, syllables, answers: kept, sounds: as_answered(syllables, kept) }
 }
 
+fn usable(answers: [Answer], syllables: [Syllable]) -> List<Answer> {
+  claim agree(result)
+  claim every answer in result { answers.has(answer) and is_open_to(answer, syllables) }
+  claim if agree(answers) {
+    result == answers.filter(answer => is_open_to(answer, syllables))
+  }
+
+  open = answers.filter(answer => is_open_to(answer, syllables))
+  open.filter(answer => answer_in(open, answer.at) == answer.length)
+}
+
 fn as_answered(syllables: [Syllable], answers: [Answer]) -> List<Sound> {
-  claim result.size == syllables.size
+  proved require agree(answers) and every answer in answers { is_open_to(answer, syllables) }
+  claim follows(result, answers, syllables)
   claim every at in 0..result.size { is_within(result[at], syllables[at].sound) }
   claim if answers.is_empty() { result == syllables.map(syllable => syllable.sound) }
 
@@ -43,48 +81,132 @@ fn as_answered(syllables: [Syllable], answers: [Answer]) -> List<Sound> {
 
 fn is_open_to(answer: Answer, syllables: [Syllable]) -> Bool {
   syllable = syllables.get(answer.at) else return false
-  syllable.doubt is not none and syllable.sound.lengths.has(answer.length)
+  syllable.sound.lengths.size > 1 and syllable.sound.lengths.has(answer.length)
 }
 
 fn narrowed(sound: Sound, answer: Length?) -> Sound {
   chosen = answer else return sound
-  Sound { ..sound, lengths: sound.lengths.filter(length => length == chosen) }
+  Sound { ..sound, lengths: [chosen] }
 }
 
 fn answer_in(answers: [Answer], at: Int) -> Length? {
+  claim if result is some(length) {
+    answers.has(Answer { at, length })
+  } else {
+    every answer in answers { answer.at != at }
+  }
+
   answers.first_where(it => it.at == at)?.length
 }
 
-pub fn Line.answer_at(self, at: Int) -> Length? { answer_in(@answers, at) }
+pub fn Line.answer_at(self, at: Int) -> Length? {
+  claim if @syllables.get(at) is some(syllable) {
+    @sounds[at]
+      == if result is some(length) {
+        Sound { ..syllable.sound, lengths: [length] }
+      } else {
+        syllable.sound
+      }
+  }
+
+  answer_in(@answers, at)
+}
 
 // With no length, the syllable is left open again.
 pub fn Line.answered(self, at: Int, length: Length?) -> Line {
-  claim result.text == @text
+  claim result.text == @text and result.syllables == @syllables
 
-  var answers = @answers.filter(answer => answer.at != at)
-  if length is some(chosen) { answers.push(Answer { at, length: chosen }) }
-  Line(@text, answers: answers)
+  // Any length of a doubtful syllable can be chosen, and then it's the only one.
+  claim if length is some(chosen)
+      and @syllables.get(at) is some(syllable)
+      and syllable.sound.lengths.size > 1
+      and syllable.sound.lengths.has(chosen) {
+    result.answers.has(Answer { at, length: chosen })
+      and result.sounds[at] == Sound { ..syllable.sound, lengths: [chosen] }
+  }
+
+  claim if length is none and @syllables.get(at) is some(syllable) {
+    result.answer_at(at) is none and result.sounds[at] == syllable.sound
+  }
+
+  // Nothing changes for any other syllable.
+  claim every answer: Answer {
+    if answer.at != at { result.answers.has(answer) == @answers.has(answer) }
+  }
+
+  claim every other in 0..@sounds.size {
+    if other != at { result.sounds[other] == @sounds[other] }
+  }
+
+  line = Line(@text, answers: with_answer(@answers, at, length))
+  prove every other in 0..@sounds.size {
+    if other != at { line.sounds[other] == @sounds[other] }
+  } by {
+    if answer_in(@answers, other) is some(given) {
+      prove line.answers.has(Answer { at: other, length: given })
+    }
+  }
+
+  line
+}
+
+fn with_answer(answers: [Answer], at: Int, length: Length?) -> List<Answer> {
+  claim if agree(answers) { agree(result) }
+  claim every answer: Answer {
+    result.has(answer)
+      == if answer.at == at { length == answer.length } else { answers.has(answer) }
+  }
+
+  var changed = answers.filter(answer => answer.at != at)
+  if length is some(chosen) { changed.push(Answer { at, length: chosen }) }
+  changed
 }
 
 // Her answers stay with the syllables before and after the part that she changed.
 pub fn Line.rewritten(self, text: Str) -> Line {
   claim result.text == text
 
+  // An answer never lands on a syllable that's spelled differently from the one it was given for.
+  claim every answer in result.answers {
+    any given in @answers {
+      given.length == answer.length
+        and @syllables[given.at].text == result.syllables[answer.at].text
+    }
+  }
+
   before = @syllables.map(syllable => syllable.text)
   after = syllables_of(text).map(syllable => syllable.text)
+  Line(text, answers: carried_over(@answers, before, after))
+}
+
+fn carried_over(answers: [Answer], before: [Text], after: [Text]) -> List<Answer> {
+  proved require every given in answers { 0 <= given.at < before.size }
+  claim every answer in result {
+    0 <= answer.at < after.size and any given in answers {
+      given.length == answer.length and before[given.at] == after[answer.at]
+    }
+  }
+
   same_start = shared_start(before, after)
-  same_end = shared_start(before[same_start..].reversed(), after[same_start..].reversed())
-  answers = @answers.filter_map(answer => {
+  same_end = shared_end(before[same_start..], after[same_start..])
+  answers.filter_map(answer => {
     if answer.at < same_start { return answer }
     if answer.at < before.size - same_end { return none }
     Answer { ..answer, at: answer.at + after.size - before.size }
   })
-
-  Line(text, answers: answers)
 }
 
 fn shared_start(one: [Text], other: [Text]) -> Size {
+  claim result <= min(one.size, other.size) and every at in 0..result { one[at] == other[at] }
+
   var size = 0
   while size < one.size and size < other.size and one[size] == other[size] { size += 1 }
   size
+}
+
+fn shared_end(one: [Text], other: [Text]) -> Size {
+  claim result <= min(one.size, other.size)
+  claim every at in one.size - result..one.size { one[at] == other[at + other.size - one.size] }
+
+  shared_start(one.reversed(), other.reversed())
 }

@@ -23,3 +23,9 @@ test "answers follow their syllables through an edit, and go with a syllable tha
   expect weighed(line.rewritten("hai ko")) == "- ="
   expect line.rewritten("").answers == []
 }
+
+test "of two saved answers for one syllable, only the first is kept" {
+  (short, long) = (Answer { at: 1, length: :short }, Answer { at: 1, length: :long })
+  line = Line("dil hai", answers: [short, long])
+  expect line.answers == [short] and weighed(line) == "= -"
+}

@@ -79,6 +79,7 @@ pub fn Poem.meters(self) -> List<Meter> {
 pub fn Poem.accept(edit self, at: Size) -> Bool {
   require at < @verses.size
   spec sounds = old @verses[at].line.sounds
+  claim @prosody == old @prosody
   claim result == any meter in old @meters() { can_scan(sounds, meter.places, @prosody.allowed, 0) }
   claim if result {
     @verses
@@ -106,6 +107,15 @@ pub fn Poem.reopen(edit self, at: Size) {
 pub fn Poem.answer(edit self, at: Size, syllable: Int, length: Length?) {
   require at < @verses.size
   claim words(@verses) == words(old @verses)
+
+  // The answer goes to that syllable of that line, and nothing else changes.
+  claim @verses[at].line == (old @verses[at].line).answered(syllable, length)
+  claim @verses == (old @verses).with_item_at(at, @verses[at]) and @prosody == old @prosody
+  claim @verses[at].is_accepted
+    == (old @verses[at].is_accepted and any meter in @prosody.meters {
+      fits_accepted(meter, @verses, @prosody)
+        and can_scan(@verses[at].line.sounds, meter.places, @prosody.allowed, 0)
+    })
 
   was_accepted = @verses[at].is_accepted
   @verses[at] = Verse { line: @verses[at].line.answered(syllable, length) }

@@ -60,6 +60,9 @@ pub fn judge(poem: Poem, at: Size) -> Verdict {
     }
   }
 
+  // She's never asked about a syllable that she has answered for.
+  claim if result is :scans(_, some(asked)) { poem.verses[at].line.answer_at(asked.at) is none }
+
   // She's never told to mend a line for missing the list, or one that she has had accepted.
   claim if result is :stumbles(against, _) {
     poem.has_meter()
