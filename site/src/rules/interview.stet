@@ -15,6 +15,7 @@ pub fn next_question(sounds: [Sound], prosody: Prosody) -> Question? {
     question.at < sounds.size and decides(sounds, question.at, prosody)
   }
 
+  claim if result is some(question) { has_true_options(question, sounds, prosody) }
   claim if result is none {
     every at in 0..sounds.size { not decides(sounds, at, prosody) }
   }
@@ -33,6 +34,25 @@ pub spec fn decides(sounds: [Sound], at: Size, prosody: Prosody) -> Bool {
   any one in sounds[at].lengths {
     any other in sounds[at].lengths { tells_apart(sounds, at, one, other, prosody) }
   }
+}
+
+// She's offered each length that leaves some meter, and is shown just the meters that it leaves.
+pub spec fn has_true_options(question: Question, sounds: [Sound], prosody: Prosody) -> Bool {
+  at = question.at
+  at < sounds.size
+    and (every option in question.options {
+      sounds[at].lengths.has(option.length)
+        and not option.meters.is_empty()
+        and every meter: Meter {
+          option.meters.has(meter)
+            == (prosody.meters.has(meter) and fits_if(sounds, at, option.length, meter, prosody))
+        }
+    })
+    and every length in sounds[at].lengths {
+      if any meter in prosody.meters { fits_if(sounds, at, length, meter, prosody) } {
+        any option in question.options { option.length == length }
+      }
+    }
 }
 
 // Said one way, the syllable lets the line fit a meter. Said the other way, it rules that meter
@@ -59,16 +79,25 @@ spec fn fits_if(sounds: [Sound], at: Size, length: Length, meter: Meter, prosody
 fn question_about(sounds: [Sound], at: Size, prosody: Prosody) -> Question? {
   require at < sounds.size
   claim (result is not none) == decides(sounds, at, prosody)
-  claim if result is some(question) { question.at == at }
+  claim if result is some(question) {
+    question.at == at and has_true_options(question, sounds, prosody)
+  }
 
   lengths = sounds[at].lengths
   if not lengths.any(one => lengths.any(other => tells_apart(sounds, at, one, other, prosody))) {
     return none
   }
 
-  options =
-    lengths.map(length => Option { length, meters: prosody.fitting(said_as(sounds, at, length)) })
-  Question { at, options: options.filter(option => not option.meters.is_empty()) }
+  Question { at, options: lengths.filter_map(length => option_for(sounds, at, length, prosody)) }
+}
+
+fn option_for(sounds: [Sound], at: Size, length: Length, prosody: Prosody) -> Option? {
+  require at < sounds.size
+  claim (result is not none)
+    == any meter in prosody.meters { fits_if(sounds, at, length, meter, prosody) }
+
+  meters = prosody.fitting(said_as(sounds, at, length))
+  if meters.is_empty() { none } else { Option { length, meters } }
 }
 
 fn Question.most_left(self) -> Int { @options.map(option => option.meters.size).max() else 0 }

@@ -1,5 +1,5 @@
 // What the page says about a line.
-import ./interview { Question, decides, next_question }
+import ./interview { Question, decides, has_true_options, next_question }
 import ./poem { Poem, fits_accepted }
 import ./prosody { Meter, Prosody }
 import ./repair { Alignment, align }
@@ -60,6 +60,10 @@ pub fn judge(poem: Poem, at: Size) -> Verdict {
     }
   }
 
+  claim if result is :scans(matches, some(asked)) {
+    has_true_options(asked, sounds, Prosody { meters: meters_of(matches), allowed })
+  }
+
   // She's never asked about a syllable that she has answered for.
   claim if result is :scans(_, some(asked)) { poem.verses[at].line.answer_at(asked.at) is none }
 
@@ -98,7 +102,7 @@ pub fn nearest_meters(sounds: [Sound], prosody: Prosody) -> List<Comparison> {
   compared[..min(compared.size, nearest_shown)]
 }
 
-fn meters_of(matches: [Match]) -> List<Meter> { matches.map(found => found.meter) }
+pub fn meters_of(matches: [Match]) -> List<Meter> { matches.map(found => found.meter) }
 
 fn matches_of(sounds: [Sound], prosody: Prosody) -> List<Match> {
   claim result.is_empty()

@@ -1,0 +1,103 @@
+// Rules that take more than one call to state. The page never runs this file's code.
+import ./allowance { Allowance }
+import ./pattern { Place }
+import ./poem { Poem, fits_accepted }
+import ./prosody { Meter }
+import ./scansion { Placing, accounts_for, can_scan }
+import ./sound { Sound }
+import ./verdict { judge, meters_of }
+
+// When she gives an answer, the line scans in just the meters that were shown under it. It stays
+// accepted if it was, and any further question is about another syllable.
+pub fn an_answer_leaves_what_it_shows(poem: Poem, at: Size, chosen: Size) -> ProofOnly<Bool> {
+  require at < poem.verses.size
+  claim result
+
+  if judge(poem, at) is not :scans(_, some(asked)) { return proof_only(true) }
+  option = asked.options.get(chosen) else return proof_only(true)
+  var after = copy poem
+  after.answer(at, asked.at, option.length)
+  verdict = judge(after, at)
+
+  spec (open, said) = (poem.verses[at].line.sounds, after.verses[at].line.sounds)
+  spec allowed = poem.prosody.allowed
+  prove open[asked.at].lengths.size > 1 and open[asked.at].lengths.has(option.length)
+  prove open[asked.at] == poem.verses[at].line.syllables[asked.at].sound
+  prove said == open.with_item_at(asked.at, Sound { ..open[asked.at], lengths: [option.length] })
+  prove every meter: Meter {
+    if can_scan(said, meter.places, allowed, 0) { can_scan(open, meter.places, allowed, 0) }
+  } by {
+    narrowing_adds_no_meter(said, open, meter.places, allowed)
+  }
+
+  prove every meter: Meter {
+    if can_scan(said, meter.places, allowed, 0) {
+      fits_accepted(meter, after.verses, after.prosody)
+        == fits_accepted(meter, poem.verses, poem.prosody)
+    }
+  }
+
+  prove every meter: Meter {
+    option.meters.has(meter)
+      == (poem.prosody.meters.has(meter)
+        and fits_accepted(meter, after.verses, after.prosody)
+        and can_scan(said, meter.places, allowed, 0))
+  }
+
+  prove option.meters.has(option.meters[0])
+  proof_only(
+    verdict is :scans(left, next)
+      and (every meter: Meter { meters_of(left).has(meter) == option.meters.has(meter) })
+      and after.verses[at].is_accepted == poem.verses[at].is_accepted
+      and next?.at != asked.at
+  )
+}
+
+spec fn is_narrower(said: [Sound], open: [Sound]) -> Bool {
+  said.size == open.size and every at in 0..said.size {
+    said[at].is_slight == open[at].is_slight
+      and every length in said[at].lengths { open[at].lengths.has(length) }
+  }
+}
+
+proof fn narrowing_adds_no_meter(
+  said: [Sound],
+  open: [Sound],
+  places: [Place],
+  allowed: [Allowance],
+) {
+  require is_narrower(said, open)
+  claim if can_scan(said, places, allowed, 0) { can_scan(open, places, allowed, 0) }
+
+  prove every placings: List<Placing> {
+    if accounts_for(placings, said, places, allowed, 0) {
+      accounts_for(placings, open, places, allowed, 0)
+    }
+  } by {
+    narrowing_adds_no_reading(placings, said, open, places, allowed, 0)
+  }
+}
+
+proof fn narrowing_adds_no_reading(
+  placings: [Placing],
+  said: [Sound],
+  open: [Sound],
+  places: [Place],
+  allowed: [Allowance],
+  start: Int,
+) {
+  require is_narrower(said, open), accounts_for(placings, said, places, allowed, start)
+  decreases said.size
+  claim accounts_for(placings, open, places, allowed, start)
+
+  if not said.is_empty() {
+    narrowing_adds_no_reading(
+      placings[1..],
+      said[1..],
+      open[1..],
+      places,
+      allowed,
+      placings[0].end(),
+    )
+  }
+}
