@@ -1,10 +1,12 @@
-// Lays a line along a pattern that it may not fit, with as little mending as possible, to show
+// Lays a line along a pattern that it may not fit, with as few marks as possible, to show
 // where the two part ways. It only points. It never proposes other words.
 import ./allowance { Allowance }
 import ./pattern { Place }
 import ./scan { placings }
-import ./scansion { Placing }
+import ./scansion { Placing, is_placed }
 import ./sound { Sound }
+
+part proofs/repair
 
 // A misfit is a syllable of the wrong length for its place, and an extra one has no place at all.
 // A missing place has no syllable, and an unfinished line stops before the pattern does.
@@ -28,9 +30,59 @@ fn Step.next_syllable(self) -> Size {
   if @has_syllable() { @syllable + 1 } else { @syllable }
 }
 
-// Changing a syllable is a little easier than adding or dropping one, unless it has to go from
-// overlong to short. Stopping short counts as about one fault, however much is left, since the
-// line may still be being typed.
+// Each fault is shown to her as one mark.
+pub fn marks_in(steps: [Step]) -> Int { steps.count(step => step.move is :fault(_)) }
+
+// What a repair is. Its steps take each syllable and each place in turn, and leave none out.
+pub spec fn is_repair(
+  steps: [Step],
+  sounds: [Sound],
+  places: [Place],
+  allowed: [Allowance],
+) -> Bool {
+  lead_to(sounds.size, places.size, steps, sounds, places, allowed)
+}
+
+// The steps cover all that comes before this syllable and this place.
+pub spec fn lead_to(
+  syllable: Int,
+  place: Int,
+  steps: [Step],
+  sounds: [Sound],
+  places: [Place],
+  allowed: [Allowance],
+) -> Bool {
+  decreases steps.size
+
+  last = steps.last() else return syllable == 0 and place == 0
+  is_step(last, sounds, places, allowed)
+    and syllable
+      == last.syllable + (if last.move is :fault(:missing | :unfinished) { 0 } else { 1 })
+    and place == last.to
+    and lead_to(last.syllable, last.from, steps[..steps.size - 1], sounds, places, allowed)
+}
+
+// A syllable goes unmarked only if it's placed just as it could be in a line that scans.
+pub spec fn is_step(step: Step, sounds: [Sound], places: [Place], allowed: [Allowance]) -> Bool {
+  (from, to) = (step.from, step.to)
+  if from > to or to > places.size or step.syllable > sounds.size { return false }
+  sound = sounds.get(step.syllable)
+    else return step.move == :fault(:unfinished) and from < to and to == places.size
+
+  match step.move {
+    :fits(placing) => is_placed(placing, sound, places, allowed)
+      and from == placing.head.from
+      and to == placing.end()
+    :fault(:misfit) => to == from + 1 or to == from + 2 and sound.lengths.has(:overlong)
+    :fault(:extra) => to == from
+    :fault(:missing) => to == from + 1
+    :fault(:unfinished) => false
+  }
+}
+
+// The cost chooses among repairs that have equally few marks. Changing a syllable is a little
+// easier than adding or dropping one, unless it has to go from overlong to short. Stopping short
+// counts as about one fault, however much is left, since the line may still be being typed.
 fn Step.cost(self, sounds: [Sound], places: [Place]) -> Int {
   match @move {
     :fits(_) => 0
@@ -44,36 +96,89 @@ fn Step.cost(self, sounds: [Sound], places: [Place]) -> Int {
   }
 }
 
-// The first step of the cheapest way to the end, and what the whole way costs.
-data Route { first: Step?, cost: Int }
+// The first step of the best way to the end, with the marks and the cost of the whole way.
+data Route { first: Step? = none, marks: Int = 0, cost: Int = 0 }
 
 pub fn align(sounds: [Sound], places: [Place], allowed: [Allowance]) -> Alignment {
-  routes = cheapest_routes(sounds, places, allowed)
-  var steps = List<Step>(), next = routes[0][0].first
-  while next is some(step) {
+  claim is_repair(result.steps, sounds, places, allowed)
+  claim every other: List<Step> {
+    if is_repair(other, sounds, places, allowed) { marks_in(result.steps) <= marks_in(other) }
+  }
+
+  routes = best_routes(sounds, places, allowed)
+  var steps = List<Step>(), syllable: Size = 0, at: Size = 0
+  while routes[syllable][at].first is some(step) {
+    invariant syllable <= sounds.size and at <= places.size
+    invariant lead_to(syllable, at, steps, sounds, places, allowed)
+    invariant marks_in(steps) + routes[syllable][at].marks == routes[0][0].marks
+
     steps.push(step)
-    next = routes[step.next_syllable()][step.to].first
+    (syllable, at) = (step.next_syllable(), step.to)
+  }
+
+  prove every other: List<Step> {
+    if is_repair(other, sounds, places, allowed) { routes[0][0].marks <= marks_in(other) }
+  } by {
+    no_start_is_better(sounds.size, places.size, other, routes, sounds, places, allowed)
   }
 
   Alignment { steps, cost: routes[0][0].cost }
 }
 
-// Has a route for each syllable and place. Ties go to the step that's tried first, so the line is
-// followed for as long as it can be, as a listener would follow it.
-fn cheapest_routes(sounds: [Sound], places: [Place], allowed: [Allowance]) -> List<List<Route>> {
-  var routes =
-    List.filled(sounds.size + 1, List.filled(places.size + 1, Route { first: none, cost: 0 }))
-  for syllable in reverse 0..=sounds.size {
-    for at in reverse 0..=places.size {
-      for step in steps_from(sounds, places, allowed, syllable, at) {
-        cost = step.cost(sounds, places) + routes[step.next_syllable()][step.to].cost
-        edit best = routes[syllable][at]
-        if best.first is none or cost < best.cost { best = Route { first: step, cost } }
-      }
+// Has a route for each syllable and place.
+fn best_routes(sounds: [Sound], places: [Place], allowed: [Allowance]) -> List<List<Route>> {
+  claim are_best_from(0, 0, result, sounds, places, allowed)
+
+  var routes = List.filled(sounds.size + 1, List.filled(places.size + 1, Route {}))
+  for syllable in reverse 0..sounds.size + 1 {
+    invariant are_best_from(syllable, 0, routes, sounds, places, allowed)
+
+    for at in reverse 0..places.size + 1 {
+      invariant are_best_from(syllable, at, routes, sounds, places, allowed)
+
+      spec before = routes
+      route = best_route(syllable, at, routes, sounds, places, allowed)
+      routes[syllable][at] = route
+      proof one_more_is_best(syllable, at, route, before, routes, sounds, places, allowed)
     }
   }
 
   routes
+}
+
+// Ties go to the step that's tried first, so the line is followed for as long as it can be, as a
+// listener would follow it.
+fn best_route(
+  syllable: Size,
+  at: Size,
+  routes: [List<Route>],
+  sounds: [Sound],
+  places: [Place],
+  allowed: [Allowance],
+) -> Route {
+  proved require syllable <= sounds.size and at <= places.size and is_table(routes, sounds, places)
+  claim is_best(result, syllable, at, routes, sounds, places, allowed)
+
+  var best = Route {}
+  steps = steps_from(sounds, places, allowed, syllable, at)
+  for tried, step in steps {
+    invariant if best.first is some(first) {
+      steps.has(first) and best.marks == marks_after(first, routes)
+    } else {
+      tried == 0 and best.marks == 0
+    }
+
+    invariant every earlier in steps[..tried] { best.marks <= marks_after(earlier, routes) }
+
+    rest = routes[step.next_syllable()][step.to]
+    marks = rest.marks + if step.move is :fault(_) { 1 } else { 0 }
+    cost = rest.cost + step.cost(sounds, places)
+    if best.first is none or marks < best.marks or marks == best.marks and cost < best.cost {
+      best = Route { first: step, marks, cost }
+    }
+  }
+
+  best
 }
 
 fn steps_from(
@@ -83,6 +188,16 @@ fn steps_from(
   syllable: Size,
   from: Size,
 ) -> List<Step> {
+  proved require syllable <= sounds.size and from <= places.size
+  claim every step: Step {
+    result.has(step)
+      == (step.syllable == syllable
+        and step.from == from
+        and is_step(step, sounds, places, allowed))
+  }
+
+  claim result.is_empty() == (syllable == sounds.size and from == places.size)
+
   left = places.size - from
   sound = sounds.get(syllable)
     else return if left == 0 {

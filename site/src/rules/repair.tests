@@ -22,6 +22,11 @@ expect faults("- + = -", "- = = = -") == ["misfit 1 1..3"]
 expect faults("- = = + = =", "- = = / - = =") == ["extra 2 2..2"]
 expect faults("", "= =") == ["unfinished 0 0..2"]
 
+test "three marks are shown, and not four that would each be easier to mend" {
+  expect faults("+ + + + = +", "- = - = / - - = = / - = - = / u u =")
+    == ["misfit 0 0..1", "misfit 3 5..6", "unfinished 6 9..15"]
+}
+
 type Symbol = Int where 0 <= it < 5
 
 test "mending just what's pointed at makes any line scan" (
