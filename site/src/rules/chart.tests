@@ -31,3 +31,26 @@ test "a fault shows what's said and what's wanted" {
     == ["fa‘ūlun: dil=(-) dil= dil=", "fa‘ūlun: na- dil= (=)"]
   expect charted("dil dil na dil", "= / - =") == ["fa‘: dil= dil=()", "fa‘al: na- dil="]
 }
+
+type Symbol = Int where 0 <= it < 6
+
+test "the tiles show every syllable, every place and every mark, in order" (
+  words: List<Symbol>,
+  meter: List<Symbol>,
+  allowed: List<Allowance>,
+) {
+  line = Line(words.map(word => ["dil", "na", "hai", "yaar", "aur", "jaa-e"][word]).join(" "))
+  notation = meter.first_items(20).map(it => ["=", "-", "x", "uu", "=//", "-/"][it]).join("")
+  places = pattern.parse("{notation}=")
+  steps = align(line.sounds, places, allowed).steps
+  tiles = chart(line, places, steps).flat_map(foot => foot.tiles)
+
+  expect tiles.map(tile => tile.text).join("") == line.syllables.map(it => it.text).join("")
+  expect tiles.flat_map(tile => tile.wanted) == weights_of(places)
+
+  // An unfinished line has a tile for each place that it leaves empty.
+  expect tiles.filter_map(tile => tile.fault) == steps.flat_map(step => {
+    fault = step.fault() else return []
+    List.filled(if fault == :unfinished { step.to - step.from } else { 1 }, fault)
+  })
+}

@@ -3,7 +3,7 @@
 import ./allowance { Allowance }
 import ./pattern { Place }
 import ./scan { placings }
-import ./scansion { Placing, is_placed }
+import ./scansion { Placing, Seat, accounts_for, can_scan, is_placed }
 import ./sound { Sound }
 
 part proofs/repair
@@ -80,6 +80,26 @@ pub spec fn is_step(step: Step, sounds: [Sound], places: [Place], allowed: [Allo
   }
 }
 
+// Unlike a list in code, this has no limit on its size, which a mended line might pass.
+spec data Reading { placings: List<Placing> }
+
+// The line with its unmarked syllables kept, and a plain one put in each marked place.
+pub spec fn mended(steps: [Step], sounds: [Sound], places: [Place]) -> [Sound] {
+  steps.flat_map(step => mended_step(step, sounds, places))
+}
+
+spec fn mended_step(step: Step, sounds: [Sound], places: [Place]) -> [Sound] {
+  if step.move is :fits(_) {
+    return if step.syllable < sounds.size { [sounds[step.syllable]] } else { [] }
+  }
+
+  if step.from <= step.to <= places.size { places[step.from..step.to].map(plain_sound) } else { [] }
+}
+
+spec fn plain_sound(place: Place) -> Sound {
+  Sound { lengths: [if place.kind.weight == :long { :long } else { :short }] }
+}
+
 // The cost chooses among repairs that have equally few marks. Changing a syllable is a little
 // easier than adding or dropping one, unless it has to go from overlong to short. Stopping short
 // counts as about one fault, however much is left, since the line may still be being typed.
@@ -105,6 +125,13 @@ pub fn align(sounds: [Sound], places: [Place], allowed: [Allowance]) -> Alignmen
     if is_repair(other, sounds, places, allowed) { marks_in(result.steps) <= marks_in(other) }
   }
 
+  // Mending just what's marked makes the line scan, so one that doesn't scan has a mark.
+  claim any reading: Reading {
+    accounts_for(reading.placings, mended(result.steps, sounds, places), places, allowed, 0)
+  }
+
+  claim marks_in(result.steps) >= 1 or can_scan(sounds, places, allowed, 0)
+
   routes = best_routes(sounds, places, allowed)
   var steps = List<Step>(), syllable: Size = 0, at: Size = 0
   while routes[syllable][at].first is some(step) {
@@ -122,6 +149,7 @@ pub fn align(sounds: [Sound], places: [Place], allowed: [Allowance]) -> Alignmen
     no_start_is_better(sounds.size, places.size, other, routes, sounds, places, allowed)
   }
 
+  proof a_mended_line_scans(steps, sounds, places, allowed)
   Alignment { steps, cost: routes[0][0].cost }
 }
 

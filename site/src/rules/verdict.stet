@@ -1,8 +1,9 @@
 // What the page says about a line.
+import ./allowance { Allowance }
 import ./interview { Question, decides, has_true_options, next_question }
 import ./poem { Poem, fits_accepted }
 import ./prosody { Meter, Prosody }
-import ./repair { Alignment, align }
+import ./repair { Alignment, Step, align, is_repair, marks_in }
 import ./scan { scan }
 import ./scansion { Placing, accounts_for, can_scan }
 import ./sound { Sound }
@@ -76,6 +77,36 @@ pub fn judge(poem: Poem, at: Size) -> Verdict {
 
   claim if poem.verses[at].is_accepted { result is :scans(..) }
 
+  // A readable line that doesn't scan stumbles if the poem has a meter, and is unlisted if not.
+  spec syllables = poem.verses[at].line.syllables
+  spec is_readable = 1 <= syllables.size <= 60
+    and every syllable in syllables { not syllable.sound.lengths.is_empty() }
+  spec is_set = any verse in poem.verses { verse.is_accepted }
+  claim (result is :stumbles(..)) == (is_readable and is_set and result is not :scans(..))
+  claim (result is :unlisted) == (is_readable and not is_set and result is not :scans(..))
+  claim if result is :unreadable(first) { syllables.get(first)?.sound.lengths == some([]) }
+
+  // It's laid along one of the poem's meters with at least one mark, and none of them takes fewer.
+  claim if result is :stumbles(against, _) {
+    poem.meters().has(against.meter)
+      and is_repair(against.alignment.steps, sounds, against.meter.places, allowed)
+      and marks_in(against.alignment.steps) >= 1
+  }
+
+  claim if result is :stumbles(against, _) {
+    every meter in poem.meters() {
+      needs_at_least(marks_in(against.alignment.steps), sounds, meter, allowed)
+    }
+  }
+
+  // She's told of every other listed meter that it would fit by itself.
+  claim if result is :stumbles(_, elsewhere) {
+    every meter: Meter {
+      elsewhere.has(meter)
+        == (poem.prosody.meters.has(meter) and can_scan(sounds, meter.places, allowed, 0))
+    }
+  }
+
   line = poem.verses[at].line
   carried = Prosody { meters: poem.meters(), allowed: poem.prosody.allowed }
   matches = matches_of(line.sounds, carried)
@@ -92,13 +123,33 @@ pub fn judge(poem: Poem, at: Size) -> Verdict {
   if line.syllables.size > max_syllables { return :too_long }
 
   if not poem.has_meter() { return :unlisted }
-  :stumbles(compare(line.sounds, carried)[0], poem.prosody.fitting(line.sounds))
+  :stumbles(smallest_repair(line.sounds, carried), poem.prosody.fitting(line.sounds))
+}
+
+spec fn needs_at_least(marks: Int, sounds: [Sound], meter: Meter, allowed: [Allowance]) -> Bool {
+  every steps: List<Step> {
+    if is_repair(steps, sounds, meter.places, allowed) { marks <= marks_in(steps) }
+  }
+}
+
+fn smallest_repair(sounds: [Sound], prosody: Prosody) -> Comparison {
+  proved require not prosody.meters.is_empty()
+  spec steps = result.alignment.steps
+  spec allowed = prosody.allowed
+  claim prosody.meters.has(result.meter) and is_repair(steps, sounds, result.meter.places, allowed)
+  claim marks_in(steps) >= 1 or can_scan(sounds, result.meter.places, allowed, 0)
+  claim every meter in prosody.meters { needs_at_least(marks_in(steps), sounds, meter, allowed) }
+
+  compared = prosody.meters.map(meter => compare(sounds, meter, prosody.allowed))
+  compared.sorted_by(it => (marks_in(it.alignment.steps), it.alignment.cost))[0]
 }
 
 // The listed meters that come closest to an unlisted line. This is the slowest thing that the page
 // does, so it's kept out of `judge`, and only done for the line that's in view.
 pub fn nearest_meters(sounds: [Sound], prosody: Prosody) -> List<Comparison> {
-  compared = compare(sounds, prosody)
+  compared = prosody.meters
+    .map(meter => compare(sounds, meter, prosody.allowed))
+    .sorted_by(it => it.alignment.cost)
   compared[..min(compared.size, nearest_shown)]
 }
 
@@ -123,11 +174,11 @@ fn matches_of(sounds: [Sound], prosody: Prosody) -> List<Match> {
   })
 }
 
-// The line laid along each meter, with the nearest first.
-fn compare(sounds: [Sound], prosody: Prosody) -> List<Comparison> {
-  claim every compared in result { prosody.meters.has(compared.meter) }
+fn compare(sounds: [Sound], meter: Meter, allowed: [Allowance]) -> Comparison {
+  spec steps = result.alignment.steps
+  claim result.meter == meter and is_repair(steps, sounds, meter.places, allowed)
+  claim needs_at_least(marks_in(steps), sounds, meter, allowed)
+  claim marks_in(steps) >= 1 or can_scan(sounds, meter.places, allowed, 0)
 
-  prosody.meters
-    .map(meter => Comparison { meter, alignment: align(sounds, meter.places, prosody.allowed) })
-    .sorted_by(compared => compared.alignment.cost)
+  Comparison { meter, alignment: align(sounds, meter.places, allowed) }
 }

@@ -39,3 +39,9 @@ test "a line stumbles only against its poem's own meter" {
   expect verdict_on("na dil na na dil", after: ["gul gul gul"]) == "stumbles in A, fits []"
   expect verdict_on("na dil dil", after: ["gul gul gul"]) == "stumbles in A, fits [B]"
 }
+
+test "while the poem has two meters, a line is laid along the one that takes fewer marks" {
+  (first, notations) = ("hai ".repeat(14), ["- = ".repeat(7), "= - ".repeat(6) + "= ="])
+  expect verdict_on("dil na", after: [first], notations: [notations[0], notations[1]])
+    == "stumbles in B, fits []"
+}

@@ -3,7 +3,7 @@ import ./chart { home, weights_of }
 import ./feet { foot_at }
 import ./line { Line }
 import ./pattern { Place, Weight }
-import ./repair { Step }
+import ./repair { Step, marks_in }
 import ./scansion { Placing }
 import ./sound { Length }
 import ./syllable { Syllable }
@@ -39,6 +39,8 @@ pub data Remark { topic: Text, text: Text }
 
 // One remark for each place where the line and the pattern part ways.
 pub fn differences(line: Line, places: [Place], steps: [Step]) -> List<Remark> {
+  claim result.size == marks_in(steps)
+
   steps.filter_map(step => {
     fault = try step.fault()
     at = step.syllable

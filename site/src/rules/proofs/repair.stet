@@ -1,4 +1,4 @@
-// Why the table of routes leads to a repair with the fewest marks.
+// Why the table of routes leads to a repair with the fewest marks, and why a repair works.
 part of repair
 
 spec fn is_table(routes: [List<Route>], sounds: [Sound], places: [Place]) -> Bool {
@@ -104,5 +104,135 @@ proof fn no_start_is_better(
       allowed,
     )
     prove routes[last.syllable][last.from].marks <= marks_after(last, routes)
+  }
+}
+
+// Where the syllables of a mended line sit.
+spec fn seated(steps: [Step], places: [Place]) -> [Placing] {
+  steps.flat_map(step => seated_step(step, places))
+}
+
+spec fn seated_step(step: Step, places: [Place]) -> [Placing] {
+  if step.move is :fits(placing) { [placing] } else { plainly_seated(step.from, step.to, places) }
+}
+
+spec fn plainly_seated(from: Int, to: Int, places: [Place]) -> [Placing] {
+  decreases to - from
+
+  if not (0 <= from < to <= places.size) or to > Size.max_items() { return [] }
+  sound = plain_sound(places[from])
+  head = Seat { beat: sound.first_beat(sound.lengths[0]), from, to: from + 1 }
+  [Placing { length: sound.lengths[0], head }] + plainly_seated(from + 1, to, places)
+}
+
+proof fn a_mended_line_scans(
+  steps: [Step],
+  sounds: [Sound],
+  places: [Place],
+  allowed: [Allowance],
+) {
+  require is_repair(steps, sounds, places, allowed)
+  require steps.size <= Size.max_items(), places.size <= Size.max_items()
+  claim any reading: Reading {
+    accounts_for(reading.placings, mended(steps, sounds, places), places, allowed, 0)
+  }
+
+  claim if marks_in(steps) == 0 { can_scan(sounds, places, allowed, 0) }
+
+  reading = Reading { placings: seated(steps, places) }
+  a_mended_start_scans(sounds.size, places.size, steps, [], [], sounds, places, allowed)
+  prove accounts_for(reading.placings, mended(steps, sounds, places), places, allowed, 0)
+  if marks_in(steps) == 0 {
+    no_marks_change_nothing(sounds.size, places.size, steps, sounds, places, allowed)
+  }
+}
+
+proof fn no_marks_change_nothing(
+  syllable: Int,
+  at: Int,
+  steps: [Step],
+  sounds: [Sound],
+  places: [Place],
+  allowed: [Allowance],
+) {
+  require lead_to(syllable, at, steps, sounds, places, allowed), marks_in(steps) == 0
+  decreases steps.size
+  claim 0 <= syllable <= sounds.size and mended(steps, sounds, places) == sounds[..syllable]
+  claim seated(steps, places).size == steps.size
+
+  if steps.last() is some(last) {
+    no_marks_change_nothing(
+      last.syllable,
+      last.from,
+      steps[..steps.size - 1],
+      sounds,
+      places,
+      allowed,
+    )
+  }
+}
+
+// The mended start of a line can go before any rest that scans from where it ends.
+proof fn a_mended_start_scans(
+  syllable: Int,
+  at: Int,
+  steps: [Step],
+  rest: [Sound],
+  placings: [Placing],
+  sounds: [Sound],
+  places: [Place],
+  allowed: [Allowance],
+) {
+  require lead_to(syllable, at, steps, sounds, places, allowed), places.size <= Size.max_items()
+  require accounts_for(placings, rest, places, allowed, at)
+  decreases steps.size
+  claim accounts_for(
+    seated(steps, places) + placings,
+    mended(steps, sounds, places) + rest,
+    places,
+    allowed,
+    0,
+  )
+
+  if steps.last() is some(last) {
+    if last.move is :fault(_) {
+      plain_sounds_scan(last.from, last.to, rest, placings, places, allowed)
+    }
+
+    earlier = steps[..steps.size - 1]
+    longer = mended_step(last, sounds, places) + rest
+    placed = seated_step(last, places) + placings
+    prove accounts_for(placed, longer, places, allowed, last.from)
+    a_mended_start_scans(last.syllable, last.from, earlier, longer, placed, sounds, places, allowed)
+    prove mended(steps, sounds, places) + rest == mended(earlier, sounds, places) + longer
+    prove seated(steps, places) + placings == seated(earlier, places) + placed
+  }
+}
+
+proof fn plain_sounds_scan(
+  from: Size,
+  to: Size,
+  rest: [Sound],
+  placings: [Placing],
+  places: [Place],
+  allowed: [Allowance],
+) {
+  require from <= to <= places.size <= Size.max_items(),
+    accounts_for(placings, rest, places, allowed, to)
+  decreases to - from
+  claim accounts_for(
+    plainly_seated(from, to, places) + placings,
+    places[from..to].map(plain_sound) + rest,
+    places,
+    allowed,
+    from,
+  )
+
+  if from < to {
+    plain_sounds_scan(from + 1, to, rest, placings, places, allowed)
+    prove (places[from..to].map(plain_sound) + rest)[1..]
+      == places[from + 1..to].map(plain_sound) + rest
+    prove (plainly_seated(from, to, places) + placings)[1..]
+      == plainly_seated(from + 1, to, places) + placings
   }
 }
