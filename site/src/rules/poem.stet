@@ -24,6 +24,12 @@ pub spec fn fits_accepted(meter: Meter, verses: [Verse], prosody: Prosody) -> Bo
   }
 }
 
+spec fn kept_by(meter: Meter, verses: [Verse], prosody: Prosody) -> Int {
+  verses.count(verse => {
+    verse.is_accepted and can_scan(verse.line.sounds, meter.places, prosody.allowed, 0)
+  })
+}
+
 spec fn words(verses: [Verse]) -> [Text] { verses.map(verse => verse.line.text) }
 
 // The list may have changed since these lines were accepted. The meter that fits most of them is
@@ -36,25 +42,53 @@ pub fn Poem.new(prosody: Prosody, verses: [Verse]) -> Poem {
 
   claim if is_in_one_meter(verses, prosody) { result.verses == verses }
 
+  // Her answers stay too, and no listed meter would have kept more of the lines accepted.
+  claim every at in 0..verses.size { result.verses[at].line == verses[at].line }
+  claim every meter in prosody.meters {
+    kept_by(meter, verses, prosody) <= result.verses.count(verse => verse.is_accepted)
+  }
+
   if prosody.meters.any(meter => holds_all(verses, meter, prosody)) {
     return Poem { prosody, verses }
+  }
+
+  best = best_meter(verses, prosody)
+  settled = verses.map(verse => {
+    Verse { line: verse.line, is_accepted: best is some(meter) and holds(verse, meter, prosody) }
+  })
+
+  prove if best is some(meter) {
+    settled.count(verse => verse.is_accepted) == kept_by(meter, verses, prosody)
+  }
+
+  Poem { prosody, verses: settled }
+}
+
+fn best_meter(verses: [Verse], prosody: Prosody) -> Meter? {
+  claim if result is some(best) {
+    prosody.meters.has(best) and every meter in prosody.meters {
+      kept_by(meter, verses, prosody) <= kept_by(best, verses, prosody)
+    }
+  } else {
+    prosody.meters.is_empty()
   }
 
   // A saved line with subh, vajh or fath may have been accepted with one sound at that word's end,
   // so in a tie it's the one to give way.
   sure = verses.filter(verse => not words_of(verse.line.text).any(word => word.has_sounded_h()))
-  best: read Meter? = prosody.meters.max_by(meter => {
-    (verses.count(it => holds(it, meter, prosody)), sure.count(it => holds(it, meter, prosody)))
-  })
+  prosody.meters.max_by(meter => (held(verses, meter, prosody), held(sure, meter, prosody)))
+}
 
-  settled = verses.map(verse => {
-    Verse { line: verse.line, is_accepted: best is some(meter) and holds(verse, meter, prosody) }
-  })
+fn held(verses: [Verse], meter: Meter, prosody: Prosody) -> Int {
+  claim result == kept_by(meter, verses, prosody)
 
-  Poem { prosody, verses: settled }
+  verses.count(verse => holds(verse, meter, prosody))
 }
 
 fn holds(verse: Verse, meter: Meter, prosody: Prosody) -> Bool {
+  claim result
+    == (verse.is_accepted and can_scan(verse.line.sounds, meter.places, prosody.allowed, 0))
+
   verse.is_accepted and fits(verse.line.sounds, meter, prosody.allowed)
 }
 
@@ -98,7 +132,8 @@ pub fn Poem.accept(edit self, at: Size) -> Bool {
 
 pub fn Poem.reopen(edit self, at: Size) {
   require at < @verses.size
-  claim words(@verses) == words(old @verses)
+  claim words(@verses) == words(old @verses) and @prosody == old @prosody
+  claim @verses == (old @verses).with_item_at(at, Verse { line: old @verses[at].line })
 
   @verses[at].is_accepted = false
 }
@@ -127,6 +162,14 @@ pub fn Poem.rewrite(edit self, at: Size, text: Str) {
   require at < @verses.size
   claim words(@verses) == words(old @verses).with_item_at(at, text)
 
+  // Only that line is reopened, and only if its words have changed.
+  claim @verses == (old @verses).with_item_at(at, @verses[at]) and @prosody == old @prosody
+  claim if text == old @verses[at].line.text {
+    @verses == old @verses
+  } else {
+    not @verses[at].is_accepted
+  }
+
   if text != @verses[at].line.text {
     @verses[at] = Verse { line: @verses[at].line.rewritten(text) }
   }
@@ -135,13 +178,15 @@ pub fn Poem.rewrite(edit self, at: Size, text: Str) {
 pub fn Poem.insert(edit self, at: Size, text: Str) {
   require at <= @verses.size
   claim words(@verses) == words(old @verses[..at]) + [text] + words(old @verses[at..])
+  claim @verses.without(at) == old @verses and @prosody == old @prosody
+  claim not @verses[at].is_accepted
 
   @verses.insert(at, Verse { line: Line(text) })
 }
 
 pub fn Poem.remove(edit self, at: Size) {
   require at < @verses.size
-  claim @verses == (old @verses).without(at)
+  claim @verses == (old @verses).without(at) and @prosody == old @prosody
 
   _ = @verses.remove(at)
 }
