@@ -18,7 +18,7 @@ pub fn famous_verse(meter: Meter) -> Text? {
 
 fn entry(name: Str, notation: Str, poet: Str, verse: Str) -> Entry {
   places = pattern.parse(notation) catch _ { panic("a built-in pattern is miswritten") }
-  Entry { meter: Meter { name, places }, poet, verse }
+  Entry { meter: Meter(name, places), poet, verse }
 }
 
 const entries: List<Entry> = [

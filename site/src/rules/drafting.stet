@@ -42,11 +42,8 @@ pub fn Draft.applied_to(self, prosody: Prosody) -> Prosody fails Problem {
   }
 
   var meters = others
-  meters.insert(prosody.meters.find_where(meter => meter.name == @replaces) else 0, Meter {
-    name,
-    places,
-  })
-
+  at = prosody.meters.find_where(meter => meter.name == @replaces) else 0
+  meters.insert(at, Meter(name, places))
   Prosody { ..prosody, meters }
 }
 

@@ -31,7 +31,7 @@ pub fn symbols_of(sounds: [Sound]) -> Text {
 // A list whose meters are named A, B, C and so on, with every allowance in force.
 pub fn prosody_of(notations: [Str]) -> Prosody {
   meters = List.filled_by(notations.size, at => {
-    Meter { name: "{"ABCDEF"[at..at + 1]}", places: pattern.parse(notations[at]) }
+    Meter("ABCDEF"[at..at + 1], pattern.parse(notations[at]))
   })
 
   Prosody { meters, allowed: Allowance.all }

@@ -21,32 +21,56 @@ pub data Notebook {
 Notebook is Json
 
 pub fn Notebook.new(prosody: Prosody, first_poem: SavedPoem) -> Notebook {
+  claim result.lists(prosody) and result.poems == [first_poem]
+
   Notebook {
-    meters: prosody.meters.map(saved_meter),
+    meters: saved_meters(prosody.meters),
     allowed: prosody.allowed,
     poems: [first_poem],
     open: 0,
   }
 }
 
-fn saved_meter(meter: Meter) -> SavedMeter {
-  SavedMeter { name: meter.name, notation: pattern.notation_of(meter.places) }
+// The notebook has just these meters, in this order, and just these allowances.
+pub spec fn Notebook.lists(self, prosody: Prosody) -> Bool {
+  @allowed == prosody.allowed and spell(@meters, prosody.meters)
+}
+
+spec fn spell(saved: [SavedMeter], meters: [Meter]) -> Bool {
+  saved.size == meters.size and every at in 0..saved.size {
+    saved[at].name == meters[at].name and pattern.spells(saved[at].notation, meters[at].places)
+  }
+}
+
+fn saved_meters(meters: [Meter]) -> List<SavedMeter> {
+  claim spell(result, meters)
+
+  meters.map(meter => SavedMeter { name: meter.name, notation: pattern.notation_of(meter.places) })
 }
 
 // The page never saves a notation that it can't read, but someone could edit one by hand.
 pub fn Notebook.prosody(self) -> Prosody {
-  meters = @meters.filter_map(saved => Meter {
-    name: saved.name,
-    places: pattern.parse(saved.notation) catch _ { return none },
-  })
+  claim every prosody: Prosody {
+    if @lists(prosody) { result == prosody }
+  }
+
+  var meters = List<Meter>()
+  for at, saved in @meters {
+    invariant every prosody: Prosody {
+      if @lists(prosody) { meters == prosody.meters[..at] }
+    }
+
+    meters.push(Meter(saved.name, pattern.parse(saved.notation) catch _ { continue }))
+  }
 
   Prosody { meters, allowed: @allowed }
 }
 
 pub fn Notebook.set_prosody(edit self, prosody: Prosody) {
-  claim @poems == old @poems
+  claim @poems == old @poems and @open == old @open
+  claim @lists(prosody)
 
-  @meters = prosody.meters.map(saved_meter)
+  @meters = saved_meters(prosody.meters)
   @allowed = prosody.allowed
 }
 

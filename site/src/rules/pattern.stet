@@ -1,5 +1,7 @@
 // A pattern is the row of long and short places that a meter asks a line to fill.
 
+part proofs/pattern
+
 // The longest meters in use have about thirty places.
 pub const max_places = 48
 
@@ -24,6 +26,23 @@ pub table Ending | symbol: Str {
 
 pub data Place { kind: Kind, ending: Ending = :open }
 
+// A u comes in twos, with no pause between them, and no bar follows the last place.
+pub spec fn is_pattern(places: [Place]) -> Bool {
+  last = places.last() else return false
+  is_start_of_pattern(places) and last.kind != :pair_start and last.ending == :open
+}
+
+spec fn is_start_of_pattern(places: [Place]) -> Bool {
+  places.size <= 48 and every at, place in places {
+    (place.kind == :pair_end) == (at > 0 and places[at - 1].kind == :pair_start)
+      and (place.kind != :pair_start or place.ending != :pause)
+  }
+}
+
+pub spec fn spells(notation: [u8], places: [Place]) -> Bool {
+  is_pattern(places) and read_on([], notation) == some(places)
+}
+
 pub type Mistake = empty | too_long | unknown_symbol(Char) | lone_u | stray_bar
 
 pub fn Mistake.advice(self) -> Text {
@@ -39,8 +58,18 @@ pub fn Mistake.advice(self) -> Text {
 // Reads a notation such as `x - = = / - = - = / u u =`. Many poets count a long as 2 and a short
 // as 1, so those are read too.
 pub fn parse(notation: Str) -> List<Place> fails Mistake {
+  claim if succeeds { is_pattern(result) }
+  claim every meant: List<Place> {
+    if spells(notation, meant) { succeeds and result == meant }
+  }
+
   var places = List<Place>()
   for symbol in notation.chars {
+    invariant is_start_of_pattern(places)
+    invariant if read_on([], notation) is not none {
+      read_on(places, _rest) == read_on([], notation)
+    }
+
     if symbol.is_space() { continue }
     if symbol == '/' { add_bar(edit places) } else { add_place(edit places, symbol) }
   }
@@ -78,5 +107,8 @@ fn add_place(edit places: List<Place>, symbol: Char) {
 }
 
 pub fn notation_of(places: [Place]) -> Text {
+  claim if is_pattern(places) { spells(result, places) }
+
+  proof if is_pattern(places) { a_notation_reads_back(places) }
   places.map(place => "{place.kind.symbol}{place.ending.symbol}").join(" ")
 }

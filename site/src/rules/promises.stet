@@ -1,8 +1,10 @@
 // Rules that take more than one call to state. The page never runs this file's code.
+import json
 import ./allowance { Allowance }
+import ./notebook { Notebook }
 import ./pattern { Place }
 import ./poem { Poem, fits_accepted }
-import ./prosody { Meter }
+import ./prosody { Meter, Prosody }
 import ./scansion { Placing, accounts_for, can_scan }
 import ./sound { Sound }
 import ./verdict { judge, meters_of }
@@ -51,6 +53,19 @@ pub fn an_answer_leaves_what_it_shows(poem: Poem, at: Size, chosen: Size) -> Pro
       and after.verses[at].is_accepted == poem.verses[at].is_accepted
       and next?.at != asked.at
   )
+}
+
+// The text that's saved in the browser gives back the same notebook.
+pub proof fn a_notebook_reads_back(notebook: Notebook) {
+  claim json.try_decode<Notebook>(json.encode(notebook)) == notebook
+}
+
+// Her meters, with their names and order, and her allowances open just as they were saved.
+pub fn the_list_opens_as_saved(take notebook: Notebook, prosody: Prosody) -> Bool {
+  claim result
+
+  notebook.set_prosody(prosody)
+  notebook.prosody() == prosody
 }
 
 spec fn is_narrower(said: [Sound], open: [Sound]) -> Bool {

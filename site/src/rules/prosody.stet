@@ -1,11 +1,20 @@
 // The list of meters and the allowances that are in force. A line is only ever judged by these.
 import ./allowance { Allowance }
-import ./pattern { Place }
+import ./pattern { Place, is_pattern }
 import ./scan { scan }
 import ./scansion { can_scan }
 import ./sound { Sound }
 
-pub data Meter { key name: Text, places: List<Place> }
+pub type Meter { pub readonly key name: Text, pub readonly places: List<Place> }
+  // So every meter can be saved, and read back.
+  claim is_pattern(@places)
+
+pub fn Meter.new(name: Str, places: [Place]) -> Meter {
+  proved require is_pattern(places)
+  claim result.name == name and result.places == places
+
+  Meter { name, places }
+}
 
 pub data Prosody { meters: List<Meter>, allowed: List<Allowance> }
 

@@ -2,7 +2,7 @@
 import widgets/dialog
 import ../rules/drafting { Draft }
 import ../rules/pattern
-import ../rules/prosody { fits }
+import ../rules/prosody { Meter, fits }
 import ../state
 import ./marks { Rhythm }
 
@@ -82,12 +82,11 @@ fn problem_with(draft: Draft) -> Text? {
 // Shows what saving would do, before it's done.
 view Preview(draft: Draft) {
   <div class="preview">
-    if places_in(draft) is some(places) {
-      <Rhythm places={places}/>
+    if meter_in(draft) is some(meter) {
+      <Rhythm places={meter.places}/>
       line = state.verse.line
       if not line.syllables.is_empty() {
-        does_fit =
-          fits(line.sounds, prosody.Meter { name: draft.name, places }, state.poem.prosody.allowed)
+        does_fit = fits(line.sounds, meter, state.poem.prosody.allowed)
         <p>"Line {state.at + 1} {if does_fit { "fits" } else { "doesn’t fit" }} this pattern."</p>
       }
       reopened = reopened_by(draft)
@@ -104,8 +103,8 @@ view Preview(draft: Draft) {
   </div>
 }
 
-fn places_in(draft: Draft) -> List<pattern.Place>? {
-  pattern.parse(draft.notation) catch _ { return none }
+fn meter_in(draft: Draft) -> Meter? {
+  Meter(draft.name, pattern.parse(draft.notation) catch _ { return none })
 }
 
 fn reopened_by(draft: Draft) -> Int {
