@@ -54,6 +54,11 @@ pub fn Line.new(text: Str, answers: [Answer] = []) -> Line {
     result.answers == answers.filter(answer => is_open_to(answer, result.syllables))
   }
 
+  // So a line is known by its words and its answers, which are all that's saved of it.
+  claim every line: Line {
+    if line.text == text and line.answers == answers { result == line }
+  }
+
   syllables = syllables_of(text)
   kept = usable(answers, syllables)
   Line { text, syllables, answers: kept, sounds: as_answered(syllables, kept) }

@@ -78,17 +78,55 @@ pub fn Notebook.set_prosody(edit self, prosody: Prosody) {
 pub fn Notebook.poem(self) -> Poem {
   spec texts = @poems[@open].lines.map(saved => saved.text)
   claim if not texts.is_empty() { result.verses.map(verse => verse.line.text) == texts }
+  claim if texts.is_empty() { result.verses.map(verse => verse.line.text) == [""] }
 
-  verses = @poems[@open].lines.map(saved => {
+  // A poem that was saved under this list comes back whole, with its answers and accepted lines.
+  claim every poem: Poem {
+    if @lists(poem.prosody) and @holds(poem) and not poem.verses.is_empty() { result == poem }
+  }
+
+  claim every prosody: Prosody {
+    if @lists(prosody) { result.prosody == prosody }
+  }
+
+  Poem(@prosody(), opened(@poems[@open].lines))
+}
+
+// The open poem's lines are saved with just these words, answers and acceptances.
+pub spec fn Notebook.holds(self, poem: Poem) -> Bool { records(@poems[@open].lines, poem.verses) }
+
+spec fn records(lines: [SavedLine], verses: [Verse]) -> Bool {
+  lines.size == verses.size and every at, saved in lines {
+    saved.text == verses[at].line.text
+      and saved.answers == verses[at].line.answers
+      and saved.is_accepted == verses[at].is_accepted
+  }
+}
+
+fn opened(lines: [SavedLine]) -> List<Verse> {
+  claim result.map(verse => verse.line.text)
+    == if lines.is_empty() { [""] } else { lines.map(saved => saved.text) }
+  claim every verses: List<Verse> {
+    if records(lines, verses) and not lines.is_empty() { result == verses }
+  }
+
+  if lines.is_empty() { return [Verse { line: Line("") }] }
+  lines.map(saved => {
     Verse { line: Line(saved.text, answers: saved.answers), is_accepted: saved.is_accepted }
   })
-
-  Poem(@prosody(), if verses.is_empty() { [Verse { line: Line("") }] } else { verses })
 }
 
 pub fn Notebook.keep(edit self, poem: Poem) {
   claim @poems[@open].lines.map(saved => saved.text) == poem.verses.map(verse => verse.line.text)
   claim @open == old @open and @poems.without(@open) == (old @poems).without(@open)
+  claim @holds(poem)
+  claim self == Notebook {
+    ..old self,
+    poems: (old @poems).with_item_at(@open, SavedPoem {
+      ..(old @poems)[@open],
+      lines: @poems[@open].lines,
+    }),
+  }
 
   @poems[@open].lines = poem.verses.map(verse => {
     SavedLine { text: verse.line.text, answers: verse.line.answers, is_accepted: verse.is_accepted }

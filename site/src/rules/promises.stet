@@ -60,6 +60,16 @@ pub proof fn a_notebook_reads_back(notebook: Notebook) {
   claim json.try_decode<Notebook>(json.encode(notebook)) == notebook
 }
 
+// A poem opens just as it was saved, with the same words, answers and accepted lines.
+pub fn a_poem_opens_as_saved(take notebook: Notebook, poem: Poem) -> Bool {
+  require not poem.verses.is_empty()
+  claim result
+
+  notebook.set_prosody(poem.prosody)
+  notebook.keep(poem)
+  notebook.poem() == poem
+}
+
 // Her meters, with their names and order, and her allowances open just as they were saved.
 pub fn the_list_opens_as_saved(take notebook: Notebook, prosody: Prosody) -> Bool {
   claim result
