@@ -157,4 +157,4 @@ pub fn remove_poem() {
   choose(0)
 }
 
-pub fn set_prosody(prosody: Prosody) { change(saved => saved.set_prosody(prosody)) }
+pub fn set_prosody(prosody: Prosody) { change(saved => saved.change_list(prosody)) }

@@ -74,6 +74,42 @@ pub fn Notebook.set_prosody(edit self, prosody: Prosody) {
   @allowed = prosody.allowed
 }
 
+// A line that a change reopens is still saved as accepted, so that it comes back with its meter.
+// That's given up where such lines would take the meter away from one that she sees as accepted.
+pub fn Notebook.change_list(edit self, prosody: Prosody) {
+  claim @lists(prosody) and @words() == (old self).words() and @open == old @open
+  claim @poems.without(@open) == (old @poems).without(@open)
+
+  // No line of the open poem is reopened, but those that she was warned of.
+  claim if @poem() returns now {
+    stay_accepted(Poem(prosody, (old self).poem().verses).verses, now.verses)
+  }
+
+  warned = Poem(prosody, @poem().verses)
+  @set_prosody(prosody)
+  if not are_kept(warned.verses, @poem().verses) { @keep(warned) }
+}
+
+pub spec fn stay_accepted(before: [Verse], after: [Verse]) -> Bool {
+  before.size == after.size and every at in 0..before.size {
+    if before[at].is_accepted { after[at].is_accepted }
+  }
+}
+
+fn are_kept(before: [Verse], after: [Verse]) -> Bool {
+  claim result == stay_accepted(before, after)
+
+  before.size == after.size
+    and every at in 0..before.size { not before[at].is_accepted or after[at].is_accepted }
+}
+
+// The text of every line of every poem. A poem with no lines is shown with an empty one.
+pub spec fn Notebook.words(self) -> [[Text]] { @poems.map(poem => words_in(poem)) }
+
+pub spec fn words_in(poem: SavedPoem) -> [Text] {
+  if poem.lines.is_empty() { [""] } else { poem.lines.map(saved => saved.text) }
+}
+
 // The open poem, which always has a line to type in.
 pub fn Notebook.poem(self) -> Poem {
   spec texts = @poems[@open].lines.map(saved => saved.text)

@@ -24,7 +24,7 @@ pub spec fn fits_accepted(meter: Meter, verses: [Verse], prosody: Prosody) -> Bo
   }
 }
 
-spec fn kept_by(meter: Meter, verses: [Verse], prosody: Prosody) -> Int {
+pub spec fn kept_by(meter: Meter, verses: [Verse], prosody: Prosody) -> Int {
   verses.count(verse => {
     verse.is_accepted and can_scan(verse.line.sounds, meter.places, prosody.allowed, 0)
   })

@@ -1,9 +1,9 @@
 // Rules that take more than one call to state. The page never runs this file's code.
 import json
 import ./allowance { Allowance }
-import ./notebook { Notebook }
+import ./notebook { Notebook, stay_accepted }
 import ./pattern { Place }
-import ./poem { Poem, fits_accepted }
+import ./poem { Poem, Verse, fits_accepted, kept_by }
 import ./prosody { Meter, Prosody }
 import ./scansion { Placing, accounts_for, can_scan }
 import ./sound { Sound }
@@ -68,6 +68,38 @@ pub fn a_poem_opens_as_saved(take notebook: Notebook, poem: Poem) -> Bool {
   notebook.set_prosody(poem.prosody)
   notebook.keep(poem)
   notebook.poem() == poem
+}
+
+// After a change to the list, the open poem has as many accepted lines as any meter could keep, and
+// has them all if one meter still fits them all.
+pub fn a_change_reopens_only_what_it_must(
+  take notebook: Notebook,
+  prosody: Prosody,
+) -> ProofOnly<Bool> {
+  claim result
+
+  before = notebook.poem().verses
+  warned = Poem(prosody, before).verses
+  notebook.change_list(prosody)
+  after = notebook.poem().verses
+  prove stay_accepted(warned, after)
+  proof count_kept(warned, after)
+  proof_only(
+    every meter in prosody.meters {
+      kept_by(meter, before, prosody) <= after.count(verse => verse.is_accepted)
+        and if fits_accepted(meter, before, prosody) { stay_accepted(before, after) }
+    }
+  )
+}
+
+proof fn count_kept(before: [Verse], after: [Verse]) {
+  require stay_accepted(before, after)
+  decreases before.size
+  claim before.count(verse => verse.is_accepted) <= after.count(verse => verse.is_accepted)
+
+  if not before.is_empty() {
+    count_kept(before[..before.size - 1], after[..after.size - 1])
+  }
 }
 
 // Her meters, with their names and order, and her allowances open just as they were saved.

@@ -74,3 +74,27 @@ test "a line that leans on an allowance stops scanning when that's turned off" {
   tab.click(role(:tab, "Check"))
   expect standings(tab)[0] == "Not in the list" and meters(tab) == []
 }
+
+fn add_meter(tab: BrowserTab, name: Str, notation: Str) {
+  tab.click("Add a meter")
+  tab.type("Name", name)
+  tab.type("Pattern", notation)
+  tab.click("Save meter")
+}
+
+test "lines that one change reopened don't take the meter from an accepted line at the next" {
+  tab = open_tab("/")
+  tab.click("Meters")
+  add_meter(tab, "Either", "x =")
+  tab.click("Start a poem")
+  tab.paste("Your line", "na dil\ndil dil\ngul gul")
+  for _ in 0..3 { tab.click("Accept this line") }
+
+  tab.click("Meters")
+  tab.click("Edit Either")
+  tab.type("Pattern", "- =")
+  tab.click("Save meter")
+  add_meter(tab, "Two longs", "= =")
+  tab.click(role(:tab, "Check"))
+  expect standings(tab) == ["Accepted", "Stumbles", "Stumbles", "Empty"]
+}
