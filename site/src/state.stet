@@ -1,10 +1,10 @@
 // The notebook in the browser's storage, the line that's being worked on, and Undo.
 import storage
 import extra/undo
+import ./rules/change { Change, apply }
 import ./rules/classical { classical }
 import ./rules/examples
 import ./rules/notebook { Notebook, SavedPoem }
-import ./rules/poem { Poem }
 import ./rules/prosody { Prosody }
 import ./rules/sound { Length }
 import ./rules/verdict { judge, nearest_meters }
@@ -44,24 +44,15 @@ pub live nearest = if @verdict == :unlisted {
 pub live can_undo = @history.can_undo()
 pub live can_redo = @history.can_redo()
 
-fn change(make_change: pure fn(edit Notebook), field: Field? = none) {
+fn change(made: Change, field: Field? = none) {
   before = Snapshot { notebook: @notebook, chosen: @at }
-  @store.change(saved => make_change(edit saved))
+  save(made)
   if @notebook == before.notebook { return }
   if field is none or field != @typing_in { @history.record(before) }
   @typing_in = field
 }
 
-// Changes the open poem at the chosen line.
-fn change_poem(make_change: pure fn(edit Poem, Size), field: Field? = none) {
-  index = @at
-  change(field: field, saved => {
-    var newest = saved.poem()
-    if index >= newest.verses.size { return }
-    make_change(edit newest, index)
-    saved.keep(newest)
-  })
-}
+fn save(made: Change) { @store.change(saved => apply(edit saved, made)) }
 
 pub fn go_back() {
   var now = Snapshot { notebook: @notebook, chosen: @at }
@@ -88,73 +79,48 @@ pub fn choose(index: Size) {
   @typing_in = none
 }
 
-// Several lines that are pasted at once each get a place of their own.
 pub fn write(text: Str) {
-  if not text.has('\n') {
-    return change_poem((edit it, index) => it.rewrite(index, text), field: :line)
-  }
-
-  lines = text.lines().filter(line => not line.is_blank())
-  change_poem((edit it, index) => {
-    it.rewrite(index, lines.first() else "")
-    for offset in 1..lines.size { it.insert(index + offset, lines[offset]) }
-  })
+  change(:line(@at, :write(text)), field: if text.has('\n') { none } else { :line })
 }
 
-pub fn answer(syllable: Size, length: Length?) {
-  change_poem((edit it, index) => it.answer(index, syllable, length))
-}
+pub fn answer(syllable: Size, length: Length?) { change(:line(@at, :answer(syllable, length))) }
 
-pub fn forget_answers() {
-  change_poem((edit it, index) => {
-    for given in copy it.verses[index].line.answers { it.answer(index, given.at, none) }
-  })
-}
+pub fn forget_answers() { change(:line(@at, :forget_answers)) }
 
 // Goes on to the next line that isn't accepted, or else to a new one.
 pub fn accept() {
-  change_poem((edit it, index) => {
-    if it.accept(index) and it.verses[index..].all(later => later.is_accepted) {
-      it.insert(it.verses.size, "")
-    }
-  })
-
+  change(:line(@at, :accept))
   choose(@at + (@poem.verses[@at..].find_where(later => not later.is_accepted) else 0))
 }
 
-pub fn reopen() { change_poem((edit it, index) => it.reopen(index)) }
+pub fn reopen() { change(:line(@at, :reopen)) }
 
 // An empty last line is used again, so that they don't pile up.
 pub fn add_line() {
-  if @poem.verses.last()?.line.text != "" {
-    change_poem((edit it, _) => it.insert(it.verses.size, ""))
-  }
-
+  if @poem.verses.last()?.line.text != "" { change(:line(@at, :add_line)) }
   choose(@poem.verses.size - 1)
 }
 
 pub fn remove_line() {
-  change_poem((edit it, index) => it.remove(index))
+  change(:line(@at, :remove))
   choose(@at)
 }
 
-pub fn set_title(title: Str) {
-  change(saved => saved.poems[saved.open].title = title, field: :title)
-}
+pub fn set_title(title: Str) { change(:set_title(title), field: :title) }
 
 pub fn open_poem(index: Size) {
-  @store.change(saved => if index < saved.poems.size { saved.open = index })
+  save(:open_poem(index))
   choose(0)
 }
 
 pub fn add_poem(added: SavedPoem) {
-  change(saved => saved.add_poem(added))
+  change(:add_poem(added))
   choose(0)
 }
 
 pub fn remove_poem() {
-  change(saved => saved.remove_open_poem())
+  change(:remove_poem)
   choose(0)
 }
 
-pub fn set_prosody(prosody: Prosody) { change(saved => saved.change_list(prosody)) }
+pub fn set_prosody(prosody: Prosody) { change(:set_prosody(prosody)) }

@@ -178,6 +178,9 @@ pub fn Notebook.add_poem(edit self, poem: SavedPoem) {
 }
 
 pub fn Notebook.remove_open_poem(edit self) {
+  claim @poems
+    == if (old @poems).size == 1 { [SavedPoem {}] } else { (old @poems).without(old @open) }
+
   var left = copy @poems
   _ = left.remove(@open)
   if left.is_empty() { left.push(SavedPoem {}) }

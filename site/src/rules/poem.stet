@@ -30,7 +30,7 @@ pub spec fn kept_by(meter: Meter, verses: [Verse], prosody: Prosody) -> Int {
   })
 }
 
-spec fn words(verses: [Verse]) -> [Text] { verses.map(verse => verse.line.text) }
+pub spec fn words(verses: [Verse]) -> [Text] { verses.map(verse => verse.line.text) }
 
 // The list may have changed since these lines were accepted. The meter that fits most of them is
 // kept, and those that it doesn't fit are opened again.

@@ -1,0 +1,139 @@
+// Every change that the page can make to the notebook, and what each may do to her words.
+import ./notebook { Notebook, SavedPoem, words_in }
+import ./poem { Poem, words }
+import ./prosody { Prosody }
+import ./sound { Length }
+
+pub type LineChange =
+  | write(text: Text)
+  | answer(syllable: Size, length: Length?)
+  | forget_answers
+  | accept
+  | reopen
+  | add_line
+  | remove
+
+pub type Change =
+  | line(at: Size, change: LineChange)
+  | set_title(Text)
+  | open_poem(Size)
+  | add_poem(SavedPoem)
+  | remove_poem
+  | set_prosody(Prosody)
+
+pub fn apply(edit notebook: Notebook, change: Change) {
+  spec before = (old notebook).words()
+  spec open = old notebook.open
+  claim match change {
+    :line(at, made) => if at < before[open].size {
+      is_faithful(made, at, before[open], notebook.words()[open])
+        and notebook.words() == before.with_item_at(open, notebook.words()[open])
+    } else {
+      notebook.words() == before
+    }
+    :add_poem(added) => notebook.words() == before + [words_in(added)]
+    :remove_poem => notebook.words() == if before.size == 1 { [[""]] } else { before.without(open) }
+    else => notebook.words() == before
+  }
+
+  match change {
+    :line(at, made) => {
+      var poem = notebook.poem()
+      if at >= poem.verses.size { return }
+      change_line(edit poem, at, made)
+      notebook.keep(poem)
+    }
+    :set_title(title) => notebook.poems[notebook.open].title = title
+    :open_poem(index) => if index < notebook.poems.size { notebook.open = index }
+    :add_poem(added) => notebook.add_poem(added)
+    :remove_poem => notebook.remove_open_poem()
+    :set_prosody(prosody) => notebook.change_list(prosody)
+  }
+}
+
+// Writing puts just what she typed in place of that one line, and removing takes away just that
+// line. Nothing else does more than add an empty line at the end.
+spec fn is_faithful(change: LineChange, at: Size, before: [Text], after: [Text]) -> Bool {
+  require at < before.size
+
+  match change {
+    :write(text) => after == before[..at] + lines_in(text) + before[at + 1..]
+    :remove => after == if before.size == 1 { [""] } else { before.without(at) }
+    :accept | :add_line => after == before or after == before + [""]
+    else => after == before
+  }
+}
+
+// Several lines that are pasted at once each get a place of their own, but for the blank ones.
+spec fn lines_in(text: Str) -> [Text] {
+  if not text.has('\n') { return [text] }
+  written = text.lines().filter(line => not line.is_blank())
+  if written.is_empty() { [""] } else { written }
+}
+
+// Pasting loses nothing that can be seen, and keeps it in order.
+pub proof fn pasting_loses_only_spaces(text: Str) {
+  claim lines_in(text).flat_map(line => visible(line)) == visible(text)
+
+  utf8_chars_lines(text, point => not is_blank_char(point))
+  blank_lines_show_nothing(text.lines())
+}
+
+spec fn visible(text: [u8]) -> [Int] { utf8_chars(text).filter(point => not is_blank_char(point)) }
+
+proof fn blank_lines_show_nothing(lines: [Str]) {
+  decreases lines.size
+  claim lines.filter(line => not line.is_blank()).flat_map(line => visible(line))
+    == lines.flat_map(line => visible(line))
+
+  if lines.last() is some(last) {
+    blank_lines_show_nothing(lines[..lines.size - 1])
+    prove if last.is_blank() { visible(last).is_empty() }
+  }
+}
+
+fn change_line(edit poem: Poem, at: Size, change: LineChange) {
+  require at < poem.verses.size
+  claim is_faithful(
+    change,
+    at,
+    words(old poem.verses),
+    if poem.verses.is_empty() { [""] } else { words(poem.verses) },
+  )
+
+  match change {
+    :write(text) => write(edit poem, at, text)
+    :answer(syllable, length) => poem.answer(at, syllable, length)
+    :forget_answers => forget_answers(edit poem, at)
+    :accept => if poem.accept(at) and poem.verses[at..].all(later => later.is_accepted) {
+      poem.insert(poem.verses.size, "")
+    }
+    :reopen => poem.reopen(at)
+    :add_line => poem.insert(poem.verses.size, "")
+    :remove => poem.remove(at)
+  }
+}
+
+fn write(edit poem: Poem, at: Size, text: Str) {
+  require at < poem.verses.size
+  spec before = words(old poem.verses)
+  claim words(poem.verses) == before[..at] + lines_in(text) + before[at + 1..]
+
+  if not text.has('\n') { return poem.rewrite(at, text) }
+
+  lines = text.lines().filter(line => not line.is_blank())
+  poem.rewrite(at, lines.first() else "")
+  if lines.is_empty() { return }
+  for offset in 1..lines.size {
+    invariant words(poem.verses) == before[..at] + lines[..offset] + before[at + 1..]
+
+    poem.insert(at + offset, lines[offset])
+  }
+}
+
+fn forget_answers(edit poem: Poem, at: Size) {
+  require at < poem.verses.size
+  claim words(poem.verses) == words(old poem.verses)
+
+  for given in copy poem.verses[at].line.answers { poem.answer(at, given.at, none) }
+}
