@@ -17,6 +17,14 @@ table Room | label: Str {
   guide    | "How to type"
 }
 
+// Every handler saves by way of a Change, whose effect on her words is proved, or else by Undo.
+claim never uses Storage.set except [state.save, state.restore]
+claim never uses state.restore except [state.go_back, state.go_forward]
+
+// Only writing and removing can touch her words, and only the field that she types in can write.
+claim never uses state.save except [state.change, state.write, state.remove_line, state.remove_poem]
+claim never uses state.write except [desk.LineField]
+
 var room = Room.check
 
 view Page() {

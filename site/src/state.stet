@@ -1,7 +1,7 @@
 // The notebook in the browser's storage, the line that's being worked on, and Undo.
 import storage
 import extra/undo
-import ./rules/change { Change, apply }
+import ./rules/change { Change, apply, spares_words }
 import ./rules/classical { classical }
 import ./rules/examples
 import ./rules/notebook { Notebook, SavedPoem }
@@ -44,15 +44,21 @@ pub live nearest = if @verdict == :unlisted {
 pub live can_undo = @history.can_undo()
 pub live can_redo = @history.can_redo()
 
+// Makes a change that leaves every line's words as they are.
 fn change(made: Change, field: Field? = none) {
+  proved require spares_words(made)
+
+  save(made, field)
+}
+
+// Turning to another poem isn't a step to undo.
+fn save(made: Change, field: Field?) {
   before = Snapshot { notebook: @notebook, chosen: @at }
-  save(made)
-  if @notebook == before.notebook { return }
+  @store.change(saved => apply(edit saved, made))
+  if @notebook == before.notebook or made is :open_poem(_) { return }
   if field is none or field != @typing_in { @history.record(before) }
   @typing_in = field
 }
-
-fn save(made: Change) { @store.change(saved => apply(edit saved, made)) }
 
 pub fn go_back() {
   var now = Snapshot { notebook: @notebook, chosen: @at }
@@ -80,7 +86,7 @@ pub fn choose(index: Size) {
 }
 
 pub fn write(text: Str) {
-  change(:line(@at, :write(text)), field: if text.has('\n') { none } else { :line })
+  save(:line(@at, :write(text)), if text.has('\n') { none } else { :line })
 }
 
 pub fn answer(syllable: Size, length: Length?) { change(:line(@at, :answer(syllable, length))) }
@@ -102,14 +108,14 @@ pub fn add_line() {
 }
 
 pub fn remove_line() {
-  change(:line(@at, :remove))
+  save(:line(@at, :remove), none)
   choose(@at)
 }
 
 pub fn set_title(title: Str) { change(:set_title(title), field: :title) }
 
 pub fn open_poem(index: Size) {
-  save(:open_poem(index))
+  change(:open_poem(index))
   choose(0)
 }
 
@@ -119,7 +125,7 @@ pub fn add_poem(added: SavedPoem) {
 }
 
 pub fn remove_poem() {
-  change(:remove_poem)
+  save(:remove_poem, none)
   choose(0)
 }
 

@@ -96,3 +96,17 @@ test "a long ghazal can be pasted, and still be typed in" {
   tab.type("Your line", "bahut nikle mire armaan lekin phir bhii kam nikle")
   expect standings(tab).count(it => it == "Stumbles") == 28
 }
+
+test "what she types or pastes is kept to the letter, through every other change and a reload" {
+  typed = " Tu\u{304}  shāhīñ, hai PARVĀZ hai kām terā… "
+  tab = open_tab("/")
+  tab.click("Start a poem")
+  tab.paste("Your line", each(typed, "{typed}\n"))
+  expect tab.value("Your line") == typed
+  tab.click("Accept this line")
+  tab.click("Line 1")
+  tab.click("Reopen this line")
+  tab.click("Undo")
+  tab.reload()
+  expect tab.value("Your line") == typed and standings(tab) == ["Accepted", "Empty"]
+}

@@ -21,6 +21,10 @@ pub type Change =
   | remove_poem
   | set_prosody(Prosody)
 
+pub spec fn spares_words(change: Change) -> Bool {
+  change is not :line(_, :write(_) | :remove) | :remove_poem
+}
+
 pub fn apply(edit notebook: Notebook, change: Change) {
   spec before = (old notebook).words()
   spec open = old notebook.open
@@ -34,6 +38,13 @@ pub fn apply(edit notebook: Notebook, change: Change) {
     :add_poem(added) => notebook.words() == before + [words_in(added)]
     :remove_poem => notebook.words() == if before.size == 1 { [[""]] } else { before.without(open) }
     else => notebook.words() == before
+  }
+
+  // Unless she writes or removes something, every line of every poem is still where it was.
+  claim if spares_words(change) {
+    every index, lines in before {
+      notebook.words().get(index) is some(now) and lines.is_prefix_of(now)
+    }
   }
 
   match change {

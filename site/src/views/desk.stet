@@ -14,19 +14,7 @@ pub view Desk() {
     <label class="eyebrow" for="line">
       "Couplet {state.at / 2 + 1}, {if state.at % 2 == 0 { "first" } else { "second" }} line"
     </label>
-    <textarea
-      id="line"
-      class="verse"
-      rows="1"
-      aria-label="Your line"
-      placeholder="Type a line, or paste a whole poem"
-      spellcheck="false"
-      autocapitalize="none"
-      autocomplete="off"
-      value={state.verse.line.text}
-      on.input={state.write(value)}
-      on.keydown.enter.prevent={go_on()}
-    ></textarea>
+    <LineField on.enter={go_on()}/>
     <Findings line={state.verse.line} verdict={state.verdict}/>
     if state.verdict is :scans(..) | :stumbles(..) | :unlisted { <Legend/> }
     if not state.verse.line.answers.is_empty() {
@@ -46,6 +34,22 @@ pub view Desk() {
       </button>
     </footer>
   </section>
+}
+
+view LineField(on.enter) {
+  <textarea
+    id="line"
+    class="verse"
+    rows="1"
+    aria-label="Your line"
+    placeholder="Type a line, or paste a whole poem"
+    spellcheck="false"
+    autocapitalize="none"
+    autocomplete="off"
+    value={state.verse.line.text}
+    on.input={state.write(value)}
+    on.keydown.enter.prevent={on.enter()}
+  ></textarea>
 }
 
 view Acceptance() {
