@@ -54,8 +54,16 @@ fn change(made: Change, field: Field? = none) {
 // Turning to another poem isn't a step to undo.
 fn save(made: Change, field: Field?) {
   before = Snapshot { notebook: @notebook, chosen: @at }
-  @store.change(saved => apply(edit saved, made))
-  if @notebook == before.notebook or made is :open_poem(_) { return }
+  shown = @saved_poem
+
+  // If another tab has just changed the poem, this could land on words that she hasn't seen.
+  is_made = @store.change(saved => {
+    if saved.poems[saved.open] != shown { return false }
+    apply(edit saved, made)
+    true
+  })
+
+  if not is_made or @notebook == before.notebook or made is :open_poem(_) { return }
   if field is none or field != @typing_in { @history.record(before) }
   @typing_in = field
 }

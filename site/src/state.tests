@@ -110,3 +110,19 @@ test "what she types or pastes is kept to the letter, through every other change
   tab.reload()
   expect tab.value("Your line") == typed and standings(tab) == ["Accepted", "Empty"]
 }
+
+test "typing doesn't write over another line, when this tab hasn't yet heard of a change" {
+  (tab, other) = (open_tab("/"), open_tab("/", browser: "other"))
+  if each(true, false) {
+    other.click("Remove this line")
+  } else {
+    other.click("Start a poem")
+    other.paste("Your line", "koii ummiid bar nahiiN aatii")
+  }
+
+  tab.store(:local, "notebook", other.stored(:local, "notebook"), is_heard: false)
+  tab.paste("Your line", "dil")
+  expect lines(tab) == lines(other)
+  tab.type("Your line", "gul")
+  expect lines(tab)[0] == "gul"
+}
