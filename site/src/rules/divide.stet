@@ -1,6 +1,8 @@
 // Divides a line into words and syllables. The poet's own hyphens always divide. Where she leaves
 // them out, each vowel takes the one consonant before it.
-import ./letters { Letter, letters_of, parted }
+import ./letters {
+  Letter, a_row_has_no_holes, is_row, letters_of, parted, spans, typed_in, typed_under,
+}
 
 // A syllable's letters, of which there's always at least one.
 pub type Part = List<Letter>
@@ -25,35 +27,83 @@ const breathed_stems: List<Text> = ["tumh", "unh", "inh", "jinh"]
 // find the subh of subhdam and pass over su-bhaav.
 const sounded_h_words: List<Text> = ["fath", "subh", "vajh"]
 
-pub fn words_of(text: Str) -> List<Word> {
-  runs(letters_of(text), apart_at: :gap).filter_map(letters => {
-    chunks = runs(unquoted(letters), apart_at: :divider)
-    if chunks.is_empty() { return none }
-    var word = Word { parts: chunks.flat_map(chunk => divide(chunk)) }
-    hear_final_nasal(edit word)
-    for edit part in word.parts { hear_final_h(edit part, text) }
-    word
-  })
+// Each part is an unbroken row, and together they hold just these letters of the text, in order.
+pub spec fn hold(parts: [Part], typed: [Int], text: Str) -> Bool {
+  (every part in parts { is_row(part, text) })
+    and parts.flat_map(part => typed_under(part, text)) == typed
 }
 
-fn runs(letters: [Letter], apart_at: letters.Kind) -> List<List<Letter>> {
-  var found: List<List<Letter>> = [[]]
-  for letter in letters {
-    if letter.kind == apart_at { found.push([]) } else { found[found.size - 1].push(letter) }
+pub fn words_of(text: Str) -> List<Word> {
+  claim hold(result.flat_map(word => word.parts), typed_in(text, 0, text.size), text)
+
+  letters = letters_of(text)
+  proof a_row_has_no_holes(letters, text, 0, text.size)
+  var words = List<Word>()
+  written = runs(letters, text, apart_at: :gap)
+  for done, run in written {
+    invariant hold(
+      words.flat_map(word => word.parts),
+      written[..done].flat_map(part => typed_under(part, text)),
+      text,
+    )
+
+    word = word_of(run, text)
+    if not word.parts.is_empty() { words.push(word) }
   }
 
-  found.filter(run => not run.is_empty())
+  words
+}
+
+fn word_of(letters: [Letter], text: Str) -> Word {
+  proved require is_row(letters, text)
+  claim hold(result.parts, typed_under(letters, text), text)
+
+  var word = Word { parts: [] }
+  chunks = runs(unquoted(letters, text), text, apart_at: :divider)
+  for done, chunk in chunks {
+    invariant hold(word.parts, chunks[..done].flat_map(part => typed_under(part, text)), text)
+
+    word.parts += divide(chunk, text)
+  }
+
+  hear_final_nasal(edit word, text)
+  Word { parts: word.parts.map(part => with_final_h(part, text)) }
+}
+
+fn runs(letters: [Letter], text: Str, apart_at: letters.Kind) -> List<List<Letter>> {
+  proved require is_row(letters, text) and apart_at is :gap | :divider
+  claim hold(result, typed_under(letters, text), text)
+
+  var found = List<List<Letter>>(), start = 0
+  for at, letter in letters {
+    invariant 0 <= start <= at and hold(found, typed_under(letters[..start], text), text)
+
+    if letter.kind != apart_at { continue }
+    if start < at { found.push(letters[start..at]) }
+    start = at + 1
+  }
+
+  if start < letters.size { found.push(letters[start..]) }
+  found
 }
 
 // An apostrophe is the letter ain, unless a pair of them quotes a pen name.
-fn unquoted(word: [Letter]) -> [Letter] {
+fn unquoted(word: [Letter], text: Str) -> [Letter] {
+  proved require is_row(word, text)
+  claim is_row(result, text) and typed_under(result, text) == typed_under(word, text)
+
   if word[0].sound != "'" or word[word.size - 1].sound != "'" { return word }
   word[1..max(1, word.size - 1)]
 }
 
-fn divide(chunk: [Letter]) -> List<Part> {
+fn divide(chunk: [Letter], text: Str) -> List<Part> {
+  proved require is_row(chunk, text)
+  claim hold(result, typed_under(chunk, text), text)
+
   var parts = List<Part>(), start = 0, has_vowel = false
   for at, letter in chunk {
+    invariant 0 <= start <= at and hold(parts, typed_under(chunk[..start], text), text)
+
     if not letter.is_vowel() or is_silent(chunk, at) { continue }
     if has_vowel {
       cut = at - onset_size(chunk[..at])
@@ -80,7 +130,10 @@ fn onset_size(before: [Letter]) -> Int {
 }
 
 // A plain n is a nasal in the commonest words, and in the plural endings -on and -en.
-fn hear_final_nasal(edit word: Word) {
+fn hear_final_nasal(edit word: Word, text: Str) {
+  proved require every part in word.parts { is_row(part, text) }
+  claim hold(word.parts, (old word.parts).flat_map(part => typed_under(part, text)), text)
+
   spelled = word.spelling()
   is_plural = word.parts.size > 1 and (spelled.ends_with("on") or spelled.ends_with("en"))
   if not is_plural and not nasal_words.has(spelled) { return }
@@ -98,6 +151,13 @@ fn has_sounded_h(part: [Letter]) -> Bool {
   sounded_h_words.any(word => spelled.ends_with(word))
 }
 
-fn hear_final_h(edit part: Part, text: Str) {
-  if has_sounded_h(part) and part.pop() is some(last) { part += parted(last, text) }
+fn with_final_h(part: [Letter], text: Str) -> Part {
+  proved require is_row(part, text)
+  claim is_row(result, text) and typed_under(result, text) == typed_under(part, text)
+
+  if not has_sounded_h(part) { return part }
+  last = part[part.size - 1]
+  apart = parted(last, text)
+  proof a_row_has_no_holes(apart, text, last.from, last.to)
+  part[..part.size - 1] + apart
 }

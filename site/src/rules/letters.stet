@@ -15,9 +15,67 @@ const apostrophes: List<Text> = ["'", "’", "‘", "ʿ", "ʾ", "`"]
 const dividers: List<Text> = ["-", ".", "·", "‐", "‑"]
 const nasals: List<Text> = ["ñ", "ṅ", "ṁ", "ṃ", "ṉ"]
 
+// A letter or a digit of any script starts at this offset. The two apostrophes that Unicode calls
+// letters don't count, since a pair of them may only be quoting a name.
+pub fn is_letter_at(text: Str, at: Int) -> Bool {
+  claim never panics
+  claim terminates
+  claim if text.get(at) is some('a'..='z' | 'A'..='Z') { result }
+
+  var rest = text.slice(at, text.size) else return false
+  first = rest.next_char() else return false
+  first is not 'ʿ' | 'ʾ' and (unicode.is_letter(first) or unicode.is_digit(first))
+}
+
+// The offset of each letter that's typed from `from` up to `to`.
+pub spec fn typed_in(text: Str, from: Size, to: Size) -> [Int] {
+  range_list(from, to).filter(at => is_letter_at(text, at))
+}
+
+pub spec fn typed_under(letters: [Letter], text: Str) -> [Int] {
+  letters.flat_map(letter => typed_in(text, letter.from, letter.to))
+}
+
+// Only these are ever left out of a syllable.
+pub fn Letter.is_punctuation(self) -> Bool { @kind is :gap | :divider or @sound == "'" }
+
+// Each begins where the last one ended, and none that's taken for punctuation hides a letter.
+pub spec fn is_row(letters: [Letter], text: Str) -> Bool {
+  every at, letter in letters {
+    letter.from <= letter.to
+      and (at == 0 or letters[at - 1].to == letter.from)
+      and if letter.is_punctuation() { typed_in(text, letter.from, letter.to).is_empty() }
+  }
+}
+
+pub spec fn spans(letters: [Letter], from: Size, to: Size) -> Bool {
+  if letters.is_empty() {
+    from == to
+  } else {
+    letters[0].from == from and letters[letters.size - 1].to == to
+  }
+}
+
+pub proof fn a_row_has_no_holes(letters: [Letter], text: Str, from: Size, to: Size) {
+  require is_row(letters, text), spans(letters, from, to)
+  decreases letters.size
+  claim from <= to and typed_under(letters, text) == typed_in(text, from, to)
+
+  if letters.last() is some(last) {
+    a_row_has_no_holes(letters[..letters.size - 1], text, from, last.from)
+    range_list_join(from, last.from, to)
+  }
+}
+
 pub fn letters_of(text: Str) -> List<Letter> {
+  claim is_row(result, text) and spans(result, 0, text.size)
+
   var letters = List<Letter>()
-  for letter in uncombined(text, 0) {
+  singles = uncombined(text, 0, text.size)
+  for done, letter in singles {
+    invariant is_row(letters, text)
+      and spans(letters, 0, if done == 0 { 0 } else { singles[done - 1].to })
+
     if letters.last() is some(last) and combine(last, letter, text) is some(both) {
       letters[letters.size - 1] = both
     } else if is_capital_nasal(letters.last(), letter, text) {
@@ -30,16 +88,36 @@ pub fn letters_of(text: Str) -> List<Letter> {
   letters
 }
 
-// A letter for each character of a text that begins at the offset `start`.
-fn uncombined(text: Str, start: Size) -> List<Letter> {
-  var letters = List<Letter>(), from = start
-  for written in unicode.graphemes(text) {
-    (kind, sound) = classify(written)
-    letters.push(Letter { kind, sound, from, to: from + written.size })
+// A letter for each character of the text, from the offset `start` up to `end`.
+fn uncombined(text: Str, start: Size, end: Size) -> List<Letter> {
+  claim is_row(result, text) and spans(result, start, end)
+
+  var letters = List<Letter>(), from = start, characters = unicode.graphemes(text[start..end])
+  while from < end {
+    invariant is_row(letters, text)
+      and spans(letters, start, from)
+      and from + characters.rest.size == end
+
+    written = characters.next() else panic("the characters ran out before the text did")
+    letters.push(letter_for(written, text, from))
     from += written.size
   }
 
   letters
+}
+
+// A few signs join the letter after them into one character, which mustn't then pass for a space.
+fn letter_for(written: Str, text: Str, from: Size) -> Letter {
+  claim result.from == from and result.to == from + written.size
+  claim if result.is_punctuation() { typed_in(text, result.from, result.to).is_empty() }
+
+  (kind, sound) = classify(written)
+  letter = Letter { kind, sound, from, to: from + written.size }
+  if letter.is_punctuation() and any at in from..letter.to { is_letter_at(text, at) } {
+    return Letter { ..letter, kind: :foreign, sound: "" }
+  }
+
+  letter
 }
 
 fn classify(written: Str) -> (Kind, Text) {
@@ -64,6 +142,10 @@ fn classify(written: Str) -> (Kind, Text) {
 
 // The one letter that two neighbors make, if they make one.
 fn combine(first: Letter, second: Letter, text: Str) -> Letter? {
+  claim if result is some(both) {
+    both.from == first.from and both.to == second.to and not both.is_punctuation()
+  }
+
   rest = text[second.to..]
   (kind, sound): (Kind, Text) = match (first.sound[..], second.sound[..]) {
     ("a", "a") => (:long_vowel, "aa")
@@ -89,7 +171,9 @@ fn combine(first: Letter, second: Letter, text: Str) -> Letter? {
 
 // The letters that were combined into this one, as the b and h of bh were.
 pub fn parted(letter: Letter, text: Str) -> List<Letter> {
-  uncombined(text[letter.from..letter.to], letter.from)
+  claim is_row(result, text) and spans(result, letter.from, letter.to)
+
+  uncombined(text, letter.from, letter.to)
 }
 
 // A capital N is a nasal after a small vowel, as in nahiiN, but not in Naqsh or DIN.

@@ -1,6 +1,6 @@
 // A line as the poet typed it, with what she has said about how it's spoken.
 import ./sound { Length, Sound }
-import ./syllable { Syllable, syllables_of }
+import ./syllable { Syllable, hold_every_letter, syllables_of }
 
 // She says the syllable at this position with this length.
 pub data Answer { at: Int, length: Length }
@@ -14,6 +14,7 @@ pub type Line {
   // What's scanned is the whole of her text, and an answer can only choose among a syllable's own
   // lengths.
   claim @syllables == syllables_of(@text) and @sounds.size == @syllables.size
+  claim hold_every_letter(@syllables, @text)
   claim every at in 0..@sounds.size { is_within(@sounds[at], @syllables[at].sound) }
   // Her answers are followed, and they touch no other syllable.
   claim agree(@answers) and every answer in @answers { is_open_to(answer, @syllables) }

@@ -1,5 +1,6 @@
 // Turns a typed line into syllables that can be scanned.
-import ./divide { spelling, words_of }
+import ./divide { Word, hold, spelling, words_of }
+import ./letters { a_row_has_no_holes, is_row, typed_in, typed_under }
 import ./sound { Sound }
 import ./weigh { Doubt, Setting, weigh, weigh_plainly }
 
@@ -16,33 +17,76 @@ pub data Syllable {
 
 pub fn Syllable.is_readable(self) -> Bool { not @sound.lengths.is_empty() }
 
+// Each syllable is cut from her own text, and each letter that she typed is in just one, in order.
+pub spec fn hold_every_letter(syllables: [Syllable], line: Str) -> Bool {
+  (every syllable in syllables { appears_at(line, syllable.text, syllable.from) })
+    and syllables.flat_map(syllable => typed_within(syllable, line)) == typed_in(line, 0, line.size)
+}
+
+spec fn typed_within(syllable: Syllable, line: Str) -> [Int] {
+  end = syllable.from + syllable.text.size
+  if end <= line.size { typed_in(line, syllable.from, end) } else { [] }
+}
+
 pub fn syllables_of(line: Str) -> List<Syllable> {
+  claim hold_every_letter(result, line)
+
   settings = settings_of(line)
-  List.filled_by(settings.size, at => {
-    setting = settings[at]
-    next: read Setting? = settings.get(at + 1)
-    (from, to) = (setting.part[0].from, setting.part[setting.part.size - 1].to)
-    weighed = weigh(setting, next)
-    Syllable {
-      text: line[from..to],
-      from,
-      tail_at: (tail_start(setting, next) else to) - from,
-      ends_word: setting.ends_word,
-      sound: Sound { lengths: weighed.lengths, is_slight: is_slight(settings, at) },
-      doubt: weighed.doubt,
-    }
-  })
+  var syllables = List<Syllable>()
+  for at in 0..settings.size {
+    invariant every syllable in syllables { appears_at(line, syllable.text, syllable.from) }
+    invariant syllables.flat_map(syllable => typed_within(syllable, line))
+      == settings.map(setting => setting.part)[..at].flat_map(part => typed_under(part, line))
+
+    syllables.push(syllable_at(settings, at, line))
+  }
+
+  syllables
+}
+
+fn syllable_at(settings: [Setting], at: Size, line: Str) -> Syllable {
+  proved require at < settings.size and is_row(settings[at].part, line)
+  claim appears_at(line, result.text, result.from)
+  claim typed_within(result, line) == typed_under(settings[at].part, line)
+
+  setting = settings[at]
+  next: read Setting? = settings.get(at + 1)
+  (from, to) = (setting.part[0].from, setting.part[setting.part.size - 1].to)
+  proof a_row_has_no_holes(setting.part, line, from, to)
+  weighed = weigh(setting, next)
+  Syllable {
+    text: line[from..to],
+    from,
+    tail_at: (tail_start(setting, next) else to) - from,
+    ends_word: setting.ends_word,
+    sound: Sound { lengths: weighed.lengths, is_slight: is_slight(settings, at) },
+    doubt: weighed.doubt,
+  }
 }
 
 fn settings_of(line: Str) -> List<Setting> {
-  words_of(line).flat_map(word => {
-    spelled = word.spelling()
-    List.filled_by(word.parts.size, at => Setting {
-      part: word.parts[at],
-      word: spelled,
-      starts_word: at == 0,
-      ends_word: at == word.parts.size - 1,
-    })
+  claim hold(result.map(setting => setting.part), typed_in(line, 0, line.size), line)
+
+  var settings = List<Setting>()
+  words = words_of(line)
+  for done, word in words {
+    invariant settings.map(setting => setting.part) == words[..done].flat_map(it => it.parts)
+
+    settings += settings_in(word)
+  }
+
+  settings
+}
+
+fn settings_in(word: Word) -> List<Setting> {
+  claim result.map(setting => setting.part) == word.parts
+
+  spelled = word.spelling()
+  List.filled_by(word.parts.size, at => Setting {
+    part: word.parts[at],
+    word: spelled,
+    starts_word: at == 0,
+    ends_word: at == word.parts.size - 1,
   })
 }
 

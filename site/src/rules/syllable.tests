@@ -43,6 +43,11 @@ test "an overlong syllable is split where its short part begins" {
   expect tails == ["r", "d", "kh", "st", "r"]
 }
 
+test "a letter that's joined to the sign before it can't be read, and isn't passed over" {
+  expect weighed("\u{600}dil hai") == "! ?"
+  expect weighed("dil \u{FF9E}hai") == "! ?"
+}
+
 type Piece = Int where 0 <= it < 16
 
 const pieces: List<Text> = [
