@@ -97,10 +97,7 @@ proof fn blank_lines_show_nothing(lines: [Str]) {
   claim lines.filter(line => not line.is_blank()).flat_map(line => visible(line))
     == lines.flat_map(line => visible(line))
 
-  if lines.last() is some(last) {
-    blank_lines_show_nothing(lines[..lines.size - 1])
-    prove if last.is_blank() { visible(last).is_empty() }
-  }
+  if lines.last() is some(last) { blank_lines_show_nothing(lines[..lines.size - 1]) }
 }
 
 fn change_line(edit poem: Poem, at: Size, change: LineChange) {

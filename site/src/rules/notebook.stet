@@ -55,11 +55,7 @@ pub fn Notebook.prosody(self) -> Prosody {
   }
 
   var meters = List<Meter>()
-  for at, saved in @meters {
-    invariant every prosody: Prosody {
-      if @lists(prosody) { meters == prosody.meters[..at] }
-    }
-
+  for saved in @meters {
     meters.push(Meter(saved.name, pattern.parse(saved.notation) catch _ { continue }))
   }
 

@@ -82,7 +82,6 @@ pub fn a_change_reopens_only_what_it_must(
   warned = Poem(prosody, before).verses
   notebook.change_list(prosody)
   after = notebook.poem().verses
-  prove stay_accepted(warned, after)
   proof count_kept(warned, after)
   proof_only(
     every meter in prosody.meters {

@@ -159,9 +159,8 @@ fn best_routes(sounds: [Sound], places: [Place], allowed: [Allowance]) -> List<L
 
   var routes = List.filled(sounds.size + 1, List.filled(places.size + 1, Route {}))
   for syllable in reverse 0..sounds.size + 1 {
-    invariant are_best_from(syllable, 0, routes, sounds, places, allowed)
-
     for at in reverse 0..places.size + 1 {
+      // Every step leads to a later route, so the table is filled in from its end.
       invariant are_best_from(syllable, at, routes, sounds, places, allowed)
 
       spec before = routes

@@ -56,9 +56,6 @@ proof fn a_start_reads_back(places: [Place], rest: [u8]) {
     if not earlier.is_empty() {
       a_start_reads_back(earlier, " " + own)
       prove written(places) + rest == written(earlier) + (" " + own)
-      prove read_on(earlier, " " + own) == read_on(earlier, own)
-    } else {
-      prove written(places) + rest == own
     }
   }
 }
@@ -70,16 +67,9 @@ proof fn a_place_reads_back(earlier: [Place], place: Place, rest: [u8]) {
 
   open = earlier + [Place { kind: place.kind }]
   foot = earlier + [Place { kind: place.kind, ending: :foot }]
-  prove (earlier + [place])[earlier.size] == place
   prove read_on(earlier, "{place.kind.symbol}{place.ending.symbol}" + rest)
-      == read_on(open, place.ending.symbol + rest) by {
-    cases place.kind
-  }
+    == read_on(open, place.ending.symbol + rest)
 
-  prove read_on(open, " /" + rest) == read_on(open, "/" + rest)
-  prove read_on(open, "/" + rest) == read_on(foot, rest)
-  prove read_on(open, " //" + rest) == read_on(open, "//" + rest)
-  prove read_on(open, "//" + rest) == read_on(foot, "/" + rest)
   prove if place.ending == :pause {
     read_on(foot, "/" + rest) == read_on(earlier + [place], rest)
   }

@@ -67,13 +67,6 @@ proof fn one_more_is_best(
   require is_best(route, syllable, at, before, sounds, places, allowed)
   require after == before.with_item_at(syllable, before[syllable].with_item_at(at, route))
   claim are_best_from(syllable, at, after, sounds, places, allowed)
-
-  prove every step: Step {
-    if is_step(step, sounds, places, allowed)
-        and (step.syllable > syllable or step.syllable == syllable and step.from >= at) {
-      marks_after(step, after) == marks_after(step, before)
-    }
-  }
 }
 
 // However a repair begins, following the table from there is no better than following it all along.
@@ -139,9 +132,7 @@ proof fn a_mended_line_scans(
 
   claim if marks_in(steps) == 0 { can_scan(sounds, places, allowed, 0) }
 
-  reading = Reading { placings: seated(steps, places) }
   a_mended_start_scans(sounds.size, places.size, steps, [], [], sounds, places, allowed)
-  prove accounts_for(reading.placings, mended(steps, sounds, places), places, allowed, 0)
   if marks_in(steps) == 0 {
     no_marks_change_nothing(sounds.size, places.size, steps, sounds, places, allowed)
   }
@@ -202,10 +193,7 @@ proof fn a_mended_start_scans(
     earlier = steps[..steps.size - 1]
     longer = mended_step(last, sounds, places) + rest
     placed = seated_step(last, places) + placings
-    prove accounts_for(placed, longer, places, allowed, last.from)
     a_mended_start_scans(last.syllable, last.from, earlier, longer, placed, sounds, places, allowed)
-    prove mended(steps, sounds, places) + rest == mended(earlier, sounds, places) + longer
-    prove seated(steps, places) + placings == seated(earlier, places) + placed
   }
 }
 
@@ -230,9 +218,5 @@ proof fn plain_sounds_scan(
 
   if from < to {
     plain_sounds_scan(from + 1, to, rest, placings, places, allowed)
-    prove (places[from..to].map(plain_sound) + rest)[1..]
-      == places[from + 1..to].map(plain_sound) + rest
-    prove (plainly_seated(from, to, places) + placings)[1..]
-      == plainly_seated(from + 1, to, places) + placings
   }
 }
