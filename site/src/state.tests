@@ -126,3 +126,19 @@ test "typing doesn't write over another line, when this tab hasn't yet heard of 
   tab.type("Your line", "gul")
   expect lines(tab)[0] == "gul"
 }
+
+test "her answers, her accepted lines and her allowances are still there after a reload" {
+  tab = open_tab("/")
+  tab.click("Line 2")
+  tab.click("In one beat: long")
+  tab.click("Accept this line")
+  tab.click("Meters")
+  tab.click("A drawn-out ending")
+  tab.reload()
+  expect standings(tab) == ["Scans", "Accepted", "Stumbles", "Stumbles"]
+  tab.click("Line 2")
+  expect tab.is_visible("You say “aur” in one beat.")
+    and meters(tab) == ["Mutaqārib musamman mahzūf"]
+  tab.click("Meters")
+  expect not tab.is_checked("A drawn-out ending") and tab.is_checked("A short for a long")
+}

@@ -47,6 +47,15 @@ pub fn apply(edit notebook: Notebook, change: Change) {
     }
   }
 
+  // Her list changes only when she changes it, and a poem that isn't open is never touched.
+  claim if change is :set_prosody(prosody) {
+    notebook.lists(prosody)
+  } else {
+    notebook.meters == old notebook.meters and notebook.allowed == old notebook.allowed
+  }
+
+  claim every index, poem in old notebook.poems { index == open or notebook.poems.has(poem) }
+
   match change {
     :line(at, made) => {
       var poem = notebook.poem()
@@ -108,6 +117,10 @@ fn change_line(edit poem: Poem, at: Size, change: LineChange) {
     words(old poem.verses),
     if poem.verses.is_empty() { [""] } else { words(poem.verses) },
   )
+
+  claim if change is :answer(syllable, length) {
+    poem.verses.get(at)?.line == (old poem.verses[at].line).answered(syllable, length)
+  }
 
   match change {
     :write(text) => write(edit poem, at, text)

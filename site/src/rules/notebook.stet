@@ -81,6 +81,11 @@ pub fn Notebook.change_list(edit self, prosody: Prosody) {
     stay_accepted(Poem(prosody, (old self).poem().verses).verses, now.verses)
   }
 
+  // Her answers stay too.
+  claim if @poem() returns now {
+    now.verses.map(verse => verse.line) == (old self).poem().verses.map(verse => verse.line)
+  }
+
   warned = Poem(prosody, @poem().verses)
   @set_prosody(prosody)
   if not are_kept(warned.verses, @poem().verses) { @keep(warned) }
