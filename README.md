@@ -29,22 +29,31 @@ These are rules of spelling, so they can allow a reading that a teacher wouldn't
 
 ## The rules that it keeps
 
-The rules are in site/src/rules, which has no vars or views. scansion.stet defines what it is to scan.
+The rules are in site/src/rules, which has no vars or views. scansion.stet defines what it is to scan, repair.stet what a repair is, and change.stet what the page can do to the notebook. promises.stet has the rules that take more than one call to state, and app.stet those for every handler.
 
 | Rule | What's proved |
 |-|-|
 | A line scans only when every syllable is accounted for. | It's said to scan just when some way of saying it fills a listed pattern from end to end, with each syllable placed by the pattern or by an allowance that's turned on, and that pattern fits the accepted lines too. Every such meter is named, and no other. |
-| Only a deciding syllable is asked about. | A question is asked only if two ways of saying its syllable each leave some meter, and they don't leave the same ones. If there's such a syllable, one is asked about. An answer can't give a syllable a length that its spelling rules out. |
-| The poem's meter fits all accepted lines. | While any line is accepted, some listed meter fits them all, whatever is typed, answered, removed or loaded. A line can be accepted just when it fits such a meter. A change to the list reopens nothing if one meter still fits them all. |
-| Her words are never changed. | Opening, saving, accepting, answering and changing the meters leave each line's text as it was. Typing makes it just the text that's passed in. The pieces of a marked line on the reading sheet join up to that text. |
-| A pattern that's missing from the list is never called wrong. | A line is said to stumble only against a meter that the poem's accepted lines have set, and an accepted line never is. |
+| The syllables hold all that she typed. | Each syllable is cut from her text, and every letter or digit, of any script, is in just one of them, in order. An accent or an apostrophe (an ain too) isn't a letter here, so keeping those is only tested. |
+| Only a deciding syllable is asked about. | A question is asked only if two ways of saying its syllable each leave some meter, and they don't leave the same ones. If there's such a syllable, one is asked about. She's offered each length that leaves a meter, and once she chooses, the line scans in just the meters that were shown under it. |
+| Her answer is followed. | The syllable then has that length and no other, no other syllable changes, and she isn't asked about it again. An answer can't give a length that the spelling rules out. When she edits the line, no answer moves to a syllable that's spelled differently. |
+| A line that misses the poem's meter is shown where. | It's said to stumble just when the poem has an accepted line, and this one has 1 to 60 syllables, all readable, and doesn't scan. It then has at least one mark, mending just what's marked would make it scan, and no repair, in any of the poem's meters, has fewer marks. A mark is a syllable of the wrong length, a syllable too many, one empty place, or all that's left when the line stops short. |
+| The poem's meter fits all accepted lines. | While any line is accepted, some listed meter fits them all, whatever is typed, answered, removed or loaded. A line can be accepted just when it fits such a meter. |
+| A change to the list reopens only what it must. | In the open poem, no line is reopened if one meter still fits all the accepted ones, and otherwise as many stay accepted as any one meter could keep. Her words and answers stay. |
+| What's saved comes back. | A poem opens with the words, answers and accepted lines that it was saved with, if the list hasn't changed since. The list opens with the same meters, names, order and allowances. The saved text reads back as the same notebook. |
+| Her words are never changed. | No handler can save anything but by Undo, Redo or one of the changes in change.stet. Of those, only writing a line, removing one and deleting a poem touch her words, each only in its own place, and only the field that she types in can write. Writing puts in just the text that it's given. Pasting gives each line a place, and loses only line breaks, blank lines and a byte order mark. The pieces of a marked line on the reading sheet join up to its text. |
+| A pattern that's missing from the list is never called wrong. | A line is said to stumble only against a meter that the poem's accepted lines have set, and an accepted line never is. With no accepted line, a readable one of up to 60 syllables that fits nothing is only called unlisted. |
+
+The proofs are about calls that return, so they don't rule out a panic, which would cancel that one event. They assume that reading a line ends, and that the browser keeps what it's given. That Unicode's characters reach the end of the text is checked on every call.
 
 **Only tested:**
-- Reading Roman letters as syllables, and deciding which lengths each may have. The proofs take these as given, and assume that the reading ends. It's tested on over fifty well-known lines, which also test the 25 patterns, and each rule for nasals, ain and a final h is compared with plain respellings. One part of it is proved: a second reading of a nasal or an ain takes none of a syllable's plain lengths away. The lines and patterns were written from memory, and no Urdu prosodist has reviewed them.
-- Where a repair is needed. On generated lines, mending just what's marked makes the line scan. Several repairs are often equally small, and one is shown.
-- Which question comes first, and the meters that are listed under each answer.
-- Which lines are reopened when a change to the list leaves no meter for them all: those that the best remaining meter doesn't fit. That's the one that fits most of them, and in a tie, most of those without subh, vajh or fath.
-- Everything that's drawn, its wording, splitting a pasted poem into lines, Undo, and sharing between tabs. The drum's timing is tested, but not its sound.
+- Where a word is divided, and which lengths each syllable may have. The other proofs take these as given. It's tested on over fifty well-known lines, which also test the 25 patterns, and each rule for nasals, ain and a final h is compared with plain respellings. One part of it is proved: a second reading of a nasal or an ain takes none of a syllable's plain lengths away. The lines and patterns were written from memory, and no Urdu prosodist has reviewed them.
+- That each control passes on the right line, syllable and text, such as the field's text with nothing trimmed.
+- Which question comes first, and that an edit keeps her answers for the syllables that it didn't touch.
+- Which of several repairs with equally few marks is shown, and which meters an unlisted line is compared with.
+- Which meter wins when a change to the list leaves several that keep equally many lines. It's the one that fits most of those without subh, vajh or fath.
+- Adding, editing and restoring a meter, up to the point where the new list is saved.
+- Everything that's drawn, its wording, Undo, and sharing between tabs. On generated lines, the tiles show every syllable, place and mark. The drum's timing is tested, but not its sound.
 
 ## What it decides, and what it can't know
 
@@ -52,7 +61,9 @@ The rules are in site/src/rules, which has no vars or views. scansion.stet defin
 - A consonant that's hyphened off by itself gets a syllable of its own. So type `subh-e` and not `sub-h-e`, and at the end of a line `raNg` and not `raN-g`.
 - A saved answer is a length. If the spelling rules that length out, as it does a short subh, the answer is dropped.
 - If several meters fit and you aren't sure of an answer, you can accept the line anyway. The poem keeps them all until a later line decides.
-- Changing an accepted line's words reopens it. A change to the list applies to every poem in the notebook, but the page only warns about the open one.
+- Changing an accepted line's words reopens it. A change to the list applies to every poem in the notebook, but the page only warns about the open one. Any other keeps as many of its accepted lines as it can when it's next opened.
+- A line that a change to the list reopened is accepted again if its meter comes back before she edits the poem. But such lines never take the open poem's meter from one that's still accepted.
+- If another tab has changed the open poem, and this one doesn't show it yet, a key or a click here only brings it up to date.
 - A poem has one pattern, so the rubā‘ī, whose lines mix two, isn't in the list. A pattern has at most 48 places.
 
 ## Stet's parts
