@@ -34,7 +34,7 @@ The rules are in site/src/rules, which has no vars or views. scansion.stet defin
 | Rule | What's proved |
 |-|-|
 | A line scans only when every syllable is accounted for. | It's said to scan just when some way of saying it fills a listed pattern from end to end, with each syllable placed by the pattern or by an allowance that's turned on, and that pattern fits the accepted lines too. Every such meter is named, and no other. |
-| The syllables hold all that she typed. | Each syllable is cut from her text, and every letter or digit, of any script, is in just one of them, in order. An accent or an apostrophe (an ain too) isn't a letter here, so keeping those is only tested. |
+| The syllables hold all that she typed. | Each syllable is cut from her text, and every letter or digit, of any script, is in just one of them, in order. Telling what's a letter is proved for a to z, and otherwise tested. An accent or an apostrophe (an ain too) isn't one here, so keeping those is only tested. |
 | Only a deciding syllable is asked about. | A question is asked only if two ways of saying its syllable each leave some meter, and they don't leave the same ones. If there's such a syllable, one is asked about. She's offered each length that leaves a meter, and once she chooses, the line scans in just the meters that were shown under it. |
 | Her answer is followed. | The syllable then has that length and no other, no other syllable changes, and she isn't asked about it again. An answer can't give a length that the spelling rules out. When she edits the line, no answer moves to a syllable that's spelled differently. |
 | A line that misses the poem's meter is shown where. | It's said to stumble just when the poem has an accepted line, and this one has 1 to 60 syllables, all readable, and doesn't scan. It then has at least one mark, mending just what's marked would make it scan, and no repair, in any of the poem's meters, has fewer marks. A mark is a syllable of the wrong length, a syllable too many, one empty place, or all that's left when the line stops short. |
@@ -48,7 +48,7 @@ The proofs are about calls that return, so they don't rule out a panic, which wo
 
 **Only tested:**
 - Where a word is divided, and which lengths each syllable may have. The other proofs take these as given. It's tested on over fifty well-known lines, which also test the 25 patterns, and each rule for nasals, ain and a final h is compared with plain respellings. One part of it is proved: a second reading of a nasal or an ain takes none of a syllable's plain lengths away. The lines and patterns were written from memory, and no Urdu prosodist has reviewed them.
-- That each control passes on the right line, syllable and text, such as the field's text with nothing trimmed.
+- That each control makes the right change, with the right line, syllable and text, such as the field's text with nothing trimmed.
 - Which question comes first, and that an edit keeps her answers for the syllables that it didn't touch.
 - Which of several repairs with equally few marks is shown, and which meters an unlisted line is compared with.
 - Which meter wins when a change to the list leaves several that keep equally many lines. It's the one that fits most of those without subh, vajh or fath.

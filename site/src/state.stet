@@ -79,7 +79,8 @@ pub fn go_forward() {
 }
 
 fn restore(snapshot: Snapshot) {
-  @store.set(snapshot.notebook)
+  shown = @notebook
+  @store.change(saved => if saved == shown { saved = copy snapshot.notebook })
   choose(snapshot.chosen)
 }
 

@@ -127,6 +127,15 @@ test "typing doesn't write over another line, when this tab hasn't yet heard of 
   expect lines(tab)[0] == "gul"
 }
 
+test "Undo doesn't erase another tab's work that this tab hasn't yet heard of" {
+  (tab, other) = (open_tab("/"), open_tab("/", browser: "other"))
+  tab.click("Remove this line")
+  other.type("Title", "For Thursday")
+  tab.store(:local, "notebook", other.stored(:local, "notebook"), is_heard: false)
+  tab.click("Undo")
+  expect tab.value("Title") == "For Thursday" and tab.is_disabled("Undo")
+}
+
 test "her answers, her accepted lines and her allowances are still there after a reload" {
   tab = open_tab("/")
   tab.click("Line 2")
