@@ -1,5 +1,5 @@
 import test_tabs { css, open_tab }
-import ./helpers { headline, lines, meters, standings }
+import ./helpers { add_meter, fall_behind, headline, lines, meters, standings }
 
 with test_tabs
 
@@ -120,7 +120,7 @@ test "typing doesn't write over another line, when this tab hasn't yet heard of 
     other.paste("Your line", "koii ummiid bar nahiiN aatii")
   }
 
-  tab.store(:local, "notebook", other.stored(:local, "notebook"), is_heard: false)
+  fall_behind(tab, other)
   tab.paste("Your line", "dil")
   expect lines(tab) == lines(other)
   tab.type("Your line", "gul")
@@ -131,9 +131,33 @@ test "Undo doesn't erase another tab's work that this tab hasn't yet heard of" {
   (tab, other) = (open_tab("/"), open_tab("/", browser: "other"))
   tab.click("Remove this line")
   other.type("Title", "For Thursday")
-  tab.store(:local, "notebook", other.stored(:local, "notebook"), is_heard: false)
+  fall_behind(tab, other)
   tab.click("Undo")
   expect tab.value("Title") == "For Thursday" and tab.is_disabled("Undo")
+}
+
+test "switching an allowance doesn't erase a meter that this tab hasn't yet heard of" {
+  (tab, other) = (open_tab("/"), open_tab("/", browser: "other"))
+  tab.click("Meters")
+  other.click("Meters")
+  add_meter(other, "Mine", "= =")
+  fall_behind(tab, other)
+  tab.click("A drawn-out ending")
+  expect tab.is_visible("26 meters")
+}
+
+test "a click leaves no step to undo that would erase a poem that this tab hadn't heard of" {
+  (tab, other) = (open_tab("/"), open_tab("/", browser: "other"))
+  other.click("Start a poem")
+  other.paste("Your line", "koii ummiid bar nahiiN aatii")
+  other.click("Notebook")
+  other.click("Iqbal: Beyond the stars")
+  fall_behind(tab, other)
+  tab.click("Remove this line")
+  if not tab.is_disabled("Undo") { tab.click("Undo") }
+  tab.click("Notebook")
+  expect tab.texts(css("[role=menuitemradio]"))
+    == ["Iqbal: Beyond the stars", "koii ummiid bar nahiiN aatii"]
 }
 
 test "her answers, her accepted lines and her allowances are still there after a reload" {

@@ -1,5 +1,5 @@
 import test_tabs { BrowserTab, css, open_tab, role }
-import ../helpers { headline, lines, meters, standings }
+import ../helpers { add_meter, headline, lines, meters, standings }
 
 with test_tabs
 
@@ -73,13 +73,6 @@ test "a line that leans on an allowance stops scanning when that's turned off" {
   expect not tab.is_checked("A short for a long") and tab.is_checked("One long for two shorts")
   tab.click(role(:tab, "Check"))
   expect standings(tab)[0] == "Not in the list" and meters(tab) == []
-}
-
-fn add_meter(tab: BrowserTab, name: Str, notation: Str) {
-  tab.click("Add a meter")
-  tab.type("Name", name)
-  tab.type("Pattern", notation)
-  tab.click("Save meter")
 }
 
 test "lines that one change reopened don't take the meter from an accepted line at the next" {
