@@ -1,4 +1,5 @@
-import test_tabs { css, open_tab }
+import json
+import test_tabs { BrowserTab, css, open_tab }
 import ./helpers { add_meter, fall_behind, headline, lines, meters, standings }
 
 with test_tabs
@@ -158,6 +159,47 @@ test "a click leaves no step to undo that would erase a poem that this tab hadn'
   tab.click("Notebook")
   expect tab.texts(css("[role=menuitemradio]"))
     == ["Iqbal: Beyond the stars", "koii ummiid bar nahiiN aatii"]
+}
+
+// One change to each part of a notebook whose second poem is open.
+fn any_work() -> List<Change> {
+  each(
+    [:line(0, :write("gul"))],
+    [:open_poem(0)],
+    [:open_poem(0), :line(0, :write("gul")), :open_poem(1)],
+    [:set_prosody(Prosody { ..classical(), meters: classical().meters[1..] })],
+    [:set_prosody(Prosody { ..classical(), allowed: [] })],
+  )
+}
+
+// Each saves something. The first click of two only leads to the second.
+fn use_any_control(tab: BrowserTab) {
+  clicks: List<Text> = each(
+    [],
+    ["Accept this line"],
+    ["Remove this line"],
+    ["Start a poem"],
+    ["Notebook", "Delete this poem"],
+    ["Meters", "A drawn-out ending"],
+    ["Meters", "Delete Hazaj musamman sālim"],
+    ["Undo"],
+  )
+  if clicks.is_empty() { tab.paste("Your line", " dil") }
+  for target in clicks { tab.click(target) }
+}
+
+test "whatever another tab has saved, a tab that's behind saves nothing, and has nothing to undo" {
+  set_time_limit(120s)
+  tab = open_tab("/")
+  tab.click("Start a poem")
+  tab.paste("Your line", "koii ummiid bar nahiiN aatii")
+  var newest = json.decode<Notebook>(tab.stored(:local, "notebook") else "")
+  for made in any_work() { apply(edit newest, made) }
+  tab.store(:local, "notebook", json.encode(newest), is_heard: false)
+
+  use_any_control(tab)
+  expect json.decode<Notebook>(tab.stored(:local, "notebook") else "") == newest
+  expect tab.is_disabled("Undo")
 }
 
 test "her answers, her accepted lines and her allowances are still there after a reload" {
