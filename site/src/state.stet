@@ -54,11 +54,11 @@ fn change(made: Change, field: Field? = none) {
 // Turning to another poem isn't a step to undo.
 fn save(made: Change, field: Field?) {
   before = Snapshot { notebook: @notebook, chosen: @at }
-  shown = @saved_poem
 
-  // If another tab has just changed the poem, this could land on words that she hasn't seen.
+  // The change and its step to undo both come from what this tab shows. If another tab has saved
+  // since, either could erase work that she hasn't seen here.
   is_made = @store.change(saved => {
-    if saved.poems[saved.open] != shown { return false }
+    if saved != before.notebook { return false }
     apply(edit saved, made)
     true
   })
