@@ -161,6 +161,29 @@ test "a click leaves no step to undo that would erase a poem that this tab hadn'
     == ["Iqbal: Beyond the stars", "koii ummiid bar nahiiN aatii"]
 }
 
+test "a meter that a tab was too far behind to save is still in its dialog, to be saved again" {
+  (tab, other) = (open_tab("/"), open_tab("/", browser: "other"))
+  other.type("Title", "For Thursday")
+  tab.click("Meters")
+  fall_behind(tab, other)
+  add_meter(tab, "Mine", "= =")
+  expect tab.is_visible("Save meter") and tab.value("Pattern") == "= ="
+  tab.click("Save meter")
+  expect tab.is_visible("26 meters") and not tab.is_visible("Save meter")
+}
+
+test "a poem is said to be deleted only when it is" {
+  (tab, other) = (open_tab("/"), open_tab("/", browser: "other"))
+  other.type("Title", "For Thursday")
+  fall_behind(tab, other)
+  for is_deleted in [false, true] {
+    tab.click("Notebook")
+    tab.click("Delete this poem")
+    expect tab.value("Title") == if is_deleted { "" } else { "For Thursday" }
+    expect tab.is_visible("The poem is deleted. Undo brings it back.") == is_deleted
+  }
+}
+
 // One change to each part of a notebook whose second poem is open.
 fn any_work() -> List<Change> {
   each(
