@@ -204,18 +204,19 @@ fn use_any_control(tab: BrowserTab) {
     ["Start a poem"],
     ["Notebook", "Delete this poem"],
     ["Meters", "A drawn-out ending"],
-    ["Meters", "Delete Hazaj musamman sālim"],
+    ["Meters", "Delete Khafīf musaddas makhbūn"],
     ["Undo"],
   )
   if clicks.is_empty() { tab.paste("Your line", " dil") }
   for target in clicks { tab.click(target) }
 }
 
-test "whatever another tab has saved, a tab that's behind saves nothing, and has nothing to undo" {
+test "whatever another tab has saved, a tab that's behind saves nothing, and says just that" {
   set_time_limit(120s)
   tab = open_tab("/")
   tab.click("Start a poem")
-  tab.paste("Your line", "koii ummiid bar nahiiN aatii")
+  tab.paste("Your line", "koii ummiid bar nahiiN aatii\nkoii suurat nazar nahiiN aatii")
+  tab.click("Accept this line")
   var newest = json.decode<Notebook>(tab.stored(:local, "notebook") else "")
   for made in any_work() { apply(edit newest, made) }
   tab.store(:local, "notebook", json.encode(newest), is_heard: false)
@@ -223,6 +224,8 @@ test "whatever another tab has saved, a tab that's behind saves nothing, and has
   use_any_control(tab)
   expect json.decode<Notebook>(tab.stored(:local, "notebook") else "") == newest
   expect tab.is_disabled("Undo")
+  expect tab.texts(css("[data-kind]"))
+    == ["Another tab had changed your notebook, so that wasn’t done. Try it again."]
 }
 
 test "her answers, her accepted lines and her allowances are still there after a reload" {
