@@ -63,7 +63,7 @@ The proofs are about calls that return, so they don't rule out a panic, which wo
 - If several meters fit and you aren't sure of an answer, you can accept the line anyway. The poem keeps them all until a later line decides.
 - Changing an accepted line's words reopens it. A change to the list applies to every poem in the notebook, but the page only warns about the open one. Any other keeps as many of its accepted lines as it can when it's next opened.
 - A line that a change to the list reopened is accepted again if its meter comes back before she edits the poem. But such lines never take the open poem's meter from one that's still accepted.
-- If another tab has changed the notebook, and this one doesn't show it yet, a key or a click here only brings it up to date.
+- If another tab has changed the notebook, and this one doesn't show it yet, a key or a click here only brings it up to date, and says so.
 - A poem has one pattern, so the rubā‘ī, whose lines mix two, isn't in the list. A pattern has at most 48 places.
 
 ## Stet's parts

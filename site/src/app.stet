@@ -18,7 +18,8 @@ table Room | label: Str {
 }
 
 // Every handler saves by way of a Change, whose effect on her words is proved, or else by Undo.
-claim never uses Storage.set except [state.save, state.restore]
+claim never uses Storage.set except [state.replace_notebook]
+claim never uses state.replace_notebook except [state.save, state.restore]
 claim never uses state.restore except [state.go_back, state.go_forward]
 
 // Only writing and removing can touch her words, and only the field that she types in can write.

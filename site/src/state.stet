@@ -1,6 +1,7 @@
 // The notebook in the browser's storage, the line that's being worked on, and Undo.
 import storage
 import extra/undo
+import widgets/toasts
 import ./rules/change { Change, apply, spares_words }
 import ./rules/classical { classical }
 import ./rules/examples
@@ -45,27 +46,45 @@ pub live can_undo = @history.can_undo()
 pub live can_redo = @history.can_redo()
 
 // Makes a change that leaves every line's words as they are.
-fn change(made: Change, field: Field? = none) {
+fn change(made: Change, field: Field? = none) -> ignorable Bool {
   proved require spares_words(made)
 
   save(made, field)
 }
 
-// Turning to another poem isn't a step to undo.
-fn save(made: Change, field: Field?) {
+// Returns false if it's refused. Turning to another poem isn't a step to undo.
+fn save(made: Change, field: Field?) -> ignorable Bool {
   before = Snapshot { notebook: @notebook, chosen: @at }
+  var changed = copy @notebook
+  apply(edit changed, made)
+  if not replace_notebook(changed) { return false }
 
-  // The change and its step to undo both come from what this tab shows. If another tab has saved
-  // since, either could erase work that she hasn't seen here.
-  is_made = @store.change(saved => {
-    if saved != before.notebook { return false }
-    apply(edit saved, made)
+  if changed != before.notebook and made is not :open_poem(_) {
+    if field is none or field != @typing_in { @history.record(before) }
+    @typing_in = field
+  }
+
+  true
+}
+
+// A change and its step to undo both come from what this tab shows. If another tab has saved since,
+// either could erase work that she hasn't seen here, so this only brings the tab up to date.
+fn replace_notebook(next: Notebook) -> Bool {
+  shown = @notebook
+  is_saved = @store.change(saved => {
+    if saved != shown { return false }
+    saved = copy next
     true
   })
 
-  if not is_made or @notebook == before.notebook or made is :open_poem(_) { return }
-  if field is none or field != @typing_in { @history.record(before) }
-  @typing_in = field
+  if not is_saved {
+    toasts.show(
+      "Another tab had changed your notebook, so that wasn’t done. Try it again.",
+      kind: :warning,
+    )
+  }
+
+  is_saved
 }
 
 pub fn go_back() {
@@ -79,9 +98,7 @@ pub fn go_forward() {
 }
 
 fn restore(snapshot: Snapshot) {
-  shown = @notebook
-  @store.change(saved => if saved == shown { saved = copy snapshot.notebook })
-  choose(snapshot.chosen)
+  if replace_notebook(snapshot.notebook) { choose(snapshot.chosen) }
 }
 
 fn forget_history() {
@@ -133,9 +150,10 @@ pub fn add_poem(added: SavedPoem) {
   choose(0)
 }
 
-pub fn remove_poem() {
-  save(:remove_poem, none)
-  choose(0)
+pub fn remove_poem() -> Bool {
+  is_removed = save(:remove_poem, none)
+  if is_removed { choose(0) }
+  is_removed
 }
 
-pub fn set_prosody(prosody: Prosody) { change(:set_prosody(prosody)) }
+pub fn set_prosody(prosody: Prosody) -> Bool { change(:set_prosody(prosody)) }

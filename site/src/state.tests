@@ -225,7 +225,7 @@ test "whatever another tab has saved, a tab that's behind saves nothing, and say
   expect json.decode<Notebook>(tab.stored(:local, "notebook") else "") == newest
   expect tab.is_disabled("Undo")
   expect tab.texts(css("[data-kind]"))
-    == ["Another tab had changed your notebook, so that wasn’t done. Try it again."]
+    == ["Another tab had changed your notebook, so that wasn’t done. Try it again. ×"]
 }
 
 test "her answers, her accepted lines and her allowances are still there after a reload" {

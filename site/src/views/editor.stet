@@ -30,8 +30,8 @@ view Form(first: Draft, on.close) {
 
   fn save() {
     @has_tried = true
-    state.set_prosody(@draft.applied_to(state.poem.prosody) catch _ { return })
-    on.close()
+    prosody = @draft.applied_to(state.poem.prosody) catch _ { return }
+    if state.set_prosody(prosody) { on.close() }
   }
 
   title = if first.replaces is none { "Add a meter" } else { "Edit a meter" }

@@ -124,8 +124,7 @@ fn allow(allowance: Allowance, is_on: Bool) {
 // The poem isn't in view here, so she's told if the change has touched it.
 fn change(prosody: Prosody) {
   reopened = state.poem.reopened_by(prosody)
-  state.set_prosody(prosody)
-  if reopened > 0 {
+  if state.set_prosody(prosody) and reopened > 0 {
     toasts.show(
       "That reopened {reopened.with_noun("accepted line", "accepted lines")} of your poem. Undo takes it back.",
       kind: :warning,

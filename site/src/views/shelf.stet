@@ -60,6 +60,5 @@ fn start_poem() {
 }
 
 fn remove_poem() {
-  state.remove_poem()
-  toasts.show("The poem is deleted. Undo brings it back.")
+  if state.remove_poem() { toasts.show("The poem is deleted. Undo brings it back.") }
 }
