@@ -91,3 +91,27 @@ test "lines that one change reopened don't take the meter from an accepted line 
   tab.click(role(:tab, "Check"))
   expect standings(tab) == ["Accepted", "Stumbles", "Stumbles", "Empty"]
 }
+
+fn turn_to(tab: BrowserTab, heading: Str) {
+  tab.click("Notebook")
+  tab.click(role(:menuitemradio, heading))
+}
+
+test "adding a meter reopens no line of a poem that isn't open" {
+  tab = open_tab("/")
+  tab.click("Meters")
+  add_meter(tab, "Either", "x =")
+  tab.click("Start a poem")
+  tab.paste("Your line", "na dil\ndil dil\ngul gul")
+  for _ in 0..3 { tab.click("Accept this line") }
+  tab.click("Meters")
+  tab.click("Edit Either")
+  tab.type("Pattern", "- =")
+  tab.click("Save meter")
+
+  turn_to(tab, "Iqbal: Beyond the stars")
+  tab.click("Meters")
+  add_meter(tab, "Two longs", "= =")
+  turn_to(tab, "na dil")
+  expect standings(tab) == ["Accepted", "Stumbles", "Stumbles", "Empty"]
+}
