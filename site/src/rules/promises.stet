@@ -70,18 +70,20 @@ pub fn a_poem_opens_as_saved(take notebook: Notebook, poem: Poem) -> Bool {
   notebook.poem() == poem
 }
 
-// After a change to the list, the open poem has as many accepted lines as any meter could keep, and
-// has them all if one meter still fits them all.
+// After a change to the list, whichever poem she turns to has as many accepted lines as any meter
+// could keep, and has them all if one meter still fits them all.
 pub fn a_change_reopens_only_what_it_must(
   take notebook: Notebook,
   prosody: Prosody,
+  turned_to: Size,
 ) -> ProofOnly<Bool> {
+  require turned_to < notebook.poems.size
   claim result
 
-  before = notebook.poem().verses
+  before = Notebook { ..notebook, open: turned_to }.poem().verses
   warned = Poem(prosody, before).verses
   notebook.change_list(prosody)
-  after = notebook.poem().verses
+  after = Notebook { ..notebook, open: turned_to }.poem().verses
   proof count_kept(warned, after)
   proof_only(
     every meter in prosody.meters {
