@@ -39,7 +39,7 @@ The rules are in site/src/rules, which has no vars or views. scansion.stet defin
 | Her answer is followed. | The syllable then has that length and no other, no other syllable changes, and she isn't asked about it again. An answer can't give a length that the spelling rules out. When she edits the line, no answer moves to a syllable that's spelled differently. |
 | A line that misses the poem's meter is shown where. | It's said to stumble just when the poem has an accepted line, and this one has 1 to 60 syllables, all readable, and doesn't scan. It then has at least one mark, mending just what's marked would make it scan, and no repair, in any of the poem's meters, has fewer marks. A mark is a syllable of the wrong length, a syllable too many, one empty place, or all that's left when the line stops short. |
 | The poem's meter fits all accepted lines. | While any line is accepted, some listed meter fits them all, whatever is typed, answered, removed or loaded. A line can be accepted just when it fits such a meter. |
-| A change to the list reopens only what it must. | In the open poem, no line is reopened if one meter still fits all the accepted ones, and otherwise as many stay accepted as any one meter could keep. Her words and answers stay. |
+| A change to the list reopens only what it must. | In each poem, open or not, no line is reopened if one meter still fits all the accepted ones, and otherwise as many stay accepted as any one meter could keep. Her words, titles and answers stay. |
 | What's saved comes back. | A poem opens with the words, answers and accepted lines that it was saved with, if the list hasn't changed since. The list opens with the same meters, names, order and allowances. The saved text reads back as the same notebook. |
 | Her words are never changed. | No handler can save anything but by Undo, Redo or one of the changes in change.stet. Of those, only writing a line, removing one and deleting a poem touch her words, each only in its own place, and only the field that she types in can write. Writing puts in just the text that it's given. Pasting gives each line a place, and loses only line breaks, blank lines and a byte order mark. The pieces of a marked line on the reading sheet join up to its text. |
 | A pattern that's missing from the list is never called wrong. | A line is said to stumble only against a meter that the poem's accepted lines have set, and an accepted line never is. With no accepted line, a readable one of up to 60 syllables that fits nothing is only called unlisted. |
@@ -61,8 +61,8 @@ The proofs are about calls that return, so they don't rule out a panic, which wo
 - A consonant that's hyphened off by itself gets a syllable of its own. So type `subh-e` and not `sub-h-e`, and at the end of a line `raNg` and not `raN-g`.
 - A saved answer is a length. If the spelling rules that length out, as it does a short subh, the answer is dropped.
 - If several meters fit and you aren't sure of an answer, you can accept the line anyway. The poem keeps them all until a later line decides.
-- Changing an accepted line's words reopens it. A change to the list applies to every poem in the notebook, but the page only warns about the open one. Any other keeps as many of its accepted lines as it can when it's next opened.
-- A line that a change to the list reopened is accepted again if its meter comes back before she edits the poem. But such lines never take the open poem's meter from one that's still accepted.
+- Changing an accepted line's words reopens it. A change to the list applies to every poem in the notebook, but the page only warns about the open one.
+- A line that a change to the list reopened is accepted again if its meter comes back before she edits the poem. But such lines never take a poem's meter from one that's still accepted.
 - If another tab has changed the notebook, and this one doesn't show it yet, a key or a click here only brings it up to date, and says so.
 - A poem has one pattern, so the rubā‘ī, whose lines mix two, isn't in the list. A pattern has at most 48 places.
 

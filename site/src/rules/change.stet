@@ -1,5 +1,5 @@
 // Every change that the page can make to the notebook, and what each may do to her words.
-import ./notebook { Notebook, SavedPoem, words_in }
+import ./notebook { Notebook, SavedPoem, differ_only_in_acceptance, words_in }
 import ./poem { Poem, words }
 import ./prosody { Prosody }
 import ./sound { Length }
@@ -47,14 +47,17 @@ pub fn apply(edit notebook: Notebook, change: Change) {
     }
   }
 
-  // Her list changes only when she changes it, and a poem that isn't open is never touched.
+  // Her list changes only when she changes it, and that can do no more to a poem than reopen lines.
+  // Nothing else touches a poem that isn't open.
   claim if change is :set_prosody(prosody) {
-    notebook.lists(prosody)
+    notebook.lists(prosody) and every index, poem in old notebook.poems {
+      notebook.poems.get(index) is some(now) and differ_only_in_acceptance(poem, now)
+    }
   } else {
-    notebook.meters == old notebook.meters and notebook.allowed == old notebook.allowed
+    notebook.meters == old notebook.meters
+      and notebook.allowed == old notebook.allowed
+      and every index, poem in old notebook.poems { index == open or notebook.poems.has(poem) }
   }
-
-  claim every index, poem in old notebook.poems { index == open or notebook.poems.has(poem) }
 
   match change {
     :line(at, made) => {

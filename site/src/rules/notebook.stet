@@ -70,25 +70,51 @@ pub fn Notebook.set_prosody(edit self, prosody: Prosody) {
   @allowed = prosody.allowed
 }
 
-// A line that a change reopens is still saved as accepted, so that it comes back with its meter.
-// That's given up where such lines would take the meter away from one that she sees as accepted.
 pub fn Notebook.change_list(edit self, prosody: Prosody) {
   claim @lists(prosody) and @words() == (old self).words() and @open == old @open
-  claim @poems.without(@open) == (old @poems).without(@open)
+  claim @poems.size == (old @poems).size
+    and every index, poem in @poems { differ_only_in_acceptance(old @poems[index], poem) }
 
-  // No line of the open poem is reopened, but those that she was warned of.
-  claim if @poem() returns now {
-    stay_accepted(Poem(prosody, (old self).poem().verses).verses, now.verses)
+  // No line of any poem is reopened, but those that the new list can't keep with the rest.
+  claim every index, poem in @poems {
+    if poem.under(prosody) returns now {
+      if (old @poems[index]).under((old self).prosody()) returns was {
+        if Poem(prosody, was.verses) returns kept { stay_accepted(kept.verses, now.verses) }
+      }
+    }
   }
 
-  // Her answers stay too.
-  claim if @poem() returns now {
-    now.verses.map(verse => verse.line) == (old self).poem().verses.map(verse => verse.line)
-  }
-
-  warned = Poem(prosody, @poem().verses)
+  before = @prosody()
+  @poems = @poems.map(poem => poem.relisted(before, prosody))
   @set_prosody(prosody)
-  if not are_kept(warned.verses, @poem().verses) { @keep(warned) }
+}
+
+// A line that a change reopens is still saved as accepted, so that it comes back with its meter.
+// That's given up where such lines would take the meter away from one that she sees as accepted.
+fn SavedPoem.relisted(self, before: Prosody, after: Prosody) -> SavedPoem {
+  claim differ_only_in_acceptance(self, result) and words_in(result) == words_in(self)
+  claim if result.under(after) returns now {
+    stay_accepted(Poem(after, @under(before).verses).verses, now.verses)
+  }
+
+  kept = Poem(after, @under(before).verses).verses
+  if are_kept(kept, @under(after).verses) { return self }
+  lines = List.filled_by(@lines.size, at => {
+    SavedLine { ..@lines[at], is_accepted: kept[at].is_accepted }
+  })
+
+  prove not @lines.is_empty() and kept.size == @lines.size
+  prove if opened(lines) returns verses { verses == kept }
+  SavedPoem { ..self, lines }
+}
+
+pub spec fn differ_only_in_acceptance(one: SavedPoem, other: SavedPoem) -> Bool {
+  one.title == other.title
+    and one.note == other.note
+    and one.lines.size == other.lines.size
+    and every at, line in one.lines {
+      line.text == other.lines[at].text and line.answers == other.lines[at].answers
+    }
 }
 
 pub spec fn stay_accepted(before: [Verse], after: [Verse]) -> Bool {
@@ -126,8 +152,10 @@ pub fn Notebook.poem(self) -> Poem {
     if @lists(prosody) { result.prosody == prosody }
   }
 
-  Poem(@prosody(), opened(@poems[@open].lines))
+  @poems[@open].under(@prosody())
 }
+
+fn SavedPoem.under(self, prosody: Prosody) -> Poem { Poem(prosody, opened(@lines)) }
 
 // The open poem's lines are saved with just these words, answers and acceptances.
 pub spec fn Notebook.holds(self, poem: Poem) -> Bool { records(@poems[@open].lines, poem.verses) }
@@ -145,6 +173,11 @@ fn opened(lines: [SavedLine]) -> List<Verse> {
     == if lines.is_empty() { [""] } else { lines.map(saved => saved.text) }
   claim every verses: List<Verse> {
     if records(lines, verses) and not lines.is_empty() { result == verses }
+  }
+
+  claim every at, saved in lines {
+    result[at].line == Line(saved.text, answers: saved.answers)
+      and result[at].is_accepted == saved.is_accepted
   }
 
   if lines.is_empty() { return [Verse { line: Line("") }] }
