@@ -243,3 +243,17 @@ test "her answers, her accepted lines and her allowances are still there after a
   tab.click("Meters")
   expect not tab.is_checked("A drawn-out ending") and tab.is_checked("A short for a long")
 }
+
+test "a line that's pasted above an accepted one leaves it accepted, with its answer" {
+  tab = open_tab("/")
+  tab.click("In full: long + short")
+  tab.click("Accept this line")
+  tab.click("Line 1")
+  tab.press("ctrl+home")
+  tab.paste("Your line", "tū shāhīñ hai parvāz hai kām terā\n")
+  expect lines(tab)[..2]
+    == ["tū shāhīñ hai parvāz hai kām terā", "si-tā-roñ se ā-ge ja-hāñ aur bhī haiñ"]
+  expect standings(tab) == ["Scans", "Accepted", "Scans", "Scans", "Stumbles"]
+  tab.click("Line 2")
+  expect tab.is_visible("You say “aur” in full.")
+}
