@@ -125,6 +125,22 @@ fn change_line(edit poem: Poem, at: Size, change: LineChange) {
     poem.verses.get(at)?.line == (old poem.verses[at].line).answered(syllable, length)
   }
 
+  // Every other line keeps its answers and its acceptance, wherever it has moved to.
+  spec added = match change {
+    :write(text) => lines_in(text).size - 1
+    :remove => -1
+    else => 0
+  }
+
+  claim every index, verse in old poem.verses {
+    index == at or poem.verses.get(if index < at { index } else { index + added }) == verse
+  }
+
+  // So does this one, if she has only put lines above or below it.
+  claim if change is :write(text) and lines_in(text).has(old poem.verses[at].line.text) {
+    any offset in 0..=added { poem.verses.get(at + offset) == old poem.verses[at] }
+  }
+
   match change {
     :write(text) => write(edit poem, at, text)
     :answer(syllable, length) => poem.answer(at, syllable, length)
