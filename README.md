@@ -36,7 +36,7 @@ The rules are in site/src/rules, which has no vars or views. scansion.stet defin
 | A line scans only when every syllable is accounted for. | It's said to scan just when some way of saying it fills a listed pattern from end to end, with each syllable placed by the pattern or by an allowance that's turned on, and that pattern fits the accepted lines too. Every such meter is named, and no other. |
 | The syllables hold all that she typed. | Each syllable is cut from her text, and every letter or digit, of any script, is in just one of them, in order. Telling what's a letter is proved for a to z, and otherwise tested. An accent or an apostrophe (an ain too) isn't one here, so keeping those is only tested. |
 | Only a deciding syllable is asked about. | A question is asked only if two ways of saying its syllable each leave some meter, and they don't leave the same ones. If there's such a syllable, one is asked about. She's offered each length that leaves a meter, and once she chooses, the line scans in just the meters that were shown under it. |
-| Her answer is followed. | The syllable then has that length and no other, no other syllable changes, and she isn't asked about it again. An answer can't give a length that the spelling rules out. When she edits the line, no answer moves to a syllable that's spelled differently. |
+| Her answer is followed. | The syllable then has that length and no other, no other syllable changes, and she isn't asked about it again. An answer can't give a length that the spelling rules out. When she edits the line, no answer moves to a syllable that's spelled differently. A change to one line leaves every other line's answers and acceptance alone, and a line keeps its own when others are pasted above or below it. |
 | A line that misses the poem's meter is shown where. | It's said to stumble just when the poem has an accepted line, and this one has 1 to 60 syllables, all readable, and doesn't scan. It then has at least one mark, mending just what's marked would make it scan, and no repair, in any of the poem's meters, has fewer marks. A mark is a syllable of the wrong length, a syllable too many, one empty place, or all that's left when the line stops short. |
 | The poem's meter fits all accepted lines. | While any line is accepted, some listed meter fits them all, whatever is typed, answered, removed or loaded. A line can be accepted just when it fits such a meter. |
 | A change to the list reopens only what it must. | In each poem, open or not, no line is reopened if one meter still fits all the accepted ones, and otherwise as many stay accepted as any one meter could keep. Her words, titles and answers stay. |

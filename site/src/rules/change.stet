@@ -156,24 +156,39 @@ fn change_line(edit poem: Poem, at: Size, change: LineChange) {
 
 fn write(edit poem: Poem, at: Size, text: Str) {
   require at < poem.verses.size
-  spec before = words(old poem.verses)
-  claim words(poem.verses) == before[..at] + lines_in(text) + before[at + 1..]
+  spec before = old poem.verses
+  spec end = at + lines_in(text).size
+  claim words(poem.verses) == words(before)[..at] + lines_in(text) + words(before)[at + 1..]
+  claim poem.verses[..at] == before[..at] and poem.verses[end..] == before[at + 1..]
+  claim if lines_in(text).find(before[at].line.text) is some(own) {
+    poem.verses[at + own] == before[at]
+  }
 
   if not text.has('\n') { return poem.rewrite(at, text) }
 
   lines = text.lines().filter(line => not line.is_blank())
-  poem.rewrite(at, lines.first() else "")
-  if lines.is_empty() { return }
-  for offset in 1..lines.size {
-    invariant words(poem.verses) == before[..at] + lines[..offset] + before[at + 1..]
+  if lines.is_empty() { return poem.rewrite(at, "") }
 
-    poem.insert(at + offset, lines[offset])
+  // If she has only pasted above or below her line, the new ones go round it.
+  own = lines.find(poem.verses[at].line.text) else 0
+  poem.rewrite(at, lines[own])
+  spec verse = poem.verses[at]
+  for offset, line in lines {
+    spec done = if offset <= own { offset + 1 } else { offset }
+
+    invariant poem.verses.size == before.size + done - 1
+    invariant poem.verses[..at] == before[..at] and poem.verses[at + done..] == before[at + 1..]
+    invariant poem.verses[at + min(offset, own)] == verse
+    invariant every earlier in 0..offset { poem.verses[at + earlier].line.text == lines[earlier] }
+
+    if offset != own { poem.insert(at + offset, line) }
   }
 }
 
 fn forget_answers(edit poem: Poem, at: Size) {
   require at < poem.verses.size
   claim words(poem.verses) == words(old poem.verses)
+  claim poem.verses == (old poem.verses).with_item_at(at, poem.verses[at])
 
   for given in copy poem.verses[at].line.answers { poem.answer(at, given.at, none) }
 }

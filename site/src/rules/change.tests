@@ -23,3 +23,4 @@ expect texts_after(:line(1, :write("\n \n")))[1] == ["one", "", "three"]
 expect texts_after(:line(1, :write("  ")))[1] == ["one", "  ", "three"]
 expect texts_after(:line(3, :remove))[1] == ["one", "two", "three"]
 expect texts_after(:remove_poem) == [["another poem"]]
+expect texts_after(:line(1, :write("a\nb\ntwo\nc")))[1] == ["one", "a", "b", "two", "c", "three"]
