@@ -119,3 +119,8 @@ test "each meter's famous verse is in that meter" {
     expect (it.verse, meters_of(it.verse)) == (it.verse, [it.meter.name])
   }
 }
+
+test "a quoted pen name can have a link after it" {
+  expect meters_of("'ġhālib'-e-ḳhasta ke baġhair kaun se kaam band haiñ")
+    == ["Rajaz musamman matvī makhbūn"]
+}
