@@ -115,3 +115,16 @@ test "in any other word, a consonant and its h are one sound" {
   line = "{word}{each("", " gul", " aur", "-e gul")}"
   expect lengths_in(line) == lengths_in(line.replace("h", ""))
 }
+
+test "a quoted name has the lengths of a bare one, and each ain beside it is still a consonant" {
+  style = Style { nasal: "N", has_macrons: false, divider: each("-", "") }
+  (open, close) = each(("'", "'"), ("‘", "’"))
+  name = each("Ghaa|lib", "A|sad", "Sau|daa", "'Ur|fii", "Sham'")
+  before = each("", "ham ", "ham ...", "ka|laam-e-", "'ishq-o-")
+  after = each("", " gul", " aur", ".", "... gul", ", gul", "-e gul", "-e-khas|ta", "-o-sham' gul")
+  expect lengths_in(style.typed("{before}{open}{name}{close}{after}"))
+    == lengths_in(style.typed("{before}{name}{after}").replace("'", "l"))
+}
+
+expect lengths_in(each("'Baal-e-Asad' gul", "'Baal-e-Asad'... gul"))
+  == lengths_in("Baal-e-Asad gul")
