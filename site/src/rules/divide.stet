@@ -87,13 +87,41 @@ fn runs(letters: [Letter], text: Str, apart_at: letters.Kind) -> List<List<Lette
   found
 }
 
-// An apostrophe is the letter ain, unless a pair of them quotes a pen name.
-fn unquoted(word: [Letter], text: Str) -> [Letter] {
+// An apostrophe is the letter ain, unless it's one of a pair of quotes, which only divide.
+fn unquoted(word: [Letter], text: Str) -> List<Letter> {
   proved require is_row(word, text)
   claim is_row(result, text) and typed_under(result, text) == typed_under(word, text)
 
-  if word[0].sound != "'" or word[word.size - 1].sound != "'" { return word }
-  word[1..max(1, word.size - 1)]
+  quotes = quotes_in(word)
+  word.map(letter => if quotes.has(letter) { Letter { ..letter, kind: :divider } } else { letter })
+}
+
+// A pair may quote a pen name that's linked to another word, as in 'Ghaalib'-e-khasta, or else the
+// whole word.
+fn quotes_in(word: [Letter]) -> List<Letter> {
+  claim every letter in result { letter.sound == "'" }
+
+  var found = List<Letter>(), start = 0
+  for at in 1..word.size {
+    if not is_link_at(word, at) { continue }
+    found += quotes_round(word[start..at])
+    start = at + 1
+  }
+
+  found += quotes_round(word[start..])
+  if found.is_empty() { quotes_round(word) } else { found }
+}
+
+fn is_link_at(word: [Letter], at: Size) -> Bool {
+  word[at].sound is "e" | "o"
+    and word[at - 1].kind == :divider
+    and (at == word.size - 1 or word[at + 1].kind == :divider)
+}
+
+fn quotes_round(letters: [Letter]) -> List<Letter> {
+  written = letters.filter(letter => letter.kind != :divider)
+  if written.first()?.sound != "'" or written.last()?.sound != "'" { return [] }
+  [written[0], written[written.size - 1]]
 }
 
 fn divide(chunk: [Letter], text: Str) -> List<Part> {
