@@ -124,3 +124,8 @@ test "a quoted pen name can have a link after it" {
   expect meters_of("'ġhālib'-e-ḳhasta ke baġhair kaun se kaam band haiñ")
     == ["Rajaz musamman matvī makhbūn"]
 }
+
+test "a verse can begin with a capital vowel and a nasal" {
+  expect meters_of("UNg-li-yaaN uT-TheN-gii suu-khe hu-e baa-loN kii ta-raf")
+    == ["Ramal musamman makhbūn mahzūf"]
+}
