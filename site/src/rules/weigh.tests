@@ -1,5 +1,6 @@
 // A word that can be said in two ways is compared with two plain respellings, one for each way.
 // That's done in every style of typing, and every syllable of the line is compared.
+import unicode
 import ./helpers { prosody_of }
 import ./line { Line }
 import ./syllable { syllables_of }
@@ -128,3 +129,15 @@ test "a quoted name has the lengths of a bare one, and each ain beside it is sti
 
 expect lengths_in(each("'Baal-e-Asad' gul", "'Baal-e-Asad'... gul"))
   == lengths_in("Baal-e-Asad gul")
+
+test "a capital at the start of a word changes no length" {
+  style = any_style()
+  start = each("a", "aa", "u", "uu", "ii", "e", "o", "ai", "au", "ra", "naa", "kha")
+  rest = each("N|suu", "N|dhe|raa", "Ng|lii", "N|gaa|ra", "Nkh", "N|Taa", "n|jaam", "h|le", "|rhaa")
+  (before, word) = (each("", "ham ", "‘"), style.typed("{start}{rest}"))
+  first = word.first_chars(1)
+  expect lengths_in("{before}{unicode.upper(first)}{word[first.size..]} gul")
+    == lengths_in("{before}{word} gul")
+}
+
+expect lengths_in("UN KO DIN-bhar INSAAN AN-JAAM") == lengths_in("un ko din-bhar insaan an-jaam")
