@@ -78,7 +78,7 @@ pub fn letters_of(text: Str) -> List<Letter> {
 
     if letters.last() is some(last) and combine(last, letter, text) is some(both) {
       letters[letters.size - 1] = both
-    } else if is_capital_nasal(letters.last(), letter, text) {
+    } else if is_capital_nasal(letters, letter, text) {
       letters.push(Letter { ..letter, kind: :nasal, sound: "N" })
     } else {
       letters.push(letter)
@@ -176,12 +176,19 @@ pub fn parted(letter: Letter, text: Str) -> List<Letter> {
   uncombined(text, letter.from, letter.to)
 }
 
-// A capital N is a nasal after a small vowel, as in nahiiN, but not in Naqsh or DIN.
-fn is_capital_nasal(before: Letter?, letter: Letter, text: Str) -> Bool {
-  vowel = before else return false
-  written = text[vowel.from..vowel.to]
-  text[letter.from..letter.to] == "N" and vowel.is_vowel() and written != unicode.upper(written)
+// A capital N is a nasal after a small vowel, as in nahiiN, and after the capital that begins
+// ANdhe. It isn't one in Naqsh, or in a word of capitals such as DIN or INSAAN.
+fn is_capital_nasal(before: [Letter], letter: Letter, text: Str) -> Bool {
+  vowel = before.last() else return false
+  if text[letter.from..letter.to] != "N" or not vowel.is_vowel() { return false }
+  if has_small_letter(text[vowel.from..vowel.to]) { return true }
+
+  starts_word = before.size == 1 or before[before.size - 2].is_punctuation()
+  (rest_of_word, _) = text[letter.to..].cut(' ')
+  starts_word and has_small_letter(rest_of_word)
 }
+
+fn has_small_letter(text: Str) -> Bool { text != unicode.upper(text) }
 
 fn starts_with_vowel(text: Str) -> Bool { starts_with_any(text, "aeiouāīūēō") }
 
