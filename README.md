@@ -9,6 +9,17 @@ It's written in Stet, whose pages are experimental. It has only been tried in Ch
     stet test           # runs the tests, some of them in Chromium
     stet release        # writes the site to site/dist
 
+## Open questions for the owner
+
+The spec doesn't settle these, and each can mislead her or lose her work.
+
+1. **Should a consonant that's hyphened off by itself join its neighbor?** Today it's a syllable. So `dar-d-e dil kii da-vaa na-hiiN ko-ii` doesn't scan, though it does with `dard-e`, and `ab ke is dard kii da-vaa raN-g` is said to be in Khafīf, with the g drawn out to a long. Joining would mend both. But answers are saved by a syllable's position, so they'd have to be moved, and her hyphens would no longer always count.
+2. **Should a change to the list warn about all her poems?** Today it warns only about the open one, and reopens lines in the others silently. Counting them all would mean reading every poem at each key in the meter's dialog.
+3. **Should a deleted poem be kept?** Today only Undo brings it back, and a reload or any change in another tab ends that. The page could ask first, or keep a bin.
+4. **Should a killed browser keep the last minute's typing?** Today it may not. Stet's `:unsent` storage would, but saved notebooks would have to be moved there.
+5. **Should she be told when the saved notebook can't be read?** That takes a hand edit or another version of the page. Today she just sees the first example, and at her next change the old text is put aside as `notebook.unread`.
+6. **Should the page know more words?** It takes khv for one sound, as in khvaab, so Ghalib's `magar likhvā.e koī us ko ḳhat to ham se likhvā.e` gets the wrong meter until she types `likh-vā.e`. Only a list of words could tell the two apart.
+
 ## Using it
 
 - **Check.** Type a line such as `dil-e naa-daaN tu-jhe hu-aa kyaa hai`, or paste a poem. Hyphens divide syllables, and a word that has none is divided for you. Answer any question, and accept the line. Later lines are then held to its meter. You can hear a line drummed out, and press a dotted tile to say how you speak it.
@@ -47,18 +58,20 @@ The rules are in site/src/rules, which has no vars or views. scansion.stet defin
 The proofs are about calls that return, so they don't rule out a panic, which would cancel that one event. They assume that reading a line ends, and that the browser keeps what it's given. That Unicode's characters reach the end of the text is checked on every call.
 
 **Only tested:**
-- Where a word is divided, and which lengths each syllable may have. The other proofs take these as given. It's tested on over fifty well-known lines, which also test the 25 patterns, and each rule for nasals, ain and a final h is compared with plain respellings. One part of it is proved: a second reading of a nasal or an ain takes none of a syllable's plain lengths away. The lines and patterns were written from memory, and no Urdu prosodist has reviewed them.
+- Where a word is divided, and which lengths each syllable may have. The other proofs take these as given. It's tested on over fifty well-known lines, which also test the 25 patterns, and each rule for nasals, ain and a final h is compared with plain respellings, as are quoted names and words that begin with a capital. One part of it is proved: a second reading of a nasal or an ain takes none of a syllable's plain lengths away. The lines and patterns were written from memory, and no Urdu prosodist has reviewed them.
 - That each control makes the right change, with the right line, syllable and text, such as the field's text with nothing trimmed.
-- Which question comes first, and that an edit keeps her answers for the syllables that it didn't touch.
+- Which question comes first, and that an edit within a line keeps her answers for the syllables before and after the part that it changed.
 - Which of several repairs with equally few marks is shown, and which meters an unlisted line is compared with.
 - Which meter wins when a change to the list leaves several that keep equally many lines. It's the one that fits most of those without subh, vajh or fath.
 - Adding, editing and restoring a meter, up to the point where the new list is saved.
-- Everything that's drawn, its wording, Undo, and sharing between tabs. On generated lines, the tiles show every syllable, place and mark. The drum's timing is tested, but not its sound.
+- Everything that's drawn, its wording, Undo, and sharing between tabs, where each kind of control is tried in a tab that's behind. On generated lines, the tiles show every syllable, place and mark. The drum's timing is tested, but not its sound.
 
 ## What it decides, and what it can't know
 
 - It has no dictionary. It lets nearly any final vowel be clipped, even where a teacher would object, so it lists each syllable that a line needs clipped. A long vowel that's typed as a single `a` inside a word is read as short.
 - A consonant that's hyphened off by itself gets a syllable of its own. So type `subh-e` and not `sub-h-e`, and at the end of a line `raNg` and not `raN-g`.
+- A pair of apostrophes is taken for quotes when it's round a whole word, or round the part on one side of a link, as in `'Ghaalib'-e-khasta`. Any other is an ain. So a phrase or `'Ghaalib'-saahab` needs double quotes, and the two ains of `'aalam-e-naz'` are lost unless a space follows the link.
+- A capital N after a vowel is a nasal, except in a word of capitals, such as `DIN`.
 - A saved answer is a length. If the spelling rules that length out, as it does a short subh, the answer is dropped.
 - If several meters fit and you aren't sure of an answer, you can accept the line anyway. The poem keeps them all until a later line decides.
 - Changing an accepted line's words reopens it. A change to the list applies to every poem in the notebook, but the page only warns about the open one.
