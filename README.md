@@ -59,7 +59,7 @@ The proofs are about calls that return, so they don't rule out a panic, which wo
 
 **Only tested:**
 - Where a word is divided, and which lengths each syllable may have. The other proofs take these as given. It's tested on over fifty well-known lines, which also test the 25 patterns, and each rule for nasals, ain and a final h is compared with plain respellings, as are quoted names and words that begin with a capital. One part of it is proved: a second reading of a nasal or an ain takes none of a syllable's plain lengths away. The lines and patterns were written from memory, and no Urdu prosodist has reviewed them.
-- That each control makes the right change, with the right line, syllable and text, such as the field's text with nothing trimmed.
+- That each control makes the right change, with the right line, syllable and text, such as the field's text with nothing trimmed. Also that `apply` saves the answers and acceptances that a change to a line gives. Making that change and saving a poem are each proved, but only her words are proved through both.
 - Which question comes first, and that an edit within a line keeps her answers for the syllables before and after the part that it changed.
 - Which of several repairs with equally few marks is shown, and which meters an unlisted line is compared with.
 - Which meter wins when a change to the list leaves several that keep equally many lines. It's the one that fits most of those without subh, vajh or fath.
