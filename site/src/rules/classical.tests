@@ -129,3 +129,15 @@ test "a verse can begin with a capital vowel and a nasal" {
   expect meters_of("UNg-li-yaaN uT-TheN-gii suu-khe hu-e baa-loN kii ta-raf")
     == ["Ramal musamman makhbūn mahzūf"]
 }
+
+test "a verse is in its own meter when a consonant is hyphened off by itself" {
+  (line, meter) = each(
+    ("dar-d-e dil kii da-vaa na-hiiN ko-ii", "Khafīf musaddas makhbūn"),
+    ("di-l-e naa-daaN tu-jhe hu-aa kyaa hai", "Khafīf musaddas makhbūn"),
+    ("gu-loN meN raN-g bha-re baa-d-e nau-ba-haa-r cha-le", "Mujtas musamman makhbūn mahzūf"),
+    ("ab ke is dard kii da-vaa raN-g", "Hazaj musaddas akhrab maqbūz"),
+  )
+  expect meters_of(line) == [meter]
+}
+
+expect syllables_of("dar-d-e dil kii da-vaa na-hiiN ko-ii").size == 10

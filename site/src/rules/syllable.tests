@@ -33,6 +33,15 @@ expect weighed("subh-e gul") == "= ? ="
 expect weighed("haNsii muNh maaNg deNge she'r vidaa' ma'luum mujh") == "- ? = + = ? + - + = + ="
 expect weighed("dil دل 42 xyz yaa-r") == "= ! ! ! = -"
 
+fn texts_in(line: Str) -> List<Text> { syllables_of(line).map(syllable => syllable.text) }
+
+test "a consonant that's hyphened off by itself is no syllable" {
+  expect weighed(each("sub.h-e gul", "sub-h-e gul")) == "= ? ="
+  expect texts_in("ik 'um-r asar")[1] == "'um-r" and weighed("ik 'um-r asar") == "= * - ="
+  expect texts_in("sat.h do-s-t k-yaa aa-d-mii") == ["sat.h", "do-s-t", "k-yaa", "aa-d", "mii"]
+  expect weighed("sat.h do-s-t k-yaa aa-d-mii") == "+ + = + ?"
+}
+
 test "only a sound that trails off a long syllable is slight" {
   slight = syllables_of("jaa-e yaa-r hu-e dil-e yaar-d ke").filter(it => it.sound.is_slight)
   expect slight.map(it => it.from) == [4, 10]

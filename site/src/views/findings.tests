@@ -1,5 +1,5 @@
 import test_tabs { BrowserTab, css, open_tab, role }
-import ../helpers { headline, meters }
+import ../helpers { headline, meters, standings }
 
 with test_tabs
 
@@ -141,4 +141,11 @@ test "subh ends in two sounds, however it's divided" {
   tab = open_with(each("subh hotii hai shaam hotii hai", "sub-h hotii hai shaam hotii hai"))
   expect headline(tab) == "It scans in Khafīf musaddas makhbūn"
   expect tab.is_visible(role(:img, "sub long")) and tab.is_visible(role(:img, "h short"))
+}
+
+test "a last consonant that's hyphened off isn't drawn out to fill the poem's meter" {
+  tab = open_with("aa-khir is dard kii da-vaa kyaa hai")
+  tab.click("Accept this line")
+  tab.paste("Your line", "ab ke is dard kii da-vaa raN-g")
+  expect standings(tab)[..2] == ["Accepted", "Stumbles"]
 }
