@@ -41,3 +41,16 @@ test "any text is divided into parts that follow one another" (text: Text) {
     }
   }
 }
+
+type Key = Int where 0 <= it < 12
+
+const keys: List<Text> = ["a", "ii", "e", "d", "h", "r", "N", "'", "-", "-", ".", " "]
+
+test "in a word that has a vowel, every syllable has one" (pressed: List<Key>) {
+  for word in words_of(pressed.map(key => keys[key]).join("")) {
+    voiced = word.parts.count(part => part.any(letter => letter.is_vowel()))
+    expect voiced == 0 or voiced == word.parts.size
+  }
+}
+
+expect divided("k-h b r.s") == "k|h b r|s"

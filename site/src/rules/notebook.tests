@@ -1,5 +1,6 @@
 import ./classical { classical }
 import ./examples { all, beyond_the_stars }
+import ./sound { Length }
 
 test "a poem comes back from JSON with its words, answers and accepted lines" {
   var notebook = Notebook(classical(), beyond_the_stars)
@@ -63,4 +64,48 @@ test "a saved line that subh takes to another meter is reopened, and not the lin
   lines: List<SavedLine> = each([moved, still], [still, moved])
   poem = Notebook(classical(), SavedPoem { lines }).poem()
   expect poem.verses.filter(it => it.is_accepted).map(it => it.line.text) == [still.text]
+}
+
+// Opens a line with one answer, from the text that the page saves.
+fn opened_with(text: Str, at: Int, length: Length) -> Notebook {
+  line = `{"text":"TEXT","answers":[{"at":AT,"length":"LENGTH"}]}`
+    .replace("TEXT", text)
+    .replace("AT", "{at}")
+    .replace("LENGTH", length.name)
+  json.decode<Notebook>(`{"meters":[],"allowed":[],"open":0,"poems":[{"lines":[` + line + "]}]}")
+}
+
+// Each piece between bars had a position of its own before consonants were joined. A * marks those
+// that are now part of a joined syllable.
+const words_in_pieces: List<Text> = [
+  "hai", "na-|hiiN", "ko-|ii", "aur", "*dar-|*d-|e", "*raN-|*g", "*do.|*s.|*t", "*k-|*ii",
+  "*k-|*a|bhii", "*s-|*t-|*rii", "*aa-|*d-|mii", "me|*re-|*N", "*d-|*u|*ni|yaa", "k-|h",
+]
+
+type SomeWord = Int where 0 <= it < 14
+type FewWords = List<SomeWord> where it.size <= 4
+
+test "an answer that was saved before consonants were joined stays on its syllable" (
+  words: FewWords,
+) {
+  marked = words.map(word => "{words_in_pieces[word]} |").join("")
+  text = marked.replace("|", "").replace("*", "")
+  var from = 0
+  for at, piece in marked.split('|').list() {
+    // A consonant by itself was always short, so it was never answered for.
+    for length in Length.all.filter(
+      _ => piece.char_list().any(c => c is 'a' | 'e' | 'i' | 'o' | 'u')
+    ) {
+      var notebook = opened_with(text, at, length)
+      line = notebook.poem().verses[0].line
+      own = line.syllables.find_last_where(it => it.from <= from) else panic("no syllable")
+      lengths = line.syllables[own].sound.lengths
+      stays = not piece.starts_with("*") and lengths.size > 1 and lengths.has(length)
+      expect line.answers == if stays { [Answer { at: own, length }] } else { [] }
+      notebook.keep(notebook.poem())
+      expect json.decode<Notebook>(json.encode(notebook)).poem().verses[0].line == line
+    }
+
+    from += piece.replace("*", "").size
+  }
 }

@@ -3,6 +3,7 @@
 import unicode
 import ./helpers { prosody_of }
 import ./line { Line }
+import ./sound { Sound }
 import ./syllable { syllables_of }
 
 type Style { nasal: Text, has_macrons: Bool, divider: Text }
@@ -141,3 +142,36 @@ test "a capital at the start of a word changes no length" {
 }
 
 expect lengths_in("UN KO DIN-bhar INSAAN AN-JAAM") == lengths_in("un ko din-bhar insaan an-jaam")
+
+// How each syllable is read, and its letters, with any hyphens or dots between them left out.
+fn readings_in(line: Str) -> List<(Text, Sound, Doubt?)> {
+  syllables_of(line).map(it => (it.text.replace("-", "").replace(".", ""), it.sound, it.doubt))
+}
+
+// Each / is a place where she may set consonants off.
+const words_to_cut: List<Text> = [
+  "di/l", "da/r/d", "do/s/t", "k/yaa", "s/t/rii", "p/yaa/r", "aa/d-mii", "bahaa/r", "'/u/m/r",
+  "sha/m/'", "ra/N/g", "ra/ñ/g", "na-hii/N", "A/N-dhe", "hai/n", "ko/n", "ha-zaa-ro/n", "hu/s/n",
+  "su/bh", "sub/h", "sha/rh", "t/a/rh", "mu/jh", "me/h-fil", "ko/h", "au/r", "k/o-ii", "h/ai",
+  "vaa/'-de", "jaa-e/N-ge", "t/umheN", "d/uniyaa", "kh/vaa/b",
+]
+
+test "a word whose consonants are hyphened off is read as its joined spelling is" {
+  pieces = words_to_cut[each(0..words_to_cut.size)].split('/').list()
+  divider = each("-", ".", "--")
+  var cut: Text = pieces[0]
+  for piece in pieces[1..] {
+    // After a vowel, .n is how a nasal is typed.
+    is_nasal = divider == "." and piece.lower_ascii().starts_with("n") and not cut.ends_with("s")
+    cut += "{if not is_nasal and each(true, false) { divider } else { "" }}{piece}"
+  }
+
+  after = each("", " gul", " aur", "-e gul")
+  expect readings_in("ham {cut}{after}") == readings_in("ham {pieces.join("")}{after}")
+}
+
+test "a consonant and an h that she has parted are weighed as any two consonants are" {
+  (start, divider) = (each("sat", "muj", "duk", "par", "saat", "raNg"), each("-", "."))
+  after = each("", " gul", " aur", "-e gul", "-naa")
+  expect lengths_in("{start}{divider}h{after}") == lengths_in("{start}l{after}")
+}
