@@ -13,7 +13,6 @@ It's written in Stet, whose pages are experimental. It has only been tried in Ch
 
 The spec doesn't settle these, and each can mislead her or lose her work.
 
-1. **Should a consonant that's hyphened off by itself join its neighbor?** Today it's a syllable. So `dar-d-e dil kii da-vaa na-hiiN ko-ii` doesn't scan, though it does with `dard-e`, and `ab ke is dard kii da-vaa raN-g` is said to be in Khafīf, with the g drawn out to a long. Joining would mend both. But answers are saved by a syllable's position, so they'd have to be moved, and her hyphens would no longer always count.
 2. **Should a change to the list warn about all her poems?** Today it warns only about the open one, and reopens lines in the others silently. Counting them all would mean reading every poem at each key in the meter's dialog.
 3. **Should a deleted poem be kept?** Today only Undo brings it back, and a reload or any change in another tab ends that. The page could ask first, or keep a bin.
 4. **Should a killed browser keep the last minute's typing?** Today it may not. Stet's `:unsent` storage would, but saved notebooks would have to be moved there.
@@ -69,10 +68,10 @@ The proofs are about calls that return, so they don't rule out a panic, which wo
 ## What it decides, and what it can't know
 
 - It has no dictionary. It lets nearly any final vowel be clipped, even where a teacher would object, so it lists each syllable that a line needs clipped. A long vowel that's typed as a single `a` inside a word is read as short.
-- A consonant that's hyphened off by itself gets a syllable of its own. So type `subh-e` and not `sub-h-e`, and at the end of a line `raNg` and not `raN-g`.
+- A piece with no vowel, set off by hyphens or dots, joins the piece before it, or at a word's start the one after. So `dar-d-e` is read as `dard-e`, and `raN-g` as `raNg`. Letters that she has parted stay two sounds, so `sat.h` is long + short. After a vowel or an h, `.n` still marks a nasal, so type `zeh-n` and not `zeh.n`.
 - A pair of apostrophes is taken for quotes when it's round a whole word, or round the part on one side of a link, as in `'Ghaalib'-e-khasta`. Any other is an ain. So a phrase or `'Ghaalib'-saahab` needs double quotes, and the two ains of `'aalam-e-naz'` are lost unless a space follows the link.
 - A capital N after a vowel is a nasal, except in a word of capitals, such as `DIN`.
-- A saved answer is a length. If the spelling rules that length out, as it does a short subh, the answer is dropped.
+- A saved answer is a length. If the spelling rules that length out, as it does a short subh, the answer is dropped. So is one that was given before its syllable was joined to a consonant, as for the raN of `raN-g`. Any other stays on its syllable.
 - If several meters fit and you aren't sure of an answer, you can accept the line anyway. The poem keeps them all until a later line decides.
 - Changing an accepted line's words reopens it. A change to the list applies to every poem in the notebook, but the page only warns about the open one.
 - A line that a change to the list reopened is accepted again if its meter comes back before she edits the poem. But such lines never take a poem's meter from one that's still accepted.

@@ -1,5 +1,5 @@
 import json
-import test_tabs { BrowserTab, css, open_tab }
+import test_tabs { BrowserTab, css, open_blank_tab, open_tab }
 import ./helpers { add_meter, fall_behind, headline, lines, meters, standings }
 
 with test_tabs
@@ -256,4 +256,23 @@ test "a line that's pasted above an accepted one leaves it accepted, with its an
   expect standings(tab) == ["Scans", "Accepted", "Scans", "Scans", "Stumbles"]
   tab.click("Line 2")
   expect tab.is_visible("You say “aur” in full.")
+}
+
+fn open_with_saved(text: Str) -> BrowserTab {
+  tab = open_blank_tab()
+  tab.store(:local, "notebook", text)
+  tab.visit("/")
+  tab
+}
+
+test "an answer from before consonants were joined stays on its syllable, however often it's saved" {
+  tab = open_with_saved(
+    `{"meters":[{"name":"Khafīf","notation":"x - = = / - = - = / u u ="}],"allowed":["long_for_pair"],"poems":[{"title":"","note":"","lines":[{"text":"dar-d-e dil kii da-vaa na-hiiN ko-ii","answers":[{"at":8,"length":"long"}],"is_accepted":false}]}],"open":0}`
+  )
+  for title in ["Dard", "Davaa", "Dil"] {
+    expect tab.value("Your line") == "dar-d-e dil kii da-vaa na-hiiN ko-ii"
+    expect tab.texts(css(".given span")) == ["You say “hiiN” in “na-hiiN” held."]
+    tab.type("Title", title)
+    tab.reload()
+  }
 }

@@ -1,6 +1,7 @@
 // Sets a line out in feet, with a tile for each beat. Poets call this taqtee.
 import ./allowance { Allowance }
 import ./feet { foot_at, foot_name, split_into_feet }
+import ./letters { without_final_dividers }
 import ./line { Line }
 import ./pattern { Place, Weight }
 import ./repair { Fault, Step }
@@ -81,7 +82,7 @@ fn seated_tiles(placing: Placing, at: Size, line: Line, places: [Place]) -> List
   (text, ends_word) = (syllable.text, syllable.ends_word)
   tail = placing.tail else return [seated_tile(placing.head, text, at, ends_word, places)]
   [
-    seated_tile(placing.head, text[..syllable.tail_at], at, false, places),
+    seated_tile(placing.head, without_final_dividers(text[..syllable.tail_at]), at, false, places),
     seated_tile(tail, text[syllable.tail_at..], at, ends_word, places),
   ]
 }

@@ -1,15 +1,14 @@
-// Divides a line into words and syllables. The poet's own hyphens always divide. Where she leaves
-// them out, each vowel takes the one consonant before it.
+// Divides a line into words and syllables. The poet's own hyphens divide, unless they set off a
+// piece with no vowel. Where she leaves them out, each vowel takes the one consonant before it.
 import ./letters {
-  Letter, a_row_has_no_holes, is_row, letters_of, parted, spans, typed_in, typed_under,
+  Letter, a_row_has_no_holes, heard_after, is_row, letters_of, parted, spans, spelling, typed_in,
+  typed_under,
 }
 
 // A syllable's letters, of which there's always at least one.
 pub type Part = List<Letter>
 
 pub data Word { parts: List<Part> }
-
-pub fn spelling(part: [Letter]) -> Text { part.map(letter => letter.sound).join("") }
 
 pub fn Word.spelling(self) -> Text { @parts.map(part => spelling(part)).join("") }
 
@@ -59,7 +58,7 @@ fn word_of(letters: [Letter], text: Str) -> Word {
   claim hold(result.parts, typed_under(letters, text), text)
 
   var word = Word { parts: [] }
-  chunks = runs(unquoted(letters, text), text, apart_at: :divider)
+  chunks = runs(joined(unquoted(letters, text), text), text, apart_at: :divider)
   for done, chunk in chunks {
     invariant hold(word.parts, chunks[..done].flat_map(part => typed_under(part, text)), text)
 
@@ -122,6 +121,44 @@ fn quotes_round(letters: [Letter]) -> List<Letter> {
   written = letters.filter(letter => letter.kind != :divider)
   if written.first()?.sound != "'" or written.last()?.sound != "'" { return [] }
   [written[0], written[written.size - 1]]
+}
+
+// A piece with no vowel joins the one before it, or at the word's start, the one after. Their
+// letters aren't combined again, so sat.h still ends in two sounds.
+fn joined(word: [Letter], text: Str) -> List<Letter> {
+  proved require is_row(word, text)
+  claim is_row(result, text) and typed_under(result, text) == typed_under(word, text)
+
+  first_vowel = word.find_where(letter => letter.is_vowel()) else return word
+  var letters = List<Letter>(), is_joining = false
+  for at, letter in word {
+    invariant is_row(letters, text)
+      and spans(letters, word[0].from, if at == 0 { word[0].from } else { word[at - 1].to })
+
+    if letter.kind == :divider and (at == 0 or word[at - 1].kind != :divider) {
+      is_joining = at > 0 and (at < first_vowel or starts_without_vowel(word[at..]))
+    }
+
+    if not is_joining {
+      letters.push(letter)
+    } else if letter.kind == :divider and letters.last() is some(last) {
+      proof range_list_join(last.from, last.to, letter.to)
+      letters[letters.size - 1] = Letter { ..last, to: letter.to, joins: true }
+    } else {
+      letters += heard_after(letters, letter, text)
+    }
+  }
+
+  proof a_row_has_no_holes(word, text, word[0].from, word[word.size - 1].to)
+  proof a_row_has_no_holes(letters, text, word[0].from, word[word.size - 1].to)
+  letters
+}
+
+// Whether there's a piece among these letters, and the first has no vowel.
+fn starts_without_vowel(letters: [Letter]) -> Bool {
+  start = letters.find_where(letter => letter.kind != :divider) else return false
+  stop = letters[start..].first_where(letter => letter.is_vowel() or letter.kind == :divider)
+  stop is none or stop?.kind == :divider
 }
 
 fn divide(chunk: [Letter], text: Str) -> List<Part> {

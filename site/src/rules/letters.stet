@@ -6,14 +6,20 @@ import unicode
 // no length.
 pub type Kind = consonant | short_vowel | long_vowel | nasal | divider | gap | foreign
 
-// `sound` is the letter in one standard spelling. `from` and `to` are offsets in the text.
-pub data Letter { kind: Kind, sound: Text, from: Size, to: Size }
+// `sound` is the letter in one standard spelling. `from` and `to` are offsets in the text. A letter
+// that `joins` takes in the hyphen after it, which doesn't divide, as the r of dar-d does.
+pub data Letter { kind: Kind, sound: Text, from: Size, to: Size, joins: Bool = false }
 
 pub fn Letter.is_vowel(self) -> Bool { @kind is :short_vowel | :long_vowel }
+
+pub fn spelling(letters: [Letter]) -> Text { letters.map(letter => letter.sound).join("") }
 
 const apostrophes: List<Text> = ["'", "’", "‘", "ʿ", "ʾ", "`"]
 const dividers: List<Text> = ["-", ".", "·", "‐", "‑"]
 const nasals: List<Text> = ["ñ", "ṅ", "ṁ", "ṃ", "ṉ"]
+
+// A plain rh usually stands for the Rh of paRh, but sharh and tarh end in two sounds.
+const before_sounded_rh: List<Text> = ["sha", "ta"]
 
 // A letter or a digit of any script starts at this offset. The two apostrophes that Unicode calls
 // letters don't count, since a pair of them may only be quoting a name.
@@ -76,7 +82,8 @@ pub fn letters_of(text: Str) -> List<Letter> {
     invariant is_row(letters, text)
       and spans(letters, 0, if done == 0 { 0 } else { singles[done - 1].to })
 
-    if letters.last() is some(last) and combine(last, letter, text) is some(both) {
+    if letters.last() is some(last)
+        and combine(letters.get(letters.size - 2), last, letter, text) is some(both) {
       letters[letters.size - 1] = both
     } else if is_capital_nasal(letters, letter, text) {
       letters.push(Letter { ..letter, kind: :nasal, sound: "N" })
@@ -140,8 +147,8 @@ fn classify(written: Str) -> (Kind, Text) {
   }
 }
 
-// The one letter that two neighbors make, if they make one.
-fn combine(first: Letter, second: Letter, text: Str) -> Letter? {
+// The one letter that two neighbors make, if they make one. `before` is the letter ahead of them.
+fn combine(before: read Letter?, first: Letter, second: Letter, text: Str) -> Letter? {
   claim if result is some(both) {
     both.from == first.from and both.to == second.to and not both.is_punctuation()
   }
@@ -157,11 +164,14 @@ fn combine(first: Letter, second: Letter, text: Str) -> Letter? {
     ("a" | "o", "u") if not starts_with_any(rest, "u") => (:long_vowel, "au")
     ("b" | "c" | "ch" | "d" | "g" | "j" | "k" | "p" | "R" | "s" | "t", "h") =>
       (:consonant, "{first.sound}h")
-    // A plain rh usually stands for the Rh of paRh, but sharh and tarh end in two sounds.
-    ("r", "h") if ends_with_any(text[..first.from], ["sha", "ta"]) => return none
+    ("r", "h") if ends_with_any(text[..first.from], before_sounded_rh) => return none
     // Before a vowel these are nearly always two sounds, as in izhaar and sarhad.
     ("z" | "r", "h") if not starts_with_vowel(rest) => (:consonant, "{first.sound}h")
     ("kh", "v") => (:consonant, "kh")
+    // A nasal follows its vowel, or the h of meh.n-dii, so the dot of hus.n only sets off an n.
+    (".", "n")
+      if before?.kind == :consonant and before?.sound != "h" and not is_letter_at(rest, 0) =>
+        (:consonant, "n")
     (".", "n") if not starts_with_vowel(rest) => (:nasal, "N")
     else => return none
   }
@@ -176,6 +186,22 @@ pub fn parted(letter: Letter, text: Str) -> List<Letter> {
   uncombined(text, letter.from, letter.to)
 }
 
+// How a letter is heard straight after these, once a hyphen among them is passed over.
+pub fn heard_after(before: [Letter], letter: Letter, text: Str) -> List<Letter> {
+  proved require is_row([letter], text)
+  claim is_row(result, text) and spans(result, letter.from, letter.to)
+
+  if is_capital_nasal(before, letter, text) {
+    return [Letter { ..letter, kind: :nasal, sound: "N" }]
+  }
+
+  if letter.sound == "rh" and ends_with_any(spelling(before.last_items(3)), before_sounded_rh) {
+    return parted(letter, text)
+  }
+
+  [letter]
+}
+
 // A capital N is a nasal after a small vowel, as in nahiiN, and after the capital that begins
 // ANdhe. It isn't one in Naqsh, or in a word of capitals such as DIN or INSAAN.
 fn is_capital_nasal(before: [Letter], letter: Letter, text: Str) -> Bool {
@@ -186,6 +212,15 @@ fn is_capital_nasal(before: [Letter], letter: Letter, text: Str) -> Bool {
   starts_word = before.size == 1 or before[before.size - 2].is_punctuation()
   (rest_of_word, _) = text[letter.to..].cut(' ')
   starts_word and has_small_letter(rest_of_word)
+}
+
+pub fn without_final_dividers(text: Str) -> Str {
+  var left = text
+  while dividers.first_where(it => left.ends_with(it)) is some(divider) {
+    left = left.trim_suffix(divider)
+  }
+
+  left
 }
 
 fn has_small_letter(text: Str) -> Bool { text != unicode.upper(text) }

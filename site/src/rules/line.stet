@@ -1,9 +1,12 @@
 // A line as the poet typed it, with what she has said about how it's spoken.
 import ./sound { Length, Sound }
-import ./syllable { Syllable, hold_every_letter, syllables_of }
+import ./syllable { Syllable, have_own_numbers, hold_every_letter, syllables_of }
 
 // She says the syllable at this position with this length.
 pub data Answer { at: Int, length: Length }
+
+// An answer as it's saved, where `at` is its syllable's number.
+pub data SavedAnswer { at: Int, length: Length }
 
 pub type Line {
   pub readonly text: Text,
@@ -14,7 +17,7 @@ pub type Line {
   // What's scanned is the whole of her text, and an answer can only choose among a syllable's own
   // lengths.
   claim @syllables == syllables_of(@text) and @sounds.size == @syllables.size
-  claim hold_every_letter(@syllables, @text)
+  claim hold_every_letter(@syllables, @text) and have_own_numbers(@syllables)
   claim every at in 0..@sounds.size { is_within(@sounds[at], @syllables[at].sound) }
   // Her answers are followed, and they touch no other syllable.
   claim agree(@answers) and every answer in @answers { is_open_to(answer, @syllables) }
@@ -55,7 +58,7 @@ pub fn Line.new(text: Str, answers: [Answer] = []) -> Line {
     result.answers == answers.filter(answer => is_open_to(answer, result.syllables))
   }
 
-  // So a line is known by its words and its answers, which are all that's saved of it.
+  // So a line is known by its words and its answers.
   claim every line: Line {
     if line.text == text and line.answers == answers { result == line }
   }
@@ -63,6 +66,51 @@ pub fn Line.new(text: Str, answers: [Answer] = []) -> Line {
   syllables = syllables_of(text)
   kept = usable(answers, syllables)
   Line { text, syllables, answers: kept, sounds: as_answered(syllables, kept) }
+}
+
+pub fn Line.saved_answers(self) -> List<SavedAnswer> {
+  @answers.map(answer => numbered(answer, @syllables))
+}
+
+fn numbered(answer: Answer, syllables: [Syllable]) -> SavedAnswer {
+  SavedAnswer { at: syllables[answer.at].number, length: answer.length }
+}
+
+pub fn Line.restored(text: Str, saved: [SavedAnswer]) -> Line {
+  claim result.text == text
+
+  // An answer is only ever put on the syllable that has its number.
+  claim every answer in result.answers {
+    saved.has(SavedAnswer { at: result.syllables[answer.at].number, length: answer.length })
+  }
+
+  // So a line is known by its words and its saved answers, which are all that's saved of it.
+  claim every line: Line {
+    if line.text == text and line.saved_answers() == saved { result == line }
+  }
+
+  syllables = syllables_of(text)
+  kept = usable(placed(saved, syllables), syllables)
+  Line { text, syllables, answers: kept, sounds: as_answered(syllables, kept) }
+}
+
+fn placed(saved: [SavedAnswer], syllables: [Syllable]) -> List<Answer> {
+  proved require have_own_numbers(syllables)
+  claim every answer in result {
+    0 <= answer.at < syllables.size and saved.has(numbered(answer, syllables))
+  }
+
+  claim every answers: List<Answer> {
+    if answers.size == saved.size and every index, answer in answers {
+      0 <= answer.at < syllables.size and saved[index] == numbered(answer, syllables)
+    } {
+      result == answers
+    }
+  }
+
+  saved.filter_map(given => {
+    Answer { at: try syllables.find_where(it => it.number == given.at), length: given.length }
+  })
 }
 
 fn usable(answers: [Answer], syllables: [Syllable]) -> List<Answer> {

@@ -2,12 +2,12 @@
 // worked out again on opening, so nothing that's saved can make a line count as scanning.
 import json { Json }
 import ./allowance { Allowance }
-import ./line { Answer, Line }
+import ./line { Line, SavedAnswer }
 import ./pattern
 import ./poem { Poem, Verse }
 import ./prosody { Meter, Prosody }
 
-pub data SavedLine { text: Text, answers: List<Answer> = [], is_accepted: Bool = false }
+pub data SavedLine { text: Text, answers: List<SavedAnswer> = [], is_accepted: Bool = false }
 pub data SavedPoem { title: Text = "", note: Text = "", lines: List<SavedLine> = [] }
 pub data SavedMeter { name: Text, notation: Text }
 
@@ -163,7 +163,7 @@ pub spec fn Notebook.holds(self, poem: Poem) -> Bool { records(@poems[@open].lin
 spec fn records(lines: [SavedLine], verses: [Verse]) -> Bool {
   lines.size == verses.size and every at, saved in lines {
     saved.text == verses[at].line.text
-      and saved.answers == verses[at].line.answers
+      and saved.answers == verses[at].line.saved_answers()
       and saved.is_accepted == verses[at].is_accepted
   }
 }
@@ -176,13 +176,13 @@ fn opened(lines: [SavedLine]) -> List<Verse> {
   }
 
   claim every at, saved in lines {
-    result[at].line == Line(saved.text, answers: saved.answers)
+    result[at].line == Line.restored(saved.text, saved.answers)
       and result[at].is_accepted == saved.is_accepted
   }
 
   if lines.is_empty() { return [Verse { line: Line("") }] }
   lines.map(saved => {
-    Verse { line: Line(saved.text, answers: saved.answers), is_accepted: saved.is_accepted }
+    Verse { line: Line.restored(saved.text, saved.answers), is_accepted: saved.is_accepted }
   })
 }
 
@@ -199,7 +199,11 @@ pub fn Notebook.keep(edit self, poem: Poem) {
   }
 
   @poems[@open].lines = poem.verses.map(verse => {
-    SavedLine { text: verse.line.text, answers: verse.line.answers, is_accepted: verse.is_accepted }
+    SavedLine {
+      text: verse.line.text,
+      answers: verse.line.saved_answers(),
+      is_accepted: verse.is_accepted,
+    }
   })
 }
 

@@ -1,5 +1,6 @@
 import ./classical { classical }
 import ./examples { all, beyond_the_stars }
+import ./line { Answer }
 import ./sound { Length }
 
 test "a poem comes back from JSON with its words, answers and accepted lines" {
@@ -32,18 +33,20 @@ test "every line of the examples can be accepted, but for the one slip" {
   expect refused == ["tu-mhā-re sām-ne ās-māñ aur bhī haiñ"]
 }
 
-fn accepted_line(text: Str, answers: [Answer] = []) -> SavedLine {
+fn accepted_line(text: Str, answers: [SavedAnswer] = []) -> SavedLine {
   SavedLine { text, answers, is_accepted: true }
 }
 
 test "answers that were saved before a syllable had a second reading stay on their syllables" {
   saved = each(
     accepted_line("khaak ho jaaeNge ham tum ko khabar hone tak", answers: [
-      Answer { at: 4, length: :short },
+      SavedAnswer { at: 4, length: :short },
     ]),
-    accepted_line("sub-h hotii hai shaam hotii hai", answers: [Answer { at: 4, length: :short }]),
+    accepted_line("sub-h hotii hai shaam hotii hai", answers: [
+      SavedAnswer { at: 4, length: :short },
+    ]),
     accepted_line("ye raNg ab nahiiN hai sadaa kar chale", answers: [
-      Answer { at: 1, length: :long },
+      SavedAnswer { at: 1, length: :long },
     ]),
   )
   var notebook = Notebook(classical(), SavedPoem { lines: [saved] })
@@ -52,9 +55,11 @@ test "answers that were saved before a syllable had a second reading stay on the
 }
 
 test "a saved answer that subh is short is dropped, and the line's other answers are kept" {
-  (short_subh, short_ho) = (Answer { at: 0, length: :short }, Answer { at: 3, length: :short })
+  (short_subh, short_ho) =
+    (SavedAnswer { at: 0, length: :short }, SavedAnswer { at: 3, length: :short })
   lines: List<SavedLine> = [SavedLine { text: "subh ab kyaa ho", answers: [short_subh, short_ho] }]
-  expect Notebook(classical(), SavedPoem { lines }).poem().verses[0].line.answers == [short_ho]
+  expect Notebook(classical(), SavedPoem { lines }).poem().verses[0].line.saved_answers()
+    == [short_ho]
 }
 
 // With one sound at the end of subh, both lines were in Mutaqārib musamman mahzūf.
@@ -64,6 +69,17 @@ test "a saved line that subh takes to another meter is reopened, and not the lin
   lines: List<SavedLine> = each([moved, still], [still, moved])
   poem = Notebook(classical(), SavedPoem { lines }).poem()
   expect poem.verses.filter(it => it.is_accepted).map(it => it.line.text) == [still.text]
+}
+
+test "an answer for a joined syllable is saved, and comes back on that syllable" {
+  text = "k-ii dar-d is raN-g ko-ii"
+  var notebook = Notebook(classical(), SavedPoem { lines: [SavedLine { text }] })
+  var poem = notebook.poem()
+  for at, length in [Length.short, :long, :long, :overlong, :short] { poem.answer(0, at, length) }
+  notebook.keep(poem)
+  expect poem.verses[0].line.answers.map(answer => answer.at) == [0, 1, 3, 4]
+  expect notebook.poems[0].lines[0].answers.map(answer => answer.at) == [0, 3, 6, 7]
+  expect json.decode<Notebook>(json.encode(notebook)).poem() == poem
 }
 
 // Opens a line with one answer, from the text that the page saves.

@@ -1,15 +1,17 @@
 // Turns a typed line into syllables that can be scanned.
-import ./divide { Word, hold, spelling, words_of }
-import ./letters { a_row_has_no_holes, is_row, typed_in, typed_under }
+import ./divide { Part, Word, hold, words_of }
+import ./letters { a_row_has_no_holes, is_row, spelling, typed_in, typed_under }
 import ./sound { Sound }
-import ./weigh { Doubt, Setting, weigh, weigh_plainly }
+import ./weigh { Doubt, Setting, weigh }
 
 // `text` is the poet's own, from the offset `from` in her line. If the syllable is read as
-// overlong, its short part begins at `tail_at` in that text.
+// overlong, its short part begins at `tail_at` in that text. Her answer is saved under its
+// `number`.
 pub data Syllable {
   text: Text,
   from: Size,
   tail_at: Size,
+  number: Int,
   ends_word: Bool,
   sound: Sound,
   doubt: Doubt?,
@@ -28,25 +30,47 @@ spec fn typed_within(syllable: Syllable, line: Str) -> [Int] {
   if end <= line.size { typed_in(line, syllable.from, end) } else { [] }
 }
 
+pub spec fn have_own_numbers(syllables: [Syllable]) -> Bool {
+  every later in 0..syllables.size {
+    every earlier in 0..later { syllables[earlier].number < syllables[later].number }
+  }
+}
+
 pub fn syllables_of(line: Str) -> List<Syllable> {
-  claim hold_every_letter(result, line)
+  claim hold_every_letter(result, line) and have_own_numbers(result)
 
   settings = settings_of(line)
-  var syllables = List<Syllable>()
+  var syllables = List<Syllable>(), counted = 0
   for at in 0..settings.size {
     invariant every syllable in syllables { appears_at(line, syllable.text, syllable.from) }
     invariant syllables.flat_map(syllable => typed_within(syllable, line))
       == settings.map(setting => setting.part)[..at].flat_map(part => typed_under(part, line))
+    invariant have_own_numbers(syllables) and every it in syllables { it.number < counted }
 
-    syllables.push(syllable_at(settings, at, line))
+    (pieces, own) = pieces_in(settings[at].part)
+    syllables.push(syllable_at(settings, at, counted + own, line))
+    counted += pieces
   }
 
   syllables
 }
 
-fn syllable_at(settings: [Setting], at: Size, line: Str) -> Syllable {
+// How many numbers a syllable takes up, and which of them is its own. Saved notebooks count each
+// piece that she hyphens off, since those were once syllables. A joined syllable goes by the number
+// of a piece with no vowel, which could never be answered for. So an answer that was given for the
+// raN of raN-g isn't taken for one about the whole.
+fn pieces_in(part: Part) -> (Int, Int) {
+  claim 0 <= result.1 < result.0
+
+  join = part.find_where(letter => letter.joins) else return (1, 0)
+  vowels = part.count(letter => letter.is_vowel())
+  joins = part.count(letter => letter.joins)
+  (joins + vowels, if part[..=join].any(letter => letter.is_vowel()) { vowels } else { 0 })
+}
+
+fn syllable_at(settings: [Setting], at: Size, number: Int, line: Str) -> Syllable {
   proved require at < settings.size and is_row(settings[at].part, line)
-  claim appears_at(line, result.text, result.from)
+  claim appears_at(line, result.text, result.from) and result.number == number
   claim typed_within(result, line) == typed_under(settings[at].part, line)
 
   setting = settings[at]
@@ -58,6 +82,7 @@ fn syllable_at(settings: [Setting], at: Size, line: Str) -> Syllable {
     text: line[from..to],
     from,
     tail_at: (tail_start(setting, next) else to) - from,
+    number,
     ends_word: setting.ends_word,
     sound: Sound { lengths: weighed.lengths, is_slight: is_slight(settings, at) },
     doubt: weighed.doubt,
@@ -97,19 +122,11 @@ fn tail_start(setting: Setting, next: read Setting?) -> Size? {
   closing.get(if is_long_already { 0 } else { 1 })?.from
 }
 
-// The e of jaa-e, and the r of yaa-r, trail off a long syllable just as the r of yaar does.
+// The e of jaa-e trails off a long syllable just as the r of yaar does.
 fn is_slight(settings: [Setting], at: Size) -> Bool {
   setting = settings[at]
   if setting.starts_word or not setting.ends_word { return false }
   before = settings[at - 1]
-  if setting.vowel_at() is none {
-    // A slight sound can't be drawn out to end a line. So there, the second reading of raN-g
-    // doesn't make its g slight, which would take an ending away from the plain reading.
-    is_last = at == settings.size - 1
-    weighed = if is_last { weigh_plainly(before, setting) } else { weigh(before, setting) }
-    return weighed.lengths.has(:long)
-  }
-
   spelling(setting.part) is "e" | "ye" | "o"
     and before.closing_consonants() == 0
     and before.has_long_vowel(setting)

@@ -31,7 +31,7 @@ expect weighed("parh sharh Tarh") == "= + +"
 expect weighed("raNg-e gul") == "? ? ="
 expect weighed("subh-e gul") == "= ? ="
 expect weighed("haNsii muNh maaNg deNge she'r vidaa' ma'luum mujh") == "- ? = + = ? + - + = + ="
-expect weighed("dil دل 42 xyz yaa-r") == "= ! ! ! = -"
+expect weighed("dil دل 42 xyz yaa-r") == "= ! ! ! +"
 
 fn texts_in(line: Str) -> List<Text> { syllables_of(line).map(syllable => syllable.text) }
 
@@ -42,14 +42,18 @@ test "a consonant that's hyphened off by itself is no syllable" {
   expect weighed("sat.h do-s-t k-yaa aa-d-mii") == "+ + = + ?"
 }
 
+expect weighed("jaa.n meh.n-dii hus.n") == "= = ? +"
+
 test "only a sound that trails off a long syllable is slight" {
   slight = syllables_of("jaa-e yaa-r hu-e dil-e yaar-d ke").filter(it => it.sound.is_slight)
-  expect slight.map(it => it.from) == [4, 10]
+  expect slight.map(it => it.from) == [4]
 }
 
 test "an overlong syllable is split where its short part begins" {
   tails = syllables_of("yaar dard āñkh dost shehr").map(it => "{it.text[it.tail_at..]}")
   expect tails == ["r", "d", "kh", "st", "r"]
+  joined = syllables_of("yaa-r dar.d do-s-t su-bh").map(it => "{it.text[it.tail_at..]}")
+  expect joined == ["r", "d", "s-t", "h"]
 }
 
 test "a letter that's joined to the sign before it can't be read, and isn't passed over" {

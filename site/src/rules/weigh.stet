@@ -1,5 +1,6 @@
 // Works out which lengths a syllable may have, from its letters and its neighbors.
-import ./divide { Part, spelling }
+import ./divide { Part }
+import ./letters { spelling }
 import ./sound { Length }
 
 // Why a syllable can be read in two ways.
@@ -123,7 +124,7 @@ fn Weighed.widened(self, second: Weighed, doubt: Doubt) -> Weighed {
 }
 
 // A syllable that can't be read has no lengths at all, so no line that holds it can scan.
-pub fn weigh_plainly(setting: Setting, next: read Setting?) -> Weighed {
+fn weigh_plainly(setting: Setting, next: read Setting?) -> Weighed {
   if setting.part.any(letter => letter.kind == :foreign) { return Weighed { lengths: [] } }
   if setting.vowel_at() is none {
     is_one_consonant = setting.part.size == 1 and setting.part[0].kind == :consonant

@@ -146,6 +146,7 @@ test "subh ends in two sounds, however it's divided" {
 test "a last consonant that's hyphened off isn't drawn out to fill the poem's meter" {
   tab = open_with("aa-khir is dard kii da-vaa kyaa hai")
   tab.click("Accept this line")
-  tab.paste("Your line", "ab ke is dard kii da-vaa raN-g")
-  expect standings(tab)[..2] == ["Accepted", "Stumbles"]
+  tab.paste("Your line", "ab ke is dard kii da-vaa {each("raN-g", "raNg")}")
+  expect standings(tab)[..2] == ["Accepted", "Stops short"]
+  expect not tab.is_visible("Accept this line")
 }

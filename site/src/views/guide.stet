@@ -8,8 +8,9 @@ table Tip  | title: Str                     | sample: Str               | detail
   vowels   | "Double the long vowels"       | "baa-dal dii-pak suu-raj" | "Write aa, ii and uu, or ā, ī and ū. The vowels e, o, ai and au are long already. A single a is read as short, so yar isn’t yaar."
   nasals   | "Mark a nasal with N"          | "jaaN jaan"               | "Write N, ñ or .n for a vowel that’s said through the nose. A full n adds length, but most nasals don’t."
   full_n   | "A nasal before g or k"        | "raNg haN-gaa-ma"         | "After a short vowel, and before g, gh, k or kh in the same word, a nasal can be a full n or only through the nose. So raNg and uNglii each have two readings."
-  hyphens  | "Divide with hyphens"          | "si-rhaa-ne mazhab"       | "Your hyphens always count. Leave them out, and the page divides the word itself. Check its tiles, and add a hyphen if it has misheard."
-  links    | "Hang the izaafat on a hyphen" | "dil-e naa-daaN"          | "The consonant before a linking e or o moves over to it, so dil-e is said di-le. The link itself can be long or short. Write dard-e and not dar-d-e, which would have a syllable more."
+  hyphens  | "Divide with hyphens"          | "si-rhaa-ne mazhab"       | "Your hyphens divide a word. Leave them out, and the page divides the word itself. Check its tiles, and add a hyphen if it has misheard."
+  joining  | "A syllable needs a vowel"     | "dar-d sat.h"             | "A piece with no vowel joins the one before it, or at the start of a word, the one after. So dar-d-e is read as dard-e. Letters that you part stay two sounds, as in sat.h."
+  links    | "Hang the izaafat on a hyphen" | "dil-e naa-daaN"          | "The consonant before a linking e or o moves over to it, so dil-e is said di-le. The link itself can be long or short."
   ain      | "Write ain as an apostrophe"   | "ma'-luum she'r"          | "It counts as a consonant, except in a pair round one word, such as a pen name. Put a phrase in double quotes. Pairs such as kh, sh and bh count as one."
   lost_ain | "An ain after a long vowel"    | "vaa'-de"                 | "Where it closes a syllable and the word goes on with a consonant, it can be sounded or lost in the vowel. So it goes either way in vaa'de and e'tibaar, but not in she'r or vidaa'."
   final_h  | "Subh ends in two sounds"      | "subh mujh"               | "So do vajh, fath, sharh and tarh, also in subh-e and subh-dam. Mujh, dukh and the like end in one."

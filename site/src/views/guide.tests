@@ -21,6 +21,8 @@ test "the guide's samples are read as its words say" with test_tabs {
     "vaa': long + short or long",
     "subh: long + short",
     "mujh: long",
+    "dar-d: long + short",
+    "sat.h: long + short",
   ] {
     expect tab.count(css(".syllable[aria-label=\"{reading}\"]")) == 1
   }
