@@ -141,3 +141,7 @@ test "a verse is in its own meter when a consonant is hyphened off by itself" {
 }
 
 expect syllables_of("dar-d-e dil kii da-vaa na-hiiN ko-ii").size == 10
+
+test "a verse with likhvā.e is in its own meter" {
+  expect meters_of("magar likhvā.e koī us ko ḳhat to ham se likhvā.e") == ["Hazaj musamman sālim"]
+}

@@ -44,6 +44,13 @@ test "a consonant that's hyphened off by itself is no syllable" {
 
 expect weighed("jaa.n meh.n-dii hus.n") == "= = ? +"
 
+test "the khv of rakhwaalaa is two sounds, and that of khvaab is one" {
+  expect texts_in("rakhwaalaa") == ["rakh", "waa", "laa"] and weighed("rakhwaalaa") == "= = ?"
+  expect texts_in("khvaab tankhvaah bekhvaab") == ["khvaab", "tan", "khvaah", "be", "khvaab"]
+  expect weighed("khvaab tankhvaah bekhvaab") == "+ = + = +"
+  expect weighed(each("qissa-khvaan", "qissaḳhvān")) == "= - +"
+}
+
 test "only a sound that trails off a long syllable is slight" {
   slight = syllables_of("jaa-e yaa-r hu-e dil-e yaar-d ke").filter(it => it.sound.is_slight)
   expect slight.map(it => it.from) == [4]
