@@ -175,3 +175,24 @@ test "a consonant and an h that she has parted are weighed as any two consonants
   after = each("", " gul", " aur", "-e gul", "-naa")
   expect lengths_in("{start}{divider}h{after}") == lengths_in("{start}l{after}")
 }
+
+test "a plain khv is weighed as two consonants straight after a short vowel, and else as one" {
+  (is_short, is_plain) = (each(true, false), each(true, false))
+  start = if is_short {
+    each("li", "ra", "du", "A", "qissa", "l-i")
+  } else {
+    each("", "na ", "qissa-", "qissa.", "be", "jaa", "jī", "nau", "tan", "raN", "ma'")
+  }
+
+  khv = if is_plain { each("khv", "khw", "Khv", "KHW") } else { each("ḳhv", "Ḳhw", "k\u{323}hv") }
+  rest = each("aab", "ā.e gul", "yaa", "", " aur", "-e gul")
+  respelled = if not is_short or not is_plain {
+    "kh"
+  } else if rest == "yaa" {
+    "kh-l"
+  } else {
+    "khl"
+  }
+
+  expect lengths_in("ham {start}{khv}{rest}") == lengths_in("ham {start}{respelled}{rest}")
+}
