@@ -17,7 +17,6 @@ The spec doesn't settle these, and each can mislead her or lose her work.
 3. **Should a deleted poem be kept?** Today only Undo brings it back, and a reload or any change in another tab ends that. The page could ask first, or keep a bin.
 4. **Should a killed browser keep the last minute's typing?** Today it may not. Stet's `:unsent` storage would, but saved notebooks would have to be moved there.
 5. **Should she be told when the saved notebook can't be read?** That takes a hand edit or another version of the page. Today she just sees the first example, and at her next change the old text is put aside as `notebook.unread`.
-6. **Should the page know more words?** It takes khv for one sound, as in khvaab, so Ghalib's `magar likhvā.e koī us ko ḳhat to ham se likhvā.e` gets the wrong meter until she types `likh-vā.e`. Only a list of words could tell the two apart.
 
 ## Using it
 
@@ -69,6 +68,7 @@ The proofs are about calls that return, so they don't rule out a panic, which wo
 
 - It has no dictionary. It lets nearly any final vowel be clipped, even where a teacher would object, so it lists each syllable that a line needs clipped. A long vowel that's typed as a single `a` inside a word is read as short.
 - A piece with no vowel, set off by hyphens or dots, joins the piece before it, or at a word's start the one after. So `dar-d-e` is read as `dard-e`, and `raN-g` as `raNg`. Letters that she has parted stay two sounds, so `sat.h` is long + short. After a vowel or an h, `.n` still marks a nasal, so type `zeh-n` and not `zeh.n`.
+- Straight after a short vowel, a plain khv or khw, in capitals too, is two sounds and divides between them, as in `likhvā.e`. Anywhere else, as after her hyphen, or printed ḳhv, it's one. So `qissa-khvaan` needs its hyphen.
 - A pair of apostrophes is taken for quotes when it's round a whole word, or round the part on one side of a link, as in `'Ghaalib'-e-khasta`. Any other is an ain. So a phrase or `'Ghaalib'-saahab` needs double quotes, and the two ains of `'aalam-e-naz'` are lost unless a space follows the link.
 - A capital N after a vowel is a nasal, except in a word of capitals, such as `DIN`.
 - A saved answer is a length. If the spelling rules that length out, as it does a short subh, the answer is dropped. So is one that was given before its syllable was joined to a consonant, as for the raN of `raN-g`. Any other stays on its syllable.

@@ -188,9 +188,15 @@ fn is_silent(chunk: [Letter], at: Size) -> Bool {
   at == 3 and spelling(chunk).first_chars(6) is "duniya" | "dariya"
 }
 
-// How many of these letters go with the vowel that follows them.
+// How many of these letters go with the vowel that follows them. Where khv is two sounds, it
+// divides between them.
 fn onset_size(before: [Letter]) -> Int {
   if before[before.size - 1].kind != :consonant { return 0 }
+  if before.find_last_where(letter => letter.is_vowel()) is some(vowel)
+      and spelling(before[vowel + 1..]).starts_with("khv") {
+    return before.size - vowel - 2
+  }
+
   if before.size <= 4 and breathed_stems.has(spelling(before)) { 2 } else { 1 }
 }
 

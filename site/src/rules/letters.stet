@@ -167,6 +167,9 @@ fn combine(before: read Letter?, first: Letter, second: Letter, text: Str) -> Le
     ("r", "h") if ends_with_any(text[..first.from], before_sounded_rh) => return none
     // Before a vowel these are nearly always two sounds, as in izhaar and sarhad.
     ("z" | "r", "h") if not starts_with_vowel(rest) => (:consonant, "{first.sound}h")
+    // The khv of khvaab is one sound, but a plain one after a short vowel is two, as in likhvaa.
+    ("kh", "v") if before?.kind == :short_vowel and text[first.from..second.to].is_ascii() =>
+      return none
     ("kh", "v") => (:consonant, "kh")
     // A nasal follows its vowel, or the h of meh.n-dii, so the dot of hus.n only sets off an n.
     (".", "n")

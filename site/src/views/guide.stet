@@ -14,6 +14,7 @@ table Tip  | title: Str                     | sample: Str               | detail
   ain      | "Write ain as an apostrophe"   | "ma'-luum she'r"          | "It counts as a consonant, except in a pair round one word, such as a pen name. Put a phrase in double quotes. Pairs such as kh, sh and bh count as one."
   lost_ain | "An ain after a long vowel"    | "vaa'-de"                 | "Where it closes a syllable and the word goes on with a consonant, it can be sounded or lost in the vowel. So it goes either way in vaa'de and e'tibaar, but not in she'r or vidaa'."
   final_h  | "Subh ends in two sounds"      | "subh mujh"               | "So do vajh, fath, sharh and tarh, also in subh-e and subh-dam. Mujh, dukh and the like end in one."
+  khv      | "Khv can be one sound or two"  | "likhvaa qissa-khvaan"    | "Straight after a short vowel, a plain khv or khw is two sounds. Anywhere else, or printed ḳhv, it’s one, as in khvaab. So qissa-khvaan needs its hyphen."
   doubts   | "Some syllables go either way" | "hai ai-sii aur"          | "Small words and final vowels can be held or clipped. You’re asked only when it decides the meter, but you can press any dotted tile to say how you speak it."
   grafting | "Words can run together"       | "aa-khir is"              | "A last consonant may run on into the next word’s vowel, so aa-khir is can be said aa-khi-ris."
   future   | "Future verbs can be clipped"  | "jaa-eN-ge deN-ge"        | "In a word that ends in eNge, eNgii, uuNgaa or uuNgii, the syllable with the nasal can be held or clipped, unless it’s the word’s first."

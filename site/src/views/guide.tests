@@ -23,6 +23,8 @@ test "the guide's samples are read as its words say" with test_tabs {
     "mujh: long",
     "dar-d: long + short",
     "sat.h: long + short",
+    "likh: long",
+    "sa: short",
   ] {
     expect tab.count(css(".syllable[aria-label=\"{reading}\"]")) == 1
   }
