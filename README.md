@@ -60,7 +60,7 @@ The proofs are about calls that return, so they don't rule out a panic, which wo
 - That each control makes the right change, with the right line, syllable and text, such as the field's text with nothing trimmed. Also that `apply` saves the answers and acceptances that a change to a line gives. Making that change and saving a poem are each proved, but only her words are proved through both.
 - Which question comes first, and that an edit within a line keeps her answers for the syllables before and after the part that it changed.
 - Which of several repairs with equally few marks is shown, and which meters an unlisted line is compared with.
-- Which meter wins when a change to the list leaves several that keep equally many lines. It's the one that fits most of those without subh, vajh or fath.
+- Which meter wins when a change to the list leaves several that keep equally many lines. It's the one that fits most of those whose reading has never been corrected, as it was for `raN-g`, `likhvā.e` and subh.
 - Adding, editing and restoring a meter, up to the point where the new list is saved.
 - Everything that's drawn, its wording, Undo, and sharing between tabs, where each kind of control is tried in a tab that's behind. On generated lines, the tiles show every syllable, place and mark. The drum's timing is tested, but not its sound.
 
@@ -74,6 +74,7 @@ The proofs are about calls that return, so they don't rule out a panic, which wo
 - A saved answer is a length. If the spelling rules that length out, as it does a short subh, the answer is dropped. So is one that was given before its syllable was joined to a consonant, as for the raN of `raN-g`. Any other stays on its syllable.
 - If several meters fit and you aren't sure of an answer, you can accept the line anyway. The poem keeps them all until a later line decides.
 - Changing an accepted line's words reopens it. A change to the list applies to every poem in the notebook, but the page only warns about the open one.
+- Where a corrected reading puts most of a saved poem's accepted lines in another meter, the poem follows them, and the rest are reopened. In a tie, the corrected lines are reopened.
 - A line that a change to the list reopened is accepted again if its meter comes back before she edits the poem. But such lines never take a poem's meter from one that's still accepted.
 - If another tab has changed the notebook, and this one doesn't show it yet, a key or a click here only brings it up to date, and says so.
 - A poem has one pattern, so the rubā‘ī, whose lines mix two, isn't in the list. A pattern has at most 48 places.

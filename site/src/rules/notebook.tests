@@ -71,6 +71,28 @@ test "a saved line that subh takes to another meter is reopened, and not the lin
   expect poem.verses.filter(it => it.is_accepted).map(it => it.line.text) == [still.text]
 }
 
+fn still_accepted(texts: [Str], meters: [Meter]) -> List<Text> {
+  saved = SavedPoem { lines: texts.map(text => accepted_line(text)) }
+  poem = Notebook(Prosody { ..classical(), meters }, saved).poem()
+  poem.verses.filter(it => it.is_accepted).map(it => it.line.text)
+}
+
+// Each pair could once be accepted together.
+test "a saved poem follows its corrected lines to another meter only if they're most of it" {
+  (moved, still) = each(
+    ("ab ke is dard kii da-vaa raN-g", "aa-khir is dard kii da-vaa kyaa hai"),
+    ("ab ke is dar-d kii da-vaa raN-g", "aa-khir is dar-d kii da-vaa kyaa hai"),
+    ("ab ke is dard kii da-vaa raN-g", "subh hotii hai shaam hotii hai"),
+    (
+      "magar likhvā.e koī us ko ḳhat to ham se likhvā.e",
+      "har ek baat pe kahte ho tum ki tuu kyaa hai",
+    ),
+  )
+  meters = each(classical().meters, classical().meters.reversed())
+  expect still_accepted(each([moved, still], [still, moved]), meters) == [still]
+  expect still_accepted([still, moved, moved], meters) == [moved, moved]
+}
+
 test "an answer for a joined syllable is saved, and comes back on that syllable" {
   text = "k-ii dar-d is raN-g ko-ii"
   var notebook = Notebook(classical(), SavedPoem { lines: [SavedLine { text }] })

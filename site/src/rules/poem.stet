@@ -5,6 +5,7 @@ import ./line { Line }
 import ./prosody { Meter, Prosody, fits }
 import ./scansion { can_scan }
 import ./sound { Length }
+import ./syllable { was_misread }
 
 pub data Verse { line: Line, is_accepted: Bool = false }
 
@@ -73,10 +74,13 @@ fn best_meter(verses: [Verse], prosody: Prosody) -> Meter? {
     prosody.meters.is_empty()
   }
 
-  // A saved line with subh, vajh or fath may have been accepted with one sound at that word's end,
-  // so in a tie it's the one to give way.
-  sure = verses.filter(verse => not words_of(verse.line.text).any(word => word.has_sounded_h()))
-  prosody.meters.max_by(meter => (held(verses, meter, prosody), held(sure, meter, prosody)))
+  // A saved line may have been accepted under a reading that has since been corrected, so in a tie
+  // it's the one to give way. The oldest such reading had one sound at the end of subh.
+  sure = verses.filter(verse => not was_misread(verse.line.text))
+  surer = sure.filter(verse => not words_of(verse.line.text).any(word => word.has_sounded_h()))
+  prosody.meters.max_by(
+    meter => (held(verses, meter, prosody), held(sure, meter, prosody), held(surer, meter, prosody))
+  )
 }
 
 fn held(verses: [Verse], meter: Meter, prosody: Prosody) -> Int {

@@ -122,6 +122,31 @@ fn tail_start(setting: Setting, next: read Setting?) -> Size? {
   closing.get(if is_long_already { 0 } else { 1 })?.from
 }
 
+// Whether the line had another rhythm when each khv was one sound, and each piece a syllable.
+pub fn was_misread(line: Str) -> Bool {
+  settings = settings_of(line)
+  any at, setting in settings {
+    has_parted_khv(setting, settings.get(at + 1)) or is_new_join(setting, settings.get(at + 1))
+  }
+}
+
+fn has_parted_khv(setting: Setting, next: read Setting?) -> Bool {
+  letters = if next is some(after) { setting.part + after.part } else { setting.part }
+  any at in 1..letters.size {
+    spelling(letters[at - 1..=at]) == "khv" and letters[at - 1].to == letters[at].from
+  }
+}
+
+// Joining made no difference to dar-d or yaa-r, whose last consonant was a short already.
+fn is_new_join(setting: Setting, next: read Setting?) -> Bool {
+  join = setting.part.first_where(letter => letter.joins) else return false
+  last = setting.part[setting.part.size - 1]
+  join.to != last.from
+    or tail_start(setting, next) != last.from
+    or setting.may_have_full_n(next)
+    or not weigh(setting, next).lengths.has(:overlong)
+}
+
 // The e of jaa-e trails off a long syllable just as the r of yaar does.
 fn is_slight(settings: [Setting], at: Size) -> Bool {
   setting = settings[at]
