@@ -129,6 +129,9 @@ fn joined(word: [Letter], text: Str) -> List<Letter> {
   proved require is_row(word, text)
   claim is_row(result, text) and typed_under(result, text) == typed_under(word, text)
 
+  // She's shown just the piece that can't be read, since it may have a vowel of its own.
+  if word.any(letter => letter.kind == :foreign) { return word }
+
   first_vowel = word.find_where(letter => letter.is_vowel()) else return word
   var letters = List<Letter>(), is_joining = false
   for at, letter in word {
@@ -183,9 +186,11 @@ fn divide(chunk: [Letter], text: Str) -> List<Part> {
   parts
 }
 
-// Duniyaa and dariyaa are usually spelled with an i that isn't spoken.
+// Duniyaa and dariyaa are usually spelled with an i that isn't spoken. A consonant that's joined on
+// in front doesn't give it a syllable.
 fn is_silent(chunk: [Letter], at: Size) -> Bool {
-  at == 3 and spelling(chunk).first_chars(6) is "duniya" | "dariya"
+  (at == 3 or at > 3 and chunk[at - 4].joins)
+    and spelling(chunk[at - 3..]).first_chars(6) is "duniya" | "dariya"
 }
 
 // How many of these letters go with the vowel that follows them. Where khv is two sounds, it
@@ -193,7 +198,7 @@ fn is_silent(chunk: [Letter], at: Size) -> Bool {
 fn onset_size(before: [Letter]) -> Int {
   if before[before.size - 1].kind != :consonant { return 0 }
   if before.find_last_where(letter => letter.is_vowel()) is some(vowel)
-      and spelling(before[vowel + 1..]).starts_with("khv") {
+      and spelling(before[vowel + 1..].first_items(2)) == "khv" {
     return before.size - vowel - 2
   }
 

@@ -54,3 +54,5 @@ test "in a word that has a vowel, every syllable has one" (pressed: List<Key>) {
 }
 
 expect divided("k-h b r.s") == "k|h b r|s"
+expect divided("dil-e-دل د-دduniyaa") == "dil|e|دل د|دdu|ni|yaa"
+expect divided("likhvyaa likh4vaa") == "likh|vyaa likh4|vaa"

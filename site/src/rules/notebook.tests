@@ -117,10 +117,11 @@ fn opened_with(text: Str, at: Int, length: Length) -> Notebook {
 // that are now part of a joined syllable.
 const words_in_pieces: List<Text> = [
   "hai", "na-|hiiN", "ko-|ii", "aur", "*dar-|*d-|e", "*raN-|*g", "*do.|*s.|*t", "*k-|*ii",
-  "*k-|*a|bhii", "*s-|*t-|*rii", "*aa-|*d-|mii", "me|*re-|*N", "*d-|*u|*ni|yaa", "k-|h",
+  "*k-|*a|bhii", "*s-|*t-|*rii", "*aa-|*d-|mii", "me|*re-|*N", "*d-|*u|*ni|yaa", "*b-|*duni|yaa",
+  "k-|h",
 ]
 
-type SomeWord = Int where 0 <= it < 14
+type SomeWord = Int where 0 <= it < 15
 type FewWords = List<SomeWord> where it.size <= 4
 
 test "an answer that was saved before consonants were joined stays on its syllable" (

@@ -62,10 +62,13 @@ pub fn syllables_of(line: Str) -> List<Syllable> {
 fn pieces_in(part: Part) -> (Int, Int) {
   claim 0 <= result.1 < result.0
 
-  join = part.find_where(letter => letter.joins) else return (1, 0)
-  vowels = part.count(letter => letter.is_vowel())
+  vowel = part.find_where(letter => letter.is_vowel()) else return (1, 0)
   joins = part.count(letter => letter.joins)
-  (joins + vowels, if part[..=join].any(letter => letter.is_vowel()) { vowels } else { 0 })
+  join =
+    part[..vowel].find_last_where(letter => letter.joins) else return (joins + 1, min(joins, 1))
+
+  // The silent i of d-uniyaa was a syllable too.
+  (joins + if join == vowel - 1 and spelling(part[join..]) is "duni" | "dari" { 2 } else { 1 }, 0)
 }
 
 fn syllable_at(settings: [Setting], at: Size, number: Int, line: Str) -> Syllable {
