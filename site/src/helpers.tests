@@ -1,4 +1,4 @@
-import test_tabs { BrowserTab, css }
+import test_tabs { BrowserTab, css, wait }
 
 pub fn headline(tab: BrowserTab) -> Text { tab.texts(css(".headline h2")).join(" | ") }
 
@@ -9,6 +9,21 @@ pub fn standings(tab: BrowserTab) -> List<Text> { tab.texts(css(".standing")) }
 pub fn meters(tab: BrowserTab) -> List<Text> { tab.texts(css(".carried strong")) }
 
 pub fn lines(tab: BrowserTab) -> List<Text> { tab.texts(css(".lines .verse")) }
+
+// The notices that are showing. They're then left to go, so that each is read only once.
+pub fn notices(tab: BrowserTab) -> List<Text> {
+  shown = tab.texts(css("[data-kind]")).map(text => text.replace(" ×", ""))
+  if not shown.is_empty() { wait(6s) }
+  shown
+}
+
+// Starts a poem called Dil, and accepts two lines in Khafīf musaddas makhbūn.
+pub fn write_dil(tab: BrowserTab) {
+  tab.click("Start a poem")
+  tab.type("Title", "Dil")
+  tab.paste("Your line", "dil-e naa-daaN tu-jhe hu-aa kyaa hai\naa-khir is dard kii da-vaa kyaa hai")
+  for _ in 0..2 { tab.click("Accept this line") }
+}
 
 pub fn add_meter(tab: BrowserTab, name: Str, notation: Str) {
   tab.click("Add a meter")

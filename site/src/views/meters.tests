@@ -1,5 +1,5 @@
 import test_tabs { BrowserTab, css, open_tab, role }
-import ../helpers { add_meter, headline, lines, meters, standings }
+import ../helpers { add_meter, headline, lines, meters, notices, standings, write_dil }
 
 with test_tabs
 
@@ -114,4 +114,28 @@ test "adding a meter reopens no line of a poem that isn't open" {
   add_meter(tab, "Two longs", "= =")
   turn_to(tab, "na dil")
   expect standings(tab) == ["Accepted", "Stumbles", "Stumbles", "Empty"]
+}
+
+const khafif = "Khafīf musaddas makhbūn"
+
+test "she's told of lines that a change reopens in a poem that isn't open" {
+  tab = open_tab("/")
+  write_dil(tab)
+  tab.click("Start a poem")
+  tab.click("Meters")
+  tab.click("Delete {khafif}")
+  told = "That reopened 2 lines in “Dil”. Undo takes it back."
+  expect notices(tab) == [told]
+  tab.click("Delete Kāmil musamman sālim")
+  expect notices(tab) == []
+  for _ in 0..2 { tab.click("Undo") }
+  turn_to(tab, "Dil")
+  expect standings(tab) == ["Accepted", "Accepted", "Empty"] and notices(tab) == []
+
+  turn_to(tab, "Untitled poem")
+  tab.click("Meters")
+  tab.click("Edit {khafif}")
+  tab.type("Pattern", "= = =")
+  tab.click("Save meter")
+  expect notices(tab) == [told]
 }
