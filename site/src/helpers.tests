@@ -1,4 +1,11 @@
-import test_tabs { BrowserTab, css, wait }
+import test_tabs { BrowserTab, css, open_blank_tab, wait }
+
+pub fn open_with_saved(text: Str) -> BrowserTab {
+  tab = open_blank_tab()
+  tab.store(:local, "notebook", text)
+  tab.visit("/")
+  tab
+}
 
 pub fn headline(tab: BrowserTab) -> Text { tab.texts(css(".headline h2")).join(" | ") }
 

@@ -1,6 +1,6 @@
 import json
-import test_tabs { BrowserTab, css, open_blank_tab, open_tab }
-import ./helpers { add_meter, fall_behind, headline, lines, meters, standings }
+import test_tabs { BrowserTab, css, open_tab }
+import ./helpers { add_meter, fall_behind, headline, lines, meters, open_with_saved, standings }
 
 with test_tabs
 
@@ -256,13 +256,6 @@ test "a line that's pasted above an accepted one leaves it accepted, with its an
   expect standings(tab) == ["Scans", "Accepted", "Scans", "Scans", "Stumbles"]
   tab.click("Line 2")
   expect tab.is_visible("You say “aur” in full.")
-}
-
-fn open_with_saved(text: Str) -> BrowserTab {
-  tab = open_blank_tab()
-  tab.store(:local, "notebook", text)
-  tab.visit("/")
-  tab
 }
 
 test "an answer from before consonants were joined stays on its syllable, however often it's saved" {

@@ -1,5 +1,10 @@
+import json
 import test_tabs { BrowserTab, css, open_tab, role }
-import ../helpers { add_meter, headline, lines, meters, notices, standings, write_dil }
+import ../helpers {
+  add_meter, headline, lines, meters, notices, open_with_saved, standings, write_dil,
+}
+import ../rules/allowance { Allowance }
+import ../rules/notebook { Notebook, SavedLine, SavedMeter, SavedPoem }
 
 with test_tabs
 
@@ -138,4 +143,78 @@ test "she's told of lines that a change reopens in a poem that isn't open" {
   tab.type("Pattern", "= = =")
   tab.click("Save meter")
   expect notices(tab) == [told]
+}
+
+// Her one meter is x =, though it has Khafīf's name. Each of these poems has two accepted lines,
+// one that isn't, and one that was reopened already. A poem with nothing to lose comes before them.
+fn open_with_poems(titles: [Str]) -> BrowserTab {
+  saved = [
+    SavedLine { text: "na dil gul", is_accepted: true },
+    SavedLine { text: "na gul", is_accepted: true },
+    SavedLine { text: "na dil", is_accepted: true },
+    SavedLine { text: "na dam" },
+  ]
+  untouched = SavedPoem { title: "Draft", lines: saved[3..] }
+  open_with_saved(json.encode(Notebook {
+    meters: [SavedMeter { name: khafif, notation: "x =" }],
+    allowed: Allowance.all,
+    poems: [untouched] + titles.map(title => SavedPoem { title, lines: saved }),
+    open: 1,
+  }))
+}
+
+type Control = delete | edit_in_list | edit_from_line | restore | allowance | redo | undo
+
+fn reopen_with(tab: BrowserTab, control: Control) {
+  if control != :edit_from_line { tab.click("Meters") }
+  match control {
+    :delete | :redo | :undo => tab.click("Delete {khafif}")
+    :edit_in_list => tab.click("Edit {khafif}")
+    :edit_from_line => tab.click("Edit this meter’s pattern")
+    :restore => tab.click("Restore the classical meters")
+    :allowance => tab.click("A short for a long")
+  }
+
+  if control is :edit_in_list | :edit_from_line {
+    tab.type("Pattern", "= = = =")
+    tab.click("Save meter")
+  } else if control is :redo | :undo {
+    _ = notices(tab)
+    if control == :redo { tab.click("Undo") } else { add_meter(tab, "Mine", "- =") }
+    expect notices(tab) == []
+    tab.click(if control == :redo { "Redo" } else { "Undo" })
+  }
+}
+
+test "whichever control reopens lines, one notice counts those of every poem" {
+  set_time_limit(120s)
+  tab = open_with_poems(["Dil", "Gul"])
+  control = Control.all[each(0..Control.all.size)]
+  reopen_with(tab, control)
+  remedy = if control == :undo { "Redo" } else { "Undo" }
+  expect notices(tab) == ["That reopened 4 lines in “Dil” and “Gul”. {remedy} takes it back."]
+  tab.click(remedy)
+  tab.click(role(:tab, "Check"))
+  expect standings(tab).count(it => it == "Accepted") == 2 and notices(tab) == []
+}
+
+test "the notice names the first three poems as the menu does, and counts the rest" {
+  titles: List<Text> = [
+    "A",
+    " ",
+    "A title that runs on for longer than the menu has room for",
+    "D",
+    "E",
+  ]
+  first_three = "“A”, “na dil gul”, “A title that runs on for longer tha…”"
+  (count, told) = each(
+    (3, "6 lines in “A”, “na dil gul” and “A title that runs on for longer tha…”"),
+    (4, "8 lines in {first_three} and 1 more poem"),
+    (5, "10 lines in {first_three} and 2 more poems"),
+  )
+  tab = open_with_poems(titles[..count])
+  reopen_with(tab, :allowance)
+  expect notices(tab) == ["That reopened {told}. Undo takes it back."]
+  tab.click("Notebook")
+  expect tab.texts(css("[role=menuitemradio]"))[1..4].map(it => "“{it}”").join(", ") == first_three
 }
