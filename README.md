@@ -13,7 +13,6 @@ It's written in Stet, whose pages are experimental. It has only been tried in Ch
 
 The spec doesn't settle these, and each can mislead her or lose her work.
 
-2. **Should a change to the list warn about all her poems?** Today it warns only about the open one, and reopens lines in the others silently. Counting them all would mean reading every poem at each key in the meter's dialog.
 3. **Should a deleted poem be kept?** Today only Undo brings it back, and a reload or any change in another tab ends that. The page could ask first, or keep a bin.
 4. **Should a killed browser keep the last minute's typing?** Today it may not. Stet's `:unsent` storage would, but saved notebooks would have to be moved there.
 5. **Should she be told when the saved notebook can't be read?** That takes a hand edit or another version of the page. Today she just sees the first example, and at her next change the old text is put aside as `notebook.unread`.
@@ -48,7 +47,7 @@ The rules are in site/src/rules, which has no vars or views. scansion.stet defin
 | Her answer is followed. | The syllable then has that length and no other, no other syllable changes, and she isn't asked about it again. An answer can't give a length that the spelling rules out. When she edits the line, no answer moves to a syllable that's spelled differently. A change to one line leaves every other line's answers and acceptance alone, and a line keeps its own when others are pasted above or below it. |
 | A line that misses the poem's meter is shown where. | It's said to stumble just when the poem has an accepted line, and this one has 1 to 60 syllables, all readable, and doesn't scan. It then has at least one mark, mending just what's marked would make it scan, and no repair, in any of the poem's meters, has fewer marks. A mark is a syllable of the wrong length, a syllable too many, one empty place, or all that's left when the line stops short. |
 | The poem's meter fits all accepted lines. | While any line is accepted, some listed meter fits them all, whatever is typed, answered, removed or loaded. A line can be accepted just when it fits such a meter. |
-| A change to the list reopens only what it must. | In each poem, open or not, no line is reopened if one meter still fits all the accepted ones, and otherwise as many stay accepted as any one meter could keep. Her words, titles and answers stay. |
+| A change to the list reopens only what it must. | In each poem, open or not, no line is reopened if one meter still fits all the accepted ones, and otherwise as many stay accepted as any one meter could keep. Her words, titles and answers stay. A poem is counted as reopened just when it has lost an accepted line. |
 | What's saved comes back. | A poem opens with the words, answers and accepted lines that it was saved with, if the list hasn't changed since. The list opens with the same meters, names, order and allowances. The saved text reads back as the same notebook. |
 | Her words are never changed. | No handler can save anything but by Undo, Redo or one of the changes in change.stet. Of those, only writing a line, removing one and deleting a poem touch her words, each only in its own place, and only the field that she types in can write. Writing puts in just the text that it's given. Pasting gives each line a place, and loses only line breaks, blank lines and a byte order mark. The pieces of a marked line on the reading sheet join up to its text. |
 | A pattern that's missing from the list is never called wrong. | A line is said to stumble only against a meter that the poem's accepted lines have set, and an accepted line never is. With no accepted line, a readable one of up to 60 syllables that fits nothing is only called unlisted. |
@@ -61,6 +60,7 @@ The proofs are about calls that return, so they don't rule out a panic, which wo
 - Which question comes first, and that an edit within a line keeps her answers for the syllables before and after the part that it changed.
 - Which of several repairs with equally few marks is shown, and which meters an unlisted line is compared with.
 - Which meter wins when a change to the list leaves several that keep equally many lines. It's the one that fits most of those whose reading has never been corrected, as it was for `raN-g`, `likhvā.e` and subh.
+- The number and the names in the notice of reopened lines, and that each control gives it.
 - Adding, editing and restoring a meter, up to the point where the new list is saved.
 - Everything that's drawn, its wording, Undo, and sharing between tabs, where each kind of control is tried in a tab that's behind. On generated lines, the tiles show every syllable, place and mark. The drum's timing is tested, but not its sound.
 
@@ -73,7 +73,8 @@ The proofs are about calls that return, so they don't rule out a panic, which wo
 - A capital N after a vowel is a nasal, except in a word of capitals, such as `DIN`.
 - A saved answer is a length. If the spelling rules that length out, as it does a short subh, the answer is dropped. So is one that was given before its syllable was joined to a consonant, as for the raN of `raN-g`. Any other stays on its syllable.
 - If several meters fit and you aren't sure of an answer, you can accept the line anyway. The poem keeps them all until a later line decides.
-- Changing an accepted line's words reopens it. A change to the list applies to every poem in the notebook, but the page only warns about the open one.
+- Changing an accepted line's words reopens it.
+- A change to the list applies to every poem in the notebook. If it reopens lines, a notice counts them all and names the first three poems. That goes for Undo and Redo too, and after Undo it says that Redo takes it back. The warning in the meter's dialog speaks only of the open poem.
 - Where a corrected reading puts most of a saved poem's accepted lines in another meter, the poem follows them, and the rest are reopened. In a tie, the corrected lines are reopened.
 - A line that a change to the list reopened is accepted again if its meter comes back before she edits the poem. But such lines never take a poem's meter from one that's still accepted.
 - If another tab has changed the notebook, and this one doesn't show it yet, a key or a click here only brings it up to date, and says so.

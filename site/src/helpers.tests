@@ -28,7 +28,10 @@ pub fn notices(tab: BrowserTab) -> List<Text> {
 pub fn write_dil(tab: BrowserTab) {
   tab.click("Start a poem")
   tab.type("Title", "Dil")
-  tab.paste("Your line", "dil-e naa-daaN tu-jhe hu-aa kyaa hai\naa-khir is dard kii da-vaa kyaa hai")
+  tab.paste(
+    "Your line",
+    "dil-e naa-daaN tu-jhe hu-aa kyaa hai\naa-khir is dard kii da-vaa kyaa hai",
+  )
   for _ in 0..2 { tab.click("Accept this line") }
 }
 

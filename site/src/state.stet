@@ -9,6 +9,7 @@ import ./rules/notebook { Notebook, SavedPoem }
 import ./rules/prosody { Prosody }
 import ./rules/sound { Length }
 import ./rules/verdict { judge, nearest_meters }
+import ./rules/wording { lines_reopened }
 
 data Snapshot { notebook: Notebook, chosen: Size }
 
@@ -57,7 +58,7 @@ fn save(made: Change, field: Field?) -> ignorable Bool {
   before = Snapshot { notebook: @notebook, chosen: @at }
   var changed = copy @notebook
   apply(edit changed, made)
-  if not replace_notebook(changed) { return false }
+  if not replace_notebook(changed, taken_back_by: "Undo") { return false }
 
   if changed != before.notebook and made is not :open_poem(_) {
     if field is none or field != @typing_in { @history.record(before) }
@@ -69,7 +70,7 @@ fn save(made: Change, field: Field?) -> ignorable Bool {
 
 // A change and its step to undo both come from what this tab shows. If another tab has saved since,
 // either could erase work that she hasn't seen here, so this only brings the tab up to date.
-fn replace_notebook(next: Notebook) -> Bool {
+fn replace_notebook(next: Notebook, taken_back_by: Str) -> Bool {
   shown = @notebook
   is_saved = @store.change(saved => {
     if saved != shown { return false }
@@ -82,6 +83,9 @@ fn replace_notebook(next: Notebook) -> Bool {
       "Another tab had changed your notebook, so that wasn’t done. Try it again.",
       kind: :warning,
     )
+  } else if lines_reopened(shown, next) is some(lines) {
+    // They may be in any poem, so she can't be left to see it for herself.
+    toasts.show("That reopened {lines}. {taken_back_by} takes it back.", kind: :warning)
   }
 
   is_saved
@@ -89,16 +93,16 @@ fn replace_notebook(next: Notebook) -> Bool {
 
 pub fn go_back() {
   var now = Snapshot { notebook: @notebook, chosen: @at }
-  if @history.undo(edit now) { restore(now) }
+  if @history.undo(edit now) { restore(now, taken_back_by: "Redo") }
 }
 
 pub fn go_forward() {
   var now = Snapshot { notebook: @notebook, chosen: @at }
-  if @history.redo(edit now) { restore(now) }
+  if @history.redo(edit now) { restore(now, taken_back_by: "Undo") }
 }
 
-fn restore(snapshot: Snapshot) {
-  if replace_notebook(snapshot.notebook) { choose(snapshot.chosen) }
+fn restore(snapshot: Snapshot, taken_back_by: Str) {
+  if replace_notebook(snapshot.notebook, taken_back_by) { choose(snapshot.chosen) }
 }
 
 fn forget_history() {
@@ -156,4 +160,4 @@ pub fn remove_poem() -> Bool {
   is_removed
 }
 
-pub fn set_prosody(prosody: Prosody) -> Bool { change(:set_prosody(prosody)) }
+pub fn set_prosody(prosody: Prosody) -> ignorable Bool { change(:set_prosody(prosody)) }

@@ -1,6 +1,7 @@
 // All that's saved in the browser. It holds only what the poet typed and chose, and the rest is
 // worked out again on opening, so nothing that's saved can make a line count as scanning.
 import json { Json }
+import unicode
 import ./allowance { Allowance }
 import ./line { Line, SavedAnswer }
 import ./pattern
@@ -130,6 +131,31 @@ fn are_kept(before: [Verse], after: [Verse]) -> Bool {
     and every at in 0..before.size { not before[at].is_accepted or after[at].is_accepted }
 }
 
+// For each poem, how many lines she saw as accepted before the list changed, and now doesn't.
+pub fn Notebook.reopened_since(self, before: Notebook) -> List<Int> {
+  require @poems.size == before.poems.size
+  claim result.size == @poems.size
+
+  (old_list, new_list) = (before.prosody(), @prosody())
+  List.filled_by(@poems.size, index => {
+    count_reopened(before.poems[index].under(old_list).verses, @poems[index].under(new_list).verses)
+  })
+}
+
+fn count_reopened(before: [Verse], after: [Verse]) -> Int {
+  require before.size == after.size
+  claim result >= 0 and (result == 0) == stay_accepted(before, after)
+
+  var count = 0
+  for at, verse in before {
+    invariant count >= 0 and (count == 0) == stay_accepted(before[..at], after[..at])
+
+    if verse.is_accepted and not after[at].is_accepted { count += 1 }
+  }
+
+  count
+}
+
 // The text of every line of every poem. A poem with no lines is shown with an empty one.
 pub spec fn Notebook.words(self) -> [[Text]] { @poems.map(poem => words_in(poem)) }
 
@@ -230,3 +256,6 @@ pub fn SavedPoem.heading(self) -> Text {
   if not @title.is_blank() { return @title }
   @lines.first_where(line => not line.text.is_blank())?.text else "Untitled poem"
 }
+
+// What a poem is called in the Notebook menu, and in a notice.
+pub fn SavedPoem.short_heading(self) -> Text { unicode.truncate(@heading(), 36) }

@@ -93,6 +93,21 @@ pub fn a_change_reopens_only_what_it_must(
   )
 }
 
+// Whichever poem she turns to, it's counted as reopened just if it has lost an accepted line.
+pub fn no_poem_is_reopened_untold(
+  before: Notebook,
+  after: Notebook,
+  turned_to: Size,
+) -> ProofOnly<Bool> {
+  require turned_to < before.poems.size, before.poems.size == after.poems.size
+  claim result
+
+  was = Notebook { ..before, open: turned_to }.poem().verses
+  now = Notebook { ..after, open: turned_to }.poem().verses
+  told = after.reopened_since(before)[turned_to]
+  proof_only((told > 0) != stay_accepted(was, now))
+}
+
 proof fn count_kept(before: [Verse], after: [Verse]) {
   require stay_accepted(before, after)
   decreases before.size

@@ -2,6 +2,7 @@
 import ./chart { home, weights_of }
 import ./feet { foot_at }
 import ./line { Line }
+import ./notebook { Notebook }
 import ./pattern { Place, Weight }
 import ./repair { Step, marks_in }
 import ./scansion { Placing }
@@ -87,4 +88,22 @@ pub fn answers_given(line: Line) -> Text {
   })
 
   said.join(", ")
+}
+
+// The lines that a change to the list has reopened, if any, as in "2 lines in “Dil”".
+pub fn lines_reopened(before: Notebook, after: Notebook) -> Text? {
+  if after.meters == before.meters and after.allowed == before.allowed { return none }
+  counts = after.reopened_since(before)
+  var names = List<Text>()
+  for index, poem in after.poems {
+    if counts[index] > 0 { names.push("“{poem.short_heading()}”") }
+  }
+
+  if names.size > 3 {
+    names = names[..3] + [(names.size - 3).with_noun("more poem", "more poems")]
+  }
+
+  last = try names.pop()
+  poems = if names.is_empty() { last } else { "{names.join(", ")} and {last}" }
+  "{counts.sum().with_noun("line", "lines")} in {poems}"
 }

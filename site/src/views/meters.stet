@@ -2,7 +2,6 @@
 import fields
 import icons { Icon }
 import extra/data_table
-import widgets/toasts
 import ../rules/allowance { Allowance }
 import ../rules/classical { classical, famous_verse }
 import ../rules/drafting { Draft, draft_of, with_restored }
@@ -39,7 +38,7 @@ view MeterTable() {
       <button
         class="ghost end"
         disabled={@restored == state.poem.prosody}
-        on.click={change(@restored)}
+        on.click={state.set_prosody(@restored)}
       >
         "Restore the classical meters"
       </button>
@@ -112,22 +111,11 @@ view Allowances() {
 
 fn delete(meter: Meter) {
   now = state.poem.prosody
-  change(Prosody { ..now, meters: now.meters.filter(other => other != meter) })
+  state.set_prosody(Prosody { ..now, meters: now.meters.filter(other => other != meter) })
 }
 
 fn allow(allowance: Allowance, is_on: Bool) {
   now = state.poem.prosody
   allowed = Allowance.all.filter(it => if it == allowance { is_on } else { now.allowed.has(it) })
-  change(Prosody { ..now, allowed })
-}
-
-// The poem isn't in view here, so she's told if the change has touched it.
-fn change(prosody: Prosody) {
-  reopened = state.poem.reopened_by(prosody)
-  if state.set_prosody(prosody) and reopened > 0 {
-    toasts.show(
-      "That reopened {reopened.with_noun("accepted line", "accepted lines")} of your poem. Undo takes it back.",
-      kind: :warning,
-    )
-  }
+  state.set_prosody(Prosody { ..now, allowed })
 }

@@ -62,7 +62,7 @@ test "a deleted meter is no longer named, until the classical ones are restored"
   tab.click("Meters")
   expect tab.is_disabled("Restore the classical meters")
   tab.click("Delete Mutaqārib musamman sālim")
-  expect tab.is_visible("That reopened 1 accepted line of your poem. Undo takes it back.")
+  expect tab.is_visible("That reopened 1 line in “Iqbal: Beyond the stars”. Undo takes it back.")
   expect tab.is_visible("24 meters")
   tab.click("Restore the classical meters")
   tab.click(role(:tab, "Check"))

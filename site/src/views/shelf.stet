@@ -1,6 +1,5 @@
 // Starts, opens and deletes poems.
 import icons { Icon }
-import unicode
 import widgets/menus
 import widgets/toasts
 import ../rules/examples
@@ -28,7 +27,7 @@ pub view Shelf(on.open) {
             on.open()
           }
         >
-          {unicode.truncate(poem.heading(), 36)}
+          {poem.short_heading()}
         </menus.RadioItem>
       }
       <hr/>
