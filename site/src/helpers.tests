@@ -1,4 +1,4 @@
-import test_tabs { BrowserTab, css, open_blank_tab, wait }
+import test_tabs { BrowserTab, css, open_blank_tab, role, wait }
 
 pub fn open_with_saved(text: Str) -> BrowserTab {
   tab = open_blank_tab()
@@ -33,6 +33,11 @@ pub fn write_dil(tab: BrowserTab) {
     "dil-e naa-daaN tu-jhe hu-aa kyaa hai\naa-khir is dard kii da-vaa kyaa hai",
   )
   for _ in 0..2 { tab.click("Accept this line") }
+}
+
+pub fn turn_to(tab: BrowserTab, heading: Str) {
+  tab.click("Notebook")
+  tab.click(role(:menuitemradio, heading))
 }
 
 pub fn add_meter(tab: BrowserTab, name: Str, notation: Str) {

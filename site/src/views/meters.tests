@@ -1,7 +1,7 @@
 import json
 import test_tabs { BrowserTab, css, open_tab, role }
 import ../helpers {
-  add_meter, headline, lines, meters, notices, open_with_saved, standings, write_dil,
+  add_meter, headline, lines, meters, notices, open_with_saved, standings, turn_to, write_dil,
 }
 import ../rules/allowance { Allowance }
 import ../rules/notebook { Notebook, SavedLine, SavedMeter, SavedPoem }
@@ -95,11 +95,6 @@ test "lines that one change reopened don't take the meter from an accepted line 
   add_meter(tab, "Two longs", "= =")
   tab.click(role(:tab, "Check"))
   expect standings(tab) == ["Accepted", "Stumbles", "Stumbles", "Empty"]
-}
-
-fn turn_to(tab: BrowserTab, heading: Str) {
-  tab.click("Notebook")
-  tab.click(role(:menuitemradio, heading))
 }
 
 test "adding a meter reopens no line of a poem that isn't open" {
