@@ -1,6 +1,8 @@
 import icons { Icon }
+import widgets/dialog
 import widgets/tabs
 import widgets/toasts
+import ./rules/notebook
 import ./state
 import ./views/desk { Desk }
 import ./views/editor { MeterEditor }
@@ -25,6 +27,11 @@ claim never uses state.restore except [state.go_back, state.go_forward]
 // Only writing and removing can touch her words, and only the field that she types in can write.
 claim never uses state.save except [state.change, state.write, state.remove_line, state.remove_poem]
 claim never uses state.write except [desk.LineField]
+
+// A poem is deleted only when she has said yes, or it has no title and no words.
+claim before state.save(made, _) {
+  made != :remove_poem or dialog.confirm returned true or notebook.SavedPoem.is_blank returned true
+}
 
 var room = Room.check
 

@@ -251,6 +251,12 @@ pub fn Notebook.remove_open_poem(edit self) {
   self = Notebook { ..self, poems: left, open: max(@open - 1, 0) }
 }
 
+pub fn SavedPoem.is_blank(self) -> Bool {
+  claim result == (@title.is_blank() and every text in words_in(self) { text.is_blank() })
+
+  @title.is_blank() and @lines.all(line => line.text.is_blank())
+}
+
 // A poem with no title goes by its first line, as a ghazal does.
 pub fn SavedPoem.heading(self) -> Text {
   if not @title.is_blank() { return @title }

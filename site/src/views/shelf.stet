@@ -51,9 +51,7 @@ pub view Shelf(on.open) {
 
 // A poem that's still empty will do as the new one.
 fn start_poem() {
-  is_empty = state.saved_poem.title.is_blank()
-    and state.saved_poem.note.is_empty()
-    and state.saved_poem.lines.all(line => line.text.is_blank())
+  is_empty = state.saved_poem.is_blank() and state.saved_poem.note.is_empty()
   if not is_empty { state.add_poem(SavedPoem {}) }
   Window.focus("line")
 }
