@@ -13,7 +13,6 @@ It's written in Stet, whose pages are experimental. It has only been tried in Ch
 
 The spec doesn't settle these, and each can mislead her or lose her work.
 
-3. **Should a deleted poem be kept?** Today only Undo brings it back, and a reload or any change in another tab ends that. The page could ask first, or keep a bin.
 4. **Should a killed browser keep the last minute's typing?** Today it may not. Stet's `:unsent` storage would, but saved notebooks would have to be moved there.
 5. **Should she be told when the saved notebook can't be read?** That takes a hand edit or another version of the page. Today she just sees the first example, and at her next change the old text is put aside as `notebook.unread`.
 
@@ -50,6 +49,7 @@ The rules are in site/src/rules, which has no vars or views. scansion.stet defin
 | A change to the list reopens only what it must. | In each poem, open or not, no line is reopened if one meter still fits all the accepted ones, and otherwise as many stay accepted as any one meter could keep. Her words, titles and answers stay. A poem is counted as reopened just when it has lost an accepted line. |
 | What's saved comes back. | A poem opens with the words, answers and accepted lines that it was saved with, if the list hasn't changed since. The list opens with the same meters, names, order and allowances. The saved text reads back as the same notebook. |
 | Her words are never changed. | No handler can save anything but by Undo, Redo or one of the changes in change.stet. Of those, only writing a line, removing one and deleting a poem touch her words, each only in its own place, and only the field that she types in can write. Writing puts in just the text that it's given. Pasting gives each line a place, and loses only line breaks, blank lines and a byte order mark. The pieces of a marked line on the reading sheet join up to its text. |
+| A poem isn't deleted unasked. | No handler deletes a poem unless she has answered yes to a question, or a poem has been found to have no title and no words. That it's the poem she was asked about is checked at each yes, and only tested. |
 | A pattern that's missing from the list is never called wrong. | A line is said to stumble only against a meter that the poem's accepted lines have set, and an accepted line never is. With no accepted line, a readable one of up to 60 syllables that fits nothing is only called unlisted. |
 
 The proofs are about calls that return, so they don't rule out a panic, which would cancel that one event. They assume that reading a line ends, and that the browser keeps what it's given. That Unicode's characters reach the end of the text is checked on every call.
@@ -77,6 +77,7 @@ The proofs are about calls that return, so they don't rule out a panic, which wo
 - A change to the list applies to every poem in the notebook. If it reopens lines, a notice counts them all and names the first three poems. That goes for Undo and Redo too, and after Undo it says that Redo takes it back. The warning in the meter's dialog speaks only of the open poem.
 - Where a corrected reading puts most of a saved poem's accepted lines in another meter, the poem follows them, and the rest are reopened. In a tie, the corrected lines are reopened.
 - A line that a change to the list reopened is accepted again if its meter comes back before she edits the poem. But such lines never take a poem's meter from one that's still accepted.
+- She's asked before a poem is deleted, unless it has no title and no words. There's no bin: Undo brings it back until the page is closed or reloaded, or another tab changes the notebook. If that happens while she's being asked, her yes deletes nothing, and she's told to try again.
 - If another tab has changed the notebook, and this one doesn't show it yet, a key or a click here only brings it up to date, and says so.
 - A poem has one pattern, so the rubā‘ī, whose lines mix two, isn't in the list. A pattern has at most 48 places.
 

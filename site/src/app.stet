@@ -85,5 +85,6 @@ view Page() {
     </tabs.Panel>
   </main>
   <MeterEditor/>
+  <dialog.ConfirmDialog/>
   <toasts.ToastList/>
 }

@@ -1,6 +1,7 @@
 // The notebook in the browser's storage, the line that's being worked on, and Undo.
 import storage
 import extra/undo
+import widgets/dialog
 import widgets/toasts
 import ./rules/change { Change, apply, spares_words }
 import ./rules/classical { classical }
@@ -16,16 +17,20 @@ data Snapshot { notebook: Notebook, chosen: Size }
 // A run of keystrokes in one field is undone as one step.
 type Field = line | title
 
-// Undo would erase what another tab has just saved, so the history goes when that happens.
+// Undo would erase what another tab has just saved, and so might a yes to an earlier question. So
+// both are forgotten when that happens.
 live store = storage.slot(
   "notebook",
   Notebook(classical(), examples.beyond_the_stars),
-  on.outside_change: forget_history(),
+  on.outside_change: forget_the_past(),
 )
 
 var chosen: Size = 0
 var history = undo.History<Snapshot>.new(max_steps: 200)
 var typing_in: Field? = none
+
+// The notebook as it was when she chose to delete its open poem.
+var asked_about: Notebook? = none
 
 pub live notebook = @store.value
 pub live saved_poem = @notebook.poems[@notebook.open]
@@ -79,16 +84,20 @@ fn replace_notebook(next: Notebook, taken_back_by: Str) -> Bool {
   })
 
   if not is_saved {
-    toasts.show(
-      "Another tab had changed your notebook, so that wasn’t done. Try it again.",
-      kind: :warning,
-    )
+    say_refused()
   } else if lines_reopened(shown, next) is some(lines) {
     // They may be in any poem, so she can't be left to see it for herself.
     toasts.show("That reopened {lines}. {taken_back_by} takes it back.", kind: :warning)
   }
 
   is_saved
+}
+
+fn say_refused() {
+  toasts.show(
+    "Another tab had changed your notebook, so that wasn’t done. Try it again.",
+    kind: :warning,
+  )
 }
 
 pub fn go_back() {
@@ -105,7 +114,8 @@ fn restore(snapshot: Snapshot, taken_back_by: Str) {
   if replace_notebook(snapshot.notebook, taken_back_by) { choose(snapshot.chosen) }
 }
 
-fn forget_history() {
+fn forget_the_past() {
+  @asked_about = none
   @history.clear()
   @typing_in = none
 }
@@ -154,10 +164,25 @@ pub fn add_poem(added: SavedPoem) {
   choose(0)
 }
 
-pub fn remove_poem() -> Bool {
-  is_removed = save(:remove_poem, none)
-  if is_removed { choose(0) }
-  is_removed
+pub action remove_poem() {
+  skip if running
+
+  @asked_about = @notebook
+  if not @saved_poem.is_blank() {
+    is_confirmed = await dialog.confirm(
+      "Delete “{@saved_poem.short_heading()}”?",
+      detail: "Undo works for now, but the poem can’t be brought back once the page is closed or reloaded.",
+      accept: "Delete",
+      is_destructive: true,
+    )
+    if not is_confirmed { return }
+  }
+
+  if @asked_about != @notebook { return say_refused() }
+  if save(:remove_poem, none) {
+    choose(0)
+    toasts.show("The poem is deleted. Undo brings it back.")
+  }
 }
 
 pub fn set_prosody(prosody: Prosody) -> ignorable Bool { change(:set_prosody(prosody)) }

@@ -53,6 +53,7 @@ test "deleting the only poem leaves an empty one, and can be undone" {
   tab.type("Title", "For Thursday")
   tab.click("Notebook")
   tab.click("Delete this poem")
+  tab.click("Delete")
   expect standings(tab) == ["Empty"] and tab.value("Title") == ""
   tab.click("Undo")
   expect standings(tab).size == 4 and tab.value("Title") == "For Thursday"
@@ -179,6 +180,7 @@ test "a poem is said to be deleted only when it is" {
   for is_deleted in [false, true] {
     tab.click("Notebook")
     tab.click("Delete this poem")
+    tab.click("Delete")
     expect tab.value("Title") == if is_deleted { "" } else { "For Thursday" }
     expect tab.is_visible("The poem is deleted. Undo brings it back.") == is_deleted
   }
@@ -195,14 +197,14 @@ fn any_work() -> List<Change> {
   )
 }
 
-// Each saves something. The first click of two only leads to the second.
+// Each saves something. Any clicks before the last only lead to it.
 fn use_any_control(tab: BrowserTab) {
   clicks: List<Text> = each(
     [],
     ["Accept this line"],
     ["Remove this line"],
     ["Start a poem"],
-    ["Notebook", "Delete this poem"],
+    ["Notebook", "Delete this poem", "Delete"],
     ["Meters", "A drawn-out ending"],
     ["Meters", "Delete Khafīf musaddas makhbūn"],
     ["Undo"],

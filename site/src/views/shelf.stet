@@ -1,7 +1,6 @@
 // Starts, opens and deletes poems.
 import icons { Icon }
 import widgets/menus
-import widgets/toasts
 import ../rules/examples
 import ../rules/notebook { SavedPoem }
 import ../state
@@ -44,7 +43,7 @@ pub view Shelf(on.open) {
           </menus.MenuItem>
         }
       </menus.Submenu>
-      <menus.MenuItem on.click={remove_poem()}>"Delete this poem"</menus.MenuItem>
+      <menus.MenuItem on.click={state.remove_poem()}>"Delete this poem"</menus.MenuItem>
     </menus.Menu>
   </div>
 }
@@ -54,8 +53,4 @@ fn start_poem() {
   is_empty = state.saved_poem.is_blank() and state.saved_poem.note.is_empty()
   if not is_empty { state.add_poem(SavedPoem {}) }
   Window.focus("line")
-}
-
-fn remove_poem() {
-  if state.remove_poem() { toasts.show("The poem is deleted. Undo brings it back.") }
 }
