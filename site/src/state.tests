@@ -1,5 +1,5 @@
 import json
-import test_tabs { BrowserTab, css, open_tab }
+import test_tabs { BrowserTab, css, open_tab, role }
 import ./helpers { add_meter, fall_behind, headline, lines, meters, open_with_saved, standings }
 
 with test_tabs
@@ -270,4 +270,17 @@ test "an answer from before consonants were joined stays on its syllable, howeve
     tab.type("Title", title)
     tab.reload()
   }
+}
+
+const unread_message = "Your saved notebook couldn’t be read"
+
+fn says_unread(tab: BrowserTab) -> Bool { tab.has_text(css("body"), unread_message) }
+
+test "she's told when her saved notebook can't be read, and its text is kept" {
+  expect not says_unread(open_tab("/", browser: "first visit"))
+  tab = open_with_saved("not a notebook")
+  expect tab.value("Title") == "Iqbal: Beyond the stars" and says_unread(tab)
+  expect tab.has_text(role(:alert), "text is kept in this browser")
+  tab.type("Title", "Dil")
+  expect says_unread(tab) and tab.stored(:local, "notebook.unread") == "not a notebook"
 }
