@@ -1,5 +1,5 @@
 import json
-import test_tabs { BrowserTab, css, open_tab, role }
+import test_tabs { BrowserTab, css, open_tab, role, wait }
 import ./helpers { add_meter, fall_behind, headline, lines, meters, open_with_saved, standings }
 
 with test_tabs
@@ -283,4 +283,44 @@ test "she's told when her saved notebook can't be read, and its text is kept" {
   expect tab.has_text(role(:alert), "text is kept in this browser")
   tab.type("Title", "Dil")
   expect says_unread(tab) and tab.stored(:local, "notebook.unread") == "not a notebook"
+}
+
+fn any_damaged_text() -> Text {
+  whole = json.encode(Notebook(classical(), SavedPoem { title: "Dil" }))
+  each(
+    "",
+    "null",
+    whole.first_bytes(200),
+    whole.replace(`"open":0`, `"open":1`),
+    whole.replace("long_ending", "unknown"),
+  )
+}
+
+test "however and whenever the saved text is damaged, she's told until she dismisses it" {
+  set_time_limit(120s)
+  damaged = any_damaged_text()
+  is_open_already = each(false, true)
+  tab = if is_open_already { open_tab("/") } else { open_with_saved(damaged) }
+  if is_open_already {
+    tab.store(:local, "notebook", damaged, is_heard: each(true, false))
+  }
+
+  tab.click("Remove this line")
+  wait(10m)
+  tab.click("Recite")
+  expect says_unread(tab)
+  tab.reload()
+  expect says_unread(tab)
+  tab.click("Dismiss")
+  expect not says_unread(tab)
+  tab.type("Title", "Gul")
+  tab.reload()
+  expect not says_unread(tab) and tab.stored(:local, "notebook.unread") == damaged
+}
+
+test "the message can be dismissed before she changes anything, even if the browser won't save" {
+  tab = open_with_saved("not a notebook")
+  tab.set_storage_full(each(false, true))
+  tab.click("Dismiss")
+  expect not says_unread(tab) and tab.stored(:local, "notebook") == "not a notebook"
 }
