@@ -9,13 +9,6 @@ It's written in Stet, whose pages are experimental. It has only been tried in Ch
     stet test           # runs the tests, some of them in Chromium
     stet release        # writes the site to site/dist
 
-## Open questions for the owner
-
-The spec doesn't settle these, and each can mislead her or lose her work.
-
-4. **Should a killed browser keep the last minute's typing?** Today it may not. Stet's `:unsent` storage would, but saved notebooks would have to be moved there.
-5. **Should she be told when the saved notebook can't be read?** That takes a hand edit or another version of the page. Today she just sees the first example, and at her next change the old text is put aside as `notebook.unread`.
-
 ## Using it
 
 - **Check.** Type a line such as `dil-e naa-daaN tu-jhe hu-aa kyaa hai`, or paste a poem. Hyphens divide syllables, and a word that has none is divided for you. Answer any question, and accept the line. Later lines are then held to its meter. You can hear a line drummed out, and press a dotted tile to say how you speak it.
@@ -48,7 +41,7 @@ The rules are in site/src/rules, which has no vars or views. scansion.stet defin
 | The poem's meter fits all accepted lines. | While any line is accepted, some listed meter fits them all, whatever is typed, answered, removed or loaded. A line can be accepted just when it fits such a meter. |
 | A change to the list reopens only what it must. | In each poem, open or not, no line is reopened if one meter still fits all the accepted ones, and otherwise as many stay accepted as any one meter could keep. Her words, titles and answers stay. A poem is counted as reopened just when it has lost an accepted line. |
 | What's saved comes back. | A poem opens with the words, answers and accepted lines that it was saved with, if the list hasn't changed since. The list opens with the same meters, names, order and allowances. The saved text reads back as the same notebook. |
-| Her words are never changed. | No handler can save anything but by Undo, Redo or one of the changes in change.stet. Of those, only writing a line, removing one and deleting a poem touch her words, each only in its own place, and only the field that she types in can write. Writing puts in just the text that it's given. Pasting gives each line a place, and loses only line breaks, blank lines and a byte order mark. The pieces of a marked line on the reading sheet join up to its text. |
+| Her words are never changed. | No handler can save to the notebook but by Undo, Redo or one of the changes in change.stet. Of those, only writing a line, removing one and deleting a poem touch her words, each only in its own place, and only the field that she types in can write. Writing puts in just the text that it's given. Pasting gives each line a place, and loses only line breaks, blank lines and a byte order mark. The pieces of a marked line on the reading sheet join up to its text. |
 | A poem isn't deleted unasked. | No handler deletes a poem unless she has answered yes to a question, or a poem has been found to have no title and no words. That it's the poem she was asked about is checked at each yes, and only tested. |
 | A pattern that's missing from the list is never called wrong. | A line is said to stumble only against a meter that the poem's accepted lines have set, and an accepted line never is. With no accepted line, a readable one of up to 60 syllables that fits nothing is only called unlisted. |
 
@@ -62,6 +55,7 @@ The proofs are about calls that return, so they don't rule out a panic, which wo
 - Which meter wins when a change to the list leaves several that keep equally many lines. It's the one that fits most of those whose reading has never been corrected, as it was for `raN-g`, `likhvā.e` and subh.
 - The number and the names in the notice of reopened lines, and that each control gives it.
 - Adding, editing and restoring a meter, up to the point where the new list is saved.
+- The message about a notebook that can't be read, and that saving its dismissal leaves the notebook alone.
 - Everything that's drawn, its wording, Undo, and sharing between tabs, where each kind of control is tried in a tab that's behind. On generated lines, the tiles show every syllable, place and mark. The drum's timing is tested, but not its sound.
 
 ## What it decides, and what it can't know
@@ -69,7 +63,7 @@ The proofs are about calls that return, so they don't rule out a panic, which wo
 - It has no dictionary. It lets nearly any final vowel be clipped, even where a teacher would object, so it lists each syllable that a line needs clipped. A long vowel that's typed as a single `a` inside a word is read as short.
 - A piece with no vowel, set off by hyphens or dots, joins the piece before it, or at a word's start the one after. So `dar-d-e` is read as `dard-e`, and `raN-g` as `raNg`. Letters that she has parted stay two sounds, so `sat.h` is long + short. After a vowel or an h, `.n` still marks a nasal, so type `zeh-n` and not `zeh.n`.
 - Straight after a short vowel, a plain khv or khw, in capitals too, is two sounds and divides between them, as in `likhvā.e`. Anywhere else, as after her hyphen, or printed ḳhv, it's one. So `qissa-khvaan` needs its hyphen.
-- A pair of apostrophes is taken for quotes when it's round a whole word, or round the part on one side of a link, as in `'Ghaalib'-e-khasta`. Any other is an ain. So a phrase or `'Ghaalib'-saahab` needs double quotes, and the two ains of `'aalam-e-naz'` are lost unless a space follows the link.
+- A pair of apostrophes is taken for quotes when it's round a whole word, or round the part on one side of a link, as in `'Ghaalib'-e-khasta`. Any other is an ain. So single quotes round a phrase count as ains: it needs double quotes, as does `'Ghaalib'-saahab`, and the two ains of `'aalam-e-naz'` are lost unless a space follows the link.
 - A capital N after a vowel is a nasal, except in a word of capitals, such as `DIN`.
 - A saved answer is a length. If the spelling rules that length out, as it does a short subh, the answer is dropped. So is one that was given before its syllable was joined to a consonant, as for the raN of `raN-g`. Any other stays on its syllable.
 - If several meters fit and you aren't sure of an answer, you can accept the line anyway. The poem keeps them all until a later line decides.
@@ -79,6 +73,8 @@ The proofs are about calls that return, so they don't rule out a panic, which wo
 - A line that a change to the list reopened is accepted again if its meter comes back before she edits the poem. But such lines never take a poem's meter from one that's still accepted.
 - She's asked before a poem is deleted, unless it has no title and no words. There's no bin: Undo brings it back until the page is closed or reloaded, or another tab changes the notebook. If that happens while she's being asked, her yes deletes nothing, and she's told to try again.
 - If another tab has changed the notebook, and this one doesn't show it yet, a key or a click here only brings it up to date, and says so.
+- If the saved notebook can't be read, the page opens on the example and says so until she dismisses the message, even after a reload. At her next change, the text is put aside in the browser's storage as `notebook.unread`, in place of any earlier one.
+- A browser that's killed may lose the last minute's typing.
 - A poem has one pattern, so the rubā‘ī, whose lines mix two, isn't in the list. A pattern has at most 48 places.
 
 ## Stet's parts

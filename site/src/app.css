@@ -15,10 +15,14 @@ h1 { margin: 0; font-size: clamp(1.6rem, 4vw, 2.2rem); font-weight: 500; letter-
 
 main { box-sizing: content-box; padding: 1rem 1rem 3rem }
 
+.unread { display: flex; align-items: center; justify-content: space-between; gap: 1rem; margin-bottom: 1rem }
+.unread p { margin: 0 }
+.unread button { flex: none }
+
 .toolbar { display: flex; flex-wrap: wrap; align-items: center; gap: 0.75rem; margin-bottom: 1rem }
 .toolbar .end :global(button:not(.ghost, .primary, [role^="menuitem"])) { background: var(--paper); box-shadow: inset 0 0 0 1px var(--rule) }
 .toolbar .end { margin-inline-start: auto }
 
 @media print {
-  .masthead, .toolbar { display: none }
+  .masthead, .unread, .toolbar { display: none }
 }

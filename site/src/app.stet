@@ -19,8 +19,9 @@ table Room | label: Str {
   guide    | "How to type"
 }
 
-// Every handler saves by way of a Change, whose effect on her words is proved, or else by Undo.
-claim never uses Storage.set except [state.replace_notebook]
+// Every handler saves the notebook by way of a Change, whose effect on her words is proved, or else
+// by Undo. All that's saved beside it is whether one notice is showing.
+claim never uses Storage.set except [state.replace_notebook, state.set_unread_notice]
 claim never uses state.replace_notebook except [state.save, state.restore]
 claim never uses state.restore except [state.go_back, state.go_forward]
 
@@ -43,6 +44,7 @@ view Page() {
     </div>
   </header>
   <main>
+    if state.shows_unread_notice { <UnreadNotice/> }
     <div class="toolbar">
       <tabs.Tabs
         id="rooms"
@@ -87,4 +89,13 @@ view Page() {
   <MeterEditor/>
   <dialog.ConfirmDialog/>
   <toasts.ToastList/>
+}
+
+view UnreadNotice() {
+  <div class="alert warning unread" role="alert">
+    <p>
+      "Your saved notebook couldn’t be read, so the page began again with an example. The notebook’s text is kept in this browser."
+    </p>
+    <button class="small" on.click={state.set_unread_notice(false)}>"Dismiss"</button>
+  </div>
 }

@@ -25,6 +25,9 @@ live store = storage.slot(
   on.outside_change: forget_the_past(),
 )
 
+// Her first change puts an unreadable text aside, so the need to tell her is saved by itself.
+live unread_notice = storage.slot("unread_notice", false, shows_notice: false)
+
 var chosen: Size = 0
 var history = undo.History<Snapshot>.new(max_steps: 200)
 var typing_in: Field? = none
@@ -50,6 +53,15 @@ pub live nearest = if @verdict == :unlisted {
 
 pub live can_undo = @history.can_undo()
 pub live can_redo = @history.can_redo()
+pub live shows_unread_notice = @unread_notice.value
+
+task watch_for_unreadable {
+  run while @store.is_unreadable
+
+  set_unread_notice(true)
+}
+
+pub fn set_unread_notice(is_shown: Bool) { @unread_notice.set(is_shown) }
 
 // Makes a change that leaves every line's words as they are.
 fn change(made: Change, field: Field? = none) -> ignorable Bool {
@@ -77,6 +89,7 @@ fn save(made: Change, field: Field?) -> ignorable Bool {
 // either could erase work that she hasn't seen here, so this only brings the tab up to date.
 fn replace_notebook(next: Notebook, taken_back_by: Str) -> Bool {
   shown = @notebook
+  catch_up()
   is_saved = @store.change(saved => {
     if saved != shown { return false }
     saved = copy next
@@ -91,6 +104,13 @@ fn replace_notebook(next: Notebook, taken_back_by: Str) -> Bool {
   }
 
   is_saved
+}
+
+// A text that was damaged just now would otherwise be put aside before the task could see it.
+fn catch_up() {
+  was_unreadable = @store.is_unreadable
+  @store.read_again()
+  if @store.is_unreadable and not was_unreadable { set_unread_notice(true) }
 }
 
 fn say_refused() {

@@ -302,6 +302,7 @@ test "however and whenever the saved text is damaged, she's told until she dismi
   is_open_already = each(false, true)
   tab = if is_open_already { open_tab("/") } else { open_with_saved(damaged) }
   if is_open_already {
+    if each(false, true) { tab.click("Add a line") }
     tab.store(:local, "notebook", damaged, is_heard: each(true, false))
   }
 
@@ -313,7 +314,7 @@ test "however and whenever the saved text is damaged, she's told until she dismi
   expect says_unread(tab)
   tab.click("Dismiss")
   expect not says_unread(tab)
-  tab.type("Title", "Gul")
+  tab.click("Start a poem")
   tab.reload()
   expect not says_unread(tab) and tab.stored(:local, "notebook.unread") == damaged
 }
@@ -323,4 +324,6 @@ test "the message can be dismissed before she changes anything, even if the brow
   tab.set_storage_full(each(false, true))
   tab.click("Dismiss")
   expect not says_unread(tab) and tab.stored(:local, "notebook") == "not a notebook"
+  tab.type("Title", "Dil")
+  expect not says_unread(tab)
 }
