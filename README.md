@@ -40,16 +40,17 @@ The rules are in site/src/rules, which has no vars or views. scansion.stet defin
 | A line that misses the poem's meter is shown where. | It's said to stumble just when the poem has an accepted line, and this one has 1 to 60 syllables, all readable, and doesn't scan. It then has at least one mark, mending just what's marked would make it scan, and no repair, in any of the poem's meters, has fewer marks. A mark is a syllable of the wrong length, a syllable too many, one empty place, or all that's left when the line stops short. |
 | The poem's meter fits all accepted lines. | While any line is accepted, some listed meter fits them all, whatever is typed, answered, removed or loaded. A line can be accepted just when it fits such a meter. |
 | A change to the list reopens only what it must. | In each poem, open or not, no line is reopened if one meter still fits all the accepted ones, and otherwise as many stay accepted as any one meter could keep. Her words, titles and answers stay. A poem is counted as reopened just when it has lost an accepted line. |
-| What's saved comes back. | A poem opens with the words, answers and accepted lines that it was saved with, if the list hasn't changed since. The list opens with the same meters, names, order and allowances. The saved text reads back as the same notebook. |
+| What's saved comes back. | A poem opens with the words, answers and accepted lines that it was saved with, if the list hasn't changed since. No two syllables of a line are saved under one number, and an answer only opens on the syllable that has its number. The list opens with the same meters, names, order and allowances. The saved text reads back as the same notebook. |
 | Her words are never changed. | No handler can save to the notebook but by Undo, Redo or one of the changes in change.stet. Of those, only writing a line, removing one and deleting a poem touch her words, each only in its own place, and only the field that she types in can write. Writing puts in just the text that it's given. Pasting gives each line a place, and loses only line breaks, blank lines and a byte order mark. The pieces of a marked line on the reading sheet join up to its text. |
-| A poem isn't deleted unasked. | No handler deletes a poem unless she has answered yes to a question, or a poem has been found to have no title and no words. That it's the poem she was asked about is checked at each yes, and only tested. |
+| A poem isn't deleted unasked. | Apart from Undo and Redo, no handler deletes a poem unless she has answered yes to a question, or a poem has been found to have no title and no words. That it's the poem she was asked about is checked at each yes, and only tested. |
 | A pattern that's missing from the list is never called wrong. | A line is said to stumble only against a meter that the poem's accepted lines have set, and an accepted line never is. With no accepted line, a readable one of up to 60 syllables that fits nothing is only called unlisted. |
 
 The proofs are about calls that return, so they don't rule out a panic, which would cancel that one event. They assume that reading a line ends, and that the browser keeps what it's given. That Unicode's characters reach the end of the text is checked on every call.
 
 **Only tested:**
-- Where a word is divided, and which lengths each syllable may have. The other proofs take these as given. It's tested on over fifty well-known lines, which also test the 25 patterns, and each rule for nasals, ain and a final h is compared with plain respellings, as are quoted names and words that begin with a capital. One part of it is proved: a second reading of a nasal or an ain takes none of a syllable's plain lengths away. The lines and patterns were written from memory, and no Urdu prosodist has reviewed them.
+- Where a word is divided, and which lengths each syllable may have. The other proofs take these as given. It's tested on over fifty well-known lines, which also test the 25 patterns, and each rule for nasals, ain and a final h is compared with plain respellings, as are khv, consonants that are hyphened off, quoted names and words that begin with a capital. One part of it is proved: a second reading of a nasal or an ain takes none of a syllable's plain lengths away. The lines and patterns were written from memory, and no Urdu prosodist has reviewed them.
 - That each control makes the right change, with the right line, syllable and text, such as the field's text with nothing trimmed. Also that `apply` saves the answers and acceptances that a change to a line gives. Making that change and saving a poem are each proved, but only her words are proved through both.
+- That the syllables' saved numbers are the positions which the page saved before it joined consonants, so that older answers stay on their syllables.
 - Which question comes first, and that an edit within a line keeps her answers for the syllables before and after the part that it changed.
 - Which of several repairs with equally few marks is shown, and which meters an unlisted line is compared with.
 - Which meter wins when a change to the list leaves several that keep equally many lines. It's the one that fits most of those whose reading has never been corrected, as it was for `raN-g`, `likhvā.e` and subh.
@@ -63,7 +64,7 @@ The proofs are about calls that return, so they don't rule out a panic, which wo
 - It has no dictionary. It lets nearly any final vowel be clipped, even where a teacher would object, so it lists each syllable that a line needs clipped. A long vowel that's typed as a single `a` inside a word is read as short.
 - A piece with no vowel, set off by hyphens or dots, joins the piece before it, or at a word's start the one after. So `dar-d-e` is read as `dard-e`, and `raN-g` as `raNg`. Letters that she has parted stay two sounds, so `sat.h` is long + short. After a vowel or an h, `.n` still marks a nasal, so type `zeh-n` and not `zeh.n`.
 - Straight after a short vowel, a plain khv or khw, in capitals too, is two sounds and divides between them, as in `likhvā.e`. Anywhere else, as after her hyphen, or printed ḳhv, it's one. So `qissa-khvaan` needs its hyphen.
-- A pair of apostrophes is taken for quotes when it's round a whole word, or round the part on one side of a link, as in `'Ghaalib'-e-khasta`. Any other is an ain. So single quotes round a phrase count as ains: it needs double quotes, as does `'Ghaalib'-saahab`, and the two ains of `'aalam-e-naz'` are lost unless a space follows the link.
+- A pair of apostrophes is taken for quotes when it's round a whole word, or round the part on one side of a link, as in `'Ghaalib'-e-khasta`. Any other is an ain. So single quotes round a phrase count as ains, as they do in `'Ghaalib'-saahab`, and those need double quotes. The two ains of `'aalam-e-naz'` are lost unless a space follows the link.
 - A capital N after a vowel is a nasal, except in a word of capitals, such as `DIN`.
 - A saved answer is a length. If the spelling rules that length out, as it does a short subh, the answer is dropped. So is one that was given before its syllable was joined to a consonant, as for the raN of `raN-g`. Any other stays on its syllable.
 - If several meters fit and you aren't sure of an answer, you can accept the line anyway. The poem keeps them all until a later line decides.
@@ -79,4 +80,4 @@ The proofs are about calls that return, so they don't rule out a panic, which wo
 
 ## Stet's parts
 
-It uses the look, icons, tabs, menus, dialog, toasts, extra/data_table and extra/undo. It leaves extra/sortable, since lines keep the order that they were typed in, and a drag would split their couplets.
+It uses the look, icons, tabs, menus, dialog, toasts, extra/data_table and extra/undo. It leaves extra/sortable, since lines keep the order that they were typed in, and a drag would split their couplets. The message about an unreadable notebook is the look's alert and not a toast, since it has to outlast a reload.
