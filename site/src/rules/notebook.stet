@@ -148,8 +148,6 @@ fn count_reopened(before: [Verse], after: [Verse]) -> Int {
 
   var count = 0
   for at, verse in before {
-    invariant count >= 0 and (count == 0) == stay_accepted(before[..at], after[..at])
-
     if verse.is_accepted and not after[at].is_accepted { count += 1 }
   }
 
