@@ -13,6 +13,7 @@ It's written in Stet, whose pages are experimental. It has only been tried in Ch
 
 - **Check.** Type a line such as `dil-e naa-daaN tu-jhe hu-aa kyaa hai`, or paste a poem. Hyphens divide syllables, and a word that has none is divided for you. Answer any question, and accept the line. Later lines are then held to its meter. You can hear a line drummed out, and press a dotted tile to say how you speak it.
 - **Recite** is a sheet to read from or print, with the rhythm marked over your words.
+- **My words** lists the words that you've taught the page to say your way, to change or forget.
 - **Meters** has 25 classical patterns, which you can change, delete or add to, and five allowances, which you can turn off.
 - **How to type** explains the spelling.
 
@@ -26,6 +27,18 @@ It's written in Stet, whose pages are experimental. It has only been tried in Ch
 | Subh, vajh and fath, also in a compound such as subh-e or subhdam | They end in two sounds, as sharh does. | mujh, dukh, subhaav |
 
 These are rules of spelling, so they can allow a reading that a teacher wouldn't. The fuller reading is the usual one, and a line that needs a lighter one says so.
+
+## Taught words
+
+"Teach a word", under the chosen line, takes her way of saying one of its words, such as `naa-daaN` for `nadan`. In every poem, the line is then read as if she'd typed her way there. Tiles, questions and marks use her way. The field, the poem, the reading sheet and Copy keep what she typed.
+
+- **A word** is parted from the next by spaces, punctuation and links. A link is an e or o that stands between hyphens or dots, after one at a word's end, or alone, and can't be taught. So `jaa-e` holds `jaa`, but `jaae` and `o-jhal` are whole words. A word is matched exactly, but for a capital first letter, even after an ain, and quotes round it.
+- **A way** is refused if it's empty, has a space inside or can't be read. Spaces round it are dropped. It's never looked up in turn.
+- **In any one place** she can have a taught word read as spelled. That choice survives edits as her answers do, and a change of the word's way, which leaves her answers there alone. It goes when the word is forgotten.
+- **Her answers** on a word are dropped wherever its way is given, changed, forgotten or switched. Any other stays on its syllable if that can still have the length, even if it can now have no other.
+- **Accepted lines.** Each poem keeps as many as any one of the meters that it had can keep, and the rest are reopened, with a notice. They stay open if she later forgets the word, but Undo brings them back.
+- **Offers.** For a line that stumbles or isn't in the list, "Is it only my spelling?" tries up to three changes: doubling an a, i or u that has no vowel beside it, and making a nasal of an n that has a vowel just before it and none just after. It leaves alone taught words, even where they're read as spelled, and words with an answer in that line. It shows up to five offers that make the line scan and reopen none of its poem's lines. They go when the notebook changes, or she chooses another line.
+- **Offers are guesses.** The page has no dictionary, so it can offer a way that nobody says, such as `huum` for `hum`, and can miss the right one. Nothing changes until she says yes.
 
 ## The rules that it keeps
 
