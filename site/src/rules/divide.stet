@@ -69,7 +69,7 @@ fn word_of(letters: [Letter], text: Str) -> Word {
   Word { parts: word.parts.map(part => with_final_h(part, text)) }
 }
 
-fn runs(letters: [Letter], text: Str, apart_at: letters.Kind) -> List<List<Letter>> {
+pub fn runs(letters: [Letter], text: Str, apart_at: letters.Kind) -> List<List<Letter>> {
   proved require is_row(letters, text) and apart_at is :gap | :divider
   claim hold(result, typed_under(letters, text), text)
 
@@ -87,7 +87,7 @@ fn runs(letters: [Letter], text: Str, apart_at: letters.Kind) -> List<List<Lette
 }
 
 // An apostrophe is the letter ain, unless it's one of a pair of quotes, which only divide.
-fn unquoted(word: [Letter], text: Str) -> List<Letter> {
+pub fn unquoted(word: [Letter], text: Str) -> List<Letter> {
   proved require is_row(word, text)
   claim is_row(result, text) and typed_under(result, text) == typed_under(word, text)
 
