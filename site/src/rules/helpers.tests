@@ -2,6 +2,7 @@ import ./allowance { Allowance }
 import ./pattern
 import ./prosody { Meter, Prosody }
 import ./sound { Length, Sound }
+import ./ways { Way }
 
 // Makes a syllable of each symbol: - short, = long, + overlong, ? long or short, and , slight.
 pub fn sounds_of(symbols: Str) -> List<Sound> {
@@ -35,4 +36,12 @@ pub fn prosody_of(notations: [Str]) -> Prosody {
   })
 
   Prosody { meters, allowed: Allowance.all }
+}
+
+// Reads a list such as "kam=kaam nadan=naa-daaN".
+pub fn ways_of(pairs: Str) -> List<Way> {
+  pairs.words().list().map(pair => {
+    (word, said) = pair.cut('=')
+    Way { word, said: said else panic("no way") }
+  })
 }
