@@ -1,23 +1,29 @@
 // A line as the poet typed it, with what she has said about how it's spoken.
+import ./script { Origin, Script }
 import ./sound { Length, Sound }
 import ./syllable { Syllable, have_own_numbers, hold_every_letter, syllables_of }
+import ./ways { Way }
+import ./words { typed_words }
 
 // She says the syllable at this position with this length.
 pub data Answer { at: Int, length: Length }
 
-// An answer as it's saved, where `at` is its syllable's number.
-pub data SavedAnswer { at: Int, length: Length }
+// An answer as it's saved, where `at` is its syllable's number. It's moot if her way of saying the
+// next word has left the syllable with no other length.
+pub data SavedAnswer { at: Int, length: Length, is_moot: Bool = false }
 
 pub type Line {
   pub readonly text: Text,
+  pub readonly script: Script,
   pub readonly syllables: List<Syllable>,
   pub readonly answers: List<Answer>,
   pub readonly sounds: List<Sound>,
 }
-  // What's scanned is the whole of her text, and an answer can only choose among a syllable's own
-  // lengths.
-  claim @syllables == syllables_of(@text) and @sounds.size == @syllables.size
-  claim hold_every_letter(@syllables, @text) and have_own_numbers(@syllables)
+  // What's scanned is the whole of her text, as if she'd typed her ways in it, and an answer can
+  // only choose among a syllable's own lengths.
+  claim @script.text == @text
+  claim @syllables == syllables_of(@script.spoken) and @sounds.size == @syllables.size
+  claim hold_every_letter(@syllables, @script.spoken) and have_own_numbers(@syllables)
   claim every at in 0..@sounds.size { is_within(@sounds[at], @syllables[at].sound) }
   // Her answers are followed, and they touch no other syllable.
   claim agree(@answers) and every answer in @answers { is_open_to(answer, @syllables) }
@@ -46,9 +52,15 @@ spec fn agree(answers: [Answer]) -> Bool {
   }
 }
 
-// Answers that the text doesn't leave open are dropped, and so is one that contradicts an earlier.
-pub fn Line.new(text: Str, answers: [Answer] = []) -> Line {
-  claim result.text == text
+pub fn Line.new(text: Str, ways: [Way] = [], answers: [Answer] = []) -> Line {
+  claim result.text == text and result.script.follows(ways)
+
+  read_from(Script(text, ways: ways), answers)
+}
+
+// Answers that the spelling rules out are dropped, and so is one that contradicts an earlier.
+fn read_from(script: Script, answers: [Answer]) -> Line {
+  claim result.script == script
   claim if answers.is_empty() {
     result.sounds == result.syllables.map(syllable => syllable.sound)
   }
@@ -58,14 +70,14 @@ pub fn Line.new(text: Str, answers: [Answer] = []) -> Line {
     result.answers == answers.filter(answer => is_open_to(answer, result.syllables))
   }
 
-  // So a line is known by its words and its answers.
+  // So a line is known by its script and its answers.
   claim every line: Line {
-    if line.text == text and line.answers == answers { result == line }
+    if line.script == script and line.answers == answers { result == line }
   }
 
-  syllables = syllables_of(text)
+  syllables = syllables_of(script.spoken)
   kept = usable(answers, syllables)
-  Line { text, syllables, answers: kept, sounds: as_answered(syllables, kept) }
+  Line { text: script.text, script, syllables, answers: kept, sounds: as_answered(syllables, kept) }
 }
 
 pub fn Line.saved_answers(self) -> List<SavedAnswer> {
@@ -73,25 +85,28 @@ pub fn Line.saved_answers(self) -> List<SavedAnswer> {
 }
 
 fn numbered(answer: Answer, syllables: [Syllable]) -> SavedAnswer {
-  SavedAnswer { at: syllables[answer.at].number, length: answer.length }
+  syllable = syllables[answer.at]
+  SavedAnswer { at: syllable.number, length: answer.length, is_moot: not syllable.is_doubtful() }
 }
 
-pub fn Line.restored(text: Str, saved: [SavedAnswer]) -> Line {
-  claim result.text == text
+pub fn Line.restored(script: Script, saved: [SavedAnswer]) -> Line {
+  claim result.script == script
 
   // An answer is only ever put on the syllable that has its number.
   claim every answer in result.answers {
-    saved.has(SavedAnswer { at: result.syllables[answer.at].number, length: answer.length })
+    any given in saved {
+      given.at == result.syllables[answer.at].number and given.length == answer.length
+    }
   }
 
-  // So a line is known by its words and its saved answers, which are all that's saved of it.
+  // So a line is known by its script and its saved answers.
   claim every line: Line {
-    if line.text == text and line.saved_answers() == saved { result == line }
+    if line.script == script and line.saved_answers() == saved { result == line }
   }
 
-  syllables = syllables_of(text)
+  syllables = syllables_of(script.spoken)
   kept = usable(placed(saved, syllables), syllables)
-  Line { text, syllables, answers: kept, sounds: as_answered(syllables, kept) }
+  Line { text: script.text, script, syllables, answers: kept, sounds: as_answered(syllables, kept) }
 }
 
 fn placed(saved: [SavedAnswer], syllables: [Syllable]) -> List<Answer> {
@@ -109,7 +124,9 @@ fn placed(saved: [SavedAnswer], syllables: [Syllable]) -> List<Answer> {
   }
 
   saved.filter_map(given => {
-    Answer { at: try syllables.find_where(it => it.number == given.at), length: given.length }
+    at = try syllables.find_where(it => it.number == given.at)
+    if syllables[at].is_doubtful() == given.is_moot { return none }
+    Answer { at, length: given.length }
   })
 }
 
@@ -135,7 +152,7 @@ fn as_answered(syllables: [Syllable], answers: [Answer]) -> List<Sound> {
 
 fn is_open_to(answer: Answer, syllables: [Syllable]) -> Bool {
   syllable = syllables.get(answer.at) else return false
-  syllable.sound.lengths.size > 1 and syllable.sound.lengths.has(answer.length)
+  syllable.sound.lengths.has(answer.length)
 }
 
 fn narrowed(sound: Sound, answer: Length?) -> Sound {
@@ -168,7 +185,7 @@ pub fn Line.answer_at(self, at: Int) -> Length? {
 
 // With no length, the syllable is left open again.
 pub fn Line.answered(self, at: Int, length: Length?) -> Line {
-  claim result.text == @text and result.syllables == @syllables
+  claim result.text == @text and result.script == @script and result.syllables == @syllables
 
   // Any length of a doubtful syllable can be chosen, and then it's the only one.
   claim if length is some(chosen)
@@ -192,7 +209,8 @@ pub fn Line.answered(self, at: Int, length: Length?) -> Line {
     if other != at { result.sounds[other] == @sounds[other] }
   }
 
-  line = Line(@text, answers: with_answer(@answers, at, length))
+  is_doubtful = @syllables.get(at) is some(syllable) and syllable.is_doubtful()
+  line = read_from(@script, with_answer(@answers, at, if is_doubtful { length } else { none }))
   prove every other in 0..@sounds.size {
     if other != at { line.sounds[other] == @sounds[other] }
   } by {
@@ -216,9 +234,55 @@ fn with_answer(answers: [Answer], at: Int, length: Length?) -> List<Answer> {
   changed
 }
 
-// Her answers stay with the syllables before and after the part that she changed.
-pub fn Line.rewritten(self, text: Str) -> Line {
-  claim result.text == text
+pub fn Line.origin_of(self, at: Size) -> Origin {
+  @script.origin_of(@syllables[at].from, @syllables[at].text.size)
+}
+
+// The same words, after a change to how some are said. A syllable of such a word no longer has its
+// origin, so her answers on those words are dropped.
+pub fn Line.reread(self, script: Script) -> Line {
+  proved require script.text == @text
+  claim result.script == script
+  claim if script == @script { result == self }
+
+  // No answer moves to another syllable.
+  claim every answer in result.answers {
+    any given in @answers {
+      given.length == answer.length
+        and @syllables[given.at].text == result.syllables[answer.at].text
+        and @origin_of(given.at) == result.origin_of(answer.at)
+    }
+  }
+
+  if script == @script { return self }
+  fresh = read_from(script, [])
+  if @answers.is_empty() { return fresh }
+  read_from(script, @answers.filter_map(given => Answer {
+    ..given,
+    at: try @found_in(fresh, given.at),
+  }))
+}
+
+fn Line.found_in(self, other: Line, at: Int) -> Size? {
+  require 0 <= at < @syllables.size
+  claim if result is some(found) {
+    found < other.syllables.size
+      and other.syllables[found].text == @syllables[at].text
+      and other.origin_of(found) == @origin_of(at)
+  }
+
+  origin = @origin_of(at)
+  for found, syllable in other.syllables {
+    if syllable.text == @syllables[at].text and other.origin_of(found) == origin { return found }
+  }
+
+  none
+}
+
+// Her answers stay with the syllables before and after the part that she changed, unless it settles
+// their doubt. So do her choices of words to read as spelled.
+pub fn Line.rewritten(self, text: Str, ways: [Way] = []) -> Line {
+  claim result.text == text and result.script.follows(ways)
 
   // An answer never lands on a syllable that's spelled differently from the one it was given for.
   claim every answer in result.answers {
@@ -228,26 +292,44 @@ pub fn Line.rewritten(self, text: Str) -> Line {
     }
   }
 
-  before = @syllables.map(syllable => syllable.text)
-  after = syllables_of(text).map(syllable => syllable.text)
-  Line(text, answers: carried_over(@answers, before, after))
+  script = Script(text, ways: ways, as_spelled: carried_choices(@script, text))
+  read_from(script, carried_over(@answers, @syllables, syllables_of(script.spoken)))
 }
 
-fn carried_over(answers: [Answer], before: [Text], after: [Text]) -> List<Answer> {
+fn carried_choices(script: Script, text: Str) -> List<Size> {
+  if script.as_spelled.is_empty() { return [] }
+  (before, after) = (typed_words(script.text), typed_words(text))
+  script.as_spelled.filter_map(from => {
+    at = try before.find_where(word => word.from == from)
+    after[try carried_to(at, before.map(word => word.text), after.map(word => word.text))].from
+  })
+}
+
+fn carried_over(answers: [Answer], before: [Syllable], after: [Syllable]) -> List<Answer> {
   proved require every given in answers { 0 <= given.at < before.size }
   claim every answer in result {
     0 <= answer.at < after.size and any given in answers {
-      given.length == answer.length and before[given.at] == after[answer.at]
+      given.length == answer.length and before[given.at].text == after[answer.at].text
     }
   }
 
-  same_start = shared_start(before, after)
-  same_end = shared_end(before[same_start..], after[same_start..])
+  (was, now) = (before.map(syllable => syllable.text), after.map(syllable => syllable.text))
   answers.filter_map(answer => {
-    if answer.at < same_start { return answer }
-    if answer.at < before.size - same_end { return none }
-    Answer { ..answer, at: answer.at + after.size - before.size }
+    at = try carried_to(answer.at, was, now)
+    if before[answer.at].is_doubtful() and not after[at].is_doubtful() { return none }
+    Answer { ..answer, at }
   })
+}
+
+// Where an edit leaves one of a row of syllables or words, unless it's in the part that's changed.
+fn carried_to(at: Int, before: [Text], after: [Text]) -> Size? {
+  proved require 0 <= at < before.size
+  claim if result is some(now) { now < after.size and after[now] == before[at] }
+
+  same_start = shared_start(before, after)
+  if at < same_start { return at }
+  if at < before.size - shared_end(before[same_start..], after[same_start..]) { return none }
+  at + after.size - before.size
 }
 
 fn shared_start(one: [Text], other: [Text]) -> Size {

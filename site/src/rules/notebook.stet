@@ -7,6 +7,7 @@ import ./line { Line, SavedAnswer }
 import ./pattern
 import ./poem { Poem, Verse }
 import ./prosody { Meter, Prosody }
+import ./script { Script }
 
 pub data SavedLine { text: Text, answers: List<SavedAnswer> = [], is_accepted: Bool = false }
 pub data SavedPoem { title: Text = "", note: Text = "", lines: List<SavedLine> = [] }
@@ -200,13 +201,13 @@ fn opened(lines: [SavedLine]) -> List<Verse> {
   }
 
   claim every at, saved in lines {
-    result[at].line == Line.restored(saved.text, saved.answers)
+    result[at].line == Line.restored(Script(saved.text), saved.answers)
       and result[at].is_accepted == saved.is_accepted
   }
 
   if lines.is_empty() { return [Verse { line: Line("") }] }
   lines.map(saved => {
-    Verse { line: Line.restored(saved.text, saved.answers), is_accepted: saved.is_accepted }
+    Verse { line: Line.restored(Script(saved.text), saved.answers), is_accepted: saved.is_accepted }
   })
 }
 

@@ -4,7 +4,7 @@ import ./letters { a_row_has_no_holes, is_row, spelling, typed_in, typed_under }
 import ./sound { Sound }
 import ./weigh { Doubt, Setting, weigh }
 
-// `text` is the poet's own, from the offset `from` in her line. If the syllable is read as
+// `text` is the poet's own, from the offset `from` in what's read. If the syllable is read as
 // overlong, its short part begins at `tail_at` in that text. Her answer is saved under its
 // `number`.
 pub data Syllable {
@@ -18,6 +18,8 @@ pub data Syllable {
 }
 
 pub fn Syllable.is_readable(self) -> Bool { not @sound.lengths.is_empty() }
+
+pub fn Syllable.is_doubtful(self) -> Bool { @sound.lengths.size > 1 }
 
 // Each syllable is cut from her own text, and each letter that she typed is in just one, in order.
 pub spec fn hold_every_letter(syllables: [Syllable], line: Str) -> Bool {

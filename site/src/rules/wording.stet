@@ -32,7 +32,7 @@ pub fn named(line: Line, at: Size) -> Text {
   last = at + (syllables[at..].find_where(it => it.ends_word) else 0)
   if first == last { return "“{syllables[at].text}”" }
   end = syllables[last].from + syllables[last].text.size
-  "“{syllables[at].text}” in “{line.text[syllables[first].from..end]}”"
+  "“{syllables[at].text}” in “{line.script.spoken[syllables[first].from..end]}”"
 }
 
 // A heading, and what there is to say under it.
