@@ -3,6 +3,7 @@ import ./notebook { Notebook, SavedPoem, differ_only_in_acceptance, words_in }
 import ./poem { Poem, words }
 import ./prosody { Prosody }
 import ./sound { Length }
+import ./ways { Way, with_taught }
 
 pub type LineChange =
   | write(text: Text)
@@ -20,6 +21,8 @@ pub type Change =
   | add_poem(SavedPoem)
   | remove_poem
   | set_prosody(Prosody)
+  | teach(List<Way>)
+  | forget_way(word: Text)
 
 pub spec fn spares_words(change: Change) -> Bool {
   change is not :line(_, :write(_) | :remove) | :remove_poem
@@ -48,7 +51,7 @@ pub fn apply(edit notebook: Notebook, change: Change) {
   }
 
   // Her list changes only when she changes it, and that can do no more to a poem than reopen lines.
-  // Nothing else touches a poem that isn't open.
+  // Nothing else touches a poem that isn't open, but a change to her ways.
   claim if change is :set_prosody(prosody) {
     notebook.lists(prosody) and every index, poem in old notebook.poems {
       notebook.poems.get(index) is some(now) and differ_only_in_acceptance(poem, now)
@@ -56,7 +59,28 @@ pub fn apply(edit notebook: Notebook, change: Change) {
   } else {
     notebook.meters == old notebook.meters
       and notebook.allowed == old notebook.allowed
-      and every index, poem in old notebook.poems { index == open or notebook.poems.has(poem) }
+      and every index, poem in old notebook.poems {
+        if change is :teach(_) | :forget_way(_) {
+          notebook.poems.get(index) is some(now)
+            and now.title == poem.title
+            and now.note == poem.note
+        } else {
+          index == open or notebook.poems.has(poem)
+        }
+      }
+  }
+
+  // She has no way of saying a word but one that she taught, and loses none but the one she names.
+  claim every way in notebook.ways {
+    (old notebook.ways).has(way) or change is :teach(taught) and taught.has(way)
+  }
+
+  claim every way in old notebook.ways {
+    notebook.ways.has(way) or match change {
+      :teach(taught) => any other in taught { other.word == way.word }
+      :forget_way(word) => word == way.word
+      else => false
+    }
   }
 
   match change {
@@ -71,6 +95,8 @@ pub fn apply(edit notebook: Notebook, change: Change) {
     :add_poem(added) => notebook.add_poem(added)
     :remove_poem => notebook.remove_open_poem()
     :set_prosody(prosody) => notebook.change_list(prosody)
+    :teach(taught) => notebook.change_ways(with_taught(notebook.ways, taught))
+    :forget_way(word) => notebook.change_ways(notebook.ways.filter(way => way.word != word))
   }
 }
 

@@ -5,9 +5,10 @@ import unicode
 import ./allowance { Allowance }
 import ./line { Line, SavedAnswer }
 import ./pattern
-import ./poem { Poem, Verse }
+import ./poem { Poem, Verse, follow }
 import ./prosody { Meter, Prosody }
 import ./script { Script }
+import ./ways { Way }
 
 pub data SavedLine { text: Text, answers: List<SavedAnswer> = [], is_accepted: Bool = false }
 pub data SavedPoem { title: Text = "", note: Text = "", lines: List<SavedLine> = [] }
@@ -16,6 +17,7 @@ pub data SavedMeter { name: Text, notation: Text }
 pub data Notebook {
   meters: List<SavedMeter>,
   allowed: List<Allowance>,
+  ways: List<Way> = [],
   poems: List<SavedPoem>,
   open: Size,
 } where open < poems.size
@@ -65,7 +67,7 @@ pub fn Notebook.prosody(self) -> Prosody {
 }
 
 pub fn Notebook.set_prosody(edit self, prosody: Prosody) {
-  claim @poems == old @poems and @open == old @open
+  claim @poems == old @poems and @open == old @open and @ways == old @ways
   claim @lists(prosody)
 
   @meters = saved_meters(prosody.meters)
@@ -74,40 +76,100 @@ pub fn Notebook.set_prosody(edit self, prosody: Prosody) {
 
 pub fn Notebook.change_list(edit self, prosody: Prosody) {
   claim @lists(prosody) and @words() == (old self).words() and @open == old @open
+  claim @ways == old @ways
   claim @poems.size == (old @poems).size
     and every index, poem in @poems { differ_only_in_acceptance(old @poems[index], poem) }
 
   // No line of any poem is reopened, but those that the new list can't keep with the rest.
   claim every index, poem in @poems {
-    if poem.under(prosody) returns now {
-      if (old @poems[index]).under((old self).prosody()) returns was {
-        if Poem(prosody, was.verses) returns kept { stay_accepted(kept.verses, now.verses) }
+    if poem.under(prosody, @ways) returns now {
+      if (old @poems[index]).under((old self).prosody(), @ways) returns was {
+        if was.relisted(prosody) returns kept { stay_accepted(kept.verses, now.verses) }
       }
     }
   }
 
   before = @prosody()
-  @poems = @poems.map(poem => poem.relisted(before, prosody))
+  @poems = @poems.map(poem => poem.relisted(before, prosody, @ways))
   @set_prosody(prosody)
 }
 
 // A line that a change reopens is still saved as accepted, so that it comes back with its meter.
 // That's given up where such lines would take the meter away from one that she sees as accepted.
-fn SavedPoem.relisted(self, before: Prosody, after: Prosody) -> SavedPoem {
+fn SavedPoem.relisted(self, before: Prosody, after: Prosody, ways: [Way]) -> SavedPoem {
   claim differ_only_in_acceptance(self, result) and words_in(result) == words_in(self)
-  claim if result.under(after) returns now {
-    stay_accepted(Poem(after, @under(before).verses).verses, now.verses)
+  claim if result.under(after, ways) returns now {
+    stay_accepted(@under(before, ways).relisted(after).verses, now.verses)
   }
 
-  kept = Poem(after, @under(before).verses).verses
-  if are_kept(kept, @under(after).verses) { return self }
+  kept = @under(before, ways).relisted(after).verses
+  if are_kept(kept, @under(after, ways).verses) { return self }
   lines = List.filled_by(@lines.size, at => {
     SavedLine { ..@lines[at], is_accepted: kept[at].is_accepted }
   })
 
   prove not @lines.is_empty() and kept.size == @lines.size
-  prove if opened(lines) returns verses { verses == kept }
+  prove if opened(lines, ways) returns verses { verses == kept }
   SavedPoem { ..self, lines }
+}
+
+pub fn Notebook.change_ways(edit self, ways: [Way]) {
+  claim self == Notebook { ..old self, ways, poems: @poems } and @words() == (old self).words()
+  claim @poems.size == (old @poems).size and every index, poem in @poems {
+    poem.title == old @poems[index].title and poem.note == old @poems[index].note
+  }
+
+  // Each poem, open or not, now opens as her new ways leave it.
+  claim every index, poem in @poems {
+    opens_retaught(old @poems[index], poem, (old self).prosody(), old @ways, ways)
+  }
+
+  prosody = @prosody()
+  @poems = @poems.map(poem => poem.retaught(prosody, @ways, ways))
+  @ways = ways
+}
+
+spec fn opens_retaught(
+  poem: SavedPoem,
+  changed: SavedPoem,
+  prosody: Prosody,
+  before: [Way],
+  after: [Way],
+) -> Bool {
+  if changed.under(prosody, after) returns now {
+    if poem.under(prosody, before) returns was {
+      if was.retaught(after) returns taught { now == taught }
+    }
+  }
+}
+
+// A line that her way reopens is saved as open, or it could set another meter. One that the list
+// had reopened still waits for its meter, if it's read as it was and that changes nothing now.
+fn SavedPoem.retaught(self, prosody: Prosody, before: [Way], after: [Way]) -> SavedPoem {
+  claim result.title == @title and result.note == @note and words_in(result) == words_in(self)
+  claim opens_retaught(self, result, prosody, before, after)
+
+  if @lines.all(saved => saved.script(before) == saved.script(after)) { return self }
+
+  was = @under(prosody, before)
+  now = was.retaught(after)
+  lines = saved_lines(now.verses)
+  waiting = SavedPoem {
+    ..self,
+    lines: List.filled_by(lines.size, at => {
+      is_as_it_was = not was.verses[at].is_accepted and was.verses[at] == now.verses[at]
+      SavedLine {
+        ..lines[at],
+        is_accepted: lines[at].is_accepted or is_as_it_was and @lines[at].is_accepted,
+      }
+    }),
+  }
+
+  if waiting.lines != lines and waiting.under(prosody, after) == now {
+    waiting
+  } else {
+    SavedPoem { ..self, lines }
+  }
 }
 
 pub spec fn differ_only_in_acceptance(one: SavedPoem, other: SavedPoem) -> Bool {
@@ -132,14 +194,17 @@ fn are_kept(before: [Verse], after: [Verse]) -> Bool {
     and every at in 0..before.size { not before[at].is_accepted or after[at].is_accepted }
 }
 
-// For each poem, how many lines she saw as accepted before the list changed, and now doesn't.
+// For each poem, how many lines she saw as accepted before a change, and now doesn't.
 pub fn Notebook.reopened_since(self, before: Notebook) -> List<Int> {
   require @poems.size == before.poems.size
   claim result.size == @poems.size
 
   (old_list, new_list) = (before.prosody(), @prosody())
   List.filled_by(@poems.size, index => {
-    count_reopened(before.poems[index].under(old_list).verses, @poems[index].under(new_list).verses)
+    count_reopened(
+      before.poems[index].under(old_list, before.ways).verses,
+      @poems[index].under(new_list, @ways).verses,
+    )
   })
 }
 
@@ -168,19 +233,28 @@ pub fn Notebook.poem(self) -> Poem {
   claim if not texts.is_empty() { result.verses.map(verse => verse.line.text) == texts }
   claim if texts.is_empty() { result.verses.map(verse => verse.line.text) == [""] }
 
-  // A poem that was saved under this list comes back whole, with its answers and accepted lines.
+  claim result.ways == @ways
+
+  // A poem that was saved under this list and these ways comes back whole, with its answers and
+  // accepted lines.
   claim every poem: Poem {
-    if @lists(poem.prosody) and @holds(poem) and not poem.verses.is_empty() { result == poem }
+    if @lists(poem.prosody) and @ways == poem.ways and @holds(poem) and not poem.verses.is_empty() {
+      result == poem
+    }
   }
 
   claim every prosody: Prosody {
     if @lists(prosody) { result.prosody == prosody }
   }
 
-  @poems[@open].under(@prosody())
+  @poems[@open].under(@prosody(), @ways)
 }
 
-fn SavedPoem.under(self, prosody: Prosody) -> Poem { Poem(prosody, opened(@lines)) }
+fn SavedPoem.under(self, prosody: Prosody, ways: [Way]) -> Poem {
+  Poem(prosody, opened(@lines, ways), ways: ways)
+}
+
+fn SavedLine.script(self, ways: [Way]) -> Script { Script(@text, ways: ways) }
 
 // The open poem's lines are saved with just these words, answers and acceptances.
 pub spec fn Notebook.holds(self, poem: Poem) -> Bool { records(@poems[@open].lines, poem.verses) }
@@ -193,21 +267,22 @@ spec fn records(lines: [SavedLine], verses: [Verse]) -> Bool {
   }
 }
 
-fn opened(lines: [SavedLine]) -> List<Verse> {
+fn opened(lines: [SavedLine], ways: [Way]) -> List<Verse> {
+  claim follow(result, ways)
   claim result.map(verse => verse.line.text)
     == if lines.is_empty() { [""] } else { lines.map(saved => saved.text) }
   claim every verses: List<Verse> {
-    if records(lines, verses) and not lines.is_empty() { result == verses }
+    if records(lines, verses) and follow(verses, ways) and not lines.is_empty() { result == verses }
   }
 
   claim every at, saved in lines {
-    result[at].line == Line.restored(Script(saved.text), saved.answers)
+    result[at].line == Line.restored(saved.script(ways), saved.answers)
       and result[at].is_accepted == saved.is_accepted
   }
 
-  if lines.is_empty() { return [Verse { line: Line("") }] }
+  if lines.is_empty() { return [Verse { line: Line("", ways: ways) }] }
   lines.map(saved => {
-    Verse { line: Line.restored(Script(saved.text), saved.answers), is_accepted: saved.is_accepted }
+    Verse { line: Line.restored(saved.script(ways), saved.answers), is_accepted: saved.is_accepted }
   })
 }
 
@@ -223,7 +298,13 @@ pub fn Notebook.keep(edit self, poem: Poem) {
     }),
   }
 
-  @poems[@open].lines = poem.verses.map(verse => {
+  @poems[@open].lines = saved_lines(poem.verses)
+}
+
+fn saved_lines(verses: [Verse]) -> List<SavedLine> {
+  claim records(result, verses)
+
+  verses.map(verse => {
     SavedLine {
       text: verse.line.text,
       answers: verse.line.saved_answers(),

@@ -1,5 +1,6 @@
 import ./classical { classical }
 import ./examples { all, beyond_the_stars }
+import ./helpers { prosody_of, ways_of }
 import ./line { Answer }
 import ./sound { Length }
 
@@ -147,4 +148,37 @@ test "an answer that was saved before consonants were joined stays on its syllab
 
     from += piece.replace("*", "").size
   }
+}
+
+fn Notebook.accepted(self) -> List<Bool> { @poem().verses.map(verse => verse.is_accepted) }
+
+test "a way moves the saved answers of a poem that isn't open along with their syllables" {
+  answers: List<SavedAnswer> = [
+    SavedAnswer { at: 3, length: :short },
+    SavedAnswer { at: 4, length: :long },
+  ]
+  var notebook =
+    Notebook(classical(), SavedPoem { lines: [SavedLine { text: "aashiqui ka wo", answers }] })
+  notebook.add_poem(SavedPoem {})
+  notebook.change_ways(ways_of("aashiqui=aa-shi-qii"))
+  notebook.open = 0
+  line = json.decode<Notebook>(json.encode(notebook)).poem().verses[0].line
+  expect line.answers == [Answer { at: 3, length: :long }] and line.syllables[3].text == "ka"
+}
+
+test "a line that the list reopened still waits for its meter, unless her way changes it" {
+  lines = ["dil dil", "gul gul"].map(text => accepted_line(text))
+  var notebook = Notebook(prosody_of(["= ="]), SavedPoem { lines })
+  notebook.change_list(prosody_of(["- ="]))
+  notebook.change_ways(ways_of("gul=na-gul kam=kaam"))
+  notebook.change_list(prosody_of(["- = - =", "= ="]))
+  expect notebook.accepted() == [true, false]
+}
+
+test "lines that wait for their meter don't take the poem when her way reopens the rest" {
+  lines = ["na dil", "na gul", "dam dam"].map(text => accepted_line(text))
+  var notebook = Notebook(prosody_of(["- =", "= ="]), SavedPoem { lines })
+  expect notebook.accepted() == [true, true, false]
+  notebook.change_ways(ways_of("na=naa"))
+  expect notebook.accepted() == [false, false, false]
 }

@@ -4,13 +4,25 @@ import ./divide { words_of }
 import ./line { Line }
 import ./prosody { Meter, Prosody, fits }
 import ./scansion { can_scan }
+import ./script { Script }
 import ./sound { Length }
 import ./syllable { was_misread }
+import ./ways { Way }
 
 pub data Verse { line: Line, is_accepted: Bool = false }
 
-pub type Poem { pub readonly prosody: Prosody, pub readonly verses: List<Verse> }
+pub type Poem {
+  pub readonly prosody: Prosody,
+  pub readonly ways: List<Way>,
+  pub readonly verses: List<Verse>,
+}
   claim is_in_one_meter(@verses, @prosody)
+  // Its lines are read by her ways, and by no others.
+  claim follow(@verses, @ways)
+
+pub spec fn follow(verses: [Verse], ways: [Way]) -> Bool {
+  every verse in verses { verse.line.script.follows(ways) }
+}
 
 spec fn is_in_one_meter(verses: [Verse], prosody: Prosody) -> Bool {
   (every verse in verses { not verse.is_accepted })
@@ -35,8 +47,9 @@ pub spec fn words(verses: [Verse]) -> [Text] { verses.map(verse => verse.line.te
 
 // The list may have changed since these lines were accepted. The meter that fits most of them is
 // kept, and those that it doesn't fit are opened again.
-pub fn Poem.new(prosody: Prosody, verses: [Verse]) -> Poem {
-  claim result.prosody == prosody and words(result.verses) == words(verses)
+pub fn Poem.new(prosody: Prosody, verses: [Verse], ways: [Way] = []) -> Poem {
+  proved require follow(verses, ways)
+  claim result.prosody == prosody and result.ways == ways and words(result.verses) == words(verses)
   claim every at in 0..verses.size {
     if result.verses[at].is_accepted { verses[at].is_accepted }
   }
@@ -50,7 +63,7 @@ pub fn Poem.new(prosody: Prosody, verses: [Verse]) -> Poem {
   }
 
   if prosody.meters.any(meter => holds_all(verses, meter, prosody)) {
-    return Poem { prosody, verses }
+    return Poem { prosody, ways, verses }
   }
 
   best = best_meter(verses, prosody)
@@ -62,7 +75,43 @@ pub fn Poem.new(prosody: Prosody, verses: [Verse]) -> Poem {
     settled.count(verse => verse.is_accepted) == kept_by(meter, verses, prosody)
   }
 
-  Poem { prosody, verses: settled }
+  Poem { prosody, ways, verses: settled }
+}
+
+// The poem once the list has become this one.
+pub fn Poem.relisted(self, prosody: Prosody) -> Poem { Poem(prosody, @verses, ways: @ways) }
+
+// The poem once her ways have become these.
+pub fn Poem.retaught(self, ways: [Way]) -> Poem {
+  spec verses = reread(@verses, ways)
+  claim result.prosody == @prosody and result.ways == ways
+  claim words(result.verses) == words(@verses)
+  claim every at in 0..@verses.size {
+    result.verses[at].line == verses[at].line
+      and if result.verses[at].is_accepted { @verses[at].is_accepted }
+  }
+
+  // None of the meters that it had would have kept more of its lines accepted.
+  claim every meter in @meters() {
+    kept_by(meter, verses, @prosody) <= result.verses.count(verse => verse.is_accepted)
+  }
+
+  // Her ways never move it to another meter.
+  claim if result.has_meter() {
+    any meter in @meters() { result.meters().has(meter) }
+  }
+
+  had = Prosody { ..@prosody, meters: @meters() }
+  Poem { prosody: @prosody, ways, verses: Poem(had, reread(@verses, ways), ways: ways).verses }
+}
+
+pub fn reread(verses: [Verse], ways: [Way]) -> List<Verse> {
+  claim follow(result, ways)
+
+  verses.map(verse => {
+    script = Script(verse.line.text, ways: ways, as_spelled: verse.line.script.as_spelled)
+    Verse { ..verse, line: verse.line.reread(script) }
+  })
 }
 
 fn best_meter(verses: [Verse], prosody: Prosody) -> Meter? {
@@ -76,8 +125,9 @@ fn best_meter(verses: [Verse], prosody: Prosody) -> Meter? {
 
   // A saved line may have been accepted under a reading that has since been corrected, so in a tie
   // it's the one to give way. The oldest such reading had one sound at the end of subh.
-  sure = verses.filter(verse => not was_misread(verse.line.text))
-  surer = sure.filter(verse => not words_of(verse.line.text).any(word => word.has_sounded_h()))
+  sure = verses.filter(verse => not was_misread(verse.line.script.spoken))
+  surer =
+    sure.filter(verse => not words_of(verse.line.script.spoken).any(word => word.has_sounded_h()))
   prosody.meters.max_by(
     meter => (held(verses, meter, prosody), held(sure, meter, prosody), held(surer, meter, prosody))
   )
@@ -117,7 +167,7 @@ pub fn Poem.meters(self) -> List<Meter> {
 pub fn Poem.accept(edit self, at: Size) -> Bool {
   require at < @verses.size
   spec sounds = old @verses[at].line.sounds
-  claim @prosody == old @prosody
+  claim @prosody == old @prosody and @ways == old @ways
   claim result == any meter in old @meters() { can_scan(sounds, meter.places, @prosody.allowed, 0) }
   claim if result {
     @verses
@@ -136,7 +186,7 @@ pub fn Poem.accept(edit self, at: Size) -> Bool {
 
 pub fn Poem.reopen(edit self, at: Size) {
   require at < @verses.size
-  claim words(@verses) == words(old @verses) and @prosody == old @prosody
+  claim words(@verses) == words(old @verses) and @prosody == old @prosody and @ways == old @ways
   claim @verses == (old @verses).with_item_at(at, Verse { line: old @verses[at].line })
 
   @verses[at].is_accepted = false
@@ -149,7 +199,9 @@ pub fn Poem.answer(edit self, at: Size, syllable: Int, length: Length?) {
 
   // The answer goes to that syllable of that line, and nothing else changes.
   claim @verses[at].line == (old @verses[at].line).answered(syllable, length)
-  claim @verses == (old @verses).with_item_at(at, @verses[at]) and @prosody == old @prosody
+  claim @verses == (old @verses).with_item_at(at, @verses[at])
+    and @prosody == old @prosody
+    and @ways == old @ways
   claim @verses[at].is_accepted
     == (old @verses[at].is_accepted and any meter in @prosody.meters {
       fits_accepted(meter, @verses, @prosody)
@@ -167,7 +219,9 @@ pub fn Poem.rewrite(edit self, at: Size, text: Str) {
   claim words(@verses) == words(old @verses).with_item_at(at, text)
 
   // Only that line is reopened, and only if its words have changed.
-  claim @verses == (old @verses).with_item_at(at, @verses[at]) and @prosody == old @prosody
+  claim @verses == (old @verses).with_item_at(at, @verses[at])
+    and @prosody == old @prosody
+    and @ways == old @ways
   claim if text == old @verses[at].line.text {
     @verses == old @verses
   } else {
@@ -175,22 +229,22 @@ pub fn Poem.rewrite(edit self, at: Size, text: Str) {
   }
 
   if text != @verses[at].line.text {
-    @verses[at] = Verse { line: @verses[at].line.rewritten(text) }
+    @verses[at] = Verse { line: @verses[at].line.rewritten(text, ways: @ways) }
   }
 }
 
 pub fn Poem.insert(edit self, at: Size, text: Str) {
   require at <= @verses.size
   claim words(@verses) == words(old @verses[..at]) + [text] + words(old @verses[at..])
-  claim @verses.without(at) == old @verses and @prosody == old @prosody
+  claim @verses.without(at) == old @verses and @prosody == old @prosody and @ways == old @ways
   claim not @verses[at].is_accepted
 
-  @verses.insert(at, Verse { line: Line(text) })
+  @verses.insert(at, Verse { line: Line(text, ways: @ways) })
 }
 
 pub fn Poem.remove(edit self, at: Size) {
   require at < @verses.size
-  claim @verses == (old @verses).without(at) and @prosody == old @prosody
+  claim @verses == (old @verses).without(at) and @prosody == old @prosody and @ways == old @ways
 
   _ = @verses.remove(at)
 }
@@ -198,5 +252,5 @@ pub fn Poem.remove(edit self, at: Size) {
 // How many accepted lines would be opened again if the list became this one.
 pub fn Poem.reopened_by(self, prosody: Prosody) -> Int {
   @verses.count(verse => verse.is_accepted)
-    - Poem(prosody, @verses).verses.count(verse => verse.is_accepted)
+    - @relisted(prosody).verses.count(verse => verse.is_accepted)
 }

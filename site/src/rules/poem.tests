@@ -1,4 +1,4 @@
-import ./helpers { prosody_of }
+import ./helpers { prosody_of, ways_of }
 
 // In these lines, dil is long, na is short and hai is either.
 fn poem_of(lines: [Str], notations: [Str]) -> Poem {
@@ -40,4 +40,24 @@ test "when the list changes, as few lines as possible are opened again" {
     == [false, true, true]
   expect poem.reopened_by(prosody_of(["- =", "= ="])) == 1
   expect Poem(prosody_of([]), poem.verses).accepted() == [false, false, false]
+}
+
+test "her way keeps as many lines as one of the poem's own meters can, and never takes it to another" {
+  var poem = poem_of(["hai dil", "ko gul", "se gul", "dam dam"], ["- - =", "- =", "= =", "- = ="])
+  expect poem.accept(0) and poem.accept(1) and poem.accept(2) and poem.names() == "BC"
+
+  split = poem.retaught(ways_of("hai=na ko=dil se=dil"))
+  expect split.accepted() == [false, true, true, false] and split.names() == "C"
+
+  // D would keep two lines, and then all three.
+  moved = poem.retaught(ways_of("gul=gul-gul"))
+  expect moved.accepted() == [true, false, false, false] and moved.names() == "BC"
+  expect not poem.retaught(ways_of("gul=gul-gul dil=dil-dil")).has_meter()
+}
+
+test "a line that's typed or added is read her way too" {
+  var poem = poem_of(["dil"], ["="]).retaught(ways_of("kam=kaam"))
+  poem.rewrite(0, "kam se")
+  poem.insert(1, "Kam")
+  expect poem.verses.map(verse => verse.line.script.spoken) == ["kaam se", "kaam"]
 }

@@ -3,11 +3,12 @@ import json
 import ./allowance { Allowance }
 import ./notebook { Notebook, stay_accepted }
 import ./pattern { Place }
-import ./poem { Poem, Verse, fits_accepted, kept_by }
+import ./poem { Poem, Verse, fits_accepted, kept_by, reread }
 import ./prosody { Meter, Prosody }
 import ./scansion { Placing, accounts_for, can_scan }
 import ./sound { Sound }
 import ./verdict { judge, meters_of }
+import ./ways { Way }
 
 // When she gives an answer, the line scans in just the meters that were shown under it. It stays
 // accepted if it was, and any further question is about another syllable.
@@ -66,6 +67,7 @@ pub fn a_poem_opens_as_saved(take notebook: Notebook, poem: Poem) -> Bool {
   claim result
 
   notebook.set_prosody(poem.prosody)
+  notebook.ways = poem.ways
   notebook.keep(poem)
   notebook.poem() == poem
 }
@@ -81,7 +83,7 @@ pub fn a_change_reopens_only_what_it_must(
   claim result
 
   before = Notebook { ..notebook, open: turned_to }.poem().verses
-  warned = Poem(prosody, before).verses
+  warned = Poem(prosody, before, ways: notebook.ways).verses
   notebook.change_list(prosody)
   after = Notebook { ..notebook, open: turned_to }.poem().verses
   proof count_kept(warned, after)
@@ -90,6 +92,32 @@ pub fn a_change_reopens_only_what_it_must(
       kept_by(meter, before, prosody) <= after.count(verse => verse.is_accepted)
         and if fits_accepted(meter, before, prosody) { stay_accepted(before, after) }
     }
+  )
+}
+
+// After a change to her ways, whichever poem she turns to has as many accepted lines as any of its
+// old meters could keep. If it has one at all, it's still in one of those meters.
+pub fn a_way_never_moves_a_poem(
+  take notebook: Notebook,
+  ways: [Way],
+  turned_to: Size,
+) -> ProofOnly<Bool> {
+  require turned_to < notebook.poems.size
+  claim result
+
+  before = Notebook { ..notebook, open: turned_to }.poem()
+  taught = before.retaught(ways)
+  notebook.change_ways(ways)
+  after = Notebook { ..notebook, open: turned_to }.poem()
+  prove after == taught
+  proof_only(
+    (every meter in before.meters() {
+      kept_by(meter, reread(before.verses, ways), before.prosody)
+        <= after.verses.count(verse => verse.is_accepted)
+    })
+      and if after.has_meter() {
+        any meter in before.meters() { after.meters().has(meter) }
+      }
   )
 }
 

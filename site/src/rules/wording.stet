@@ -90,9 +90,15 @@ pub fn answers_given(line: Line) -> Text {
   said.join(", ")
 }
 
-// The lines that a change to the list has reopened, if any, as in "2 lines in “Dil”".
+// The lines that a change to the list or to her ways has reopened, if any, as in "2 lines in
+// “Dil”".
 pub fn lines_reopened(before: Notebook, after: Notebook) -> Text? {
-  if after.meters == before.meters and after.allowed == before.allowed { return none }
+  if after.meters == before.meters
+      and after.allowed == before.allowed
+      and after.ways == before.ways {
+    return none
+  }
+
   counts = after.reopened_since(before)
   var names = List<Text>()
   for index, poem in after.poems {
