@@ -11,6 +11,7 @@ import ./views/meters { Meters }
 import ./views/recital { Recital }
 import ./views/sheet { Sheet }
 import ./views/shelf { Shelf }
+import ./views/teaching { WayEditor }
 
 table Room | label: Str {
   check    | "Check"
@@ -87,6 +88,7 @@ view Page() {
     </tabs.Panel>
   </main>
   <MeterEditor/>
+  <WayEditor/>
   <dialog.ConfirmDialog/>
   <toasts.ToastList/>
 }

@@ -51,3 +51,23 @@ pub fn add_meter(tab: BrowserTab, name: Str, notation: Str) {
 pub fn fall_behind(tab: BrowserTab, other: BrowserTab) {
   tab.store(:local, "notebook", other.stored(:local, "notebook"), is_heard: false)
 }
+
+// Starts a poem with these lines accepted, and leaves her at an empty line after them.
+pub fn start_with(tab: BrowserTab, accepted: [Str]) {
+  tab.click("Start a poem")
+  for text in accepted {
+    tab.paste("Your line", text)
+    tab.click("Accept this line")
+  }
+}
+
+// Teaches a word of the chosen line.
+pub fn teach(tab: BrowserTab, word: Str, way: Str) {
+  tab.click("Teach a word")
+  tab.click(role(:menuitem, word))
+  tab.type("Your way", way)
+  tab.click("Save my way")
+}
+
+// What the chosen line says of its taught words.
+pub fn taught(tab: BrowserTab) -> List<Text> { tab.texts(css(".taught span")) }

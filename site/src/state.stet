@@ -10,6 +10,7 @@ import ./rules/notebook { Notebook, SavedPoem }
 import ./rules/prosody { Prosody }
 import ./rules/sound { Length }
 import ./rules/verdict { judge, nearest_meters }
+import ./rules/ways { Way }
 import ./rules/wording { lines_reopened }
 
 data Snapshot { notebook: Notebook, chosen: Size }
@@ -206,3 +207,5 @@ pub action remove_poem() {
 }
 
 pub fn set_prosody(prosody: Prosody) -> ignorable Bool { change(:set_prosody(prosody)) }
+
+pub fn teach(ways: [Way]) -> ignorable Bool { change(:teach(ways)) }

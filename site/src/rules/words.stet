@@ -28,6 +28,13 @@ pub fn typed_words(line: Str) -> List<TypedWord> {
   words
 }
 
+// The first copy of each word.
+pub fn distinct_words(line: Str) -> List<TypedWord> {
+  var firsts = Map<Text, TypedWord>()
+  for word in typed_words(line) { _ = firsts.get_or_insert(headword(word.text), word) }
+  firsts.values()
+}
+
 // The o that begins o-jhal is no link.
 fn is_link(pieces: [List<Letter>], at: Size) -> Bool {
   pieces[at] is [only] and only.sound is "e" | "o" and (at > 0 or pieces.size == 1)

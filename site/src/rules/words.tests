@@ -27,3 +27,5 @@ test "the words of any text are cut from it, in order" (line: Text) {
     done = word.to()
   }
 }
+
+expect distinct_words("Dil hai dil-e gul hai").map(word => word.text) == ["Dil", "hai", "gul"]

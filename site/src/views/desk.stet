@@ -8,6 +8,8 @@ import ./editor
 import ./findings { Findings }
 import ./focus { return_to_line }
 import ./legend { Legend }
+import ./taught { TaughtWords }
+import ./teaching { TeachMenu }
 
 pub view Desk() {
   <section class="panel desk" aria-label="The chosen line">
@@ -17,6 +19,7 @@ pub view Desk() {
     <LineField on.enter={go_on()}/>
     <Findings line={state.verse.line} verdict={state.verdict}/>
     if state.verdict is :scans(..) | :stumbles(..) | :unlisted { <Legend/> }
+    <TaughtWords script={state.verse.line.script}/>
     if not state.verse.line.answers.is_empty() {
       <p class="given">
         <span>"You say {answers_given(state.verse.line)}."</span>" "
@@ -25,6 +28,7 @@ pub view Desk() {
     }
     <footer class="row">
       <Acceptance/>
+      <TeachMenu/>
       <button
         class="ghost end"
         disabled={state.poem.verses.size == 1 and state.verse.line.text.is_empty()}

@@ -1,7 +1,6 @@
 // Explains how to spell a line. The samples are read by the same code as her own lines.
-import ../rules/chart { weights_in }
 import ../rules/line { Line }
-import ./marks { Marks }
+import ./sample { Sample }
 
 table Tip  | title: Str                     | sample: Str               | detail: Str {
   lengths  | "Short and long"               | "qa-lam ki-taab"          | "A syllable that ends in a short a, i or u is short. A long vowel or a closing consonant makes it long, and both together make a long and a short."
@@ -36,21 +35,4 @@ pub view Guide() {
       }
     </div>
   </section>
-}
-
-view Sample(line: Line) {
-  <div class="sample">
-    for syllable in line.syllables key syllable.from {
-      lengths = syllable.sound.lengths
-      <span
-        class="syllable"
-        class.ends-word={syllable.ends_word}
-        role="img"
-        aria-label="{syllable.text}: {lengths.map(length => length.label).join(" or ")}"
-      >
-        for length in lengths { <Marks weights={weights_in(length)}/> }
-        <span class="verse">{syllable.text}</span>
-      </span>
-    }
-  </div>
 }
