@@ -1,18 +1,27 @@
 // Cuts a line up so that marks can be set over its syllables, without disturbing a character.
 import ./line { Line }
 
-// A syllable, or the spaces, hyphens and punctuation between two of them.
-pub data Piece { text: Text, syllable: Size? = none }
+// A syllable, a taught word with all of its syllables, or the spaces, hyphens and punctuation
+// between two of those.
+pub data Piece { text: Text, syllables: List<Size> = [], is_taught: Bool = false }
 
 pub fn pieces_of(line: Line) -> List<Piece> {
   claim result.flat_map(piece => piece.text.bytes) == line.text.bytes
+  claim result.flat_map(piece => piece.syllables) == range_list(0, line.syllables.size)
 
   var pieces = List<Piece>(), done = 0
-  for at, syllable in line.syllables {
-    end = syllable.from + syllable.text.size
-    pieces.push(Piece { text: line.text[done..syllable.from] })
-    pieces.push(Piece { text: line.text[syllable.from..end], syllable: at })
-    done = end
+  for at in 0..line.syllables.size {
+    origin = line.origin_of(at)
+    if origin.from >= done {
+      pieces.push(Piece { text: line.text[done..origin.from] })
+      pieces.push(Piece { text: "", is_taught: not origin.ways.is_empty() })
+      done = origin.from
+    }
+
+    edit last = pieces[pieces.size - 1]
+    last.text.add(line.text[done..origin.to])
+    last.syllables.push(at)
+    done = origin.to
   }
 
   pieces.push(Piece { text: line.text[done..] })

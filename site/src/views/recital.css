@@ -31,6 +31,9 @@ li small { display: block; margin-top: -0.5rem; color: var(--muted-foreground) }
 .said-overlong::before { left: 30% }
 .said-overlong::after { left: 80% }
 
+.taught-word { display: inline-block; text-align: start }
+.taught-word .clipped::before, .taught-word .clipped::after { background: var(--gold-wash); box-shadow: 0 0 0 0.14em var(--gold-wash), 0 2px 0 0.14em var(--gold-line) }
+
 .between { color: var(--muted-foreground) }
 .clipped { border-radius: 4px; background: var(--gold-wash); box-shadow: 0 2px var(--gold-line) }
 .bare .syllable::before, .bare .syllable::after { display: none }

@@ -1,8 +1,9 @@
 // The sheet to read from at the gathering: her own words, with the rhythm marked over them.
 import icons { Icon }
 import widgets/toasts
+import ../rules/chart { weights_in }
 import ../rules/line { Line }
-import ../rules/pieces { pieces_of }
+import ../rules/pieces { Piece, pieces_of }
 import ../rules/scansion { Placing }
 import ../state
 import ./marks { Rhythm }
@@ -75,9 +76,13 @@ view Row(index: Size) {
 view MarkedLine(line: Line, placings: [Placing]) {
   <p class="verse words">
     for index, piece in pieces_of(line) key index {
-      if piece.syllable is some(at) and placings.get(at) is some(placing) {
-        is_clipped = line.syllables.get(at)?.sound.lengths.first() != placing.length
-        <span class="syllable said-{placing.length.name}" class.clipped={is_clipped}>
+      if piece.is_taught {
+        <MarkedWord line={line} piece={piece} placings={placings}/>
+      } else if piece.syllables is [at] and placings.get(at) is some(placing) {
+        <span
+          class="syllable said-{placing.length.name}"
+          class.clipped={is_clipped(line, at, placing)}
+        >
           {piece.text}
         </span>
       } else {
@@ -85,6 +90,29 @@ view MarkedLine(line: Line, placings: [Placing]) {
       }
     }
   </p>
+}
+
+// A taught word's syllables needn't match its letters, so its rhythm is set over the whole of it.
+view MarkedWord(line: Line, piece: Piece, placings: [Placing]) {
+  beats = piece.syllables.flat_map(at => {
+    placing = placings.get(at) else return []
+    weights_in(placing.length).map(weight => (weight, is_clipped(line, at, placing)))
+  })
+
+  <span class="taught-word" style.min-width="{F64(beats.size) * 0.65}em">
+    for index, (weight, is_light) in beats key index {
+      <span
+        class="syllable said-{weight.name}"
+        class.clipped={is_light}
+        style.left="{(index * 100 + 50) / beats.size}%"
+      ></span>
+    }
+    {piece.text}
+  </span>
+}
+
+fn is_clipped(line: Line, at: Size, placing: Placing) -> Bool {
+  line.syllables.get(at)?.sound.lengths.first() != placing.length
 }
 
 action copy_poem() {

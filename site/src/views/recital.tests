@@ -1,4 +1,5 @@
 import test_tabs { css, open_tab }
+import ../helpers { start_with, teach }
 
 with test_tabs
 
@@ -33,4 +34,32 @@ test "an empty line doesn't keep a poem from being ready, and an empty poem says
   tab.click("Accept this line")
   tab.click("Recite")
   expect tab.is_visible("Every line is accepted. Irshād!")
+}
+
+test "the sheet and Copy keep a taught word as typed, with its rhythm over the whole of it" {
+  (long, short, clipped) =
+    (".said-long:not(.clipped)", ".said-short:not(.clipped)", ".said-short.clipped")
+  (text, word, way, marks): (Text, Text, Text, List<Text>) = each(
+    ("dil-e-nadan tujhe hua kya hai", "nadan", "naa-daaN", [long, long]),
+    (
+      "chale bhi aao ke gulshan ka karobar chale",
+      "karobar",
+      "kaar-o-baar",
+      [long, clipped, long, short],
+    ),
+  )
+  tab = open_tab("/")
+  start_with(tab, [])
+  tab.paste("Your line", text)
+  teach(tab, word, way)
+  tab.click("Accept this line")
+  tab.click("Recite")
+  expect tab.texts(css(".words")) == [text] and tab.texts(css(".taught-word")) == [word]
+  expect tab.count(css(".taught-word > *")) == marks.size
+  for at, mark in marks {
+    expect tab.count(css(".taught-word > :nth-child({at + 1}){mark}")) == 1
+  }
+
+  tab.click("Copy")
+  expect tab.copied() == text
 }
