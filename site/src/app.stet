@@ -8,6 +8,7 @@ import ./views/desk { Desk }
 import ./views/editor { MeterEditor }
 import ./views/guide { Guide }
 import ./views/meters { Meters }
+import ./views/my_words { MyWords }
 import ./views/recital { Recital }
 import ./views/sheet { Sheet }
 import ./views/shelf { Shelf }
@@ -16,6 +17,7 @@ import ./views/teaching { WayEditor }
 table Room | label: Str {
   check    | "Check"
   recite   | "Recite"
+  words    | "My words"
   meters   | "Meters"
   guide    | "How to type"
 }
@@ -82,6 +84,7 @@ view Page() {
       match @room {
         :check => <div class="workshop"><Desk/><Sheet/></div>
         :recite => <Recital/>
+        :words => <MyWords/>
         :meters => <Meters/>
         :guide => <Guide/>
       }

@@ -1,5 +1,5 @@
 import test_tabs { BrowserTab, css, open_blank_tab, open_tab }
-import ./helpers { headline, standings }
+import ./helpers { headline, standings, teach }
 
 with test_tabs
 
@@ -31,9 +31,10 @@ test "every section fits a phone, even with the longest meter" {
   tab.resize(360, 740)
   tab.type("Your line", "")
   tab.paste("Your line", "vo jo ham meN tum meN qaraar thaa tumheN yaad ho ki na yaad ho")
+  teach(tab, "qaraar", "qa-raar")
   tab.click("Accept this line")
   tab.click("Line 1")
-  for section in ["Check", "Recite", "Meters", "How to type"] {
+  for section in ["Check", "Recite", "My words", "Meters", "How to type"] {
     tab.click(section)
     expect not tab.overflows_horizontally(css("html"))
   }

@@ -71,3 +71,11 @@ pub fn teach(tab: BrowserTab, word: Str, way: Str) {
 
 // What the chosen line says of its taught words.
 pub fn taught(tab: BrowserTab) -> List<Text> { tab.texts(css(".taught span")) }
+
+// Each taught word with its way. It leaves her under Check.
+pub fn my_words(tab: BrowserTab) -> List<Text> {
+  tab.click(role(:tab, "My words"))
+  cells = tab.texts(css(".my-words .verse"))
+  tab.click(role(:tab, "Check"))
+  cells.chunks(2).map(pair => pair.join(" "))
+}

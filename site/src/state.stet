@@ -209,3 +209,5 @@ pub action remove_poem() {
 pub fn set_prosody(prosody: Prosody) -> ignorable Bool { change(:set_prosody(prosody)) }
 
 pub fn teach(ways: [Way]) -> ignorable Bool { change(:teach(ways)) }
+
+pub fn forget_way(word: Str) { change(:forget_way(word)) }
