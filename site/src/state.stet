@@ -154,6 +154,10 @@ pub fn answer(syllable: Size, length: Length?) { change(:line(@at, :answer(sylla
 
 pub fn forget_answers() { change(:line(@at, :forget_answers)) }
 
+pub fn switch_word(from: Size, is_as_spelled: Bool) {
+  change(:line(@at, :switch_word(from, is_as_spelled)))
+}
+
 // Goes on to the next line that isn't accepted, or else to a new one.
 pub fn accept() {
   change(:line(@at, :accept))

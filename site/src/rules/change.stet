@@ -9,6 +9,7 @@ pub type LineChange =
   | write(text: Text)
   | answer(syllable: Size, length: Length?)
   | forget_answers
+  | switch_word(from: Size, is_as_spelled: Bool)
   | accept
   | reopen
   | add_line
@@ -171,6 +172,7 @@ fn change_line(edit poem: Poem, at: Size, change: LineChange) {
     :write(text) => write(edit poem, at, text)
     :answer(syllable, length) => poem.answer(at, syllable, length)
     :forget_answers => forget_answers(edit poem, at)
+    :switch_word(from, is_as_spelled) => poem.switch_word(at, from, is_as_spelled)
     :accept => if poem.accept(at) and poem.verses[at..].all(later => later.is_accepted) {
       poem.insert(poem.verses.size, "")
     }

@@ -10,7 +10,14 @@ import ./prosody { Meter, Prosody }
 import ./script { Script }
 import ./ways { Way }
 
-pub data SavedLine { text: Text, answers: List<SavedAnswer> = [], is_accepted: Bool = false }
+// `as_spelled` has the offset of each taught word that she has read as it's spelled.
+pub data SavedLine {
+  text: Text,
+  answers: List<SavedAnswer> = [],
+  as_spelled: List<Size> = [],
+  is_accepted: Bool = false,
+}
+
 pub data SavedPoem { title: Text = "", note: Text = "", lines: List<SavedLine> = [] }
 pub data SavedMeter { name: Text, notation: Text }
 
@@ -177,7 +184,9 @@ pub spec fn differ_only_in_acceptance(one: SavedPoem, other: SavedPoem) -> Bool 
     and one.note == other.note
     and one.lines.size == other.lines.size
     and every at, line in one.lines {
-      line.text == other.lines[at].text and line.answers == other.lines[at].answers
+      line.text == other.lines[at].text
+        and line.answers == other.lines[at].answers
+        and line.as_spelled == other.lines[at].as_spelled
     }
 }
 
@@ -192,6 +201,21 @@ fn are_kept(before: [Verse], after: [Verse]) -> Bool {
 
   before.size == after.size
     and every at in 0..before.size { not before[at].is_accepted or after[at].is_accepted }
+}
+
+// Whether the same lines are now judged by another list, or have a word read another way.
+pub fn Notebook.is_reread_since(self, before: Notebook) -> Bool {
+  @meters != before.meters
+    or @allowed != before.allowed
+    or @ways != before.ways
+    or @poems.size == before.poems.size
+      and any index, poem in @poems { poem.is_switched_since(before.poems[index]) }
+}
+
+fn SavedPoem.is_switched_since(self, before: SavedPoem) -> Bool {
+  @lines.size == before.lines.size and any at, line in @lines {
+    line.as_spelled != before.lines[at].as_spelled and line.text == before.lines[at].text
+  }
 }
 
 // For each poem, how many lines she saw as accepted before a change, and now doesn't.
@@ -254,7 +278,9 @@ fn SavedPoem.under(self, prosody: Prosody, ways: [Way]) -> Poem {
   Poem(prosody, opened(@lines, ways), ways: ways)
 }
 
-fn SavedLine.script(self, ways: [Way]) -> Script { Script(@text, ways: ways) }
+fn SavedLine.script(self, ways: [Way]) -> Script {
+  Script(@text, ways: ways, as_spelled: @as_spelled)
+}
 
 // The open poem's lines are saved with just these words, answers and acceptances.
 pub spec fn Notebook.holds(self, poem: Poem) -> Bool { records(@poems[@open].lines, poem.verses) }
@@ -263,6 +289,7 @@ spec fn records(lines: [SavedLine], verses: [Verse]) -> Bool {
   lines.size == verses.size and every at, saved in lines {
     saved.text == verses[at].line.text
       and saved.answers == verses[at].line.saved_answers()
+      and saved.as_spelled == verses[at].line.script.as_spelled
       and saved.is_accepted == verses[at].is_accepted
   }
 }
@@ -308,6 +335,7 @@ fn saved_lines(verses: [Verse]) -> List<SavedLine> {
     SavedLine {
       text: verse.line.text,
       answers: verse.line.saved_answers(),
+      as_spelled: verse.line.script.as_spelled,
       is_accepted: verse.is_accepted,
     }
   })

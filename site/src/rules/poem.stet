@@ -213,6 +213,32 @@ pub fn Poem.answer(edit self, at: Size, syllable: Int, length: Length?) {
   if was_accepted { _ = @accept(at) }
 }
 
+// Has one taught word read as it's spelled, or her way again. An accepted line stays accepted if it
+// still fits one of the meters that the poem had.
+pub fn Poem.switch_word(edit self, at: Size, from: Size, is_as_spelled: Bool) {
+  require at < @verses.size
+  spec was = old @verses[at]
+  claim words(@verses) == words(old @verses)
+  claim @verses == (old @verses).with_item_at(at, @verses[at])
+    and @prosody == old @prosody
+    and @ways == old @ways
+  claim @verses[at].line == was.line.reread(was.line.script.switched(from, is_as_spelled))
+  claim @verses[at].is_accepted
+    == (was.is_accepted and any meter in old @meters() {
+      can_scan(@verses[at].line.sounds, meter.places, @prosody.allowed, 0)
+    })
+
+  // So it never moves the poem to another meter.
+  claim if @has_meter() {
+    any meter in old @meters() { @meters().has(meter) }
+  }
+
+  line = @verses[at].line.reread(@verses[at].line.script.switched(from, is_as_spelled))
+  is_accepted =
+    @verses[at].is_accepted and @meters().any(meter => fits(line.sounds, meter, @prosody.allowed))
+  @verses[at] = Verse { line, is_accepted }
+}
+
 // This is the only way in which a line's words change, and they become just what she typed.
 pub fn Poem.rewrite(edit self, at: Size, text: Str) {
   require at < @verses.size

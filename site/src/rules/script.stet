@@ -30,6 +30,24 @@ pub fn Script.new(text: Str, ways: [Way] = [], as_spelled: [Size] = []) -> Scrip
   Script { text, taught, as_spelled: kept, spoken: spoken_of(text, swapped(taught, kept)) }
 }
 
+// Has the taught word at this offset read as it's spelled, or her way again.
+pub fn Script.switched(self, from: Size, is_as_spelled: Bool) -> Script {
+  claim result.text == @text and result.taught == @taught
+  claim every other: Size {
+    result.as_spelled.has(other)
+      == if other == from {
+        is_as_spelled and starts_one(from, @taught)
+      } else {
+        @as_spelled.has(other)
+      }
+  }
+
+  as_spelled = @taught
+    .map(it => it.word.from)
+    .filter(at => if at == from { is_as_spelled } else { @as_spelled.has(at) })
+  Script { ..self, as_spelled, spoken: spoken_of(@text, swapped(@taught, as_spelled)) }
+}
+
 pub spec fn Script.follows(self, ways: [Way]) -> Bool { @taught == taught_in(@text, ways) }
 
 fn taught_in(text: Str, ways: [Way]) -> List<TaughtWord> {

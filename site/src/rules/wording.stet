@@ -93,12 +93,7 @@ pub fn answers_given(line: Line) -> Text {
 // The lines that a change to the list or to her ways has reopened, if any, as in "2 lines in
 // “Dil”".
 pub fn lines_reopened(before: Notebook, after: Notebook) -> Text? {
-  if after.meters == before.meters
-      and after.allowed == before.allowed
-      and after.ways == before.ways {
-    return none
-  }
-
+  if not after.is_reread_since(before) { return none }
   counts = after.reopened_since(before)
   var names = List<Text>()
   for index, poem in after.poems {

@@ -45,7 +45,9 @@ test "after a reload, a taught word is read her way in another poem, and no othe
   tab.paste("Your line", "Nadan, 'nadan' nadan-e dil nadani na-dan")
   expect tab.texts(css(".beat .verse")).filter(text => text != "").join(" ")
     == "naa daaN naa daaN naa daaN e dil na da ni na dan"
-  expect taught(tab) == ["Nadan", "nadan", "nadan"].map(word => "“{word}” is read as naa-daaN.")
+  expect taught(tab) == ["“Nadan”", "“nadan” (1 of 2)", "“nadan” (2 of 2)"].map(
+    word => "{word} is read as naa-daaN."
+  )
 }
 
 test "a word can gain or lose syllables" {
