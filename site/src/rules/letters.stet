@@ -226,7 +226,7 @@ pub fn without_final_dividers(text: Str) -> Str {
   left
 }
 
-fn has_small_letter(text: Str) -> Bool { text != unicode.upper(text) }
+pub fn has_small_letter(text: Str) -> Bool { text != unicode.upper(text) }
 
 fn starts_with_vowel(text: Str) -> Bool { starts_with_any(text, "aeiouāīūēō") }
 
