@@ -13,6 +13,7 @@ pub data Syllable {
   tail_at: Size,
   number: Int,
   ends_word: Bool,
+  has_silent_i: Bool,
   sound: Sound,
   doubt: Doubt?,
 }
@@ -89,6 +90,7 @@ fn syllable_at(settings: [Setting], at: Size, number: Int, line: Str) -> Syllabl
     tail_at: (tail_start(setting, next) else to) - from,
     number,
     ends_word: setting.ends_word,
+    has_silent_i: setting.part.count(letter => letter.is_vowel()) > 1,
     sound: Sound { lengths: weighed.lengths, is_slight: is_slight(settings, at) },
     doubt: weighed.doubt,
   }
