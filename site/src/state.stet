@@ -7,6 +7,7 @@ import ./rules/change { Change, apply, spares_words }
 import ./rules/classical { classical }
 import ./rules/examples
 import ./rules/notebook { Notebook, SavedPoem }
+import ./rules/offer { Offer, offers_for }
 import ./rules/prosody { Prosody }
 import ./rules/sound { Length }
 import ./rules/verdict { judge, nearest_meters }
@@ -35,6 +36,9 @@ var typing_in: Field? = none
 
 // The notebook as it was when she chose to delete its open poem.
 var asked_about: Notebook? = none
+
+// What she has been offered for the chosen line, since it or the notebook last changed.
+pub var offers: List<Offer>? = none
 
 pub live notebook = @store.value
 pub live saved_poem = @notebook.poems[@notebook.open]
@@ -90,6 +94,7 @@ fn save(made: Change, field: Field?) -> ignorable Bool {
 // either could erase work that she hasn't seen here, so this only brings the tab up to date.
 fn replace_notebook(next: Notebook, taken_back_by: Str) -> Bool {
   shown = @notebook
+  @offers = none
   catch_up()
   is_saved = @store.change(saved => {
     if saved != shown { return false }
@@ -137,12 +142,14 @@ fn restore(snapshot: Snapshot, taken_back_by: Str) {
 
 fn forget_the_past() {
   @asked_about = none
+  @offers = none
   @history.clear()
   @typing_in = none
 }
 
 pub fn choose(index: Size) {
   @chosen = index
+  @offers = none
   @typing_in = none
 }
 
@@ -211,6 +218,8 @@ pub action remove_poem() {
 }
 
 pub fn set_prosody(prosody: Prosody) -> ignorable Bool { change(:set_prosody(prosody)) }
+
+pub fn find_offers() { @offers = offers_for(@poem, @at) }
 
 pub fn teach(ways: [Way]) -> ignorable Bool { change(:teach(ways)) }
 

@@ -8,6 +8,7 @@ import ./editor
 import ./findings { Findings }
 import ./focus { return_to_line }
 import ./legend { Legend }
+import ./offers { Offers }
 import ./taught { TaughtWords }
 import ./teaching { TeachMenu }
 
@@ -26,6 +27,7 @@ pub view Desk() {
         <button class="link" on.click={state.forget_answers()}>"Forget my answers"</button>
       </p>
     }
+    if state.verdict is :stumbles(..) | :unlisted { <Offers/> }
     <footer class="row">
       <Acceptance/>
       <TeachMenu/>
