@@ -74,6 +74,7 @@ fn guesses(poem: Poem, at: Size) -> List<List<Way>> {
     tweaks: tweaks.size,
   }
 
+  for tweak in 0..tweaks.size { search.line.learn(tweak) }
   start = search.ear.start()
   for changes in 1..=max_changes {
     if search.found.is_empty() { search.add_to([], changes, 0, start) }
@@ -97,15 +98,21 @@ fn Search.add_to(edit self, chosen: [Size], more: Int, from: Size, start: Reach)
   }
 }
 
+// Keeps the tweaks if one of the meters then fits both the line and every accepted one.
 fn Search.finish(edit self, chosen: [Size], from: Size, start: Reach) {
   end = @line.hear(edit @ear, start, chosen, from, @line.size())
   var reach = @ear.next_line(end)
+  if reach.is_lost { return }
+
   for index in 0..@accepted.size {
-    if reach.is_lost { return }
     edit other = @accepted[index]
+    for tweak in chosen { other.learn(tweak) }
     reach = other.hear(edit @ear, reach, chosen, 0, other.size())
     reach = @ear.next_line(reach)
+
+    // The line that rules out these tweaks is the likeliest to rule out the next.
+    if reach.is_lost { return @accepted.swap(0, index) }
   }
 
-  if not reach.is_lost { @found.push(chosen) }
+  @found.push(chosen)
 }

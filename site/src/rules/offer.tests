@@ -190,3 +190,16 @@ test "a line that some tweaks would mend gets an offer, however oddly it's typed
     expect offered(poem) != []
   }
 }
+
+test "a long line with a change to try in every letter is searched in good time" {
+  words = [
+    "b", "d", "g", "j", "l", "p", "q", "r", "s", "v", "z", "f", "ch", "sh", "bh", "dh",
+  ].flat_map(start => ["an", "in", "un"].map(end => "{start}{end}"))
+  joint = each(" ", "-")
+  expect offered(poem_of((words + words[..12]).join(joint))) == []
+
+  // Any doubled vowel would fill the last place, and reopen the other line.
+  expect offered(poem_of(words[..47].join(joint), accepted: [words.join(" ")], prosody: prosody_of([
+    "x".repeat(48),
+  ]))).size == if joint == " " { 0 } else { 5 }
+}
