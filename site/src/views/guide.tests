@@ -29,3 +29,9 @@ test "the guide's samples are read as its words say" with test_tabs {
     expect tab.count(css(".syllable[aria-label=\"{reading}\"]")) == 1
   }
 }
+
+test "the guide says that offers are guesses, and how far they go" with test_tabs {
+  tab = open_tab("/")
+  tab.click("How to type")
+  expect tab.is_visible("Offers are only guesses") and tab.has_text(css("main"), "up to 3 changes")
+}
