@@ -9,9 +9,11 @@ import ./views/editor { MeterEditor }
 import ./views/guide { Guide }
 import ./views/meters { Meters }
 import ./views/my_words { MyWords }
+import ./views/offers
 import ./views/recital { Recital }
 import ./views/sheet { Sheet }
 import ./views/shelf { Shelf }
+import ./views/taught
 import ./views/teaching { WayEditor }
 
 table Room | label: Str {
@@ -29,8 +31,23 @@ claim never uses state.replace_notebook except [state.save, state.restore]
 claim never uses state.restore except [state.go_back, state.go_forward]
 
 // Only writing and removing can touch her words, and only the field that she types in can write.
-claim never uses state.save except [state.change, state.write, state.remove_line, state.remove_poem]
+claim never uses state.save except [
+  state.change,
+  state.change_reading,
+  state.write,
+  state.remove_line,
+  state.remove_poem,
+]
+
 claim never uses state.write except [desk.LineField]
+
+// How a word is read changes only by its dialog, her yes to an offer, or its own button.
+claim never uses state.change_reading except [
+  teaching.WayForm,
+  offers.Guess,
+  taught.TaughtWords,
+  my_words.Actions,
+]
 
 // A poem is deleted only when she has said yes, or it has no title and no words.
 claim before state.save(made, _) {

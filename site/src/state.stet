@@ -3,7 +3,7 @@ import storage
 import extra/undo
 import widgets/dialog
 import widgets/toasts
-import ./rules/change { Change, apply, spares_words }
+import ./rules/change { Change, apply, changes_reading, spares_words }
 import ./rules/classical { classical }
 import ./rules/examples
 import ./rules/notebook { Notebook, SavedPoem }
@@ -68,11 +68,17 @@ task watch_for_unreadable {
 
 pub fn set_unread_notice(is_shown: Bool) { @unread_notice.set(is_shown) }
 
-// Makes a change that leaves every line's words as they are.
+// Makes a change that leaves every line's words as they are, and her ways of saying them.
 fn change(made: Change, field: Field? = none) -> ignorable Bool {
-  proved require spares_words(made)
+  proved require spares_words(made) and not changes_reading(made)
 
   save(made, field)
+}
+
+fn change_reading(made: Change) -> ignorable Bool {
+  proved require spares_words(made)
+
+  save(made, none)
 }
 
 // Returns false if it's refused. Turning to another poem isn't a step to undo.
@@ -162,7 +168,7 @@ pub fn answer(syllable: Size, length: Length?) { change(:line(@at, :answer(sylla
 pub fn forget_answers() { change(:line(@at, :forget_answers)) }
 
 pub fn switch_word(from: Size, is_as_spelled: Bool) {
-  change(:line(@at, :switch_word(from, is_as_spelled)))
+  change_reading(:line(@at, :switch_word(from, is_as_spelled)))
 }
 
 // Goes on to the next line that isn't accepted, or else to a new one.
@@ -221,6 +227,6 @@ pub fn set_prosody(prosody: Prosody) -> ignorable Bool { change(:set_prosody(pro
 
 pub fn find_offers() { @offers = offers_for(@poem, @at) }
 
-pub fn teach(ways: [Way]) -> ignorable Bool { change(:teach(ways)) }
+pub fn teach(ways: [Way]) -> ignorable Bool { change_reading(:teach(ways)) }
 
-pub fn forget_way(word: Str) { change(:forget_way(word)) }
+pub fn forget_way(word: Str) { change_reading(:forget_way(word)) }

@@ -194,6 +194,7 @@ fn any_work() -> List<Change> {
     [:open_poem(0), :line(0, :write("gul")), :open_poem(1)],
     [:set_prosody(Prosody { ..classical(), meters: classical().meters[1..] })],
     [:set_prosody(Prosody { ..classical(), allowed: [] })],
+    [:teach([Way { word: "gul", said: "guul" }])],
   )
 }
 

@@ -29,6 +29,10 @@ pub spec fn spares_words(change: Change) -> Bool {
   change is not :line(_, :write(_) | :remove) | :remove_poem
 }
 
+pub spec fn changes_reading(change: Change) -> Bool {
+  change is :teach(_) | :forget_way(_) | :line(_, :switch_word(..))
+}
+
 pub fn apply(edit notebook: Notebook, change: Change) {
   spec before = (old notebook).words()
   spec open = old notebook.open

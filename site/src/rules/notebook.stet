@@ -156,11 +156,12 @@ fn SavedPoem.retaught(self, prosody: Prosody, before: [Way], after: [Way]) -> Sa
   claim result.title == @title and result.note == @note and words_in(result) == words_in(self)
   claim opens_retaught(self, result, prosody, before, after)
 
-  if @lines.all(saved => saved.script(before) == saved.script(after)) { return self }
-
   was = @under(prosody, before)
   now = was.retaught(after)
+  if now.verses == was.verses and @under(prosody, after) == now { return self }
+
   lines = saved_lines(now.verses)
+  prove if opened(lines, after) returns verses { verses == now.verses }
   waiting = SavedPoem {
     ..self,
     lines: List.filled_by(lines.size, at => {

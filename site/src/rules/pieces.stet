@@ -11,6 +11,10 @@ pub fn pieces_of(line: Line) -> List<Piece> {
 
   var pieces = List<Piece>(), done = 0
   for at in 0..line.syllables.size {
+    invariant 0 <= done <= line.text.size
+      and pieces.flat_map(piece => piece.text.bytes) == line.text.bytes[..done]
+    invariant pieces.flat_map(piece => piece.syllables) == range_list(0, at)
+
     origin = line.origin_of(at)
     if origin.from >= done {
       pieces.push(Piece { text: line.text[done..origin.from] })

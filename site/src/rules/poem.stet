@@ -37,6 +37,13 @@ pub spec fn fits_accepted(meter: Meter, verses: [Verse], prosody: Prosody) -> Bo
   }
 }
 
+// If any line is still accepted, one of the meters that the poem had still fits them all.
+pub spec fn keeps_a_meter(before: [Verse], after: [Verse], prosody: Prosody) -> Bool {
+  (every verse in after { not verse.is_accepted }) or any meter in prosody.meters {
+    fits_accepted(meter, before, prosody) and fits_accepted(meter, after, prosody)
+  }
+}
+
 pub spec fn kept_by(meter: Meter, verses: [Verse], prosody: Prosody) -> Int {
   verses.count(verse => {
     verse.is_accepted and can_scan(verse.line.sounds, meter.places, prosody.allowed, 0)
@@ -97,9 +104,7 @@ pub fn Poem.retaught(self, ways: [Way]) -> Poem {
   }
 
   // Her ways never move it to another meter.
-  claim if result.has_meter() {
-    any meter in @meters() { result.meters().has(meter) }
-  }
+  claim keeps_a_meter(@verses, result.verses, @prosody)
 
   had = Prosody { ..@prosody, meters: @meters() }
   Poem { prosody: @prosody, ways, verses: Poem(had, reread(@verses, ways), ways: ways).verses }
@@ -229,9 +234,7 @@ pub fn Poem.switch_word(edit self, at: Size, from: Size, is_as_spelled: Bool) {
     })
 
   // So it never moves the poem to another meter.
-  claim if @has_meter() {
-    any meter in old @meters() { @meters().has(meter) }
-  }
+  claim keeps_a_meter(old @verses, @verses, @prosody)
 
   line = @verses[at].line.reread(@verses[at].line.script.switched(from, is_as_spelled))
   is_accepted =

@@ -3,7 +3,7 @@ import json
 import ./allowance { Allowance }
 import ./notebook { Notebook, stay_accepted }
 import ./pattern { Place }
-import ./poem { Poem, Verse, fits_accepted, kept_by, reread }
+import ./poem { Poem, Verse, fits_accepted, keeps_a_meter, kept_by, reread }
 import ./prosody { Meter, Prosody }
 import ./scansion { Placing, accounts_for, can_scan }
 import ./sound { Sound }
@@ -114,10 +114,7 @@ pub fn a_way_never_moves_a_poem(
     (every meter in before.meters() {
       kept_by(meter, reread(before.verses, ways), before.prosody)
         <= after.verses.count(verse => verse.is_accepted)
-    })
-      and if after.has_meter() {
-        any meter in before.meters() { after.meters().has(meter) }
-      }
+    }) and keeps_a_meter(before.verses, after.verses, before.prosody)
   )
 }
 

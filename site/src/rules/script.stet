@@ -1,6 +1,6 @@
 // What's read for a line: her text, with her way of saying each taught word in place of that word.
 import ./ways { Way, way_of }
-import ./words { TypedWord, typed_words }
+import ./words { TypedWord, headword, typed_words }
 
 pub data TaughtWord { word: TypedWord, said: Text }
 
@@ -17,6 +17,14 @@ pub type Script {
 pub fn Script.new(text: Str, ways: [Way] = [], as_spelled: [Size] = []) -> Script {
   claim result.text == text and result.follows(ways)
   claim every from in result.as_spelled { as_spelled.has(from) }
+
+  // Only a word that she has taught is read another way, and then it's read in just that way.
+  claim every it in result.taught {
+    appears_at(text, it.word.text, it.word.from)
+      and any way in ways { way.word == headword(it.word.text) and way.said == it.said }
+  }
+
+  claim if every it in result.taught { as_spelled.has(it.word.from) } { result.spoken == text }
 
   // So a script is known by her words, her ways and her choices.
   claim every script: Script {

@@ -10,6 +10,8 @@ pub fn TypedWord.to(self) -> Size { @from + @text.size }
 
 // Spaces, punctuation and links part them, so dil-e-nadan holds dil and nadan.
 pub fn typed_words(line: Str) -> List<TypedWord> {
+  claim every word in result { appears_at(line, word.text, word.from) }
+
   var words = List<TypedWord>()
   for run in runs(letters_of(line), line, apart_at: :gap) {
     pieces = runs(unquoted(run, line), line, apart_at: :divider)
