@@ -23,6 +23,11 @@ main { box-sizing: content-box; padding: 1rem 1rem 3rem }
 .toolbar .end :global(button:not(.ghost, .primary, [role^="menuitem"])) { background: var(--paper); box-shadow: inset 0 0 0 1px var(--rule) }
 .toolbar .end { margin-inline-start: auto }
 
+@media (max-width: 26rem) {
+  .toolbar :global([role="tablist"]) { width: 100%; justify-content: space-between; gap: 0.4rem }
+  .toolbar :global([role="tab"]) { font-size: 0.875rem }
+}
+
 @media print {
   .masthead, .unread, .toolbar { display: none }
 }

@@ -40,6 +40,21 @@ test "every section fits a phone, even with the longest meter" {
   }
 }
 
+test "teaching and offers fit a phone, even with a very long way" {
+  tab = open_tab("/")
+  tab.resize(360, 740)
+  expect not tab.overflows_horizontally(css("[role=tablist]"))
+  tab.type("Your line", "jab koi dusra nahi hota")
+  tab.click("Is it only my spelling?")
+  expect tab.is_visible("Yes, I say duusra") and not tab.overflows_horizontally(css("html"))
+  teach(tab, "dusra", "duusraa".repeat(8))
+  expect not tab.overflows_horizontally(css("html"))
+  tab.click("My words")
+  expect not tab.overflows_horizontally(css("html"))
+  tab.click("Change dusra")
+  expect not tab.overflows_horizontally(css("dialog"))
+}
+
 test "on a touch screen, choosing a line shows it without raising the keyboard" {
   tab = open_blank_tab()
   tab.add_touch_screen()

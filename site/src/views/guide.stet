@@ -35,13 +35,17 @@ pub view Guide() {
         </article>
       }
     </div>
-    <h3>"Teach a word once"</h3>
-    <p class="muted">
-      "If you’d rather type nadan than naa-daaN, press “Teach a word” under the line, and spell it there as you say it. It’s then read your way in every poem, and your text stays as it is. Where the same spelling is another word, as kam may be, you can have it read as spelled in that place."
-    </p>
-    <h3>"Offers are only guesses"</h3>
-    <p class="muted">
-      "When a line doesn’t scan, “Is it only my spelling?” tries up to {max_changes} changes, each of which doubles an a, i or u, or makes a nasal of an n. It doesn’t know Urdu, so it can offer a way that nobody says, or miss the right one. Nothing changes until you say yes."
-    </p>
+    <article>
+      <h3>"Teach a word once"</h3>
+      <p>
+        "If you’d rather type nadan than naa-daaN, press “Teach a word” under the line, and spell it there as you say it. It’s then read your way in every poem, and your text stays as it is. Where the same spelling is another word, as kam may be, you can have it read as spelled in that place."
+      </p>
+    </article>
+    <article>
+      <h3>"Offers are only guesses"</h3>
+      <p>
+        "When a line doesn’t scan, “Is it only my spelling?” tries up to {max_changes} changes, each of which doubles an a, i or u, or makes a nasal of an n. It doesn’t know Urdu, so it can offer a way that nobody says, or miss the right one. Nothing changes until you say yes."
+      </p>
+    </article>
   </section>
 }
