@@ -11,7 +11,7 @@ It's written in Stet, whose pages are experimental. It has only been tried in Ch
 
 ## Using it
 
-- **Check.** Type a line such as `dil-e naa-daaN tu-jhe hu-aa kyaa hai`, or paste a poem. Hyphens divide syllables, and a word that has none is divided for you. Answer any question, and accept the line. Later lines are then held to its meter. You can hear a line drummed out, and press a dotted tile to say how you speak it.
+- **Check.** Type a line such as `dil-e naa-daaN tu-jhe hu-aa kyaa hai`, or paste a poem. Hyphens divide syllables, and a word that has none is divided for you. Answer any question, and accept the line. Later lines are then held to its meter. You can hear a line drummed out, and press a dotted tile to say how you speak it. If a word is misread, teach it, or ask whether it's only your spelling.
 - **Recite** is a sheet to read from or print, with the rhythm marked over your words.
 - **My words** lists the words that you've taught the page to say your way, to change or forget.
 - **Meters** has 25 classical patterns, which you can change, delete or add to, and five allowances, which you can turn off.
@@ -33,7 +33,7 @@ These are rules of spelling, so they can allow a reading that a teacher wouldn't
 "Teach a word", under the chosen line, takes her way of saying one of its words, such as `naa-daaN` for `nadan`. In every poem, the line is then read as if she'd typed her way there. Tiles, questions and marks use her way. The field, the poem, the reading sheet and Copy keep what she typed.
 
 - **A word** is parted from the next by spaces, punctuation and links. A link is an e or o that stands between hyphens or dots, after one at a word's end, or alone, and can't be taught. So `jaa-e` holds `jaa`, but `jaae` and `o-jhal` are whole words. A word is matched exactly, but for a capital first letter, even after an ain, and quotes round it.
-- **A way** is refused if it's empty, has a space inside or can't be read. Spaces round it are dropped. It's never looked up in turn.
+- **A way** is refused if it's empty, has a space inside or can't be read. Spaces round it are dropped. It's never looked up in turn. It stands just as if she'd typed it, so with a link inside it, the quotes of `'karobar'-e` become ains.
 - **In any one place** she can have a taught word read as spelled. That choice survives edits as her answers do, and a change of the word's way, which leaves her answers there alone. It goes when the word is forgotten.
 - **Her answers** on a word are dropped wherever its way is given, changed, forgotten or switched. Any other stays on its syllable if that can still have the length, even if it can now have no other.
 - **Accepted lines.** Each poem keeps as many as any one of the meters that it had can keep, and the rest are reopened, with a notice. They stay open if she later forgets the word, but Undo brings them back.
@@ -42,19 +42,23 @@ These are rules of spelling, so they can allow a reading that a teacher wouldn't
 
 ## The rules that it keeps
 
-The rules are in site/src/rules, which has no vars or views. scansion.stet defines what it is to scan, repair.stet what a repair is, and change.stet what the page can do to the notebook. promises.stet has the rules that take more than one call to state, and app.stet those for every handler.
+The rules are in site/src/rules, which has no vars or views. script.stet defines what's read for a line, scansion.stet what it is to scan, repair.stet what a repair is, and change.stet what the page can do to the notebook. promises.stet has the rules that take more than one call to state, and app.stet those for every handler.
 
 | Rule | What's proved |
 |-|-|
 | A line scans only when every syllable is accounted for. | It's said to scan just when some way of saying it fills a listed pattern from end to end, with each syllable placed by the pattern or by an allowance that's turned on, and that pattern fits the accepted lines too. Every such meter is named, and no other. |
-| The syllables hold all that she typed. | Each syllable is cut from her text, and every letter or digit, of any script, is in just one of them, in order. Telling what's a letter is proved for a to z, and otherwise tested. An accent or an apostrophe (an ain too) isn't one here, so keeping those is only tested. |
+| The syllables hold all that she typed. | What's read is her text, with her way in place of each taught word. Each syllable is cut from that, and every letter or digit, of any script, is in just one of them, in order. Telling what's a letter is proved for a to z, and otherwise tested. An accent or an apostrophe (an ain too) isn't one here, so keeping those is only tested. |
+| No word is read another way unless she has said so. | A word is replaced only by the way that the notebook has for it, and a line with no such word, or with each one read as spelled, is read just as typed. The notebook gains a way only when it's taught, and loses one only when that word is taught again or forgotten. Apart from Undo and Redo, only the teaching dialog, an offer's yes, Forget and a word's own switch can make those changes. Finding a line's words, and matching them, is only tested. |
+| Her ways never move a poem to another meter. | After a word is taught, changed, forgotten or switched, a poem that still has an accepted line still has one of the meters that it had. Each poem, open or not, keeps as many accepted lines as any one of those could, gains none, and keeps its words and title. |
+| A way moves no answer. | After such a change, each answer is on a syllable that's spelled as before, and traces back to the same place in her text and the same way. The tracing is only tested, and so is that the other words' answers all stay. |
+| An offer does what it says. | There are at most five. After her yes, the line scans in each of the offer's meters, which the poem had and still has, and the poem has just the accepted lines that it had. That's checked on every call, by reading the poem afresh. |
 | Only a deciding syllable is asked about. | A question is asked only if two ways of saying its syllable each leave some meter, and they don't leave the same ones. If there's such a syllable, one is asked about. She's offered each length that leaves a meter, and once she chooses, the line scans in just the meters that were shown under it. |
 | Her answer is followed. | The syllable then has that length and no other, no other syllable changes, and she isn't asked about it again. An answer can't give a length that the spelling rules out. When she edits the line, no answer moves to a syllable that's spelled differently. A change to one line leaves every other line's answers and acceptance alone, and a line keeps its own when others are pasted above or below it. |
 | A line that misses the poem's meter is shown where. | It's said to stumble just when the poem has an accepted line, and this one has 1 to 60 syllables, all readable, and doesn't scan. It then has at least one mark, mending just what's marked would make it scan, and no repair, in any of the poem's meters, has fewer marks. A mark is a syllable of the wrong length, a syllable too many, one empty place, or all that's left when the line stops short. |
 | The poem's meter fits all accepted lines. | While any line is accepted, some listed meter fits them all, whatever is typed, answered, removed or loaded. A line can be accepted just when it fits such a meter. |
 | A change to the list reopens only what it must. | In each poem, open or not, no line is reopened if one meter still fits all the accepted ones, and otherwise as many stay accepted as any one meter could keep. Her words, titles and answers stay. A poem is counted as reopened just when it has lost an accepted line. |
-| What's saved comes back. | A poem opens with the words, answers and accepted lines that it was saved with, if the list hasn't changed since. No two syllables of a line are saved under one number, and an answer only opens on the syllable that has its number. The list opens with the same meters, names, order and allowances. The saved text reads back as the same notebook. |
-| Her words are never changed. | No handler can save to the notebook but by Undo, Redo or one of the changes in change.stet. Of those, only writing a line, removing one and deleting a poem touch her words, each only in its own place, and only the field that she types in can write. Writing puts in just the text that it's given. Pasting gives each line a place, and loses only line breaks, blank lines and a byte order mark. The pieces of a marked line on the reading sheet join up to its text. |
+| What's saved comes back. | A poem opens with the words, answers, words read as spelled and accepted lines that it was saved with, if the list and her ways haven't changed since. No two syllables of a line are saved under one number, and an answer only opens on the syllable that has its number. The list opens with the same meters, names, order and allowances. The saved text reads back as the same notebook. |
+| Her words are never changed. | No handler can save to the notebook but by Undo, Redo or one of the changes in change.stet. Of those, only writing a line, removing one and deleting a poem touch her words, each only in its own place, and only the field that she types in can write. Writing puts in just the text that it's given. Pasting gives each line a place, and loses only line breaks, blank lines and a byte order mark. The pieces of a marked line on the reading sheet join up to its text, and hold each of its syllables once, in order. |
 | A poem isn't deleted unasked. | Apart from Undo and Redo, no handler deletes a poem unless she has answered yes to a question, or a poem has been found to have no title and no words. That it's the poem she was asked about is checked at each yes, and only tested. |
 | A pattern that's missing from the list is never called wrong. | A line is said to stumble only against a meter that the poem's accepted lines have set, and an accepted line never is. With no accepted line, a readable one of up to 60 syllables that fits nothing is only called unlisted. |
 
@@ -62,6 +66,8 @@ The proofs are about calls that return, so they don't rule out a panic, which wo
 
 **Only tested:**
 - Where a word is divided, and which lengths each syllable may have. The other proofs take these as given. It's tested on over fifty well-known lines, which also test the 25 patterns, and each rule for nasals, ain and a final h is compared with plain respellings, as are khv, consonants that are hyphened off, quoted names and words that begin with a capital. One part of it is proved: a second reading of a nasal or an ain takes none of a syllable's plain lengths away. The lines and patterns were written from memory, and no Urdu prosodist has reviewed them.
+- Which ways are refused, that a choice to read a word as spelled survives an edit, and that each letter on the reading sheet is under its own syllable or taught word.
+- Which offers are found, and their order. The search is compared with one that tries every set of changes. Its speed was measured by hand in Chromium: 0.2 s for 60 syllables with the classical meters, and about 1 s at worst, with 48-place patterns made to be slow.
 - That each control makes the right change, with the right line, syllable and text, such as the field's text with nothing trimmed. Also that `apply` saves the answers and acceptances that a change to a line gives. Making that change and saving a poem are each proved, but only her words are proved through both.
 - That the syllables' saved numbers are the positions which the page saved before it joined consonants, so that older answers stay on their syllables.
 - Which question comes first, and that an edit within a line keeps her answers for the syllables before and after the part that it changed.
@@ -82,12 +88,13 @@ The proofs are about calls that return, so they don't rule out a panic, which wo
 - A saved answer is a length. If the spelling rules that length out, as it does a short subh, the answer is dropped. So is one that was given before its syllable was joined to a consonant, as for the raN of `raN-g`. Any other stays on its syllable.
 - If several meters fit and you aren't sure of an answer, you can accept the line anyway. The poem keeps them all until a later line decides.
 - Changing an accepted line's words reopens it.
-- A change to the list applies to every poem in the notebook. If it reopens lines, a notice counts them all and names the first three poems. That goes for Undo and Redo too, and after Undo it says that Redo takes it back. The warning in the meter's dialog speaks only of the open poem.
+- A change to the list, or to her ways, applies to every poem in the notebook. If it, or a switch, reopens lines, a notice counts them all and names the first three poems. That goes for Undo and Redo too, and after Undo it says that Redo takes it back. The warning in the meter's dialog speaks only of the open poem.
 - Where a corrected reading puts most of a saved poem's accepted lines in another meter, the poem follows them, and the rest are reopened. In a tie, the corrected lines are reopened.
-- A line that a change to the list reopened is accepted again if its meter comes back before she edits the poem. But such lines never take a poem's meter from one that's still accepted.
+- A line that a change to the list reopened is accepted again if its meter comes back before she edits the poem, or changes how one of that line's words is read. But such lines never take a poem's meter from one that's still accepted.
 - She's asked before a poem is deleted, unless it has no title and no words. There's no bin: Undo brings it back until the page is closed or reloaded, or another tab changes the notebook. If that happens while she's being asked, her yes deletes nothing, and she's told to try again.
 - If another tab has changed the notebook, and this one doesn't show it yet, a key or a click here only brings it up to date, and says so.
 - If the saved notebook can't be read, the page opens on the example and says so until she dismisses the message, even after a reload. At her next change, the text is put aside in the browser's storage as `notebook.unread`, in place of any earlier one.
+- A tab that's still running the page from before words could be taught drops them when it saves, and may then misplace answers on lines that had one. Reload such tabs.
 - A browser that's killed may lose the last minute's typing.
 - A poem has one pattern, so the rubā‘ī, whose lines mix two, isn't in the list. A pattern has at most 48 places.
 
