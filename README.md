@@ -48,7 +48,7 @@ The rules are in site/src/rules, which has no vars or views. script.stet defines
 |-|-|
 | A line scans only when every syllable is accounted for. | It's said to scan just when some way of saying it fills a listed pattern from end to end, with each syllable placed by the pattern or by an allowance that's turned on, and that pattern fits the accepted lines too. Every such meter is named, and no other. |
 | The syllables hold all that she typed. | What's read is her text, with her way in place of each taught word. Each syllable is cut from that, and every letter or digit, of any script, is in just one of them, in order. Telling what's a letter is proved for a to z, and otherwise tested. An accent or an apostrophe (an ain too) isn't one here, so keeping those is only tested. |
-| No word is read another way unless she has said so. | A word is replaced only by the way that the notebook has for it, and a line with no such word, or with each one read as spelled, is read just as typed. The notebook gains a way only when it's taught, and loses one only when that word is taught again or forgotten. Apart from Undo and Redo, only the teaching dialog, an offer's yes, Forget and a word's own switch can make those changes. Finding a line's words, and matching them, is only tested. |
+| No word is read another way unless she has said so. | A word is replaced only by the way that the notebook has for it, and a line with no such word, or with each one read as spelled, is read just as typed. The notebook gains a way only when it's taught, and loses one only when that word is taught again or forgotten. The function that saves those changes, and switches, is used only by the teaching dialog, an offer's yes, Forget and a word's own button. Finding a line's words, matching them and splicing their ways in are only tested. |
 | Her ways never move a poem to another meter. | After a word is taught, changed, forgotten or switched, a poem that still has an accepted line still has one of the meters that it had. Each poem, open or not, keeps as many accepted lines as any one of those could, gains none, and keeps its words and title. |
 | A way moves no answer. | After such a change, each answer is on a syllable that's spelled as before, and traces back to the same place in her text and the same way. The tracing is only tested, and so is that the other words' answers all stay. |
 | An offer does what it says. | There are at most five. After her yes, the line scans in each of the offer's meters, which the poem had and still has, and the poem has just the accepted lines that it had. That's checked on every call, by reading the poem afresh. |

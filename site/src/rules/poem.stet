@@ -111,7 +111,13 @@ pub fn Poem.retaught(self, ways: [Way]) -> Poem {
 }
 
 pub fn reread(verses: [Verse], ways: [Way]) -> List<Verse> {
-  claim follow(result, ways)
+  claim follow(result, ways) and result.size == verses.size
+  claim every at, verse in verses {
+    result[at].is_accepted == verse.is_accepted
+      and result[at].line == verse.line.reread(
+        Script(verse.line.text, ways: ways, as_spelled: verse.line.script.as_spelled)
+      )
+  }
 
   verses.map(verse => {
     script = Script(verse.line.text, ways: ways, as_spelled: verse.line.script.as_spelled)
