@@ -9,9 +9,13 @@ It's written in Stet, whose pages are experimental. It has only been tried in Ch
     stet test           # runs the tests, some of them in Chromium
     stet release        # writes the site to site/dist
 
+## An open question
+
+What should happen to an accepted couplet that's moved to a poem in another meter? Its acceptance is meant to go with it, but a poem's meter must fit all its accepted lines, and the lines that are already there must keep theirs. So for now the couplet moves, those of its lines that don't fit are reopened, and the notice says so. The other choice is to refuse the move.
+
 ## Using it
 
-- **Check.** Type a line such as `dil-e naa-daaN tu-jhe hu-aa kyaa hai`, or paste a poem. Hyphens divide syllables, and a word that has none is divided for you. Answer any question, and accept the line. Later lines are then held to its meter. You can hear a line drummed out, and press a dotted tile to say how you speak it. If a word is misread, teach it, or ask whether it's only your spelling.
+- **Check.** Type a line such as `dil-e naa-daaN tu-jhe hu-aa kyaa hai`, or paste a poem. Hyphens divide syllables, and a word that has none is divided for you. Answer any question, and accept the line. Later lines are then held to its meter. You can hear a line drummed out, and press a dotted tile to say how you speak it. If a word is misread, teach it, or ask whether it's only your spelling. If a couplet belongs in another poem, move it there.
 - **Recite** is a sheet to read from or print, with the rhythm marked over your words.
 - **My words** lists the words that you've taught the page to say your way, to change or forget.
 - **Meters** has 25 classical patterns, which you can change, delete or add to, and five allowances, which you can turn off.
@@ -39,6 +43,17 @@ These are rules of spelling, so they can allow a reading that a teacher wouldn't
 - **Accepted lines.** Each poem keeps as many as any one of the meters that it had can keep, and the rest are reopened, with a notice. They stay open if she later forgets the word, but Undo brings them back.
 - **Offers.** For a line that stumbles or isn't in the list, "Is it only my spelling?" tries up to three changes: doubling an a, i or u that has no vowel beside it, and making a nasal of an n that has a vowel just before it and none just after. It leaves alone taught words, even where they're read as spelled, and words with an answer in that line. It shows up to five offers that make the line scan and reopen none of its poem's lines. They go when the notebook changes, or she chooses another line.
 - **Offers are guesses.** The page has no dictionary, so it can offer a way that nobody says, such as `huum` for `hum`, and can miss the right one. Nothing changes until she says yes.
+
+## Moving a couplet
+
+"Move this couplet", beside "Remove this line", lists her other poems as the Notebook menu does, and then "A new poem", which is untitled and goes last in the notebook. It's disabled when the couplet has no words.
+
+- **The couplet** is the pair that holds the chosen line: lines 1 and 2, 3 and 4, and so on. If one of the two is empty, it goes too. A last line with no partner goes alone. Here a line is empty if it has nothing but spaces, so one of punctuation is kept like any other.
+- **It goes to the end** of the other poem, in place of the empty lines after that poem's last words. Those further up stay. If it would then begin on an even line, one empty line goes before it.
+- **Its answers, its words read as spelled and its acceptance go with it.** But an accepted line is reopened if no one meter fits both it and that poem's accepted lines, however few those are. If either of the two could stay accepted, but not both, the first does. No other line is ever reopened.
+- **She stays where she was.** The later lines close up, and the chosen line is the one that's now where the couplet began, or else the last. A poem that's left with no lines keeps its title, and has one empty line.
+- **A notice** names the poem as the Notebook menu now does, and counts any lines that were reopened.
+- **It's one step of Undo,** and an edit of both poems. So in neither does a line that a change to the list reopened still wait for its meter.
 
 ## The rules that it keeps
 
