@@ -284,6 +284,45 @@ pub fn Poem.remove(edit self, at: Size) {
   _ = @verses.remove(at)
 }
 
+// Lines 1 and 2 are a couplet, as are 3 and 4, and so on.
+pub fn couplet_start(at: Size) -> Size { at - at % 2 }
+
+// The couplet that holds this line. A last line with no partner is one by itself.
+pub fn Poem.couplet_at(self, at: Size) -> [Verse] {
+  require at < @verses.size
+
+  start = couplet_start(at)
+  @verses[start..min(start + 2, @verses.size)]
+}
+
+pub fn has_words(verses: [Verse]) -> Bool { verses.any(verse => not verse.line.text.is_blank()) }
+
+// There's always a line left to type in.
+pub fn Poem.remove_couplet(edit self, at: Size) {
+  require at < @verses.size
+
+  start = couplet_start(at)
+  @verses.remove_range(start, start + @couplet_at(at).size)
+  if @verses.is_empty() { @insert(0, "") }
+}
+
+// Puts a couplet after the last words, so that it begins on an odd line. The poem's own lines have
+// set its meter, so it's the newcomers that are reopened if they don't fit.
+pub fn Poem.add_couplet(edit self, couplet: [Verse]) {
+  @verses.truncate(written_size(@verses))
+  if @verses.size % 2 == 1 { @insert(@verses.size, "") }
+
+  for verse in couplet {
+    @verses.push(Verse { line: verse.line })
+    if verse.is_accepted { _ = @accept(@verses.size - 1) }
+  }
+}
+
+// How many lines there are, without the empty ones at the end.
+fn written_size(verses: [Verse]) -> Size {
+  verses.find_last_where(verse => not verse.line.text.is_blank()).map(last => last + 1) else 0
+}
+
 // How many accepted lines would be opened again if the list became this one.
 pub fn Poem.reopened_by(self, prosody: Prosody) -> Int {
   @verses.count(verse => verse.is_accepted)

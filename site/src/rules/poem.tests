@@ -61,3 +61,56 @@ test "a line that's typed or added is read her way too" {
   poem.insert(1, "Kam")
   expect poem.verses.map(verse => verse.line.script.spoken) == ["kaam se", "kaam"]
 }
+
+fn Poem.texts(self) -> List<Text> { @verses.map(verse => verse.line.text) }
+
+test "either line stands for its couplet, and a last line with no partner is one by itself" {
+  (at, couplet, left): (Size, List<Text>, List<Text>) = each(
+    (each(0, 1), ["a", "b"], ["", "d", "e"]),
+    (each(2, 3), ["", "d"], ["a", "b", "e"]),
+    (4, ["e"], ["a", "b", "", "d"]),
+  )
+  var poem = poem_of(["a", "b", "", "d", "e"], [])
+  expect poem.couplet_at(at).map(verse => verse.line.text) == couplet
+  poem.remove_couplet(at)
+  expect poem.texts() == left
+}
+
+test "a poem whose only couplet is removed has one empty line" {
+  var poem = if each(true, false) { poem_of(["a"], []) } else { poem_of(["a", "b"], []) }
+  poem.remove_couplet(0)
+  expect poem.texts() == [""]
+}
+
+test "a couplet replaces only the empty lines at the end, and begins on an odd line" {
+  (lines, above): (List<Text>, List<Text>) = each(
+    ([""], []),
+    (["", " ", "\u{a0}"], []),
+    (["a"], ["a", ""]),
+    (["a", " ", "", ""], ["a", ""]),
+    (["a", "b", ""], ["a", "b"]),
+    (["", "b", " ", "", "e"], ["", "b", " ", "", "e", ""]),
+    (["a", "b", "* * *"], ["a", "b", "* * *", ""]),
+  )
+  var poem = poem_of(lines.map(text => text[..]), [])
+  poem.add_couplet(poem_of(["y", "z"], []).verses)
+  expect poem.texts() == above + ["y", "z"]
+}
+
+fn accepted_verses(lines: [Str]) -> List<Verse> {
+  lines.map(text => Verse { line: Line(text), is_accepted: true })
+}
+
+test "a couplet stays accepted as far as it fits, and never reopens the poem's own line" {
+  (own, first, second, accepted): (Text, Text, Text, List<Bool>) = each(
+    ("na dil", "na gul", "hai gul", [true, true]),
+    ("na dil", "dil dil", "gul gul", [false, false]),
+    ("na dil", "dil dil", "hai gul", [false, true]),
+    ("na dil", "hai gul", "dil dil", [true, false]),
+    // Each of these fits one of the poem's two meters.
+    ("hai dil", "na gul", "dil dil", [true, false]),
+  )
+  var poem = Poem(prosody_of(["= =", "- ="]), accepted_verses([own]))
+  poem.add_couplet(accepted_verses([first, second]))
+  expect poem.accepted() == [true, false] + accepted
+}
