@@ -17,6 +17,7 @@ pub type LineChange =
 
 pub type Change =
   | line(at: Size, change: LineChange)
+  | move_couplet(at: Size, to: Size)
   | set_title(Text)
   | open_poem(Size)
   | add_poem(SavedPoem)
@@ -26,7 +27,7 @@ pub type Change =
   | forget_way(word: Text)
 
 pub spec fn spares_words(change: Change) -> Bool {
-  change is not :line(_, :write(_) | :remove) | :remove_poem
+  change is not :line(_, :write(_) | :remove) | :move_couplet(..) | :remove_poem
 }
 
 pub spec fn changes_reading(change: Change) -> Bool {
@@ -48,7 +49,7 @@ pub fn apply(edit notebook: Notebook, change: Change) {
     else => notebook.words() == before
   }
 
-  // Unless she writes or removes something, every line of every poem is still where it was.
+  // Unless she writes, moves or removes something, every line of every poem is still where it was.
   claim if spares_words(change) {
     every index, lines in before {
       notebook.words().get(index) is some(now) and lines.is_prefix_of(now)
@@ -95,6 +96,7 @@ pub fn apply(edit notebook: Notebook, change: Change) {
       change_line(edit poem, at, made)
       notebook.keep(poem)
     }
+    :move_couplet(at, to) => notebook.move_couplet(at, to)
     :set_title(title) => notebook.poems[notebook.open].title = title
     :open_poem(index) => if index < notebook.poems.size { notebook.open = index }
     :add_poem(added) => notebook.add_poem(added)

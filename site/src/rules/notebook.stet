@@ -5,7 +5,7 @@ import unicode
 import ./allowance { Allowance }
 import ./line { Line, SavedAnswer }
 import ./pattern
-import ./poem { Poem, Verse, follow }
+import ./poem { Poem, Verse, follow, has_words }
 import ./prosody { Meter, Prosody }
 import ./script { Script }
 import ./ways { Way }
@@ -358,6 +358,22 @@ pub fn Notebook.remove_open_poem(edit self) {
   _ = left.remove(@open)
   if left.is_empty() { left.push(SavedPoem {}) }
   self = Notebook { ..self, poems: left, open: max(@open - 1, 0) }
+}
+
+// Moves the open poem's couplet that holds this line. If `to` is just past the last poem, it goes
+// to a new one. Both are saved as she sees them, or a line that's waiting for its meter could come
+// to outnumber those that are accepted.
+pub fn Notebook.move_couplet(edit self, at: Size, to: Size) {
+  var source = @poem()
+  if to == @open or to > @poems.size or at >= source.verses.size { return }
+  if not has_words(source.couplet_at(at)) { return }
+
+  if to == @poems.size { @poems.push(SavedPoem {}) }
+  var target = @poems[to].under(source.prosody, @ways)
+  target.add_couplet(source.couplet_at(at))
+  source.remove_couplet(at)
+  @poems[to].lines = saved_lines(target.verses)
+  @keep(source)
 }
 
 pub fn SavedPoem.is_blank(self) -> Bool {
