@@ -8,6 +8,7 @@ import ./rules/classical { classical }
 import ./rules/examples
 import ./rules/notebook { Notebook, SavedPoem }
 import ./rules/offer { Offer, offers_for }
+import ./rules/poem { couplet_start, has_words }
 import ./rules/prosody { Prosody }
 import ./rules/sound { Length }
 import ./rules/verdict { judge, nearest_meters }
@@ -56,6 +57,7 @@ pub live nearest = if @verdict == :unlisted {
   []
 }
 
+pub live can_move = has_words(@poem.couplet_at(@at))
 pub live can_undo = @history.can_undo()
 pub live can_redo = @history.can_redo()
 pub live shows_unread_notice = @unread_notice.value
@@ -188,6 +190,22 @@ pub fn add_line() {
 pub fn remove_line() {
   save(:line(@at, :remove), none)
   choose(@at)
+}
+
+// If `to` is just past the last poem, the couplet goes to a new one.
+pub fn move_couplet(to: Size) {
+  (from, couplet) = (couplet_start(@at), copy @poem.couplet_at(@at))
+  if not @can_move or not save(:move_couplet(@at, to), none) { return }
+  choose(min(from, @poem.verses.size - 1))
+
+  moved = "The couplet is moved to “{@notebook.poems[to].short_heading()}”."
+  reopened = @notebook.reopened_by_move(couplet, to)
+  if reopened == 0 { return toasts.show(moved) }
+  lines = reopened.with_noun("line that doesn’t", "lines that don’t")
+  toasts.show(
+    "{moved} That reopened {lines} fit that poem’s meter. Undo takes it back.",
+    kind: :warning,
+  )
 }
 
 pub fn set_title(title: Str) { change(:set_title(title), field: :title) }

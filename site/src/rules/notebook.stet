@@ -376,6 +376,12 @@ pub fn Notebook.move_couplet(edit self, at: Size, to: Size) {
   @keep(source)
 }
 
+// How many lines of a couplet she saw as accepted, and doesn't now that it ends this poem.
+pub fn Notebook.reopened_by_move(self, couplet: [Verse], to: Size) -> Int {
+  verses = @poems[to].under(@prosody(), @ways).verses
+  count_reopened(couplet, verses[verses.size - couplet.size..])
+}
+
 pub fn SavedPoem.is_blank(self) -> Bool {
   claim result == (@title.is_blank() and every text in words_in(self) { text.is_blank() })
 

@@ -8,6 +8,7 @@ import ./editor
 import ./findings { Findings }
 import ./focus { return_to_line }
 import ./legend { Legend }
+import ./moving { MoveMenu }
 import ./offers { Offers }
 import ./taught { TaughtWords }
 import ./teaching { TeachMenu }
@@ -31,13 +32,16 @@ pub view Desk() {
     <footer class="row">
       <Acceptance/>
       <TeachMenu/>
-      <button
-        class="ghost end"
-        disabled={state.poem.verses.size == 1 and state.verse.line.text.is_empty()}
-        on.click={state.remove_line()}
-      >
-        <Icon name={icons.trash_2}/>"Remove this line"
-      </button>
+      <div class="row end">
+        <MoveMenu/>
+        <button
+          class="ghost"
+          disabled={state.poem.verses.size == 1 and state.verse.line.text.is_empty()}
+          on.click={state.remove_line()}
+        >
+          <Icon name={icons.trash_2}/>"Remove this line"
+        </button>
+      </div>
     </footer>
   </section>
 }

@@ -1,0 +1,179 @@
+import test_tabs { BrowserTab, css, open_tab, role }
+import ../helpers {
+  headline, lines, meters, notices, standings, start_with, taught, teach, turn_to,
+}
+
+with test_tabs
+
+// These scan in Khafīf musaddas makhbūn.
+const a = "dil-e naa-daaN tu-jhe hu-aa kyaa hai"
+const b = "aakhir is dard ki dawa kya hai"
+const c = "ham haiN mushtaaq aur vo bezaar"
+const d = "yaa ilaahii ye maajraa kyaa hai"
+const e = "ham ko un se vafaa kii hai ummiid"
+const f = "jo nahiiN jaante vafaa kyaa hai"
+
+// These scan in Hazaj musamman sālim.
+const g = "hazaaron khwaahishen aisi ki har khwaahish pe dam nikle"
+const h = "bahut nikle mere armaan lekin phir bhi kam nikle"
+
+const example = "Iqbal: Beyond the stars"
+
+fn write_poem(tab: BrowserTab, title: Str, accepted: [Str]) {
+  start_with(tab, accepted)
+  tab.type("Title", title)
+}
+
+fn move_line(tab: BrowserTab, line: Int, to: Str) {
+  tab.click("Line {line}")
+  tab.click("Move this couplet")
+  tab.click(role(:menuitem, to))
+}
+
+fn listed(tab: BrowserTab, menu: Str, items: Str) -> List<Text> {
+  tab.click(menu)
+  shown = tab.texts(css(items))
+  tab.press("escape")
+  shown
+}
+
+fn choices(tab: BrowserTab) -> List<Text> { listed(tab, "Move this couplet", "[role=menuitem]") }
+
+fn headings(tab: BrowserTab) -> List<Text> { listed(tab, "Notebook", "[role=menuitemradio]") }
+
+// The open poem has just these lines, and each that has words is accepted.
+fn expect_accepted(tab: BrowserTab, title: Str, texts: List<Text>) {
+  expect tab.value("Title") == title and lines(tab) == texts
+  expect standings(tab)
+    == texts.map(text => Text(if text.is_empty() { "Empty" } else { "Accepted" }))
+}
+
+fn open_dil_and_draft() -> BrowserTab {
+  tab = open_tab("/")
+  write_poem(tab, "Dil", [a, b])
+  write_poem(tab, "Draft", [d, c, e, f])
+  tab
+}
+
+test "a couplet goes to the end of another poem, still accepted, and she stays where she was" {
+  tab = open_dil_and_draft()
+  tab.click("Line 2")
+  expect choices(tab) == [example, "Dil", "A new poem"]
+  move_line(tab, 2, "Dil")
+  expect notices(tab) == ["The couplet is moved to “Dil”."]
+  expect_accepted(tab, "Draft", [e, f, ""])
+  expect tab.value("Your line") == e
+  turn_to(tab, "Dil")
+  expect_accepted(tab, "Dil", [a, b, d, c])
+  expect choices(tab) == [example, "Draft", "A new poem"]
+  tab.reload()
+  expect_accepted(tab, "Dil", [a, b, d, c])
+}
+
+test "a move is one step of Undo and of Redo, and a second tab shows each" {
+  tab = open_dil_and_draft()
+  other = open_tab("/")
+  move_line(tab, 2, "Dil")
+  for step in ["", "Undo", "Redo"] {
+    if step != "" { tab.click(step) }
+    is_moved = step != "Undo"
+    if step == "Undo" { expect tab.value("Your line") == c }
+    for shown in [tab, other] {
+      expect_accepted(shown, "Draft", if is_moved { [e, f, ""] } else { [d, c, e, f, ""] })
+    }
+
+    turn_to(tab, "Dil")
+    for shown in [tab, other] {
+      expect_accepted(shown, "Dil", if is_moved { [a, b, d, c] } else { [a, b, ""] })
+    }
+
+    turn_to(tab, "Draft")
+  }
+}
+
+test "an empty line goes before a couplet that would begin on an even line" {
+  tab = open_tab("/")
+  write_poem(tab, "Dil", [a, b, c])
+  write_poem(tab, "Draft", [])
+  tab.paste("Your line", "{e}\n{f}")
+  tab.click("Held: long")
+  for _ in 0..2 { tab.click("Accept this line") }
+  move_line(tab, 1, "Dil")
+  turn_to(tab, "Dil")
+  expect_accepted(tab, "Dil", [a, b, c, "", e, f])
+  tab.click("Recite")
+  expect tab.texts(css(".ends-couplet .words")) == [b, f]
+  tab.click("Copy")
+  expect tab.copied() == "{a}\n{b}\n\n{c}\n\n{e}\n{f}"
+}
+
+test "a couplet that stumbles can start a new poem, where it scans but isn't accepted" {
+  tab = open_tab("/")
+  write_poem(tab, "Dil", [a, b])
+  tab.paste("Your line", "{g}\n{h}")
+  expect standings(tab) == ["Accepted", "Accepted", "Stumbles", "Stumbles"]
+  move_line(tab, 3, "A new poem")
+  heading = "hazaaron khwaahishen aisi ki har kh…"
+  expect notices(tab) == ["The couplet is moved to “{heading}”."]
+  expect_accepted(tab, "Dil", [a, b])
+  expect tab.value("Your line") == b and headings(tab) == [example, "Dil", heading]
+  turn_to(tab, heading)
+  expect tab.value("Title") == "" and lines(tab) == [g, h] and standings(tab) == ["Scans", "Scans"]
+  for line in ["Line 1", "Line 2"] {
+    tab.click(line)
+    expect headline(tab) == "It scans in Hazaj musamman sālim"
+  }
+}
+
+test "her answers and her words read as spelled go too, and an emptied poem keeps its title" {
+  tab = open_tab("/")
+  write_poem(tab, "Dam", [])
+  tab.paste("Your line", "{g}\n{h}")
+  tab.click("pe short")
+  tab.click("I say it clipped (short)")
+  tab.click("Accept this line")
+  teach(tab, "kam", "kaam")
+  tab.click("Read it as spelled here")
+  tab.click("Accept this line")
+  move_line(tab, 2, "A new poem")
+  tab.reload()
+  expect_accepted(tab, "Dam", [""])
+  expect meters(tab) == [] and tab.is_disabled("Move this couplet")
+
+  turn_to(tab, headings(tab)[2])
+  expect_accepted(tab, "", [g, h])
+  expect meters(tab) == ["Hazaj musamman sālim"] and tab.is_visible("You say “pe” clipped.")
+  tab.click("Line 2")
+  expect taught(tab) == ["“kam” is read as spelled."]
+}
+
+test "an empty line goes with its partner, but a couplet with no words can't be moved" {
+  tab = open_tab("/")
+  write_poem(tab, "Dil", [a, b])
+  tab.type("Your line", " ")
+  expect tab.is_disabled("Move this couplet")
+  tab.click("Add a line")
+  expect tab.is_disabled("Move this couplet")
+  tab.type("Your line", "xyz")
+  move_line(tab, 3, "A new poem")
+  expect lines(tab) == [a, b]
+  turn_to(tab, "xyz")
+  expect lines(tab) == ["", "xyz"]
+}
+
+test "a couplet in another meter is reopened, even if it outnumbers the poem's own, and she's told" {
+  (couplet, told): (List<Str>, Text) =
+    each(([g, h], "2 lines that don’t"), ([g], "1 line that doesn’t"))
+  tab = open_tab("/")
+  write_poem(tab, "Dil", [a])
+  write_poem(tab, "Dam", couplet)
+  move_line(tab, 1, "Dil")
+  expect notices(tab) == [
+    "The couplet is moved to “Dil”. That reopened {told} fit that poem’s meter. Undo takes it back.",
+  ]
+  turn_to(tab, "Dil")
+  tab.reload()
+  expect standings(tab)
+    == ["Accepted", "Empty", "Stumbles", if couplet.size == 2 { "Stumbles" } else { "Empty" }]
+  expect meters(tab) == ["Khafīf musaddas makhbūn"]
+}
