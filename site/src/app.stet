@@ -30,7 +30,8 @@ claim never uses Storage.set except [state.replace_notebook, state.set_unread_no
 claim never uses state.replace_notebook except [state.save, state.restore]
 claim never uses state.restore except [state.go_back, state.go_forward]
 
-// Only writing, moving and removing can touch her words, and only the field that she types in can write.
+// Only writing, moving and removing can touch her words, and only the field that she types in can
+// write.
 claim never uses state.save except [
   state.change,
   state.change_reading,

@@ -203,6 +203,7 @@ fn use_any_control(tab: BrowserTab) {
   clicks: List<Text> = each(
     [],
     ["Accept this line"],
+    ["Move this couplet", "A new poem"],
     ["Remove this line"],
     ["Start a poem"],
     ["Notebook", "Delete this poem", "Delete"],

@@ -1,7 +1,10 @@
-import test_tabs { BrowserTab, css, open_tab, role }
+import json
+import test_tabs { BrowserTab, css, open_blank_tab, open_tab, role }
 import ../helpers {
   headline, lines, meters, notices, standings, start_with, taught, teach, turn_to,
 }
+import ../rules/classical { classical }
+import ../rules/notebook { Notebook, SavedPoem }
 
 with test_tabs
 
@@ -176,4 +179,51 @@ test "a couplet in another meter is reopened, even if it outnumbers the poem's o
   expect standings(tab)
     == ["Accepted", "Empty", "Stumbles", if couplet.size == 2 { "Stumbles" } else { "Empty" }]
   expect meters(tab) == ["Khafīf musaddas makhbūn"]
+}
+
+test "a last line with no partner is moved by the keyboard alone" {
+  tab = open_tab("/")
+  write_poem(tab, "Scraps", [])
+  write_poem(tab, "Draft", [])
+  tab.paste("Your line", "{a}\n{b}\nxyz")
+  tab.press_in("Line 3", "enter")
+  for _ in 0..20 {
+    if not tab.is_focused("Move this couplet") { tab.press("tab") }
+  }
+
+  key = each("enter", "space")
+  for pressed in [key, "down", key] { tab.press(pressed) }
+  expect lines(tab) == [a, b] and standings(tab) == ["Scans", "Scans"]
+  expect tab.is_focused("Your line") and tab.value("Your line") == b
+  turn_to(tab, "Scraps")
+  expect lines(tab) == ["xyz"]
+}
+
+test "on a phone, the menu fits with many long names, and a move doesn't raise the keyboard" {
+  tab = open_blank_tab()
+  tab.add_touch_screen()
+  tab.resize(360, 740)
+  var notebook = Notebook(classical(), SavedPoem {})
+  for _ in 0..40 { notebook.add_poem(SavedPoem { title: "W".repeat(40) }) }
+  tab.store(:local, "notebook", json.encode(notebook))
+  tab.visit("/")
+  tab.paste("Your line", "{a}\n{b}\nxyz")
+  tab.tap("Move this couplet")
+  box = tab.bounding_box(role(:menu))
+  expect box.x >= 0 and box.x + box.width <= 360 and box.y >= 0 and box.y + box.height <= 740
+  expect not tab.overflows_horizontally(css("html"))
+  tab.tap(role(:menuitem, "A new poem"))
+  expect lines(tab) == ["xyz"] and not tab.is_focused("Your line")
+}
+
+test "the open menu follows another tab's changes, and moves nothing once the words are gone" {
+  tab = open_dil_and_draft()
+  other = open_tab("/")
+  tab.click("Line 3")
+  tab.click("Move this couplet")
+  turn_to(other, "Dil")
+  expect tab.texts(role(:menuitem)) == [example, "Draft", "A new poem"]
+  newest = other.stored(:local, "notebook")
+  tab.click(role(:menuitem, "A new poem"))
+  expect tab.stored(:local, "notebook") == newest and notices(tab) == []
 }
