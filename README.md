@@ -70,10 +70,12 @@ The rules are in site/src/rules, which has no vars or views. script.stet defines
 | Only a deciding syllable is asked about. | A question is asked only if two ways of saying its syllable each leave some meter, and they don't leave the same ones. If there's such a syllable, one is asked about. She's offered each length that leaves a meter, and once she chooses, the line scans in just the meters that were shown under it. |
 | Her answer is followed. | The syllable then has that length and no other, no other syllable changes, and she isn't asked about it again. An answer can't give a length that the spelling rules out. When she edits the line, no answer moves to a syllable that's spelled differently. A change to one line leaves every other line's answers and acceptance alone, and a line keeps its own when others are pasted above or below it. |
 | A line that misses the poem's meter is shown where. | It's said to stumble just when the poem has an accepted line, and this one has 1 to 60 syllables, all readable, and doesn't scan. It then has at least one mark, mending just what's marked would make it scan, and no repair, in any of the poem's meters, has fewer marks. A mark is a syllable of the wrong length, a syllable too many, one empty place, or all that's left when the line stops short. |
-| The poem's meter fits all accepted lines. | While any line is accepted, some listed meter fits them all, whatever is typed, answered, removed or loaded. A line can be accepted just when it fits such a meter. |
+| The poem's meter fits all accepted lines. | While any line is accepted, some listed meter fits them all, whatever is typed, answered, removed, moved or loaded. A line can be accepted just when it fits such a meter. |
 | A change to the list reopens only what it must. | In each poem, open or not, no line is reopened if one meter still fits all the accepted ones, and otherwise as many stay accepted as any one meter could keep. Her words, titles and answers stay. A poem is counted as reopened just when it has lost an accepted line. |
 | What's saved comes back. | A poem opens with the words, answers, words read as spelled and accepted lines that it was saved with, if the list and her ways haven't changed since. No two syllables of a line are saved under one number, and an answer only opens on the syllable that has its number. The list opens with the same meters, names, order and allowances. The saved text reads back as the same notebook. |
-| Her words are never changed. | No handler can save to the notebook but by Undo, Redo or one of the changes in change.stet. Of those, only writing a line, removing one and deleting a poem touch her words, each only in its own place, and only the field that she types in can write. Writing puts in just the text that it's given. Pasting gives each line a place, and loses only line breaks, blank lines and a byte order mark. The pieces of a marked line on the reading sheet join up to its text, and hold each of its syllables once, in order. |
+| Her words are never changed. | No handler can save to the notebook but by Undo, Redo or one of the changes in change.stet. Of those, only writing a line, removing one, moving a couplet and deleting a poem touch her words, each only in its own place. Only the field that she types in can write, and only "Move this couplet" can move. Writing puts in just the text that it's given. Pasting gives each line a place, and loses only line breaks, blank lines and a byte order mark. The pieces of a marked line on the reading sheet join up to its text, and hold each of its syllables once, in order. |
+| A move loses nothing, and copies nothing. | A couplet with words leaves its poem, and ends the other one, after its last words and beginning on an odd line. Between them, the two poems have each line with words, with its answers and words read as spelled, just as often as before. A moved line is accepted just when it was, and some meter fits both it and the accepted lines above it. So a couplet that fits that poem's meter arrives just as it was. |
+| A move leaves every other line alone. | Every other line with words, in every poem, opens with the same words, answers and acceptance, in the same order. No title changes, a new poem has none, and the same poem stays open. |
 | A poem isn't deleted unasked. | Apart from Undo and Redo, no handler deletes a poem unless she has answered yes to a question, or a poem has been found to have no title and no words. That it's the poem she was asked about is checked at each yes, and only tested. |
 | A pattern that's missing from the list is never called wrong. | A line is said to stumble only against a meter that the poem's accepted lines have set, and an accepted line never is. With no accepted line, a readable one of up to 60 syllables that fits nothing is only called unlisted. |
 
@@ -83,7 +85,8 @@ The proofs are about calls that return, so they don't rule out a panic, which wo
 - Where a word is divided, and which lengths each syllable may have. The other proofs take these as given. It's tested on over fifty well-known lines, which also test the 25 patterns, and each rule for nasals, ain and a final h is compared with plain respellings, as are khv, consonants that are hyphened off, quoted names and words that begin with a capital. One part of it is proved: a second reading of a nasal or an ain takes none of a syllable's plain lengths away. The lines and patterns were written from memory, and no Urdu prosodist has reviewed them.
 - Which ways are refused, that a choice to read a word as spelled survives an edit, and that each letter on the reading sheet is under its own syllable or taught word.
 - Which offers are found, and their order. The search is compared with one that tries every set of changes. Its speed was measured by hand in Chromium: 0.2 s for 60 syllables with the classical meters, and about 1 s at worst, with 48-place patterns made to be slow.
-- That each control makes the right change, with the right line, syllable and text, such as the field's text with nothing trimmed. Also that `apply` saves the answers and acceptances that a change to a line gives. Making that change and saving a poem are each proved, but only her words are proved through both.
+- That each control makes the right change, with the right line, syllable and text, such as the field's text with nothing trimmed. Also that `apply` saves the answers and acceptances that a change to a line gives. Making that change and saving a poem are each proved, but only her words are proved through both. Likewise, a move is proved for the notebook, and only its words through `apply`, which is compared with a plain model.
+- Which poems "Move this couplet" lists, when it's disabled, which line is chosen afterward, and what the notice says.
 - That the syllables' saved numbers are the positions which the page saved before it joined consonants, so that older answers stay on their syllables.
 - Which question comes first, and that an edit within a line keeps her answers for the syllables before and after the part that it changed.
 - Which of several repairs with equally few marks is shown, and which meters an unlisted line is compared with.

@@ -8,6 +8,7 @@ import ./views/desk { Desk }
 import ./views/editor { MeterEditor }
 import ./views/guide { Guide }
 import ./views/meters { Meters }
+import ./views/moving
 import ./views/my_words { MyWords }
 import ./views/offers
 import ./views/recital { Recital }
@@ -42,6 +43,7 @@ claim never uses state.save except [
 ]
 
 claim never uses state.write except [desk.LineField]
+claim never uses state.move_couplet except [moving.MoveMenu]
 
 // How a word is read changes only by its dialog, her yes to an offer, or its own button.
 claim never uses state.change_reading except [

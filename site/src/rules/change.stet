@@ -1,5 +1,5 @@
 // Every change that the page can make to the notebook, and what each may do to her words.
-import ./notebook { Notebook, SavedPoem, differ_only_in_acceptance, words_in }
+import ./notebook { Notebook, SavedPoem, are_moved, differ_only_in_acceptance, words_in }
 import ./poem { Poem, words }
 import ./prosody { Prosody }
 import ./sound { Length }
@@ -44,6 +44,7 @@ pub fn apply(edit notebook: Notebook, change: Change) {
     } else {
       notebook.words() == before
     }
+    :move_couplet(at, to) => are_moved(before, notebook.words(), open, at, to)
     :add_poem(added) => notebook.words() == before + [words_in(added)]
     :remove_poem => notebook.words() == if before.size == 1 { [[""]] } else { before.without(open) }
     else => notebook.words() == before
@@ -57,7 +58,8 @@ pub fn apply(edit notebook: Notebook, change: Change) {
   }
 
   // Her list changes only when she changes it, and that can do no more to a poem than reopen lines.
-  // Nothing else touches a poem that isn't open, but a change to her ways.
+  // Nothing else touches a poem that isn't open, but a change to her ways, or a couplet that's
+  // moved to it.
   claim if change is :set_prosody(prosody) {
     notebook.lists(prosody) and every index, poem in old notebook.poems {
       notebook.poems.get(index) is some(now) and differ_only_in_acceptance(poem, now)
@@ -71,7 +73,9 @@ pub fn apply(edit notebook: Notebook, change: Change) {
             and now.title == poem.title
             and now.note == poem.note
         } else {
-          index == open or notebook.poems.has(poem)
+          index == open
+            or notebook.poems.has(poem)
+            or change is :move_couplet(_, to) and index == to
         }
       }
   }

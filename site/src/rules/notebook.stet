@@ -5,7 +5,9 @@ import unicode
 import ./allowance { Allowance }
 import ./line { Line, SavedAnswer }
 import ./pattern
-import ./poem { Poem, Verse, follow, has_words }
+import ./poem {
+  Poem, Verse, follow, has_words, is_added, is_closed_up, is_empty_line, words, ends_with_couplet,
+}
 import ./prosody { Meter, Prosody }
 import ./script { Script }
 import ./ways { Way }
@@ -364,16 +366,103 @@ pub fn Notebook.remove_open_poem(edit self) {
 // to a new one. Both are saved as she sees them, or a line that's waiting for its meter could come
 // to outnumber those that are accepted.
 pub fn Notebook.move_couplet(edit self, at: Size, to: Size) {
-  var source = @poem()
+  claim @meters == old @meters and @allowed == old @allowed
+  claim @ways == old @ways and @open == old @open
+  claim are_moved((old self).words(), @words(), @open, at, to)
+  claim if not can_move((old self).words(), @open, at, to) { self == old self }
+
+  // No title changes, and nor does anything in a third poem. A new poem is untitled.
+  claim every index, poem in old @poems {
+    @poems.get(index) is some(now)
+      and now.title == poem.title
+      and now.note == poem.note
+      and (index == @open or index == to or now == poem)
+  }
+
+  claim every added in @poems[(old @poems).size..] { added.title == "" and added.note == "" }
+
+  // Both poems now open with the answers and accepted lines that they should.
+  claim if can_move((old self).words(), @open, at, to) {
+    opens_moved(
+      old @poems[@open],
+      (old @poems).get(to) else SavedPoem {},
+      at,
+      @poems[@open],
+      @poems[to],
+      (old self).prosody(),
+      @ways,
+    )
+  }
+
+  prosody = @prosody()
+  var source = @poems[@open].under(prosody, @ways)
   if to == @open or to > @poems.size or at >= source.verses.size { return }
   if not has_words(source.couplet_at(at)) { return }
 
   if to == @poems.size { @poems.push(SavedPoem {}) }
-  var target = @poems[to].under(source.prosody, @ways)
+  var target = @poems[to].under(prosody, @ways)
   target.add_couplet(source.couplet_at(at))
   source.remove_couplet(at)
-  @poems[to].lines = saved_lines(target.verses)
-  @keep(source)
+  @poems[to] = @poems[to].holding(target)
+  @poems[@open] = @poems[@open].holding(source)
+}
+
+fn SavedPoem.holding(self, poem: Poem) -> SavedPoem {
+  require not poem.verses.is_empty()
+  claim result.title == @title and result.note == @note and words_in(result) == words(poem.verses)
+  claim if result.under(poem.prosody, poem.ways) returns now { now == poem }
+
+  lines = saved_lines(poem.verses)
+  prove if opened(lines, poem.ways) returns verses { verses == poem.verses }
+  SavedPoem { ..self, lines }
+}
+
+pub spec fn can_move(poems: [[Text]], from: Size, at: Size, to: Size) -> Bool {
+  require from < poems.size
+
+  to != from
+    and to <= poems.size
+    and at < poems[from].size
+    and any text in couplet_in(poems[from], at) { not is_empty_line(text) }
+}
+
+spec fn couplet_in(lines: [Text], at: Size) -> [Text] {
+  require at < lines.size
+
+  lines[at / 2 * 2..min(at / 2 * 2 + 2, lines.size)]
+}
+
+// Just the couplet's words leave one poem and end the other, and the rest stay where they were.
+pub spec fn are_moved(before: [[Text]], after: [[Text]], from: Size, at: Size, to: Size) -> Bool {
+  require from < before.size
+
+  if not can_move(before, from, at, to) { return after == before }
+  couplet = couplet_in(before[from], at)
+  left = before[from][..at / 2 * 2] + before[from][at / 2 * 2 + couplet.size..]
+  after.size == max(before.size, to + 1)
+    and after[from] == (if left.is_empty() { [""] } else { left })
+    and ends_with_couplet(if to < before.size { before[to] } else { [""] }, couplet, after[to])
+    and every index, lines in before { index == from or index == to or after[index] == lines }
+}
+
+spec fn opens_moved(
+  source: SavedPoem,
+  target: SavedPoem,
+  at: Size,
+  left: SavedPoem,
+  grown: SavedPoem,
+  prosody: Prosody,
+  ways: [Way],
+) -> Bool {
+  if source.under(prosody, ways) returns was {
+    at < was.verses.size
+      and (if left.under(prosody, ways) returns now { is_closed_up(was.verses, at, now.verses) })
+      and if target.under(prosody, ways) returns before {
+        if grown.under(prosody, ways) returns after {
+          is_added(before.verses, was.couplet_at(at), after.verses, prosody)
+        }
+      }
+  }
 }
 
 // How many lines of a couplet she saw as accepted, and doesn't now that it ends this poem.

@@ -290,32 +290,108 @@ pub fn couplet_start(at: Size) -> Size { at - at % 2 }
 // The couplet that holds this line. A last line with no partner is one by itself.
 pub fn Poem.couplet_at(self, at: Size) -> [Verse] {
   require at < @verses.size
+  claim result == @verses[at / 2 * 2..min(at / 2 * 2 + 2, @verses.size)]
 
   start = couplet_start(at)
   @verses[start..min(start + 2, @verses.size)]
 }
 
-pub fn has_words(verses: [Verse]) -> Bool { verses.any(verse => not verse.line.text.is_blank()) }
+pub fn has_words(verses: [Verse]) -> Bool {
+  claim result == any text in words(verses) { not is_empty_line(text) }
+
+  verses.any(verse => not verse.line.text.is_blank())
+}
+
+pub spec fn is_empty_line(text: [u8]) -> Bool {
+  every point in utf8_chars(text) { is_blank_char(point) }
+}
 
 // There's always a line left to type in.
 pub fn Poem.remove_couplet(edit self, at: Size) {
   require at < @verses.size
+  claim @prosody == old @prosody and @ways == old @ways
+  claim is_closed_up(old @verses, at, @verses)
 
   start = couplet_start(at)
   @verses.remove_range(start, start + @couplet_at(at).size)
   if @verses.is_empty() { @insert(0, "") }
 }
 
+// The couplet that held this line has gone, and all the rest are as they were.
+pub spec fn is_closed_up(before: [Verse], at: Size, after: [Verse]) -> Bool {
+  require at < before.size
+
+  left = before[..at / 2 * 2] + before[min(at / 2 * 2 + 2, before.size)..]
+  if left.is_empty() { words(after) == [""] and not after[0].is_accepted } else { after == left }
+}
+
 // Puts a couplet after the last words, so that it begins on an odd line. The poem's own lines have
 // set its meter, so it's the newcomers that are reopened if they don't fit.
 pub fn Poem.add_couplet(edit self, couplet: [Verse]) {
+  proved require follow(couplet, @ways)
+  claim @prosody == old @prosody and @ways == old @ways
+  claim ends_with_couplet(words(old @verses), words(couplet), words(@verses))
+  claim is_added(old @verses, couplet, @verses, @prosody)
+
+  // She needn't accept it again if one of the poem's meters fits what she had accepted of it.
+  claim every meter in old @meters() {
+    if fits_accepted(meter, couplet, @prosody) { @verses[@verses.size - couplet.size..] == couplet }
+  }
+
   @verses.truncate(written_size(@verses))
   if @verses.size % 2 == 1 { @insert(@verses.size, "") }
 
-  for verse in couplet {
+  spec above = @verses
+  for index, verse in couplet {
+    invariant @prosody == old @prosody and @ways == old @ways
+    invariant @verses.size == above.size + index and @verses[..above.size] == above
+    invariant every at in 0..index { has_arrived(couplet[at], @verses, above.size + at, @prosody) }
+    invariant every meter in old @meters() {
+      if fits_accepted(meter, couplet, @prosody) {
+        fits_accepted(meter, @verses, @prosody) and @verses[above.size..] == couplet[..index]
+      }
+    }
+
     @verses.push(Verse { line: verse.line })
     if verse.is_accepted { _ = @accept(@verses.size - 1) }
   }
+}
+
+// The couplet begins on an odd line. Above it is the poem as far as its last words, and at most one
+// empty line.
+pub spec fn ends_with_couplet(before: [Text], couplet: [Text], after: [Text]) -> Bool {
+  start = after.size - couplet.size
+  if start < 0 or start % 2 == 1 or after[start..] != couplet { return false }
+  kept = if start > 0 and after[start - 1] == "" { start - 1 } else { start }
+  kept <= before.size
+    and after[..kept] == before[..kept]
+    and (kept == 0 or not is_empty_line(before[kept - 1]))
+    and every text in before[kept..] { is_empty_line(text) }
+}
+
+// Each line with words is as it was, and the couplet ends the poem. Any other line is empty.
+pub spec fn is_added(before: [Verse], couplet: [Verse], after: [Verse], prosody: Prosody) -> Bool {
+  start = after.size - couplet.size
+  start >= 0
+    and (every at, verse in before {
+      verse.line.text.is_blank() or at < start and after[at] == verse
+    })
+    and (every at in 0..start {
+      before.get(at) == after[at] or after[at].line.text == "" and not after[at].is_accepted
+    })
+    and every at, verse in couplet { has_arrived(verse, after, start + at, prosody) }
+}
+
+// The line is at this place, with its answers. It's still accepted just if some meter fits both it
+// and the accepted lines above it.
+spec fn has_arrived(verse: Verse, verses: [Verse], at: Int, prosody: Prosody) -> Bool {
+  0 <= at < verses.size
+    and verses[at].line == verse.line
+    and verses[at].is_accepted
+      == (verse.is_accepted and any meter in prosody.meters {
+        fits_accepted(meter, verses[..at], prosody)
+          and can_scan(verse.line.sounds, meter.places, prosody.allowed, 0)
+      })
 }
 
 // How many lines there are, without the empty ones at the end.

@@ -1,9 +1,10 @@
 // Rules that take more than one call to state. The page never runs this file's code.
 import json
 import ./allowance { Allowance }
-import ./notebook { Notebook, stay_accepted }
+import ./line { Line }
+import ./notebook { Notebook, SavedPoem, can_move, stay_accepted }
 import ./pattern { Place }
-import ./poem { Poem, Verse, fits_accepted, keeps_a_meter, kept_by, reread }
+import ./poem { Poem, Verse, fits_accepted, is_added, is_closed_up, keeps_a_meter, kept_by, reread }
 import ./prosody { Meter, Prosody }
 import ./scansion { Placing, accounts_for, can_scan }
 import ./sound { Sound }
@@ -131,6 +132,130 @@ pub fn no_poem_is_reopened_untold(
   now = Notebook { ..after, open: turned_to }.poem().verses
   told = after.reopened_since(before)[turned_to]
   proof_only((told > 0) != stay_accepted(was, now))
+}
+
+// Whichever poem she turns to after a move, every line with words but the couplet's own is still
+// there, with its answers and its acceptance. Only those below the couplet have moved up.
+pub fn a_move_spares_every_other_line(
+  take notebook: Notebook,
+  at: Size,
+  to: Size,
+  turned_to: Size,
+) -> ProofOnly<Bool> {
+  require turned_to < notebook.poems.size
+  claim result
+
+  is_source = turned_to == notebook.open
+  spec is_moved = can_move(notebook.words(), notebook.open, at, to)
+  source = notebook.poem()
+  before = Notebook { ..notebook, open: turned_to }.poem().verses
+  notebook.move_couplet(at, to)
+  after = Notebook { ..notebook, open: turned_to }.poem().verses
+  prove if not is_moved or not is_source and turned_to != to { after == before }
+  prove if is_moved and is_source { at < before.size and is_closed_up(before, at, after) }
+  prove if is_moved and turned_to == to {
+    at < source.verses.size and is_added(before, source.couplet_at(at), after, source.prosody)
+  }
+
+  proof_only(
+    every index in 0..before.size {
+      if not is_moved or not is_source or index / 2 < at / 2 {
+        before[index].line.text.is_blank() or after.get(index) == before[index]
+      } else {
+        index / 2 == at / 2 or after.get(index - 2) == before[index]
+      }
+    }
+  )
+}
+
+// Between them, the two poems have any line with words, and with its answers, as often as before.
+pub fn a_move_loses_and_copies_nothing(
+  take notebook: Notebook,
+  at: Size,
+  to: Size,
+  line: Line,
+) -> ProofOnly<Bool> {
+  require not line.text.is_blank()
+  claim result
+
+  spec is_moved = can_move(notebook.words(), notebook.open, at, to)
+  (source, target) = (notebook.poem(), verses_of(notebook, to))
+  notebook.move_couplet(at, to)
+  (left, grown) = (notebook.poem().verses, verses_of(notebook, to))
+  prove if not is_moved { left == source.verses and grown == target }
+  prove if is_moved {
+    at < source.verses.size and is_closed_up(source.verses, at, left)
+  }
+
+  prove if is_moved {
+    is_added(target, source.couplet_at(at), grown, source.prosody)
+  }
+
+  prove if is_moved {
+    copies(line, left) == copies(line, source.verses) - copies(line, source.couplet_at(at))
+  } by {
+    closing_up_takes_just_the_couplet(line, source.verses, at, left)
+  }
+
+  prove if is_moved {
+    copies(line, grown) == copies(line, target) + copies(line, source.couplet_at(at))
+  } by {
+    adding_brings_just_the_couplet(line, target, source.couplet_at(at), grown, source.prosody)
+  }
+
+  proof_only(
+    copies(line, left) + copies(line, grown) == copies(line, source.verses) + copies(line, target)
+  )
+}
+
+// Past the last poem, it's a new one.
+fn verses_of(notebook: Notebook, index: Size) -> List<Verse> {
+  Notebook {
+    ..notebook,
+    poems: [notebook.poems.get(index) else SavedPoem {}],
+    open: 0,
+  }.poem().verses
+}
+
+spec fn copies(line: Line, verses: [Verse]) -> Int { verses.count(verse => verse.line == line) }
+
+proof fn closing_up_takes_just_the_couplet(line: Line, before: [Verse], at: Size, after: [Verse]) {
+  require not line.text.is_blank(), at < before.size, is_closed_up(before, at, after)
+
+  spec (start, end) = (at / 2 * 2, min(at / 2 * 2 + 2, before.size))
+  claim copies(line, after) == copies(line, before) - copies(line, before[start..end])
+
+  prove before == before[..start] + before[start..end] + before[end..]
+}
+
+proof fn adding_brings_just_the_couplet(
+  line: Line,
+  before: [Verse],
+  couplet: [Verse],
+  after: [Verse],
+  prosody: Prosody,
+) {
+  require not line.text.is_blank(), is_added(before, couplet, after, prosody)
+  claim copies(line, after) == copies(line, before) + copies(line, couplet)
+
+  start = after.size - couplet.size
+  copies_in_the_same_places(line, before, after[..start])
+  copies_in_the_same_places(line, couplet, after[start..])
+  prove after == after[..start] + after[start..]
+}
+
+proof fn copies_in_the_same_places(line: Line, one: [Verse], other: [Verse]) {
+  require every at in 0..max(one.size, other.size) {
+    (one.get(at)?.line == line) == (other.get(at)?.line == line)
+  }
+
+  decreases one.size + other.size
+  claim copies(line, one) == copies(line, other)
+
+  last = max(one.size, other.size) - 1
+  if last >= 0 {
+    copies_in_the_same_places(line, one[..min(one.size, last)], other[..min(other.size, last)])
+  }
 }
 
 proof fn count_kept(before: [Verse], after: [Verse]) {
