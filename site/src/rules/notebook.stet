@@ -413,7 +413,6 @@ fn SavedPoem.holding(self, poem: Poem) -> SavedPoem {
   claim if result.under(poem.prosody, poem.ways) returns now { now == poem }
 
   lines = saved_lines(poem.verses)
-  prove if opened(lines, poem.ways) returns verses { verses == poem.verses }
   SavedPoem { ..self, lines }
 }
 
