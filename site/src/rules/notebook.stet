@@ -6,7 +6,7 @@ import ./allowance { Allowance }
 import ./line { Line, SavedAnswer }
 import ./pattern
 import ./poem {
-  Poem, Verse, follow, has_words, is_added, is_closed_up, is_empty_line, words, ends_with_couplet,
+  Poem, Verse, ends_with_couplet, follow, has_words, is_added, is_closed_up, is_empty_line, words,
 }
 import ./prosody { Meter, Prosody }
 import ./script { Script }
@@ -412,8 +412,7 @@ fn SavedPoem.holding(self, poem: Poem) -> SavedPoem {
   claim result.title == @title and result.note == @note and words_in(result) == words(poem.verses)
   claim if result.under(poem.prosody, poem.ways) returns now { now == poem }
 
-  lines = saved_lines(poem.verses)
-  SavedPoem { ..self, lines }
+  SavedPoem { ..self, lines: saved_lines(poem.verses) }
 }
 
 pub spec fn can_move(poems: [[Text]], from: Size, at: Size, to: Size) -> Bool {
