@@ -2,9 +2,14 @@
 
 ## 2027-01-09, at 3215883
 
-A to H are the lines in TICKET.md. Here A is `dil-e naa-daaN tu-jhe hu-aa kyaa hai`, B is `aakhir is dard ki dawa kya hai`, and C is `ham haiN mushtaaq aur vo bezaar`.
+These lines are from the ticket "Move a couplet to another poem", and scan in Khafīf musaddas makhbūn:
+- A: `dil-e naa-daaN tu-jhe hu-aa kyaa hai`
+- B: `aakhir is dard ki dawa kya hai`
+- C: `ham haiN mushtaaq aur vo bezaar`
+- E: `ham ko un se vafaa kii hai ummiid`
+- F: `jo nahiiN jaante vafaa kyaa hai`
 
-**What I tried.** In Chromium: moves, the reading sheet on screen and in print, a phone's width, two tabs, full storage, the browser's own undo, double clicks, an input method, and poems of up to 1,200 lines. On the rules: some 45 well-known lines, respelled words (capitals, accents, punctuation), and 1,500 random sessions of up to 40 changes, which wrote odd text, answered, taught, switched, moved and asked for offers. Those sessions found no panic. I saw no claim broken.
+**What I tried.** In Chromium: moves, the reading sheet on screen and in print, a phone's width, two tabs, full storage, the browser's own undo, double clicks, an input method, and poems of up to 1,200 lines. On the rules: some 40 well-known lines, respelled words (capitals, accents, punctuation), and 1,500 random sessions of up to 40 changes, which wrote odd text, answered, taught, switched, moved and asked for offers. Those sessions found no panic. I saw no claim broken. Two of the lines didn't scan because I wrote an ain with a dot, as in `ba.ad` and `ma.alūm`. The guide asks for an apostrophe, so I don't count that as a bug.
 
 ### Bugs, worst first
 
