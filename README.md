@@ -57,37 +57,41 @@ These are rules of spelling, so they can allow a reading that a teacher wouldn't
 
 ## The rules that it keeps
 
-The rules are in site/src/rules, which has no vars or views. script.stet defines what's read for a line, scansion.stet what it is to scan, repair.stet what a repair is, and change.stet what the page can do to the notebook. promises.stet has the rules that take more than one call to state, and app.stet those for every handler.
+The proofs share four limits:
+- **They stop short of the screen.** What's drawn is only tested, and so is that each control makes the right change, to the right line. The browser's own Ctrl+Z is outside them too, and can put words in the wrong line (see REVIEWS.md).
+- **They take the page's reading of her spelling as given.** Where a word is divided, and how long each syllable may be, is only tested. So a misread line can still get the wrong meter.
+- **Only her words are proved all the way from a change to the saved notebook.** For answers and acceptance, making each change is proved, and so is saving a poem, but the code that joins the two is only tested. Undo and Redo are only tested too.
+- **They don't rule out a panic,** which would cancel that one click or key. They assume that reading a line ends, and that the browser keeps what it's given.
 
 | Rule | What's proved |
 |-|-|
-| A line scans only when every syllable is accounted for. | It's said to scan just when some way of saying it fills a listed pattern from end to end, with each syllable placed by the pattern or by an allowance that's turned on, and that pattern fits the accepted lines too. Every such meter is named, and no other. |
-| The syllables hold all that she typed. | What's read is her text, with her way in place of each taught word. Each syllable is cut from that, and every letter or digit, of any script, is in just one of them, in order. Telling what's a letter is proved for a to z, and otherwise tested. An accent or an apostrophe (an ain too) isn't one here, so keeping those is only tested. |
-| No word is read another way unless she has said so. | A word is replaced only by the way that the notebook has for it, and a line with no such word, or with each one read as spelled, is read just as typed. The notebook gains a way only when it's taught, and loses one only when that word is taught again or forgotten. The function that saves those changes, and switches, is used only by the teaching dialog, an offer's yes, Forget and a word's own button. Finding a line's words, matching them and splicing their ways in are only tested. |
-| Her ways never move a poem to another meter. | After a word is taught, changed, forgotten or switched, a poem that still has an accepted line still has one of the meters that it had. Each poem, open or not, keeps as many accepted lines as any one of those could, gains none, and keeps its words and title. |
-| A way moves no answer. | After such a change, each answer is on a syllable that's spelled as before, and traces back to the same place in her text and the same way. The tracing is only tested, and so is that the other words' answers all stay. |
-| An offer does what it says. | There are at most five. After her yes, the line scans in each of the offer's meters, which the poem had and still has, and the poem has just the accepted lines that it had. That's checked on every call, by reading the poem afresh. |
-| Only a deciding syllable is asked about. | A question is asked only if two ways of saying its syllable each leave some meter, and they don't leave the same ones. If there's such a syllable, one is asked about. She's offered each length that leaves a meter, and once she chooses, the line scans in just the meters that were shown under it. |
+| A line scans only when every syllable is accounted for. | It's said to scan just when some way of saying it fills a listed pattern from end to end, and that pattern fits the accepted lines too. Each syllable is placed by the pattern, or by an allowance that's turned on. Every such meter is named, and no other. |
+| The syllables hold all that she typed. | What's read is her text, with her way in place of each taught word. Every letter or digit of that is in just one syllable, in order. That's proved for a to z. Digits, other letters, accents and apostrophes are only tested. That the whole text has been read is checked on every call. |
+| No word is read another way unless she has said so. | A word is replaced only by the way that she taught for it. A line with no taught word, or with each one read as spelled, is read just as typed. Apart from Undo and Redo, a way is added only by teaching, and lost only when its word is taught again or forgotten. Finding a line's taught words, and putting each way in the right place, are only tested. |
+| Her ways never move a poem to another meter. | After a word is taught, changed, forgotten or read as spelled, a poem that still has an accepted line still has one of its old meters. Each poem, open or not, keeps as many accepted lines as any one of those meters could, gains none, and keeps its words and title. |
+| A way moves no answer. | After such a change, any answer that's left is on a syllable that's spelled as before. That it's the very same syllable is only tested, and so is that the answers on other words all stay. |
+| An offer does what it says. | There are at most five. After her yes, the line scans in each of the offer's meters, which the poem had and still has, and this poem has just the accepted lines that it had. That's checked on every call. A yes can still reopen lines in other poems. |
+| Only a deciding syllable is asked about. | She's asked about a syllable only if two ways of saying it each leave some meter, and not the same ones. If there's such a syllable, one is asked about. She's offered each length that leaves a meter. Once she chooses, the line scans in just the meters that were shown under it. |
 | Her answer is followed. | The syllable then has that length and no other, no other syllable changes, and she isn't asked about it again. An answer can't give a length that the spelling rules out. When she edits the line, no answer moves to a syllable that's spelled differently. A change to one line leaves every other line's answers and acceptance alone, and a line keeps its own when others are pasted above or below it. |
-| A line that misses the poem's meter is shown where. | It's said to stumble just when the poem has an accepted line, and this one has 1 to 60 syllables, all readable, and doesn't scan. It then has at least one mark, mending just what's marked would make it scan, and no repair, in any of the poem's meters, has fewer marks. A mark is a syllable of the wrong length, a syllable too many, one empty place, or all that's left when the line stops short. |
+| A line that misses the poem's meter is shown where. | It's said to stumble just when the poem has an accepted line, and this one has 1 to 60 syllables, all readable, and doesn't scan. It then has at least one mark, and no repair in any of the poem's meters has fewer. Mending what's marked would make it scan, as long as the other syllables keep their lengths. A new word can change those, as when the word before it can no longer run on. A mark is a syllable of the wrong length, a syllable too many, one empty place, or all that's left when the line stops short. |
 | The poem's meter fits all accepted lines. | While any line is accepted, some listed meter fits them all, whatever is typed, answered, removed, moved or loaded. A line can be accepted just when it fits such a meter. |
-| A change to the list reopens only what it must. | In each poem, open or not, no line is reopened if one meter still fits all the accepted ones, and otherwise as many stay accepted as any one meter could keep. Her words, titles and answers stay. A poem is counted as reopened just when it has lost an accepted line. |
-| What's saved comes back. | A poem opens with the words, answers, words read as spelled and accepted lines that it was saved with, if the list and her ways haven't changed since. No two syllables of a line are saved under one number, and an answer only opens on the syllable that has its number. The list opens with the same meters, names, order and allowances. The saved text reads back as the same notebook. |
-| Her words are never changed. | No handler can save to the notebook but by Undo, Redo or one of the changes in change.stet. Of those, only writing a line, removing one, moving a couplet and deleting a poem touch her words, each only in its own place. Only the field that she types in can write, and only "Move this couplet" can move. Writing puts in just the text that it's given. Pasting gives each line a place, and loses only line breaks, blank lines and a byte order mark. The pieces of a marked line on the reading sheet join up to its text, and hold each of its syllables once, in order. |
-| A move loses nothing, and copies nothing. | A couplet with words leaves its poem, and ends the other one, after its last words and beginning on an odd line. Between them, the two poems have each line with words, with its answers and words read as spelled, just as often as before. A moved line is accepted just when it was, and some meter fits both it and the accepted lines above it. So a couplet that fits that poem's meter arrives just as it was. |
-| A move leaves every other line alone. | Every other line with words, in every poem, opens with the same words, answers and acceptance, in the same order. No title changes, a new poem has none, and the same poem stays open. |
-| A poem isn't deleted unasked. | Apart from Undo and Redo, no handler deletes a poem unless she has answered yes to a question, or a poem has been found to have no title and no words. That it's the poem she was asked about is checked at each yes, and only tested. |
-| A pattern that's missing from the list is never called wrong. | A line is said to stumble only against a meter that the poem's accepted lines have set, and an accepted line never is. With no accepted line, a readable one of up to 60 syllables that fits nothing is only called unlisted. |
+| A change to the list reopens only what it must. | In each poem, open or not, no line is reopened if one meter still fits all the accepted ones. Otherwise as many stay accepted as any one meter could keep. Either way, that may be another meter than the poem had. Her words, titles and answers stay. A poem is counted as reopened just when it has lost an accepted line. |
+| What's saved comes back. | A poem opens with the words, answers, words read as spelled and accepted lines that it was saved with, if the list and her ways haven't changed since. The list opens with the same meters, names, order and allowances. The text that's saved in the browser reads back as the same notebook. |
+| Her words are never changed. | Apart from Undo and Redo, only writing a line, removing one, moving a couplet and deleting a poem touch her words, each only in its own place. Writing puts in just the text that it's given. Pasting gives each line a place, and loses only line breaks, blank lines and a byte order mark. Cutting a line up for the reading sheet keeps all of its text, and each of its syllables once, in order. |
+| A move loses nothing, and copies nothing. | A couplet with words leaves its poem, and goes after the other poem's last words, beginning on an odd line. No line with words is lost or doubled, and each keeps its answers and its words read as spelled. A moved line is accepted just if it was before, and some meter fits both it and the accepted lines above it. So a couplet that fits that poem's meter arrives just as it was. |
+| A move leaves every other line alone. | Straight after a move, every other line with words, in every poem, has the same words, answers and acceptance, in the same order. No title changes, a new poem has none, and the same poem stays open. But in those two poems, a line that a change to the list had reopened is no longer accepted again when its meter comes back. |
+| A poem isn't deleted unasked. | Apart from Undo and Redo, no poem is deleted unless she has answered yes to a question, or a poem has been found to have no title and no words. That the deleted poem is that same one is checked each time, and only tested. |
+| A pattern that's missing from the list is never called wrong. | A line is said to stumble only against a meter that the poem's accepted lines have set. An accepted line never stumbles. While no line is accepted, a readable one of up to 60 syllables that fits nothing is only said not to be in the list. |
 
-The proofs are about calls that return, so they don't rule out a panic, which would cancel that one event. They assume that reading a line ends, and that the browser keeps what it's given. That Unicode's characters reach the end of the text is checked on every call.
+The rules are in site/src/rules. script.stet defines what's read for a line, scansion.stet what it is to scan, repair.stet what a repair is, and change.stet what the page can do to the notebook. promises.stet has the rules that take more than one call to state. site/src/app.stet claims that the page saves the notebook only by those changes, Undo and Redo, and says which controls may use the functions that write, move and teach.
 
 **Only tested:**
-- Where a word is divided, and which lengths each syllable may have. The other proofs take these as given. It's tested on over fifty well-known lines, which also test the 25 patterns, and each rule for nasals, ain and a final h is compared with plain respellings, as are khv, consonants that are hyphened off, quoted names and words that begin with a capital. One part of it is proved: a second reading of a nasal or an ain takes none of a syllable's plain lengths away. The lines and patterns were written from memory, and no Urdu prosodist has reviewed them.
+- Where a word is divided, and which lengths each syllable may have. It's tested on over fifty well-known lines, which also test the 25 patterns, and each rule for nasals, ain and a final h is compared with plain respellings, as are khv, consonants that are hyphened off, quoted names and words that begin with a capital. One part of it is proved: a second reading of a nasal or an ain takes none of a syllable's plain lengths away. The lines and patterns were written from memory, and no Urdu prosodist has reviewed them.
 - Which ways are refused, that a choice to read a word as spelled survives an edit, and that each letter on the reading sheet is under its own syllable or taught word.
 - Which offers are found, and their order. The search is compared with one that tries every set of changes. Its speed was measured by hand in Chromium: 0.2 s for 60 syllables with the classical meters, and about 1 s at worst, with 48-place patterns made to be slow.
-- That each control makes the right change, with the right line, syllable and text, such as the field's text with nothing trimmed. Also that `apply` saves the answers and acceptances that a change to a line gives. Making that change and saving a poem are each proved, but only her words are proved through both. Likewise, a move is proved for the notebook, and only its words through `apply`, which is compared with a plain model.
+- That the field's text is saved with nothing trimmed, and that a move's answers and acceptance reach the saved notebook, which is compared with a plain model.
 - Which poems "Move this couplet" lists, when it's disabled, which line is chosen afterward, and what the notice says.
-- That the syllables' saved numbers are the positions which the page saved before it joined consonants, so that older answers stay on their syllables.
+- That answers which were saved before the page joined consonants, as in `dar-d`, stay on their syllables.
 - Which question comes first, and that an edit within a line keeps her answers for the syllables before and after the part that it changed.
 - Which of several repairs with equally few marks is shown, and which meters an unlisted line is compared with.
 - Which meter wins when a change to the list leaves several that keep equally many lines. It's the one that fits most of those whose reading has never been corrected, as it was for `raN-g`, `likhvā.e` and subh.
