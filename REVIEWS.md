@@ -47,3 +47,54 @@ I saw each of these. They're deliberate or could be, but could hurt a user.
 - **Pasting drops blank lines, and so can pair lines afresh.** Paste the text that Copy gives for the poem in bug 2, and C and E become couplet 2.
 - **Mending just what's marked doesn't always do.** After A, `aakhir aaj dard ki dawa kya hai` has one mark, which asks for a long in place of aaj. With `kis` there it stumbles at khir, since only a word that begins with a vowel lets khir run on. The page says "Repairing what's marked would bring it into step".
 - **Typing slows in a very long accepted poem.** A key took 0.1 s with 200 accepted lines, 0.5 s with 600, and 2 s with 1,200. That's far past a ghazal, but not a marsiya.
+
+## 2027-01-09, a second look, at 31c54d3
+
+The code is as it was above, and A and B are the same lines.
+
+**What I tried.** All on the released site, in Chromium. About 120 well-known lines and respellings of them, and some 180 lines with one wrong word, to see where the mark falls. Answers through real keystrokes, editing and restoring meters, odd characters, blocked storage, printing in dark mode, high contrast, and a notebook of 500 poems and 500 taught words, where a key took 0.05 s and a change to the list up to 3.5 s. Also 40 random sessions of 160 steps on the page's own controls, which checked Undo, Redo, a reload and her words, and found nothing. I saw no panic, no lost words and no claim broken. The verses and their meters are from memory, so bugs 1, 3, 4 and 5 each give a near twin that the page does scan.
+
+### Bugs, worst first
+
+**1. The ye of jaayegaa and aayegii can't be short, so sound lines with these everyday verbs are told to mend.**
+- Input: accept `itnaa mat chaaho use vo be-vafaa ho jaa-egaa`, and type `sar jhukaa-oge to patthar devtaa ho jaayegaa`. They're a couplet of Bashir Badr's.
+- Right: it scans in Ramal musamman mahzūf, as it does with `jaaegaa` or `jaa-e-gaa`. That's the same word, and the y is a usual way to type it. Nothing in "How to type" says to leave it out.
+- Seen: it stumbles: "“ye” in “jaayegaa” is long, where the pattern has short." `jaa-ye-gaa` does too, and "Is it only my spelling?" finds nothing.
+- In a new poem, `vaqt achchhaa bhii aayegaa naasir` "isn't in the list", though with `aaegaa` it scans in Khafīf musaddas makhbūn.
+
+**2. Correcting the next word drops her answer, and the line then scans by the reading that she ruled out.**
+- Input: accept A, and type B. Press the tile khir, and choose "I say it kept apart". The line stumbles, as it should. Now change `is` to `us`: put the caret after its i, press Backspace, and type u.
+- Right: her answer stays, and the line still stumbles, as it does if she selects the i and types u over it. README.md says that an edit "keeps her answers for the syllables before and after the part that it changed", and drops one only if the spelling rules its length out. Khir wasn't touched, and could be long throughout.
+- Seen: the answer is gone, with no notice, and "It scans in Khafīf musaddas makhbūn", with khir "Run on". An answer of "run on" is lost by the same keys.
+
+**3. The eN of jaa-eN can't go uncounted at a line's end, though the e of jaa-e can.**
+- Input: accept A, and type Faraz's `is se pahle ki be-vafaa ho jaa-eN`, or its partner `kyuuN na ai dost ham judaa ho jaa-eN`.
+- Right: each scans in Khafīf musaddas makhbūn with "A spare short at the end", as the first does with `jaa-e`. "How to type" says that most nasals add no length, and this isn't one of its exceptions.
+- Seen: each stumbles: "“jaa” in “jaa-eN” is long, where the pattern has short." So does `jaayeN`, and there's no offer. As the word is the ghazal's refrain, this would hit every couplet.
+- In a new poem, Ghalib's `dhotaa huuN jab maiN piine ko us siim-tan ke paa-oN` "isn't in the list", though with `paaNv` it scans.
+
+**4. The o of koh is read as short in a compound, and the mark falls on another syllable.**
+- Input: accept Iqbal's `huaa khema-zan kaarvaan-e-bahaar`, and type its partner, `iram ban gayaa daaman-e-kohsaar`.
+- Right: it scans in Mutaqārib musamman mahzūf, as it does with `koh saar`. "How to type" says that o is "long already", and that a long vowel and a closing consonant make a long and a short. Neither it nor README.md makes an exception before h.
+- Seen: it stumbles: "“saar” in “daaman-e-kohsaar” is long + short, where the pattern has short + long." The guide's remedies don't help, since `koh-saar` and `kōhsār` stumble too.
+- In a new poem, Ghalib's `teshe baghair mar na sakaa kohkan asad` "isn't in the list", and nor is it with `koh-kan`.
+
+**5. In capitals, AUR, TERE and DARIYAA are read differently from aur, tere and dariyaa.** This is like the first review's bug 4, but has no RH, so a cure for that may miss it.
+- Input: accept `ye na thii hamaarii qismat ki visaal-e-yaar hotaa`, and type `KOII MERE DIL SE PUUCHHE TERE TIIR-E-NIIM-KASH KO`.
+- Right: it scans in Ramal musamman mashkūl, as it does in small letters.
+- Seen: it stumbles: "“TE” in “TERE” is long, where the pattern has short."
+- After `bahut nikle mire armaan lekin phir bhii kam nikle`, the line `KAHAAÑ MAI-KHAANE KAA DARVAAZA GHAALIB AUR KAHAAÑ VAA'IZ` stumbles at AUR. After `baaziicha-e-atfaal hai duniyaa mire aage`, the line `GHISTAA HAI JABIIÑ KHAAK PE DARIYAA MIRE AAGE` stumbles twice, and DARIYAA has three syllables. Both scan in small letters.
+
+**6. With high contrast on, the chosen line can't be read in the poem.**
+- Input: open the page with forced colors, which I turned on by Chromium's emulation of `forced-colors: active`. Choose any line.
+- Right: its words are as plain as the others'.
+- Seen: they're white on cream in a light theme, and black on dark brown in a dark one. The field still shows them. Under Recite, it says "Say the highlighted syllables lightly", and none is highlighted.
+
+### For the owner to decide
+
+I saw each of these. They're deliberate or could be, but could hurt a user.
+- **A hyphen between two whole words stops the first from being clipped.** `chupke chupke raat din aaNsuu bahaanaa yaad hai` scans, but with `chupke-chupke` it stumbles at ke. `rote-rote` keeps the page's own Mir line from scanning. Hyphens divide syllables, as the guide says, but doubled words are often typed so, and it doesn't warn of that.
+- **The mark can be far from the slip.** After A and B, `yaa ilaahii gulaab maajraa kyaa hai` has gulaab where Ghalib has ye, but its one mark calls the last word, hai, a syllable too many. About one in ten of my one-word slips had no mark on that word or beside it. README.md promises only the fewest marks, and the page doesn't say that other repairs may do.
+- **Shift+Enter at a line's end does nothing, so the next line is glued on.** Type A, press Shift+Enter and type on, and the line is `dil-e naa-daaN tu-jhe hu-aa kyaa haiaakhir is`.
+- **"Restore the classical meters" drops her own name or pattern with no question or notice.** Rename Khafīf `Ustad ki bahr`, and give another meter a new pattern, which the list then calls "Your own pattern". Restore takes both away. Undo is the only way back.
+- **Mīr's Hindi meter has no room for short, long, short in place of two longs,** which Mir uses. After `ulTii ho ga-iiN sab tadbiireN kuchh na davaa ne kaam kiyaa`, the line `bahut liye tasbiih phire ham pahnaa hai zunnaar bahut` stumbles twice in its first word. README.md names the rubā‘ī as left out, but not this.
