@@ -1,5 +1,8 @@
-import test_tabs { BrowserTab, open_tab }
-import ../helpers { lines, standings, start_with, turn_to }
+import json
+import test_tabs { BrowserTab, css, open_tab }
+import ../helpers { lines, open_with_saved, standings, start_with, turn_to }
+import ../rules/classical { classical }
+import ../rules/notebook { Notebook, SavedLine, SavedPoem }
 
 with test_tabs
 
@@ -50,4 +53,75 @@ test "Ctrl+Z doesn't join a line to one that was pasted over it" {
   tab.paste("Your line", "{b}\n{c}")
   tab.press("ctrl+z")
   expect lines(tab) == [b, c, ""]
+}
+
+// The ways in which the line's field comes to show something other than what she left in it.
+table Turn          | turns_title: Bool {
+  choose_line       | false
+  add_line          | false
+  remove_line       | false
+  move_couplet      | false
+  paste_lines       | false
+  break_line        | false
+  open_poem         | true
+  start_poem        | true
+  delete_poem       | true
+  undo              | true
+  other_tab         | true
+  other_tab_unheard | true
+}
+
+fn take_turn(tab: BrowserTab, turn: Turn) {
+  match turn {
+    :choose_line => tab.click("Line 2")
+    :add_line => tab.click("Add a line")
+    :remove_line => tab.click("Remove this line")
+    :move_couplet => for target in ["Move this couplet", "A new poem"] { tab.click(target) }
+    :paste_lines => tab.paste("Your line", " ab\nkab")
+    :break_line => for key in ["left", "shift+enter"] { tab.press(key) }
+    :open_poem => for target in ["Notebook", css("[role=menuitemradio][aria-checked=false]")] {
+      tab.click(target)
+    }
+    :start_poem => tab.click("Start a poem")
+    :delete_poem => for target in ["Notebook", "Delete this poem", "Delete"] { tab.click(target) }
+    :undo => tab.click("Undo")
+    :other_tab | :other_tab_unheard => {
+      var newest = saved_in(tab)
+      newest.remove_open_poem()
+      tab.store(:local, "notebook", json.encode(newest), is_heard: turn == :other_tab)
+      if turn == :other_tab_unheard { tab.press("x") }
+    }
+  }
+}
+
+fn saved_in(tab: BrowserTab) -> Notebook {
+  json.decode<Notebook>(tab.stored(:local, "notebook") else "")
+}
+
+// Every line and title comes to read the same, so a field's text doesn't show whose it is.
+test "whatever a field comes to show, the browser's undo and redo bring no words into it" {
+  set_time_limit(120s)
+  turn = Turn.all[each(0..Turn.all.size)]
+  field = if turn.turns_title { each("Your line", "Title") } else { "Your line" }
+  poem = SavedPoem { title: "gul", lines: List.filled(4, SavedLine { text: "gul" }) }
+  notebook = Notebook { ..Notebook(classical(), poem), poems: [poem, poem] }
+  tab = open_with_saved(json.encode(notebook))
+
+  // That leaves a word for undo to bring back, or for redo.
+  tab.press_in(field, "end")
+  tab.paste(field, "sho")
+  if each(true, false) {
+    tab.press("ctrl+z")
+  } else {
+    for _ in 0..3 { tab.press("backspace") }
+  }
+
+  expect saved_in(tab) == notebook
+
+  take_turn(tab, turn)
+  turned = saved_in(tab).poems
+  for key in ["ctrl+shift+z", "ctrl+z", "ctrl+z", "ctrl+shift+z"] {
+    tab.press_in(field, key)
+    expect saved_in(tab).poems == turned
+  }
 }
