@@ -58,7 +58,7 @@ These are rules of spelling, so they can allow a reading that a teacher wouldn't
 ## The rules that it keeps
 
 The proofs share four limits:
-- **They stop short of the screen.** What's drawn is only tested, and so is that each control makes the right change, to the right line. The browser's own Ctrl+Z is outside them too, and can put words in the wrong line (see REVIEWS.md).
+- **They stop short of the screen.** What's drawn is only tested, and so is that each control makes the right change, to the right line. So is the browser's own undo and redo.
 - **They take the page's reading of her spelling as given.** Where a word is divided, and how long each syllable may be, is only tested. So a misread line can still get the wrong meter.
 - **Only her words are proved all the way from a change to the saved notebook.** For answers and acceptance, making each change is proved, and so is saving a poem, but the code that joins the two is only tested. Undo and Redo are only tested too.
 - **They don't rule out a panic,** which would cancel that one click or key. They assume that reading a line ends, and that the browser keeps what it's given.
@@ -110,6 +110,7 @@ The rules are in site/src/rules. script.stet defines what's read for a line, sca
 - A saved answer is a length. If the spelling rules that length out, as it does a short subh, the answer is dropped. So is one that was given before its syllable was joined to a consonant, as for the raN of `raN-g`. Any other stays on its syllable.
 - If several meters fit and you aren't sure of an answer, you can accept the line anyway. The poem keeps them all until a later line decides.
 - Changing an accepted line's words reopens it.
+- The browser's own undo and redo, such as Ctrl+Z, only take back typing in the line or title that's showing. They do nothing to it once it has been left for another, or after a line is removed, a couplet is moved, several lines are pasted, the page's Undo or Redo is pressed, or another tab changes the notebook.
 - A change to the list, or to her ways, applies to every poem in the notebook. If it, or a switch, reopens lines, a notice counts them all and names the first three poems. That goes for Undo and Redo too, and after Undo it says that Redo takes it back. The warning in the meter's dialog speaks only of the open poem.
 - Where a corrected reading puts most of a saved poem's accepted lines in another meter, the poem follows them, and the rest are reopened. In a tie, the corrected lines are reopened.
 - A line that a change to the list reopened is accepted again if its meter comes back before she edits the poem, or changes how one of that line's words is read. But such lines never take a poem's meter from one that's still accepted.

@@ -35,6 +35,9 @@ var chosen: Size = 0
 var history = undo.History<Snapshot>.new(max_steps: 200)
 var typing_in: Field? = none
 
+// How often lines or poems may have moved or changed, other than by her typing in one field.
+var shuffles = 0
+
 // The notebook as it was when she chose to delete its open poem.
 var asked_about: Notebook? = none
 
@@ -50,6 +53,11 @@ pub live verdicts = List.filled_by(@poem.verses.size, index => judge(@poem, inde
 pub live at = min(@chosen, @poem.verses.size - 1)
 pub live verse = @poem.verses[@at]
 pub live verdict = @verdicts[@at]
+
+// The browser keeps a field's own steps to undo, and would replay them on whatever the field came
+// to show. So a field is made anew whenever its key changes.
+pub live title_key = (@shuffles, @notebook.open)
+pub live line_key = (@shuffles, @notebook.open, @at)
 
 pub live nearest = if @verdict == :unlisted {
   nearest_meters(@verse.line.sounds, @poem.prosody)
@@ -90,6 +98,7 @@ fn save(made: Change, field: Field?) -> ignorable Bool {
   apply(edit changed, made)
   if not replace_notebook(changed, taken_back_by: "Undo") { return false }
 
+  if field is none and not spares_words(made) { note_shuffle() }
   if changed != before.notebook and made is not :open_poem(_) {
     if field is none or field != @typing_in { @history.record(before) }
     @typing_in = field
@@ -145,7 +154,9 @@ pub fn go_forward() {
 }
 
 fn restore(snapshot: Snapshot, taken_back_by: Str) {
-  if replace_notebook(snapshot.notebook, taken_back_by) { choose(snapshot.chosen) }
+  if not replace_notebook(snapshot.notebook, taken_back_by) { return }
+  note_shuffle()
+  choose(snapshot.chosen)
 }
 
 fn forget_the_past() {
@@ -153,12 +164,26 @@ fn forget_the_past() {
   @offers = none
   @history.clear()
   @typing_in = none
+  note_shuffle()
+}
+
+fn note_shuffle() {
+  @shuffles += 1
+  keep_focus()
+}
+
+// If the field that she's in is made anew, she goes on typing in the new one.
+fn keep_focus() {
+  for (id, has_focus) in Window.find("#line, #title", "id") {
+    if has_focus { Window.focus(id) }
+  }
 }
 
 pub fn choose(index: Size) {
   @chosen = index
   @offers = none
   @typing_in = none
+  keep_focus()
 }
 
 pub fn write(text: Str) {

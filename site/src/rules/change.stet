@@ -26,7 +26,7 @@ pub type Change =
   | teach(List<Way>)
   | forget_way(word: Text)
 
-pub spec fn spares_words(change: Change) -> Bool {
+pub fn spares_words(change: Change) -> Bool {
   change is not :line(_, :write(_) | :remove) | :move_couplet(..) | :remove_poem
 }
 

@@ -49,6 +49,7 @@ pub view Desk() {
 view LineField(on.enter) {
   <textarea
     id="line"
+    key={state.line_key}
     class="verse"
     rows="1"
     aria-label="Your line"

@@ -1,5 +1,5 @@
 import json
-import test_tabs { BrowserTab, css, open_tab }
+import test_tabs { BrowserTab, css, open_blank_tab, open_tab }
 import ../helpers { lines, open_with_saved, standings, start_with, turn_to }
 import ../rules/classical { classical }
 import ../rules/notebook { Notebook, SavedLine, SavedPoem }
@@ -124,4 +124,25 @@ test "whatever a field comes to show, the browser's undo and redo bring no words
     tab.press_in(field, key)
     expect saved_in(tab).poems == turned
   }
+}
+
+test "she can type on at the end of a field that has come to show other words" {
+  tab = open_blank_tab()
+  if each(false, true) { tab.add_touch_screen() }
+  tab.visit("/")
+  start_with(tab, [])
+  tab.paste("Your line", "{a}\n{b}")
+  tab.press("?")
+  tab.press("enter")
+  tab.press("!")
+  expect lines(tab) == ["{a}?", "{b}!"]
+
+  field = each("Your line", "Title")
+  tab.focus(field)
+  newest = Notebook(classical(), SavedPoem { title: "gul", lines: [SavedLine { text: "gul" }] })
+  is_heard = each(true, false)
+  tab.store(:local, "notebook", json.encode(newest), is_heard: is_heard)
+  if not is_heard { tab.press("x") }
+  tab.press("e")
+  expect tab.value(field) == "gule"
 }

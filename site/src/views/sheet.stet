@@ -8,6 +8,8 @@ import ./status { StatusIcon, status_of }
 pub view Sheet() {
   <section class="panel sheet" aria-label="The poem">
     <input
+      id="title"
+      key={state.title_key}
       class="title verse"
       aria-label="Title"
       placeholder="Untitled poem"
