@@ -1,5 +1,5 @@
 import test_tabs { BrowserTab, css, open_tab, role }
-import ../helpers { headline, meters, standings }
+import ../helpers { headline, meters, standings, start_with }
 
 with test_tabs
 
@@ -149,4 +149,21 @@ test "a last consonant that's hyphened off isn't drawn out to fill the poem's me
   tab.paste("Your line", "ab ke is dard kii da-vaa {each("raN-g", "raNg")}")
   expect standings(tab)[..2] == ["Accepted", "Stops short"]
   expect not tab.is_visible("Accept this line")
+}
+
+test "the ye of jaayegaa can be clipped, but not the khe of dekhegaa" {
+  tab = open_tab("/")
+  start_with(tab, ["itnaa mat chaaho use vo be-vafaa ho jaa-egaa"])
+  verb = each("jaayegaa", "jaa-ye-gaa", "jaayega")
+  tab.paste("Your line", "sar jhukaa-oge to patthar devtaa ho {verb}")
+  expect headline(tab) == "It scans in Ramal musamman mahzūf"
+  expect remarks(tab) == ["Clipped “to”, “ye” in “{verb}”"]
+
+  start_with(tab, [])
+  tab.paste("Your line", "vaqt achchhaa bhii aayegaa naasir")
+  expect headline(tab) == "It scans in Khafīf musaddas makhbūn"
+
+  start_with(tab, ["dil-e naa-daaN tu-jhe hu-aa kyaa hai"])
+  tab.paste("Your line", "vaqt achchhaa bhii dekhegaa naasir")
+  expect headline(tab) == "It stumbles in 1 place" and tab.texts(css(".misfit .verse")) == ["khe"]
 }
