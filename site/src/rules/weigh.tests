@@ -54,6 +54,31 @@ test "a long vowel stays long before a nasal that's not in a future ending" {
   expect lengths_in(style.typed(word))[1] == [:long]
 }
 
+test "inside a word, a ye straight after a long vowel has the lengths of an e there" {
+  style = any_style()
+  stem = each("jaa", "Aa", "so", "le", "pii", "chhuu", "nai", "sam|jhaa", "dil-e-paa")
+  rest = "{each("gaa", "ga", "gii", "daar", "haa")}{each("", " aur", "-e gul")}"
+
+  // The y keeps an ii or a uu before it long, as any consonant does.
+  expect lengths_in(style.typed("ham {stem}|ye|{rest}"))
+    == lengths_in_any(["ham {stem}-le-{rest}", "ham {stem}-li-{rest}"])
+}
+
+test "any other ye is weighed as le is" {
+  line = each(
+    "ki|ye|gaa",
+    "jaa|i|ye|gaa",
+    "jaaN|ye|gaa",
+    "jaan|ye|gaa",
+    "jaa|yek|taa",
+    "jaa|yeN|daa",
+    "jaa ye|gaa",
+    "jaa|ye gaa",
+    "ye|gaa",
+  )
+  expect lengths_in(any_style().typed(line)) == lengths_in_any([line.replace("ye", "le")])
+}
+
 test "a nasal between a short vowel and g or k has the lengths of a full n, and of no n" {
   style = any_style()
   (start, stop) = (each("ra", "u", "aa|hi"), each("g", "gh", "k", "kh"))
