@@ -21,11 +21,12 @@ What should happen to an accepted couplet that's moved to a poem in another mete
 - **Meters** has 25 classical patterns, which you can change, delete or add to, and five allowances, which you can turn off.
 - **How to type** explains the spelling.
 
-## Nasals, ain and a final h
+## Verb endings, nasals, ain and a final h
 
 | Spelling | How it's read | But not in |
 |-|-|-|
 | A word that ends in -eNge, -eNgii, -uuNgaa or -uuNgii, even with its last vowel typed single | The syllable with the nasal is held or clipped, unless it's the word's first. | deNge |
+| Inside a word, a syllable that's just ye, straight after a long vowel | It's held or clipped, as the e of jaaegaa is. | dekhegaa, kiyegaa |
 | A marked nasal between a short vowel and g, gh, k or kh, within a word | It's a full n, or only through the nose. So raNg is long + short or long, and before a vowel it can be short too. | haNsii, muNh, maaNg |
 | An ain that closes a syllable after a long vowel, where the word goes on with a consonant | The syllable is long + short or long, as in vaa'de. | she'r, vidaa', ma'luum |
 | Subh, vajh and fath, also in a compound such as subh-e or subhdam | They end in two sounds, as sharh does. | mujh, dukh, subhaav |
@@ -86,7 +87,7 @@ The proofs share four limits:
 The rules are in site/src/rules. script.stet defines what's read for a line, scansion.stet what it is to scan, repair.stet what a repair is, and change.stet what the page can do to the notebook. promises.stet has the rules that take more than one call to state. site/src/app.stet claims that the page saves the notebook only by those changes, Undo and Redo, and says which controls may use the functions that write, move and teach.
 
 **Only tested:**
-- Where a word is divided, and which lengths each syllable may have. It's tested on over fifty well-known lines, which also test the 25 patterns, and each rule for nasals, ain and a final h is compared with plain respellings, as are khv, consonants that are hyphened off, quoted names and words that begin with a capital. One part of it is proved: a second reading of a nasal or an ain takes none of a syllable's plain lengths away. The lines and patterns were written from memory, and no Urdu prosodist has reviewed them.
+- Where a word is divided, and which lengths each syllable may have. It's tested on over fifty well-known lines, which also test the 25 patterns, and each rule for verb endings, nasals, ain and a final h is compared with plain respellings, as are khv, consonants that are hyphened off, quoted names and words that begin with a capital. One part of it is proved: a second reading of a ye, a nasal or an ain takes none of a syllable's plain lengths away. The lines and patterns were written from memory, and no Urdu prosodist has reviewed them.
 - Which ways are refused, that a choice to read a word as spelled survives an edit, and that each letter on the reading sheet is under its own syllable or taught word.
 - Which offers are found, and their order. The search is compared with one that tries every set of changes. Its speed was measured by hand in Chromium: 0.2 s for 60 syllables with the classical meters, and about 1 s at worst, with 48-place patterns made to be slow.
 - That the field's text is saved with nothing trimmed, and that a move's answers and acceptance reach the saved notebook, which is compared with a plain model.

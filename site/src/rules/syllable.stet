@@ -119,6 +119,7 @@ fn settings_in(word: Word) -> List<Setting> {
     word: spelled,
     starts_word: at == 0,
     ends_word: at == word.parts.size - 1,
+    follows_long_vowel: at > 0 and word.parts[at - 1].last()?.kind == :long_vowel,
   })
 }
 

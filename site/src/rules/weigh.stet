@@ -11,6 +11,7 @@ pub table Doubt | reason: Str {
   grafting      | "Its last consonant can stay, or run on into the vowel that follows."
   soft_vowel    | "This vowel is often lightened in verse."
   future        | "In a future ending such as -eNge or -uuNgaa, this syllable can be held or clipped."
+  glide         | "After a long vowel, the ye of a word such as jaayegaa can be held or clipped."
   nasal         | "Before g or k, a nasal can be said as a full n, or only through the nose."
   grafted_nasal | "Its nasal can be a full n or only through the nose, and its last consonant can stay or run on into the vowel that follows."
   ain           | "An ain after a long vowel can be sounded, or lost in the vowel."
@@ -19,7 +20,13 @@ pub table Doubt | reason: Str {
 pub data Weighed { lengths: List<Length>, doubt: Doubt? = none }
 
 // A syllable among its neighbors. `word` is the whole word's standard spelling.
-pub data Setting { part: Part, word: Text, starts_word: Bool, ends_word: Bool }
+pub data Setting {
+  part: Part,
+  word: Text,
+  starts_word: Bool,
+  ends_word: Bool,
+  follows_long_vowel: Bool,
+}
 
 const small_words: List<Text> = [
   "bhii", "do", "hai", "haiN", "hii", "ho", "hoN", "huuN", "jo", "kaa", "ke", "kii", "ko", "maiN",
@@ -67,6 +74,11 @@ fn Setting.starts_future_ending(self, next: read Setting?) -> Bool {
   future_endings.any(ending => spelled.ends_with(ending))
 }
 
+// The ye of jaayegaa, which is the e of jaaegaa.
+fn Setting.is_glide(self) -> Bool {
+  @follows_long_vowel and not @ends_word and spelling(@part) == "ye"
+}
+
 // The nasal of raNg or haNgaama, which has a short vowel before it and a g or k after it.
 pub fn Setting.may_have_full_n(self, next: read Setting?) -> Bool {
   at = @vowel_at() else return false
@@ -108,6 +120,7 @@ pub fn weigh(setting: Setting, next: read Setting?) -> Weighed {
     return plain.widened(weigh_letters(letters - 1, next), :future)
   }
 
+  if setting.is_glide() { return plain.widened(firm(:short), :glide) }
   if setting.may_lose_ain(next) { return plain.widened(weigh_letters(letters - 1, next), :ain) }
   plain
 }

@@ -18,6 +18,7 @@ table Tip  | title: Str                     | sample: Str               | detail
   doubts   | "Some syllables go either way" | "hai ai-sii aur"          | "Small words and final vowels can be held or clipped. You’re asked only when it decides the meter, but you can press any dotted tile to say how you speak it."
   grafting | "Words can run together"       | "aa-khir is"              | "A last consonant may run on into the next word’s vowel, so aa-khir is can be said aa-khi-ris."
   future   | "Future verbs can be clipped"  | "jaa-eN-ge deN-ge"        | "In a word that ends in eNge, eNgii, uuNgaa or uuNgii, the syllable with the nasal can be held or clipped, unless it’s the word’s first."
+  glide    | "The ye of jaayegaa"           | "jaa-ye-gaa"              | "Inside a word, a syllable that’s just ye, straight after a long vowel, can be held or clipped, as the e of jaaegaa can."
 }
 
 pub view Guide() {
