@@ -167,3 +167,38 @@ test "the ye of jaayegaa can be clipped, but not the khe of dekhegaa" {
   tab.paste("Your line", "vaqt achchhaa bhii dekhegaa naasir")
   expect headline(tab) == "It stumbles in 1 place" and tab.texts(css(".misfit .verse")) == ["khe"]
 }
+
+test "the eN of jaa-eN can go uncounted at the end, but not the teN of raateN" {
+  tab = open_tab("/")
+  start_with(tab, ["dil-e naa-daaN tu-jhe hu-aa kyaa hai"])
+  tab.paste("Your line", "is se pahle ki be-vafaa ho raateN")
+  expect headline(tab) == "It stumbles in 1 place" and tab.texts(css(".misfit .verse")) == ["raa"]
+
+  (verb, ending) =
+    each(("jaa-eN", "eN"), ("jaaeN", "eN"), ("jaayeN", "yeN"), ("jaayeñ", "yeñ"), ("jaayen", "yen"))
+  tab.type("Your line", "")
+  tab.paste("Your line", "is se pahle ki be-vafaa ho {verb}")
+  expect headline(tab) == "It scans in Khafīf musaddas makhbūn"
+  expect remarks(tab).has("Allowance: a spare short at the end “{ending}” in “{verb}”")
+  for target in ["Meters", "A spare short at the end", "Check"] { tab.click(target) }
+  expect headline(tab) == "It stumbles in 1 place"
+}
+
+test "an oN can go uncounted at the end too, and an eN at the pause" {
+  (line, meter, remark) = each(
+    (
+      "dhotaa huuN jab maiN piine ko us siim-tan ke paa-oN",
+      "Muzāre musamman akhrab makfūf",
+      "Allowance: a spare short at the end “oN” in “paa-oN”",
+    ),
+    (
+      "dil hii to hai na gham uThaa-eN dard se bhar na aa-e kyuuN",
+      "Rajaz musamman matvī makhbūn",
+      "Allowance: a spare short at the pause “eN” in “uThaa-eN”",
+    ),
+  )
+  tab = open_tab("/")
+  start_with(tab, [])
+  tab.paste("Your line", line)
+  expect headline(tab) == "It scans in {meter}" and remarks(tab).has(remark)
+}
