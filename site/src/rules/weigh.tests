@@ -1,8 +1,10 @@
 // A word that can be said in two ways is compared with two plain respellings, one for each way.
 // That's done in every style of typing, and every syllable of the line is compared.
 import unicode
+import ./allowance { Allowance }
 import ./helpers { prosody_of }
 import ./line { Line }
+import ./prosody { Prosody }
 import ./sound { Sound }
 import ./syllable { syllables_of }
 
@@ -77,6 +79,28 @@ test "any other ye is weighed as le is" {
     "ye|gaa",
   )
   expect lengths_in(any_style().typed(line)) == lengths_in_any([line.replace("ye", "le")])
+}
+
+// The meters that fit, with this answer for the word's last syllable.
+fn meters_with(word: Str, after: Str, answer: Length?, allowed: [Allowance]) -> List<Text> {
+  prosody = Prosody { ..prosody_of(["=", "= =", "= -", "= // =", "= - // =", "- // ="]), allowed }
+  line = Line("{word}{after}").answered(syllables_of(word).size - 1, answer)
+  prosody.fitting(line.sounds).map(meter => meter.name)
+}
+
+// With l for its onset, the ending is an ordinary syllable, which can be drawn out when it's
+// clipped.
+test "a last eN, yeN or oN fits just where it does with no nasal, or as an ordinary syllable" {
+  stem = each("jaa", "jaa-", "jā.", "so-", "pii", "jaaN-", "hu", "hu-")
+  (ending, nasal) = (each("e", "ye", "o"), each("N", "ñ", "ṅ", ".n", "n", "-N"))
+  off = each(Allowance.long_ending, :spare_at_end, :spare_at_pause)
+  allowed = Allowance.all.filter(it => it != off)
+  (after, answer): (Text, Length?) = (each("", " gul"), each(none, some(:short), some(:long)))
+
+  plain = meters_with("{stem}{ending}", after, answer, allowed)
+  ordinary = meters_with("{stem}leN", after, answer, allowed)
+  expect meters_with("{stem}{ending}{nasal}", after, answer, allowed)
+    == Set.of(plain + ordinary).keys().sorted()
 }
 
 test "a nasal between a short vowel and g or k has the lengths of a full n, and of no n" {
