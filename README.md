@@ -27,6 +27,7 @@ What should happen to an accepted couplet that's moved to a poem in another mete
 |-|-|-|
 | A word that ends in -eNge, -eNgii, -uuNgaa or -uuNgii, even with its last vowel typed single | The syllable with the nasal is held or clipped, unless it's the word's first. | deNge |
 | Inside a word, a syllable that's just ye, straight after a long vowel | It's held or clipped, as the e of jaaegaa is. | dekhegaa, kiyegaa |
+| A word's last eN, yeN or oN, after a syllable that ends in a long vowel, however the nasal is typed | Like the e of jaa-e, it can go uncounted at the line's end or at the pause, while that allowance is on. Unlike that e, it can also be clipped and drawn out. | raateN, hu-eN |
 | A marked nasal between a short vowel and g, gh, k or kh, within a word | It's a full n, or only through the nose. So raNg is long + short or long, and before a vowel it can be short too. | haNsii, muNh, maaNg |
 | An ain that closes a syllable after a long vowel, where the word goes on with a consonant | The syllable is long + short or long, as in vaa'de. | she'r, vidaa', ma'luum |
 | Subh, vajh and fath, also in a compound such as subh-e or subhdam | They end in two sounds, as sharh does. | mujh, dukh, subhaav |

@@ -11,7 +11,7 @@ pub fn sounds_of(symbols: Str) -> List<Sound> {
     '=' => Sound { lengths: [:long] }
     '+' => Sound { lengths: [:overlong] }
     '?' => Sound { lengths: [:long, :short] }
-    ',' => Sound { lengths: [:short], is_slight: true }
+    ',' => Sound { lengths: [:short], when_short: :slight }
     else => panic("unknown symbol")
   })
 }

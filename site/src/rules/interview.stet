@@ -105,7 +105,7 @@ fn Question.most_left(self) -> Int { @options.map(option => option.meters.size).
 fn said_as(sounds: [Sound], at: Size, length: Length) -> List<Sound> {
   require at < sounds.size
   claim result
-    == sounds.with_item_at(at, Sound { lengths: [length], is_slight: sounds[at].is_slight })
+    == sounds.with_item_at(at, Sound { lengths: [length], when_short: sounds[at].when_short })
 
   var said: List<Sound> = sounds
   said[at].lengths = [length]

@@ -30,7 +30,7 @@ pub type Line {
   claim follows(@sounds, @answers, @syllables)
 
 spec fn is_within(said: Sound, spelled: Sound) -> Bool {
-  said.is_slight == spelled.is_slight
+  said.when_short == spelled.when_short
     and every length in said.lengths { spelled.lengths.has(length) }
 }
 

@@ -273,7 +273,7 @@ pub fn the_list_opens_as_saved(take notebook: Notebook, prosody: Prosody) -> Boo
 
 spec fn is_narrower(said: [Sound], open: [Sound]) -> Bool {
   said.size == open.size and every at in 0..said.size {
-    said[at].is_slight == open[at].is_slight
+    said[at].when_short == open[at].when_short
       and every length in said[at].lengths { open[at].lengths.has(length) }
   }
 }

@@ -8,18 +8,21 @@ pub table Length | label: Str {
   overlong       | "long + short"
 }
 
-// `lengths` has the usual length first, and has several if the syllable is doubtful. A slight
-// syllable hangs on the one before it, as the e of jaa-e does, and may go uncounted.
-pub data Sound { lengths: List<Length>, is_slight: Bool = false }
+// `lengths` has the usual length first, and has several if the syllable is doubtful.
+pub data Sound { lengths: List<Length>, when_short: ShortBeat = :short }
 
-// A beat is a syllable, or one of the two parts of an overlong one. A slight beat is a short that's
-// too faint to be drawn out.
+// A beat is a syllable, or one of the two parts of an overlong one. A slight beat hangs on the one
+// before it, as the e of jaa-e does. It may go uncounted, and is too faint to be drawn out. A nasal
+// one, such as the eN of jaa-eN, can do either.
 pub table Beat | weight: Weight {
   short        | :short
   long         | :long
   slight       | :short
+  nasal        | :short
 }
 
+pub type ShortBeat = Beat where it != :long
+
 pub fn Sound.first_beat(self, length: Length) -> Beat {
-  if length != :short { :long } else if @is_slight { :slight } else { :short }
+  if length == :short { @when_short } else { :long }
 }

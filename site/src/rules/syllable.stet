@@ -1,7 +1,7 @@
 // Turns a typed line into syllables that can be scanned.
 import ./divide { Part, Word, hold, words_of }
 import ./letters { a_row_has_no_holes, is_row, spelling, typed_in, typed_under }
-import ./sound { Sound }
+import ./sound { ShortBeat, Sound }
 import ./weigh { Doubt, Setting, weigh }
 
 // `text` is the poet's own, from the offset `from` in what's read. If the syllable is read as
@@ -91,7 +91,7 @@ fn syllable_at(settings: [Setting], at: Size, number: Int, line: Str) -> Syllabl
     number,
     ends_word: setting.ends_word,
     has_silent_i: setting.part.count(letter => letter.is_vowel()) > 1,
-    sound: Sound { lengths: weighed.lengths, is_slight: is_slight(settings, at) },
+    sound: Sound { lengths: weighed.lengths, when_short: short_beat(settings, at) },
     doubt: weighed.doubt,
   }
 }
@@ -155,12 +155,15 @@ fn is_new_join(setting: Setting, next: read Setting?) -> Bool {
     or not weigh(setting, next).lengths.has(:overlong)
 }
 
-// The e of jaa-e trails off a long syllable just as the r of yaar does.
-fn is_slight(settings: [Setting], at: Size) -> Bool {
+// The e of jaa-e and the eN of jaa-eN trail off a long syllable just as the r of yaar does.
+fn short_beat(settings: [Setting], at: Size) -> ShortBeat {
   setting = settings[at]
-  if setting.starts_word or not setting.ends_word { return false }
+  if setting.starts_word or not setting.ends_word { return :short }
   before = settings[at - 1]
-  spelling(setting.part) is "e" | "ye" | "o"
-    and before.closing_consonants() == 0
-    and before.has_long_vowel(setting)
+  if before.closing_consonants() > 0 or not before.has_long_vowel(setting) { return :short }
+  match spelling(setting.part) {
+    "e" | "ye" | "o" => :slight
+    "eN" | "yeN" | "oN" => :nasal
+    else => :short
+  }
 }

@@ -88,7 +88,7 @@ fn meters_with(word: Str, after: Str, answer: Length?, allowed: [Allowance]) -> 
   prosody.fitting(line.sounds).map(meter => meter.name)
 }
 
-// With l for its onset, the ending is an ordinary syllable, which can be drawn out when it's
+// With ii for its vowel, the ending is an ordinary syllable, which can be drawn out when it's
 // clipped.
 test "a last eN, yeN or oN fits just where it does with no nasal, or as an ordinary syllable" {
   stem = each("jaa", "jaa-", "jā.", "so-", "pii", "jaaN-", "hu", "hu-")
@@ -98,7 +98,8 @@ test "a last eN, yeN or oN fits just where it does with no nasal, or as an ordin
   (after, answer): (Text, Length?) = (each("", " gul"), each(none, some(:short), some(:long)))
 
   plain = meters_with("{stem}{ending}", after, answer, allowed)
-  ordinary = meters_with("{stem}leN", after, answer, allowed)
+  ordinary =
+    meters_with("{stem}-{if ending == "ye" { "y" } else { "" }}iiN", after, answer, allowed)
   expect meters_with("{stem}{ending}{nasal}", after, answer, allowed)
     == Set.of(plain + ordinary).keys().sorted()
 }

@@ -19,6 +19,7 @@ table Tip  | title: Str                     | sample: Str               | detail
   grafting | "Words can run together"       | "aa-khir is"              | "A last consonant may run on into the next word’s vowel, so aa-khir is can be said aa-khi-ris."
   future   | "Future verbs can be clipped"  | "jaa-eN-ge deN-ge"        | "In a word that ends in eNge, eNgii, uuNgaa or uuNgii, the syllable with the nasal can be held or clipped, unless it’s the word’s first."
   glide    | "The ye of jaayegaa"           | "jaa-ye-gaa"              | "Inside a word, a syllable that’s just ye, straight after a long vowel, can be held or clipped, as the e of jaaegaa can."
+  trailing | "The eN of jaa-eN"             | "paa-oN"                  | "After a long vowel, a word’s last e, ye or o can go uncounted at the end of the line or at the pause, as a spare short. So can eN, yeN or oN, however you type the nasal."
 }
 
 pub view Guide() {

@@ -17,6 +17,7 @@ test "the guide's samples are read as its words say" with test_tabs {
     "eN: long or short",
     "deN: long",
     "ye: long or short",
+    "oN: long or short",
     "raNg: long + short or long",
     "haN: long or short",
     "vaa': long + short or long",
