@@ -1,5 +1,5 @@
-import test_tabs { css, open_tab }
-import ../helpers { headline, meters, standings }
+import test_tabs { BrowserTab, css, open_tab }
+import ../helpers { headline, meters, notices, standings, start_with }
 
 with test_tabs
 
@@ -86,4 +86,47 @@ test "a nasal or an ain that decides the meter is asked about, with its own reas
   expect headline(tab) == "How do you say {syllable}?" and tab.has_text(css(".headline"), reason)
   tab.click("In one beat: long")
   expect headline(tab) == "It scans in Mutaqārib musamman mahzūf"
+}
+
+// She's on her second line, and has said how she speaks the khir of aakhir.
+fn open_with_khir(manner: Str) -> BrowserTab {
+  tab = open_tab("/")
+  start_with(tab, ["dil-e naa-daaN tu-jhe hu-aa kyaa hai"])
+  tab.paste("Your line", "aakhir is dard ki dawa kya hai")
+  tab.click("khir short")
+  tab.click("I say it {manner}")
+  tab
+}
+
+fn press_after(tab: BrowserTab, before: Str, key: Str) {
+  tab.press_in("Your line", "home")
+  for _ in 0..before.size { tab.press("right") }
+  tab.press(key)
+}
+
+fn given(tab: BrowserTab) -> List<Text> { tab.texts(css(".given span")) }
+
+test "her answer stays while she corrects the next word, even through a reload" {
+  tab = open_with_khir("kept apart (long)")
+  press_after(tab, "aakhir i", "backspace")
+  expect notices(tab) == []
+  if each(false, true) {
+    tab.reload()
+    tab.click("Line 2")
+  }
+
+  press_after(tab, "aakhir ", "u")
+  expect tab.value("Your line") == "aakhir us dard ki dawa kya hai"
+  expect given(tab) == ["You say “khir” in “aakhir” kept apart."]
+  expect headline(tab) == "It stumbles in 1 place" and notices(tab) == []
+}
+
+test "she's told once when correcting the next word rules her answer out" {
+  tab = open_with_khir("run on (short)")
+  press_after(tab, "aakhir i", "backspace")
+  expect given(tab) == []
+  expect notices(tab) == ["That edit rules out your answer on “khir” in “aakhir”, so it’s dropped."]
+  tab.press("u")
+  expect headline(tab) == "It scans in Khafīf musaddas makhbūn"
+  expect given(tab) == [] and notices(tab) == []
 }
