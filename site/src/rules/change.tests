@@ -1,6 +1,6 @@
 import ./classical { classical }
 import ./helpers { prosody_of, ways_of }
-import ./line { SavedAnswer }
+import ./line { Line, SavedAnswer }
 import ./notebook { SavedLine }
 import ./poem { Verse }
 import ./prosody { fits }
@@ -139,5 +139,50 @@ test "any move leaves every poem as a plain model does" (
           == if index == 1 or index == to { SavedPoem { ..was, lines: poem.lines } } else { was }
       }
     }
+  }
+}
+
+// Each ends in a syllable that's spelled like no other, and that what follows can make doubtful.
+const answered_words: List<Text> = ["aakhir", "hai", "raNg", "yaar", "tujhe", "aur"]
+
+table Gap   | text: Str {
+  space     | " "
+  comma     | ", "
+  link      | "-e "
+  vowel     | " is "
+  consonant | " s "
+}
+
+// Her answer on a word, and what follows that word before and after an edit.
+data Spot { length: Length, before: Gap, after: Gap }
+type Spots = List<Spot> where 1 <= it.size <= 6
+
+fn answers_in(verses: [Verse]) -> List<(Text, Length)> {
+  verses.flat_map(verse => {
+    verse.line.answers.map(answer => (verse.line.syllables[answer.at].text, answer.length))
+  })
+}
+
+// She changes all the gaps at once, or else breaks the line at one of them.
+test "whatever she changes round a word, its answer stays if its syllable can have that length" (
+  spots: Spots,
+) {
+  before = List.filled_by(spots.size, at => answered_words[at] + spots[at].before.text)
+  after = List.filled_by(spots.size, at => answered_words[at] + spots[at].after.text)
+  var answered = notebook_of([before.join("")])
+  for at, spot in spots {
+    last = Line(before[..at].join("") + answered_words[at]).syllables.size - 1
+    apply(edit answered, :line(0, :answer(last, spot.length)))
+  }
+
+  broken = List.filled_by(spots.size, at => before[..at] + ["{after[at]}\ngul "] + before[at + 1..])
+  for pieces in [after] + broken {
+    var notebook = copy answered
+    apply(edit notebook, :line(0, :write(pieces.join(""))))
+    verses = notebook.poem().verses
+    syllables = verses.flat_map(verse => verse.line.syllables)
+    expect answers_in(verses) == answers_in(answered.poem().verses).filter(((text, length)) => {
+      syllables.any(it => it.text == text and it.sound.lengths.has(length))
+    })
   }
 }
