@@ -202,25 +202,10 @@ fn write(edit poem: Poem, at: Size, text: Str) {
     poem.verses[at + own] == before[at]
   }
 
-  if not text.has('\n') { return poem.rewrite(at, text) }
+  if not text.has('\n') { return poem.rewrite(at, [text]) }
 
   lines = text.lines().filter(line => not line.is_blank())
-  if lines.is_empty() { return poem.rewrite(at, "") }
-
-  // If she has only pasted above or below her line, the new ones go round it.
-  own = lines.find(poem.verses[at].line.text) else 0
-  poem.rewrite(at, lines[own])
-  spec verse = poem.verses[at]
-  for offset, line in lines {
-    spec done = if offset <= own { offset + 1 } else { offset }
-
-    invariant poem.verses.size == before.size + done - 1
-    invariant poem.verses[..at] == before[..at] and poem.verses[at + done..] == before[at + 1..]
-    invariant poem.verses[at + min(offset, own)] == verse
-    invariant every earlier in 0..offset { poem.verses[at + earlier].line.text == lines[earlier] }
-
-    if offset != own { poem.insert(at + offset, line) }
-  }
+  if lines.is_empty() { poem.rewrite(at, [""]) } else { poem.rewrite(at, lines) }
 }
 
 fn forget_answers(edit poem: Poem, at: Size) {

@@ -1,4 +1,5 @@
 // A line as the poet typed it, with what she has said about how it's spoken.
+import ./edits { Untouched, carried_to, untouched_words }
 import ./script { Origin, Script }
 import ./sound { Length, Sound }
 import ./syllable { Syllable, have_own_numbers, hold_every_letter, syllables_of }
@@ -8,8 +9,8 @@ import ./words { typed_words }
 // She says the syllable at this position with this length.
 pub data Answer { at: Int, length: Length }
 
-// An answer as it's saved, where `at` is its syllable's number. It's moot if her way of saying the
-// next word has left the syllable with no other length.
+// An answer as it's saved, where `at` is its syllable's number. It's moot if a change to the next
+// word has left the syllable with no other length.
 pub data SavedAnswer { at: Int, length: Length, is_moot: Bool = false }
 
 pub type Line {
@@ -259,19 +260,21 @@ pub fn Line.reread(self, script: Script) -> Line {
   if @answers.is_empty() { return fresh }
   read_from(script, @answers.filter_map(given => Answer {
     ..given,
-    at: try @found_in(fresh, given.at),
+    at: try @found_in(fresh, given.at, 0),
   }))
 }
 
-fn Line.found_in(self, other: Line, at: Int) -> Size? {
+// Where a syllable is in the other line, whose text has its word `shift` further on.
+fn Line.found_in(self, other: Line, at: Int, shift: Int) -> Size? {
   require 0 <= at < @syllables.size
   claim if result is some(found) {
     found < other.syllables.size
       and other.syllables[found].text == @syllables[at].text
-      and other.origin_of(found) == @origin_of(at)
+      and if shift == 0 { other.origin_of(found) == @origin_of(at) }
   }
 
-  origin = @origin_of(at)
+  was = @origin_of(at)
+  origin = Origin { ..was, from: was.from + shift, to: was.to + shift }
   for found, syllable in other.syllables {
     if syllable.text == @syllables[at].text and other.origin_of(found) == origin { return found }
   }
@@ -279,70 +282,72 @@ fn Line.found_in(self, other: Line, at: Int) -> Size? {
   none
 }
 
-// Her answers stay with the syllables before and after the part that she changed, unless it settles
-// their doubt. So do her choices of words to read as spelled.
-pub fn Line.rewritten(self, text: Str, ways: [Way] = []) -> Line {
-  claim result.text == text and result.script.follows(ways)
+// The lines that an edit puts in place of this one. Each word that she hasn't touched keeps its
+// answers, where they're still possible, and her choice to read it as spelled.
+pub fn Line.rewritten(self, texts: [Str], ways: [Way] = []) -> List<Line> {
+  require not texts.is_empty()
+  claim result.size == texts.size
+  claim every index, line in result { line.text == texts[index] and line.script.follows(ways) }
+  claim every line in result { inherits(line, self) }
 
-  // An answer never lands on a syllable that's spelled differently from the one it was given for.
-  claim every answer in result.answers {
-    any given in @answers {
+  has_choices = not @answers.is_empty() or not @script.as_spelled.is_empty()
+  untouched = if has_choices { untouched_words(@text, texts) } else { [] }
+  List.filled_by(texts.size, index => @carried_into(texts[index], ways, index, untouched))
+}
+
+// An answer never lands on a syllable that's spelled differently from the one it was given for.
+spec fn inherits(line: Line, before: Line) -> Bool {
+  every answer in line.answers {
+    any given in before.answers {
       given.length == answer.length
-        and @syllables[given.at].text == result.syllables[answer.at].text
+        and before.syllables[given.at].text == line.syllables[answer.at].text
     }
   }
-
-  script = Script(text, ways: ways, as_spelled: carried_choices(@script, text))
-  read_from(script, carried_over(@answers, @syllables, syllables_of(script.spoken)))
 }
 
-fn carried_choices(script: Script, text: Str) -> List<Size> {
+fn Line.carried_into(self, text: Str, ways: [Way], index: Size, untouched: [Untouched]) -> Line {
+  claim result.text == text and result.script.follows(ways) and inherits(result, self)
+
+  here = untouched.filter(it => it.line == index)
+  fresh = read_from(Script(text, ways: ways, as_spelled: carried_choices(@script, text, here)), [])
+  if @answers.is_empty() { return fresh }
+  read_from(fresh.script, @answers.filter_map(given => {
+    at = match @word_at(given.at, untouched) {
+      some(word) => if word.line == index { @found_in(fresh, given.at, word.shift) } else { none }
+      none => if index == 0 { @left_in(fresh, given.at, here) } else { none }
+    }
+
+    Answer { ..given, at: try at }
+  }))
+}
+
+// A word that has been run into its neighbor is no longer the one that she chose for.
+fn carried_choices(script: Script, text: Str, untouched: [Untouched]) -> List<Size> {
   if script.as_spelled.is_empty() { return [] }
-  (before, after) = (typed_words(script.text), typed_words(text))
-  script.as_spelled.filter_map(from => {
-    at = try before.find_where(word => word.from == from)
-    after[try carried_to(at, before.map(word => word.text), after.map(word => word.text))].from
+  words = typed_words(text)
+  untouched.filter(it => script.as_spelled.has(it.word.from)).filter_map(kept => {
+    words.first_where(it => it.from == kept.word.from + kept.shift and it.text == kept.word.text)?.from
   })
 }
 
-fn carried_over(answers: [Answer], before: [Syllable], after: [Syllable]) -> List<Answer> {
-  proved require every given in answers { 0 <= given.at < before.size }
-  claim every answer in result {
-    0 <= answer.at < after.size and any given in answers {
-      given.length == answer.length and before[given.at].text == after[answer.at].text
-    }
+// The word that has this syllable, if it's one of these.
+fn Line.word_at(self, at: Int, untouched: [Untouched]) -> Untouched? {
+  require 0 <= at < @syllables.size
+
+  from = @origin_of(at).from
+  untouched.first_where(it => it.held(from))
+}
+
+// In a word that she has touched, a syllable keeps its answer if it's before or after the part that
+// she changed, unless that has settled its doubt.
+fn Line.left_in(self, other: Line, at: Int, untouched: [Untouched]) -> Size? {
+  require 0 <= at < @syllables.size
+  claim if result is some(found) {
+    found < other.syllables.size and other.syllables[found].text == @syllables[at].text
   }
 
-  (was, now) = (before.map(syllable => syllable.text), after.map(syllable => syllable.text))
-  answers.filter_map(answer => {
-    at = try carried_to(answer.at, was, now)
-    if before[answer.at].is_doubtful() and not after[at].is_doubtful() { return none }
-    Answer { ..answer, at }
-  })
-}
-
-// Where an edit leaves one of a row of syllables or words, unless it's in the part that's changed.
-fn carried_to(at: Int, before: [Text], after: [Text]) -> Size? {
-  proved require 0 <= at < before.size
-  claim if result is some(now) { now < after.size and after[now] == before[at] }
-
-  same_start = shared_start(before, after)
-  if at < same_start { return at }
-  if at < before.size - shared_end(before[same_start..], after[same_start..]) { return none }
-  at + after.size - before.size
-}
-
-fn shared_start(one: [Text], other: [Text]) -> Size {
-  claim result <= min(one.size, other.size) and every at in 0..result { one[at] == other[at] }
-
-  var size = 0
-  while size < one.size and size < other.size and one[size] == other[size] { size += 1 }
-  size
-}
-
-fn shared_end(one: [Text], other: [Text]) -> Size {
-  claim result <= min(one.size, other.size)
-  claim every at in one.size - result..one.size { one[at] == other[at + other.size - one.size] }
-
-  shared_start(one.reversed(), other.reversed())
+  found = try carried_to(at, @syllables.map(it => it.text), other.syllables.map(it => it.text))
+  if @syllables[at].is_doubtful() and not other.syllables[found].is_doubtful() { return none }
+  from = other.origin_of(found).from
+  if untouched.any(it => it.held(from - it.shift)) { none } else { found }
 }

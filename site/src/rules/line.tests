@@ -2,6 +2,8 @@ import ./helpers { symbols_of, ways_of }
 
 fn weighed(line: Line) -> Text { symbols_of(line.sounds) }
 
+fn Line.edited(self, text: Str, ways: [Way] = []) -> Line { @rewritten([text], ways: ways)[0] }
+
 test "an answer settles one syllable, and can be changed or taken back" {
   line = Line("dil hai aur kyaa").answered(1, :short)
   expect weighed(line) == "= - * ="
@@ -18,10 +20,10 @@ test "an answer can't give a syllable a length that it doesn't have" {
 
 test "answers follow their syllables through an edit, and go with a syllable that's replaced" {
   line = Line("hai dil se gul ko").answered(0, :short).answered(2, :short).answered(4, :long)
-  expect weighed(line.rewritten("hai dil-bar se gul ko")) == "- = = - = ="
-  expect weighed(line.rewritten("hai dil ne gul ko")) == "- = ? = ="
-  expect weighed(line.rewritten("hai ko")) == "- ="
-  expect line.rewritten("").answers == []
+  expect weighed(line.edited("hai dil-bar se gul ko")) == "- = = - = ="
+  expect weighed(line.edited("hai dil ne gul ko")) == "- = ? = ="
+  expect weighed(line.edited("hai ko")) == "- ="
+  expect line.edited("").answers == []
 }
 
 test "of two saved answers for one syllable, only the first is kept" {
@@ -60,20 +62,35 @@ test "a neighbor's answer stays for as long as its syllable can have that length
 
   moot = line.answered(1, :long).taught("is=his")
   expect moot.answer_at(1) == :long and Line.restored(moot.script, moot.saved_answers()) == moot
-  expect moot.rewritten("ab aakhir is", ways: ways_of("is=his")).answer_at(2) == :long
+  expect moot.edited("ab aakhir is", ways: ways_of("is=his")).answer_at(2) == :long
   expect moot.taught("") == line.answered(1, :long)
 }
 
-expect Line("aakhir is").answered(1, :long).rewritten("aakhir his").answers == []
+test "an answer whose doubt an edit settles stays, unless it's on the word that's edited" {
+  expect Line("aakhir is").answered(1, :long).edited("aakhir his").answer_at(1) == :long
+  expect Line("ai-sii").answered(1, :long).edited("ai-sii-kaa").answers == []
+  expect Line("ai-sii").answered(1, :long).edited("kai-sii").answer_at(1) == :long
+}
+
+test "answers and choices stay on the words between two corrections, and on their links" {
+  ways = ways_of("kam=kaam nadan=naa-daa")
+  line = Line("ab dil-e-nadan kam hai tum")
+    .taught("kam=kaam nadan=naa-daa", as_spelled: [15])
+    .answered(2, :short)
+    .answered(4, :short)
+  edited = line.edited("kabhii dil-e-nadan kam hai ham", ways: ways)
+  expect edited.script.spoken == "kabhii dil-e-naa-daa kam hai ham"
+  expect weighed(edited) == "- ? - - = - = ? ="
+}
 
 test "a word stays as spelled through an edit before or after it, but not through its own" {
   ways = ways_of("kam=kaam")
   line = Line("kam mere kam hai").taught("kam=kaam", as_spelled: [9])
-  expect line.rewritten("kam tumhaare kam hai", ways: ways).script.spoken == "kaam tumhaare kam hai"
-  expect line.rewritten("mere kam hai", ways: ways).script.spoken == "mere kam hai"
-  expect line.rewritten("kam mere kam, kam", ways: ways).script.spoken == "kaam mere kam, kaam"
-  expect line.rewritten("kam mere hai", ways: ways).script.spoken == "kaam mere hai"
-  expect line.rewritten("kam mere kamal hai", ways: ways).script.as_spelled == []
+  expect line.edited("kam tumhaare kam hai", ways: ways).script.spoken == "kaam tumhaare kam hai"
+  expect line.edited("mere kam hai", ways: ways).script.spoken == "mere kam hai"
+  expect line.edited("kam mere kam, kam", ways: ways).script.spoken == "kaam mere kam, kaam"
+  expect line.edited("kam mere hai", ways: ways).script.spoken == "kaam mere hai"
+  expect line.edited("kam mere kamal hai", ways: ways).script.as_spelled == []
 }
 
 // Each word has a way for each count of syllables. All of those are doubtful, and spelled alike.

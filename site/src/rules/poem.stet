@@ -248,24 +248,29 @@ pub fn Poem.switch_word(edit self, at: Size, from: Size, is_as_spelled: Bool) {
   @verses[at] = Verse { line, is_accepted }
 }
 
-// This is the only way in which a line's words change, and they become just what she typed.
-pub fn Poem.rewrite(edit self, at: Size, text: Str) {
-  require at < @verses.size
-  claim words(@verses) == words(old @verses).with_item_at(at, text)
+// This is the only way in which a line's words change, and they become just what she typed, which
+// may be several lines.
+pub fn Poem.rewrite(edit self, at: Size, texts: [Str]) {
+  require at < @verses.size, not texts.is_empty()
+  spec before = old @verses
+  spec end = at + texts.size
+  claim words(@verses) == words(before)[..at] + texts + words(before)[at + 1..]
 
-  // Only that line is reopened, and only if its words have changed.
-  claim @verses == (old @verses).with_item_at(at, @verses[at])
-    and @prosody == old @prosody
-    and @ways == old @ways
-  claim if text == old @verses[at].line.text {
-    @verses == old @verses
-  } else {
-    not @verses[at].is_accepted
+  // Only that line is reopened, and only if its words have changed. If she has only pasted above or
+  // below it, the new ones go round it.
+  claim @verses[..at] == before[..at] and @verses[end..] == before[at + 1..]
+  claim @prosody == old @prosody and @ways == old @ways
+  claim every offset in 0..texts.size {
+    if texts.find(before[at].line.text) == offset {
+      @verses[at + offset] == before[at]
+    } else {
+      not @verses[at + offset].is_accepted
+    }
   }
 
-  if text != @verses[at].line.text {
-    @verses[at] = Verse { line: @verses[at].line.rewritten(text, ways: @ways) }
-  }
+  var written = @verses[at].line.rewritten(texts, ways: @ways).map(line => Verse { line })
+  if texts.find(@verses[at].line.text) is some(own) { written[own] = @verses[at] }
+  @verses = @verses[..at] + written + @verses[at + 1..]
 }
 
 pub fn Poem.insert(edit self, at: Size, text: Str) {

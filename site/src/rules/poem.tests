@@ -23,11 +23,11 @@ test "a line is opened again by new words, or by an answer that breaks the meter
   var poem = poem_of(["hai dil", "na dil"], ["= =", "- ="])
   expect poem.accept(0) and poem.accept(1)
   poem.answer(0, 0, :short)
-  poem.rewrite(1, "na dil")
+  poem.rewrite(1, ["na dil"])
   expect poem.accepted() == [true, true]
   poem.answer(0, 0, :long)
   expect poem.accepted() == [false, true]
-  poem.rewrite(1, "na gul")
+  poem.rewrite(1, ["na gul"])
   expect poem.accepted() == [false, false]
 }
 
@@ -57,7 +57,7 @@ test "her way keeps as many lines as one of the poem's own meters can, and never
 
 test "a line that's typed or added is read her way too" {
   var poem = poem_of(["dil"], ["="]).retaught(ways_of("kam=kaam"))
-  poem.rewrite(0, "kam se")
+  poem.rewrite(0, ["kam se"])
   poem.insert(1, "Kam")
   expect poem.verses.map(verse => verse.line.script.spoken) == ["kaam se", "kaam"]
 }

@@ -9,7 +9,7 @@ pub data TypedWord { from: Size, text: Text }
 pub fn TypedWord.to(self) -> Size { @from + @text.size }
 
 // Spaces, punctuation and links part them, so dil-e-nadan holds dil and nadan.
-pub fn typed_words(line: Str) -> List<TypedWord> {
+pub fn typed_words(line: Str, with_links: Bool = false) -> List<TypedWord> {
   claim every word in result { appears_at(line, word.text, word.from) }
 
   var words = List<TypedWord>()
@@ -21,6 +21,10 @@ pub fn typed_words(line: Str) -> List<TypedWord> {
       if start < at {
         (from, last) = (pieces[start][0].from, pieces[at - 1])
         words.push(TypedWord { from, text: line[from..last[last.size - 1].to] })
+      }
+
+      if with_links and pieces.get(at) is some([link]) {
+        words.push(TypedWord { from: link.from, text: line[link.from..link.to] })
       }
 
       start = at + 1
