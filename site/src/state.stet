@@ -13,7 +13,7 @@ import ./rules/prosody { Prosody }
 import ./rules/sound { Length }
 import ./rules/verdict { judge, nearest_meters }
 import ./rules/ways { Way }
-import ./rules/wording { lines_reopened }
+import ./rules/wording { lines_reopened, loss_notice }
 
 data Snapshot { notebook: Notebook, chosen: Size }
 
@@ -187,7 +187,13 @@ pub fn choose(index: Size) {
 }
 
 pub fn write(text: Str) {
-  save(:line(@at, :write(text)), if text.has('\n') { none } else { :line })
+  (from, line, below) = (@at, @verse.line, @poem.verses.size - @at - 1)
+  if not save(:line(from, :write(text)), if text.has('\n') { none } else { :line }) { return }
+
+  written = @poem.verses[from..@poem.verses.size - below].map(it => it.line)
+  if loss_notice(line, line.answers_lost(written)) is some(notice) {
+    toasts.show(notice, kind: :warning)
+  }
 }
 
 pub fn answer(syllable: Size, length: Length?) { change(:line(@at, :answer(syllable, length))) }

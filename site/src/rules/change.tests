@@ -181,8 +181,17 @@ test "whatever she changes round a word, its answer stays if its syllable can ha
     apply(edit notebook, :line(0, :write(pieces.join(""))))
     verses = notebook.poem().verses
     syllables = verses.flat_map(verse => verse.line.syllables)
-    expect answers_in(verses) == answers_in(answered.poem().verses).filter(((text, length)) => {
+    given = answers_in(answered.poem().verses)
+    kept = given.filter(((text, length)) => {
       syllables.any(it => it.text == text and it.sound.lengths.has(length))
     })
+
+    expect answers_in(verses) == kept
+
+    // She's told of just the rest.
+    line = answered.poem().verses[0].line
+    lost = line.answers_lost(verses.map(verse => verse.line))
+    expect lost.map(it => (line.syllables[it.at].text, it.length))
+      == given.filter(it => not kept.has(it))
   }
 }

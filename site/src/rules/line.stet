@@ -321,6 +321,19 @@ fn Line.carried_into(self, text: Str, ways: [Way], index: Size, untouched: [Unto
   }))
 }
 
+// Her answers on words that she didn't touch, which the lines that took this one's place don't have.
+pub fn Line.answers_lost(self, lines: [Line]) -> List<Answer> {
+  require not lines.is_empty()
+
+  if @answers.is_empty() { return [] }
+  untouched = untouched_words(@text, lines.map(line => line.text))
+  @answers.filter(given => {
+    word = @word_at(given.at, untouched) else return false
+    at = @found_in(lines[word.line], given.at, word.shift) else return true
+    lines[word.line].answer_at(at) != given.length
+  })
+}
+
 // A word that has been run into its neighbor is no longer the one that she chose for.
 fn carried_choices(script: Script, text: Str, untouched: [Untouched]) -> List<Size> {
   if script.as_spelled.is_empty() { return [] }

@@ -129,3 +129,17 @@ test "however words gain and lose syllables, each answer stays on its own or is 
   line = read_from(Script(text, ways: ways_of(old_ways), as_spelled: was_spelled), given)
   expect line.taught(new_ways, as_spelled: is_spelled).answers == expected
 }
+
+test "she's told of an answer on a word that's run into another, but not on one that she changes" {
+  line = Line("dil hai ab").answered(1, :short)
+  (text, is_told) = each(
+    ("dil thai ab", true),
+    ("dil haib", true),
+    ("dil haiN ab", false),
+    ("dil ha ab", false),
+    ("dil ab", false),
+    ("", false),
+  )
+  edited = line.edited(text)
+  expect edited.answers == [] and line.answers_lost([edited]).is_empty() != is_told
+}

@@ -1,7 +1,7 @@
 // Puts what was found into the words of someone who's about to say the line aloud.
 import ./chart { home, weights_of }
 import ./feet { foot_at }
-import ./line { Line }
+import ./line { Answer, Line }
 import ./notebook { Notebook }
 import ./pattern { Place, Weight }
 import ./repair { Step, marks_in }
@@ -88,6 +88,19 @@ pub fn answers_given(line: Line) -> Text {
   })
 
   said.join(", ")
+}
+
+// What she's told of the answers on this line that an edit has ruled out, if there are any.
+pub fn loss_notice(line: Line, lost: [Answer]) -> Text? {
+  claim (result is none) == lost.is_empty()
+
+  if lost.is_empty() { return none }
+  names = lost.sorted_by(answer => answer.at).map(answer => named(line, answer.at)).join(" and ")
+  if lost.size == 1 {
+    "That edit rules out your answer on {names}, so it’s dropped."
+  } else {
+    "That edit rules out your answers on {names}, so they’re dropped."
+  }
 }
 
 // The lines that a change to the list or to her ways has reopened, if any, as in "2 lines in

@@ -19,3 +19,8 @@ test "a nasal before g has words for each of its readings, and a reason that cov
 
 expect Line("jaaeNge haNgaama vaa'de").syllables.filter_map(it => it.doubt?.name)
   == ["future", "word_ending", "nasal", "word_ending", "ain", "word_ending"]
+
+expect loss_notice(Line("hai dil-e"), [
+  Answer { at: 2, length: :long },
+  Answer { at: 0, length: :long },
+]) == "That edit rules out your answers on “hai” and “e” in “dil-e”, so they’re dropped."

@@ -130,3 +130,14 @@ test "she's told once when correcting the next word rules her answer out" {
   expect headline(tab) == "It scans in Khafīf musaddas makhbūn"
   expect given(tab) == [] and notices(tab) == []
 }
+
+test "a break takes an answer to the next line, or tells her that it's ruled out" {
+  tab = open_with_khir("run on (short)")
+  is_before = each(true, false)
+  tab.press_in("Your line", "home")
+  tab.paste("Your line", "ab ")
+  press_after(tab, if is_before { "ab " } else { "ab aakhir " }, "shift+enter")
+  expect given(tab) == [] and notices(tab).size == if is_before { 0 } else { 1 }
+  tab.click("Line 3")
+  expect given(tab) == if is_before { ["You say “khir” in “aakhir” run on."] } else { [] }
+}
