@@ -94,7 +94,8 @@ The rules are in site/src/rules. script.stet defines what's read for a line, sca
 - That the field's text is saved with nothing trimmed, and that a move's answers and acceptance reach the saved notebook, which is compared with a plain model.
 - Which poems "Move this couplet" lists, when it's disabled, which line is chosen afterward, and what the notice says.
 - That answers which were saved before the page joined consonants, as in `dar-d`, stay on their syllables.
-- Which question comes first, and that an edit within a line keeps her answers for the syllables before and after the part that it changed.
+- Which question comes first.
+- That an edit keeps her answers on the words that it hasn't touched, or tells her, which is tried on drawn edits. A touched word keeps them for the syllables before and after the change, while those are still doubtful.
 - Which of several repairs with equally few marks is shown, and which meters an unlisted line is compared with.
 - Which meter wins when a change to the list leaves several that keep equally many lines. It's the one that fits most of those whose reading has never been corrected, as it was for `raN-g`, `likhvā.e` and subh.
 - The number and the names in the notice of reopened lines, and that each control gives it.
@@ -112,6 +113,7 @@ The rules are in site/src/rules. script.stet defines what's read for a line, sca
 - A saved answer is a length. If the spelling rules that length out, as it does a short subh, the answer is dropped. So is one that was given before its syllable was joined to a consonant, as for the raN of `raN-g`. Any other stays on its syllable.
 - If several meters fit and you aren't sure of an answer, you can accept the line anyway. The poem keeps them all until a later line decides.
 - Changing an accepted line's words reopens it.
+- An answer on a word or a link that an edit hasn't touched stays as long as its syllable can have that length, even if for now it can have no other, and even if a break takes it to a new line. Otherwise it's dropped, and a notice names the word. Typing in a word or onto its end touches it, and typing just before it doesn't. A word that's pasted back in the same line counts as untouched.
 - The browser's own undo and redo, such as Ctrl+Z, only take back typing in the line or title that's showing. They do nothing to it once it has been left for another, or after a line is removed, a couplet is moved, several lines are pasted, the page's Undo or Redo is pressed, or another tab changes the notebook.
 - A change to the list, or to her ways, applies to every poem in the notebook. If it, or a switch, reopens lines, a notice counts them all and names the first three poems. That goes for Undo and Redo too, and after Undo it says that Redo takes it back. The warning in the meter's dialog speaks only of the open poem.
 - Where a corrected reading puts most of a saved poem's accepted lines in another meter, the poem follows them, and the rest are reopened. In a tie, the corrected lines are reopened.

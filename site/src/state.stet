@@ -186,12 +186,13 @@ pub fn choose(index: Size) {
   keep_focus()
 }
 
-pub fn write(text: Str) {
+pub fn write(text: Str, after_caret: Size) {
   (from, line, below) = (@at, @verse.line, @poem.verses.size - @at - 1)
-  if not save(:line(from, :write(text)), if text.has('\n') { none } else { :line }) { return }
+  field: Field? = if text.has('\n') { none } else { :line }
+  if not save(:line(from, :write(text, after_caret)), field) { return }
 
   written = @poem.verses[from..@poem.verses.size - below].map(it => it.line)
-  if loss_notice(line, line.answers_lost(written)) is some(notice) {
+  if loss_notice(line, line.answers_lost(written, after_caret)) is some(notice) {
     toasts.show(notice, kind: :warning)
   }
 }

@@ -189,9 +189,9 @@ test "a poem is said to be deleted only when it is" {
 // One change to each part of a notebook whose second poem is open.
 fn any_work() -> List<Change> {
   each(
-    [:line(0, :write("gul"))],
+    [:line(0, :write("gul", 0))],
     [:open_poem(0)],
-    [:open_poem(0), :line(0, :write("gul")), :open_poem(1)],
+    [:open_poem(0), :line(0, :write("gul", 0)), :open_poem(1)],
     [:set_prosody(Prosody { ..classical(), meters: classical().meters[1..] })],
     [:set_prosody(Prosody { ..classical(), allowed: [] })],
     [:teach([Way { word: "gul", said: "guul" }])],

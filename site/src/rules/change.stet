@@ -6,7 +6,7 @@ import ./sound { Length }
 import ./ways { Way, with_taught }
 
 pub type LineChange =
-  | write(text: Text)
+  | write(text: Text, after_caret: Size)
   | answer(syllable: Size, length: Length?)
   | forget_answers
   | switch_word(from: Size, is_as_spelled: Bool)
@@ -27,7 +27,7 @@ pub type Change =
   | forget_way(word: Text)
 
 pub fn spares_words(change: Change) -> Bool {
-  change is not :line(_, :write(_) | :remove) | :move_couplet(..) | :remove_poem
+  change is not :line(_, :write(..) | :remove) | :move_couplet(..) | :remove_poem
 }
 
 pub spec fn changes_reading(change: Change) -> Bool {
@@ -117,7 +117,7 @@ spec fn is_faithful(change: LineChange, at: Size, before: [Text], after: [Text])
   require at < before.size
 
   match change {
-    :write(text) => after == before[..at] + lines_in(text) + before[at + 1..]
+    :write(text, _) => after == before[..at] + lines_in(text) + before[at + 1..]
     :remove => after == if before.size == 1 { [""] } else { before.without(at) }
     :accept | :add_line => after == before or after == before + [""]
     else => after == before
@@ -164,7 +164,7 @@ fn change_line(edit poem: Poem, at: Size, change: LineChange) {
 
   // Every other line keeps its answers and its acceptance, wherever it has moved to.
   spec added = match change {
-    :write(text) => lines_in(text).size - 1
+    :write(text, _) => lines_in(text).size - 1
     :remove => -1
     else => 0
   }
@@ -174,12 +174,12 @@ fn change_line(edit poem: Poem, at: Size, change: LineChange) {
   }
 
   // So does this one, if she has only put lines above or below it.
-  claim if change is :write(text) and lines_in(text).has(old poem.verses[at].line.text) {
+  claim if change is :write(text, _) and lines_in(text).has(old poem.verses[at].line.text) {
     any offset in 0..=added { poem.verses.get(at + offset) == old poem.verses[at] }
   }
 
   match change {
-    :write(text) => write(edit poem, at, text)
+    :write(text, after_caret) => write(edit poem, at, text, after_caret)
     :answer(syllable, length) => poem.answer(at, syllable, length)
     :forget_answers => forget_answers(edit poem, at)
     :switch_word(from, is_as_spelled) => poem.switch_word(at, from, is_as_spelled)
@@ -192,7 +192,7 @@ fn change_line(edit poem: Poem, at: Size, change: LineChange) {
   }
 }
 
-fn write(edit poem: Poem, at: Size, text: Str) {
+fn write(edit poem: Poem, at: Size, text: Str, after_caret: Size) {
   require at < poem.verses.size
   spec before = old poem.verses
   spec end = at + lines_in(text).size
@@ -202,10 +202,11 @@ fn write(edit poem: Poem, at: Size, text: Str) {
     poem.verses[at + own] == before[at]
   }
 
-  if not text.has('\n') { return poem.rewrite(at, [text]) }
+  if not text.has('\n') { return poem.rewrite(at, [text], after_caret: after_caret) }
 
   lines = text.lines().filter(line => not line.is_blank())
-  if lines.is_empty() { poem.rewrite(at, [""]) } else { poem.rewrite(at, lines) }
+  if lines.is_empty() { return poem.rewrite(at, [""]) }
+  poem.rewrite(at, lines, after_caret: after_caret)
 }
 
 fn forget_answers(edit poem: Poem, at: Size) {

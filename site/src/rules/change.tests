@@ -19,15 +19,15 @@ fn texts_after(change: Change) -> List<List<Text>> {
 }
 
 test "lines that are pasted in the middle of a poem keep their spaces, and push the rest down" {
-  expect texts_after(:line(1, :write(" Dil,  hai \r\n\n \ngul\n")))
+  expect texts_after(:line(1, :write(" Dil,  hai \r\n\n \ngul\n", 0)))
     == [["another poem"], ["one", " Dil,  hai ", "gul", "three"]]
 }
 
-expect texts_after(:line(1, :write("\n \n")))[1] == ["one", "", "three"]
-expect texts_after(:line(1, :write("  ")))[1] == ["one", "  ", "three"]
+expect texts_after(:line(1, :write("\n \n", 0)))[1] == ["one", "", "three"]
+expect texts_after(:line(1, :write("  ", 0)))[1] == ["one", "  ", "three"]
 expect texts_after(:line(3, :remove))[1] == ["one", "two", "three"]
 expect texts_after(:remove_poem) == [["another poem"]]
-expect texts_after(:line(1, :write("a\nb\ntwo\nc")))[1] == ["one", "a", "b", "two", "c", "three"]
+expect texts_after(:line(1, :write("a\nb\ntwo\nc", 0)))[1] == ["one", "a", "b", "two", "c", "three"]
 
 expect texts_after(:move_couplet(1, 0)) == [["another poem", "", "one", "two"], ["three"]]
 expect texts_after(:move_couplet(2, 2)) == [["another poem"], ["one", "two"], ["three"]]
@@ -178,7 +178,7 @@ test "whatever she changes round a word, its answer stays if its syllable can ha
   broken = List.filled_by(spots.size, at => before[..at] + ["{after[at]}\ngul "] + before[at + 1..])
   for pieces in [after] + broken {
     var notebook = copy answered
-    apply(edit notebook, :line(0, :write(pieces.join(""))))
+    apply(edit notebook, :line(0, :write(pieces.join(""), 0)))
     verses = notebook.poem().verses
     syllables = verses.flat_map(verse => verse.line.syllables)
     given = answers_in(answered.poem().verses)
@@ -190,8 +190,37 @@ test "whatever she changes round a word, its answer stays if its syllable can ha
 
     // She's told of just the rest.
     line = answered.poem().verses[0].line
-    lost = line.answers_lost(verses.map(verse => verse.line))
+    lost = line.answers_lost(verses.map(verse => verse.line), 0)
     expect lost.map(it => (line.syllables[it.at].text, it.length))
       == given.filter(it => not kept.has(it))
   }
+}
+
+type Copies = List<Length?> where it.size <= 5
+
+// Each word is hai, with an answer of its own or none. She replaces a run of them with other words.
+test "among copies of a word, each answer stays on its own, wherever she types" (
+  left: Copies,
+  right: Copies,
+) {
+  (deleted, typed): (List<Length?>, Text) = each(
+    ([some(:long)], ""),
+    ([none, some(:short)], ""),
+    ([], "hai "),
+    ([], "hai hai "),
+    ([], "\ngul "),
+    ([], "gul\ngul\nab hai "),
+  )
+  var notebook = notebook_of(["hai ".repeat(left.size + deleted.size + right.size) + "dil"])
+  for at, length in left + deleted + right { apply(edit notebook, :line(0, :answer(at, length))) }
+
+  tail = "hai ".repeat(right.size) + "dil"
+  apply(edit notebook, :line(0, :write("hai ".repeat(left.size) + typed + tail, tail.size)))
+  answers = notebook.poem().verses.flat_map(verse => {
+    List.filled_by(verse.line.syllables.size, at => verse.line.answer_at(at))
+  })
+
+  fresh: List<Length?> = typed.words().list().map(_ => none)
+  given = (left + fresh + right).map(length => if length == :overlong { none } else { length })
+  expect answers == given + [none]
 }

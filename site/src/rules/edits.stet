@@ -8,8 +8,9 @@ pub data Untouched { word: TypedWord, line: Size, shift: Int }
 pub fn Untouched.held(self, offset: Int) -> Bool { @word.from <= offset < @word.to() }
 
 // They're the words before and after the part that she changed, and any in that part that the first
-// line still has, as when she pastes a line back with two corrections.
-pub fn untouched_words(before: Str, lines: [Str]) -> List<Untouched> {
+// line still has, as when she pastes a line back with two corrections. The bytes after the caret
+// weren't changed, which tells which rote of rote rote she has deleted.
+pub fn untouched_words(before: Str, lines: [Str], after_caret: Size) -> List<Untouched> {
   require not lines.is_empty()
   claim every it in result { it.line < lines.size }
 
@@ -17,7 +18,9 @@ pub fn untouched_words(before: Str, lines: [Str]) -> List<Untouched> {
   if lines.find(before) is some(line) { return words.map(word => Untouched { word, line, shift: 0 }) }
 
   (first, last) = (lines[0], lines[lines.size - 1])
-  start = shared_start(before.bytes, first.bytes)
+  tail = min(after_caret, shared_end(before.bytes, last.bytes))
+  head = if lines.size == 1 { first.bytes[..first.size - tail] } else { first.bytes }
+  start = shared_start(before.bytes[..before.size - tail], head)
   end = shared_end(before.bytes[start..], last.bytes[if lines.size == 1 { start } else { 0 }..])
   typed_to = if lines.size == 1 { first.size - end } else { first.size }
 

@@ -284,14 +284,14 @@ fn Line.found_in(self, other: Line, at: Int, shift: Int) -> Size? {
 
 // The lines that an edit puts in place of this one. Each word that she hasn't touched keeps its
 // answers, where they're still possible, and her choice to read it as spelled.
-pub fn Line.rewritten(self, texts: [Str], ways: [Way] = []) -> List<Line> {
+pub fn Line.rewritten(self, texts: [Str], ways: [Way] = [], after_caret: Size = 0) -> List<Line> {
   require not texts.is_empty()
   claim result.size == texts.size
   claim every index, line in result { line.text == texts[index] and line.script.follows(ways) }
   claim every line in result { inherits(line, self) }
 
   has_choices = not @answers.is_empty() or not @script.as_spelled.is_empty()
-  untouched = if has_choices { untouched_words(@text, texts) } else { [] }
+  untouched = if has_choices { untouched_words(@text, texts, after_caret) } else { [] }
   List.filled_by(texts.size, index => @carried_into(texts[index], ways, index, untouched))
 }
 
@@ -322,11 +322,11 @@ fn Line.carried_into(self, text: Str, ways: [Way], index: Size, untouched: [Unto
 }
 
 // Her answers on words that she didn't touch, which the lines that took this one's place don't have.
-pub fn Line.answers_lost(self, lines: [Line]) -> List<Answer> {
+pub fn Line.answers_lost(self, lines: [Line], after_caret: Size) -> List<Answer> {
   require not lines.is_empty()
 
   if @answers.is_empty() { return [] }
-  untouched = untouched_words(@text, lines.map(line => line.text))
+  untouched = untouched_words(@text, lines.map(line => line.text), after_caret)
   @answers.filter(given => {
     word = @word_at(given.at, untouched) else return false
     at = @found_in(lines[word.line], given.at, word.shift) else return true

@@ -141,5 +141,5 @@ test "she's told of an answer on a word that's run into another, but not on one 
     ("", false),
   )
   edited = line.edited(text)
-  expect edited.answers == [] and line.answers_lost([edited]).is_empty() != is_told
+  expect edited.answers == [] and line.answers_lost([edited], 0).is_empty() != is_told
 }

@@ -250,7 +250,7 @@ pub fn Poem.switch_word(edit self, at: Size, from: Size, is_as_spelled: Bool) {
 
 // This is the only way in which a line's words change, and they become just what she typed, which
 // may be several lines.
-pub fn Poem.rewrite(edit self, at: Size, texts: [Str]) {
+pub fn Poem.rewrite(edit self, at: Size, texts: [Str], after_caret: Size = 0) {
   require at < @verses.size, not texts.is_empty()
   spec before = old @verses
   spec end = at + texts.size
@@ -268,7 +268,8 @@ pub fn Poem.rewrite(edit self, at: Size, texts: [Str]) {
     }
   }
 
-  var written = @verses[at].line.rewritten(texts, ways: @ways).map(line => Verse { line })
+  lines = @verses[at].line.rewritten(texts, ways: @ways, after_caret: after_caret)
+  var written = lines.map(line => Verse { line })
   if texts.find(@verses[at].line.text) is some(own) { written[own] = @verses[at] }
   @verses = @verses[..at] + written + @verses[at + 1..]
 }

@@ -58,7 +58,7 @@ view LineField(on.enter) {
     autocapitalize="none"
     autocomplete="off"
     value={state.verse.line.text}
-    on.input={state.write(value)}
+    on.input={state.write(value, value.size - (event.selection?.1 else value.size))}
     on.keydown.enter.prevent={on.enter()}
   ></textarea>
 }

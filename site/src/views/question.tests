@@ -141,3 +141,14 @@ test "a break takes an answer to the next line, or tells her that it's ruled out
   tab.click("Line 3")
   expect given(tab) == if is_before { ["You say “khir” in “aakhir” run on."] } else { [] }
 }
+
+test "her answer stays on its own word when she pastes a copy before it, and deletes that" {
+  tab = open_with_khir("kept apart (long)")
+  tab.press_in("Your line", "home")
+  tab.paste("Your line", "āh ")
+  tab.paste("Your line", "aakhir ")
+  expect given(tab) == ["You say “khir” in “aakhir” kept apart."]
+  for _ in 0.."aakhir ".size { tab.press("backspace") }
+  expect tab.value("Your line") == "āh aakhir is dard ki dawa kya hai"
+  expect given(tab) == ["You say “khir” in “aakhir” kept apart."] and notices(tab) == []
+}
