@@ -1,5 +1,8 @@
-import test_tabs { css, open_tab }
-import ../helpers { start_with, teach }
+import json
+import test_tabs { BrowserTab, css, open_tab }
+import ../helpers { open_with_saved, start_with, teach }
+import ../rules/classical { classical }
+import ../rules/notebook { Notebook, SavedLine, SavedPoem }
 
 with test_tabs
 
@@ -62,4 +65,40 @@ test "the sheet and Copy keep a taught word as typed, with its rhythm over the w
 
   tab.click("Copy")
   expect tab.copied() == text
+}
+
+fn recite(texts: [Str]) -> BrowserTab {
+  lines = texts.map(text => SavedLine { text, is_accepted: not text.is_blank() })
+  tab = open_with_saved(json.encode(Notebook(classical(), SavedPoem { lines })))
+  tab.click("Recite")
+  tab
+}
+
+// The style sheet draws a ◆, so it's found by the room that it takes under a line.
+fn sheet_of(tab: BrowserTab) -> List<Text> {
+  rows = tab.bounding_boxes(css(".recital li"))
+  contents = tab.bounding_boxes(css(".recital li > :last-child"))
+  var sheet = List<Text>()
+  for at, text in tab.texts(css(".words")) {
+    sheet.push(text)
+    if rows[at].y + rows[at].height > contents[at].y + contents[at].height + 10.0 {
+      sheet.push("◆")
+    }
+  }
+
+  sheet
+}
+
+test "a ◆ parts two couplets though a line is empty, on screen and in print" {
+  (a, b) = ("dil-e naa-daaN tu-jhe hu-aa kyaa hai", "aakhir is dard ki dawa kya hai")
+  (c, e) = ("ham haiN mushtaaq aur vo bezaar", "ham ko un se vafaa kii hai ummiid")
+  f = "jo nahiiN jaante vafaa kyaa hai"
+  (texts, sheet): (List<Text>, List<Text>) = each(
+    ([a, b, c, "", e, f], [a, b, "◆", c, "◆", e, f]),
+    ([a, "", "", "", "", f, ""], [a, "◆", f]),
+  )
+  tab = recite(texts)
+  expect sheet_of(tab) == sheet
+  tab.set_printing(true)
+  expect sheet_of(tab) == sheet
 }
