@@ -67,9 +67,13 @@ test "the sheet and Copy keep a taught word as typed, with its rhythm over the w
   expect tab.copied() == text
 }
 
-fn recite(texts: [Str]) -> BrowserTab {
+fn notebook_of(texts: [Str]) -> Text {
   lines = texts.map(text => SavedLine { text, is_accepted: not text.is_blank() })
-  tab = open_with_saved(json.encode(Notebook(classical(), SavedPoem { lines })))
+  json.encode(Notebook(classical(), SavedPoem { lines }))
+}
+
+fn recite(texts: [Str]) -> BrowserTab {
+  tab = open_with_saved(notebook_of(texts))
   tab.click("Recite")
   tab
 }
@@ -101,4 +105,20 @@ test "a ◆ parts two couplets though a line is empty, on screen and in print" {
   expect sheet_of(tab) == sheet
   tab.set_printing(true)
   expect sheet_of(tab) == sheet
+}
+
+test "whichever lines are empty, one ◆ stands between each two couplets that have words" {
+  set_time_limit(120s)
+  tab = recite([])
+  for size in 6..=7 {
+    for pattern in 1..(1 << size) {
+      texts = List.filled_by(size, at => {
+        if (pattern >> at) % 2 == 1 { "dil".repeat(at + 1) } else { " ".repeat(at % 3) }
+      })
+
+      tab.store(:local, "notebook", notebook_of(texts))
+      couplets = texts.chunks(2).map(pair => pair.filter(text => not text.is_blank()).join(" "))
+      expect sheet_of(tab).join(" ") == couplets.filter(text => not text.is_empty()).join(" ◆ ")
+    }
+  }
 }
