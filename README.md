@@ -16,7 +16,7 @@ What should happen to an accepted couplet that's moved to a poem in another mete
 ## Using it
 
 - **Check.** Type a line such as `dil-e naa-daaN tu-jhe hu-aa kyaa hai`, or paste a poem. Hyphens divide syllables, and a word that has none is divided for you. Answer any question, and accept the line. Later lines are then held to its meter. You can hear a line drummed out, and press a dotted tile to say how you speak it. If a word is misread, teach it, or ask whether it's only your spelling. If a couplet belongs in another poem, move it there.
-- **Recite** is a sheet to read from or print, with the rhythm marked over your words.
+- **Recite** is a sheet to read from or print, with the rhythm marked over your words. A ◆ parts each couplet that has words from the next, whichever of their lines are empty.
 - **My words** lists the words that you've taught the page to say your way, to change or forget.
 - **Meters** has 25 classical patterns, which you can change, delete or add to, and five allowances, which you can turn off.
 - **How to type** explains the spelling.

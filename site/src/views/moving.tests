@@ -105,7 +105,7 @@ test "an empty line goes before a couplet that would begin on an even line" {
   turn_to(tab, "Dil")
   expect_accepted(tab, "Dil", [a, b, c, "", e, f])
   tab.click("Recite")
-  expect tab.texts(css(".ends-couplet .words")) == [b, f]
+  expect tab.texts(css(".ends-couplet .words")) == [b, c, f]
   tab.click("Copy")
   expect tab.copied() == "{a}\n{b}\n\n{c}\n\n{e}\n{f}"
 }

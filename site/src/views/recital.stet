@@ -57,7 +57,10 @@ view Row(index: Size) {
   verdict = state.verdicts.get(index) else return
 
   if verse.line.text.is_blank() { return }
-  <li class.ends-couplet={index % 2 == 1}>
+
+  is_next_empty = state.poem.verses.get(index + 1) is some(next) and next.line.text.is_blank()
+
+  <li class.ends-couplet={index % 2 == 1 or is_next_empty}>
     if verse.is_accepted and verdict is :scans([only], _) {
       <MarkedLine line={verse.line} placings={only.placings}/>
     } else {
