@@ -9,10 +9,6 @@ It's written in Stet, whose pages are experimental. It has only been tried in Ch
     stet test           # runs the tests, some of them in Chromium
     stet release        # writes the site to site/dist
 
-## An open question
-
-What should happen to an accepted couplet that's moved to a poem in another meter? Its acceptance is meant to go with it, but a poem's meter must fit all its accepted lines, and the lines that are already there must keep theirs. So for now the couplet moves, those of its lines that don't fit are reopened, and the notice says so. The other choice is to refuse the move.
-
 ## Using it
 
 - **Check.** Type a line such as `dil-e naa-daaN tu-jhe hu-aa kyaa hai`, or paste a poem. Hyphens divide syllables, and a word that has none is divided for you. Answer any question, and accept the line. Later lines are then held to its meter. You can hear a line drummed out, and press a dotted tile to say how you speak it. If a word is misread, teach it, or ask whether it's only your spelling. If a couplet belongs in another poem, move it there.
