@@ -56,7 +56,7 @@ These are rules of spelling, so they can allow a reading that a teacher wouldn't
 ## The rules that it keeps
 
 The proofs share four limits:
-- **They stop short of the screen.** What's drawn is only tested, and so is that each control makes the right change, to the right line. So is the browser's own undo and redo.
+- **They stop short of the screen.** What's drawn is only tested, and so is that each control makes the right change, to the right line. The browser's own undo and redo are only tested too, in Chromium.
 - **They take the page's reading of her spelling as given.** Where a word is divided, and how long each syllable may be, is only tested. So a misread line can still get the wrong meter.
 - **Only her words are proved all the way from a change to the saved notebook.** For answers and acceptance, making each change is proved, and so is saving a poem, but the code that joins the two is only tested. Undo and Redo are only tested too.
 - **They don't rule out a panic,** which would cancel that one click or key. They assume that reading a line ends, and that the browser keeps what it's given.
@@ -94,6 +94,7 @@ The rules are in site/src/rules. script.stet defines what's read for a line, sca
 - That an edit keeps her answers on the words that it hasn't touched, or tells her, which is tried on drawn edits. A touched word keeps them for the syllables before and after the change, while those are still doubtful.
 - Which of several repairs with equally few marks is shown, and which meters an unlisted line is compared with.
 - Which meter wins when a change to the list leaves several that keep equally many lines. It's the one that fits most of those whose reading has never been corrected, as it was for `raN-g`, `likhvā.e` and subh.
+- That a poem which was saved before a ye could be clipped, or an eN go uncounted, keeps its accepted lines.
 - The number and the names in the notice of reopened lines, and that each control gives it.
 - Adding, editing and restoring a meter, up to the point where the new list is saved.
 - The message about a notebook that can't be read, and that saving its dismissal leaves the notebook alone.
@@ -113,7 +114,7 @@ The rules are in site/src/rules. script.stet defines what's read for a line, sca
 - The browser's own undo and redo, such as Ctrl+Z, only take back typing in the line or title that's showing. They do nothing to it once it has been left for another, or after a line is removed, a couplet is moved, several lines are pasted, the page's Undo or Redo is pressed, or another tab changes the notebook.
 - A change to the list, or to her ways, applies to every poem in the notebook. If it, or a switch, reopens lines, a notice counts them all and names the first three poems. That goes for Undo and Redo too, and after Undo it says that Redo takes it back. The warning in the meter's dialog speaks only of the open poem.
 - Where a corrected reading puts most of a saved poem's accepted lines in another meter, the poem follows them, and the rest are reopened. In a tie, the corrected lines are reopened.
-- A line that a change to the list reopened is accepted again if its meter comes back before she edits the poem, or changes how one of that line's words is read. But such lines never take a poem's meter from one that's still accepted.
+- A line that a change to the list reopened is accepted again if its meter comes back before she edits the poem, or changes how one of that line's words is read. But such lines never take a poem's meter from one that's still accepted, even in a poem that was saved before a ye could be clipped or an eN go uncounted. So they may stop waiting if a change to the list leaves the poem in a meter that it needs those readings for.
 - She's asked before a poem is deleted, unless it has no title and no words. There's no bin: Undo brings it back until the page is closed or reloaded, or another tab changes the notebook. If that happens while she's being asked, her yes deletes nothing, and she's told to try again.
 - If another tab has changed the notebook, and this one doesn't show it yet, a key or a click here only brings it up to date, and says so.
 - If the saved notebook can't be read, the page opens on the example and says so until she dismisses the message, even after a reload. At her next change, the text is put aside in the browser's storage as `notebook.unread`, in place of any earlier one.

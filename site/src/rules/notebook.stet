@@ -278,7 +278,7 @@ pub fn Notebook.poem(self) -> Poem {
 }
 
 fn SavedPoem.under(self, prosody: Prosody, ways: [Way]) -> Poem {
-  Poem(prosody, opened(@lines, ways), ways: ways)
+  Poem.restored(prosody, opened(@lines, ways), ways)
 }
 
 fn SavedLine.script(self, ways: [Way]) -> Script {

@@ -182,3 +182,22 @@ test "lines that wait for their meter don't take the poem when her way reopens t
   notebook.change_ways(ways_of("na=naa"))
   expect notebook.accepted() == [false, false, false]
 }
+
+// They were all accepted in = = =, and she deleted that. Only the first fitted another meter then.
+test "lines that wait for their meter don't take a saved poem by a clipped ye or a spare eN" {
+  waiting = List.filled(each(1, 2), each("jaayegaa", "dil jaa-eN"))
+  lines = (["hai dil dil"] + waiting).map(text => accepted_line(text))
+  meters = prosody_of(["- = =", "= - =", "= ="]).meters
+  prosody = Prosody { ..classical(), meters: each(meters, meters.reversed()) }
+  var notebook = Notebook(prosody, SavedPoem { lines })
+  expect notebook.accepted() == [true] + waiting.map(_ => false)
+  notebook.change_list(prosody_of(["= = ="]))
+  expect notebook.accepted().all(it => it)
+}
+
+test "lines that only scan by a clipped ye count like any others when the list changes" {
+  lines = ["hai dil dil", "jaayegaa", "aayegaa"].map(text => accepted_line(text))
+  var notebook = Notebook(prosody_of(["= = ="]), SavedPoem { lines })
+  notebook.change_list(prosody_of(["- = =", "= - ="]))
+  expect notebook.accepted() == [false, true, true]
+}

@@ -85,6 +85,41 @@ pub fn Poem.new(prosody: Prosody, verses: [Verse], ways: [Way] = []) -> Poem {
   Poem { prosody, ways, verses: settled }
 }
 
+// The poem as it's opened. Lines that wait for their meter may have come to fit another since they
+// were saved, but they don't take the poem from those that she saw as accepted then.
+pub fn Poem.restored(prosody: Prosody, verses: [Verse], ways: [Way]) -> Poem {
+  proved require follow(verses, ways)
+  claim result.prosody == prosody and result.ways == ways and words(result.verses) == words(verses)
+  claim every at in 0..verses.size {
+    result.verses[at].line == verses[at].line
+      and if result.verses[at].is_accepted { verses[at].is_accepted }
+  }
+
+  claim if is_in_one_meter(verses, prosody) { result.verses == verses }
+
+  poem = Poem(prosody, verses, ways: ways)
+  if poem.verses == verses or verses.all(it => it.line.former_sounds() == it.line.sounds) {
+    return poem
+  }
+
+  former = former_meter(verses, prosody) else return poem
+  had = Prosody { ..prosody, meters: [former] }
+  Poem { prosody, ways, verses: Poem(had, verses, ways: ways).verses }
+}
+
+// The meter that was best by the lines' former sounds, unless none of them fitted any.
+fn former_meter(verses: [Verse], prosody: Prosody) -> Meter? {
+  claim if result is some(meter) { prosody.meters.has(meter) }
+
+  ranked = prosody.meters.map(meter => {
+    fitted = verses.filter(verse => fits(verse.line.former_sounds(), meter, prosody.allowed))
+    (meter, rank(fitted, meter, prosody))
+  })
+
+  (best, (count, _, _)) = try ranked.max_by(it => it.1)
+  if count > 0 { best } else { none }
+}
+
 // The poem once the list has become this one.
 pub fn Poem.relisted(self, prosody: Prosody) -> Poem { Poem(prosody, @verses, ways: @ways) }
 
@@ -134,20 +169,19 @@ fn best_meter(verses: [Verse], prosody: Prosody) -> Meter? {
     prosody.meters.is_empty()
   }
 
-  // A saved line may have been accepted under a reading that has since been corrected, so in a tie
-  // it's the one to give way. The oldest such reading had one sound at the end of subh.
-  sure = verses.filter(verse => not was_misread(verse.line.script.spoken))
-  surer =
-    sure.filter(verse => not words_of(verse.line.script.spoken).any(word => word.has_sounded_h()))
-  prosody.meters.max_by(
-    meter => (held(verses, meter, prosody), held(sure, meter, prosody), held(surer, meter, prosody))
-  )
+  prosody.meters.max_by(meter => rank(verses, meter, prosody))
 }
 
-fn held(verses: [Verse], meter: Meter, prosody: Prosody) -> Int {
-  claim result == kept_by(meter, verses, prosody)
+// A saved line may have been accepted under a reading that has since been corrected, so in a tie
+// it's the one to give way. The oldest such reading had one sound at the end of subh.
+fn rank(verses: [Verse], meter: Meter, prosody: Prosody) -> (Int, Int, Int) {
+  claim result.0 == kept_by(meter, verses, prosody)
 
-  verses.count(verse => holds(verse, meter, prosody))
+  held = verses.filter(verse => holds(verse, meter, prosody))
+  sure = held.filter(verse => not was_misread(verse.line.script.spoken))
+  surer =
+    sure.filter(verse => not words_of(verse.line.script.spoken).any(word => word.has_sounded_h()))
+  (held.size, sure.size, surer.size)
 }
 
 fn holds(verse: Verse, meter: Meter, prosody: Prosody) -> Bool {
