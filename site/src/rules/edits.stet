@@ -1,8 +1,8 @@
 // Finds what an edit has left alone.
 import ./words { TypedWord, typed_words }
 
-// A word or a link of the old line. It's now in the `line`th of the lines that took that one's place,
-// at an offset that's greater by `shift`.
+// A word or a link of the old line. Of the lines that took that one's place, it's now in the one
+// numbered `line`, at an offset that's greater by `shift`.
 pub data Untouched { word: TypedWord, line: Size, shift: Int }
 
 pub fn Untouched.held(self, offset: Int) -> Bool { @word.from <= offset < @word.to() }
@@ -15,7 +15,9 @@ pub fn untouched_words(before: Str, lines: [Str], after_caret: Size) -> List<Unt
   claim every it in result { it.line < lines.size }
 
   words = typed_words(before, with_links: true)
-  if lines.find(before) is some(line) { return words.map(word => Untouched { word, line, shift: 0 }) }
+  if lines.find(before) is some(line) {
+    return words.map(word => Untouched { word, line, shift: 0 })
+  }
 
   (first, last) = (lines[0], lines[lines.size - 1])
   tail = min(after_caret, shared_end(before.bytes, last.bytes))
@@ -24,9 +26,10 @@ pub fn untouched_words(before: Str, lines: [Str], after_caret: Size) -> List<Unt
   end = shared_end(before.bytes[start..], last.bytes[if lines.size == 1 { start } else { 0 }..])
   typed_to = if lines.size == 1 { first.size - end } else { first.size }
 
-  // She has touched a word that she has typed onto the end of.
   var changed =
     typed_words(first, with_links: true).filter(word => start < word.to() and word.from < typed_to)
+
+  // She has touched a word that she has typed onto the end of.
   lengthened = if start < typed_to { changed.first()?.from } else { none }
 
   var untouched = List<Untouched>()

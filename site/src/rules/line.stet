@@ -332,7 +332,7 @@ fn Line.carried_into(self, text: Str, ways: [Way], index: Size, untouched: [Unto
   }))
 }
 
-// Her answers on words that she didn't touch, which the lines that took this one's place don't have.
+// Her answers on untouched words that are missing from the lines that took this one's place.
 pub fn Line.answers_lost(self, lines: [Line], after_caret: Size) -> List<Answer> {
   require not lines.is_empty()
 
@@ -350,7 +350,9 @@ fn carried_choices(script: Script, text: Str, untouched: [Untouched]) -> List<Si
   if script.as_spelled.is_empty() { return [] }
   words = typed_words(text)
   untouched.filter(it => script.as_spelled.has(it.word.from)).filter_map(kept => {
-    words.first_where(it => it.from == kept.word.from + kept.shift and it.text == kept.word.text)?.from
+    words.first_where(
+      it => it.from == kept.word.from + kept.shift and it.text == kept.word.text
+    )?.from
   })
 }
 

@@ -27,10 +27,13 @@ pub spec fn is_fair(seat: Seat, places: [Place], allowed: [Allowance]) -> Bool {
   allowed.has(allowance) and match allowance {
     :short_for_long => to == from + 1 and beat != :long and places[from].kind == :either
     :long_for_pair => to == from + 2 and beat == :long and places[from].kind == :pair_start
-    :long_ending =>
-      to == from + 1 and to == places.size and beat is :short | :nasal and places[from].kind.weight == :long
+    :long_ending => to == from + 1
+      and to == places.size
+      and beat is :short | :nasal
+      and places[from].kind.weight == :long
     :spare_at_end => to == from and to == places.size and beat is :slight | :nasal
-    :spare_at_pause => to == from and to > 0 and beat is :slight | :nasal and places[to - 1].ending == :pause
+    :spare_at_pause =>
+      to == from and to > 0 and beat is :slight | :nasal and places[to - 1].ending == :pause
   }
 }
 

@@ -52,7 +52,8 @@ test "the khv of rakhwaalaa is two sounds, and that of khvaab is one" {
 }
 
 test "only a sound that trails off a long syllable is slight" {
-  slight = syllables_of("jaa-e yaa-r hu-e dil-e yaar-d ke").filter(it => it.sound.when_short == :slight)
+  slight =
+    syllables_of("jaa-e yaa-r hu-e dil-e yaar-d ke").filter(it => it.sound.when_short == :slight)
   expect slight.map(it => it.from) == [4]
 }
 
