@@ -1,5 +1,6 @@
 import test_tabs { BrowserTab, css, open_blank_tab, open_tab }
 import ./helpers { headline, standings, teach }
+import ./verses { printed_naadaan }
 
 with test_tabs
 
@@ -80,7 +81,7 @@ fn drawn_marks(tab: BrowserTab, inside: Str) -> Text {
 
 test "the marks that are drawn are those of the line and of its meter" {
   tab = open_tab("/")
-  tab.type("Your line", "dil-e nādāñ tujhe huā kyā hai")
+  tab.type("Your line", printed_naadaan)
   expect tab.texts(css(".beat:has(.mark-short) .verse")) == ["dil", "e", "tu", "hu"]
   tab.click("Accept this line")
   feet = [1, 2, 3].map(foot => drawn_marks(tab, ".carried .marks:nth-child({foot})"))

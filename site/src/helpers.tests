@@ -1,4 +1,4 @@
-import test_tabs { BrowserTab, css, open_blank_tab, role, wait }
+import test_tabs { BrowserTab, css, open_blank_tab, open_tab, role, wait }
 
 pub fn open_with_saved(text: Str) -> BrowserTab {
   tab = open_blank_tab()
@@ -24,16 +24,16 @@ pub fn notices(tab: BrowserTab) -> List<Text> {
   shown
 }
 
-// Starts a poem called Dil, and accepts two lines in Khafīf musaddas makhbūn.
-pub fn write_dil(tab: BrowserTab) {
-  tab.click("Start a poem")
-  tab.type("Title", "Dil")
-  tab.paste(
-    "Your line",
-    "dil-e naa-daaN tu-jhe hu-aa kyaa hai\naa-khir is dard kii da-vaa kyaa hai",
-  )
-  for _ in 0..2 { tab.click("Accept this line") }
+// The items of a menu, which is then closed again.
+pub fn listed(tab: BrowserTab, menu: Str, items: Str) -> List<Text> {
+  tab.click(menu)
+  shown = tab.texts(css(items))
+  tab.press("escape")
+  shown
 }
+
+// Her poems, as the Notebook menu names them.
+pub fn headings(tab: BrowserTab) -> List<Text> { listed(tab, "Notebook", "[role=menuitemradio]") }
 
 pub fn turn_to(tab: BrowserTab, heading: Str) {
   tab.click("Notebook")
@@ -52,13 +52,23 @@ pub fn fall_behind(tab: BrowserTab, other: BrowserTab) {
   tab.store(:local, "notebook", other.stored(:local, "notebook"), is_heard: false)
 }
 
-// Starts a poem with these lines accepted, and leaves her at an empty line after them.
-pub fn start_with(tab: BrowserTab, accepted: [Str]) {
+// Starts a poem with these lines accepted, and leaves her at the next, which holds the draft.
+pub fn start_with(tab: BrowserTab, accepted: [Str], title: Str = "", draft: Str = "") {
   tab.click("Start a poem")
+  if not title.is_empty() { tab.type("Title", title) }
   for text in accepted {
     tab.paste("Your line", text)
     tab.click("Accept this line")
   }
+
+  if not draft.is_empty() { tab.paste("Your line", draft) }
+}
+
+// Does the same in a new tab.
+pub fn open_with(accepted: [Str], title: Str = "", draft: Str = "") -> BrowserTab {
+  tab = open_tab("/")
+  start_with(tab, accepted, title: title, draft: draft)
+  tab
 }
 
 // Teaches a word of the chosen line.

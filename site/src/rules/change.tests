@@ -87,7 +87,7 @@ fn saved_poem(title: Str, drawn: [Drawn]) -> SavedPoem {
   SavedPoem { title, note: "About {title}", lines }
 }
 
-// The ticket's rules, a line at a time, on the poems as she sees them.
+// README.md's rules for moving a couplet, a line at a time, on the poems as she sees them.
 fn moved_plainly(notebook: Notebook, at: Size, to: Size) -> List<List<Verse>> {
   var poems = List.filled_by(notebook.poems.size, index => verses_in(notebook, index))
   var couplet = List<Verse>(), left = List<Verse>()

@@ -40,7 +40,7 @@ test "an offer may change a word of an accepted line, if that line keeps the met
     == ["kaam"]
 }
 
-// The slow model, from the ticket's words. It knows only small plain letters.
+// The slow model, from README.md's rules for offers. It knows only small plain letters.
 fn plain_words(text: Str) -> List<Text> {
   Set.of(text.replace("-e-", " ").words().list().map(word => "{word}")).keys()
 }

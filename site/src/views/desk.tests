@@ -1,14 +1,11 @@
 import json
 import test_tabs { BrowserTab, css, open_blank_tab, open_tab }
-import ../helpers { lines, open_with_saved, standings, start_with, turn_to }
+import ../helpers { lines, open_with, open_with_saved, standings, start_with, turn_to }
 import ../rules/classical { classical }
 import ../rules/notebook { Notebook, SavedLine, SavedPoem }
+import ../verses { dawa, mushtaaq, naadaan }
 
 with test_tabs
-
-const a = "dil-e naa-daaN tu-jhe hu-aa kyaa hai"
-const b = "aakhir is dard ki dawa kya hai"
-const c = "ham haiN mushtaaq aur vo bezaar"
 
 fn clear(tab: BrowserTab, field: Str) {
   tab.press_in(field, "ctrl+a")
@@ -16,26 +13,23 @@ fn clear(tab: BrowserTab, field: Str) {
 }
 
 test "Ctrl+Z brings deleted words back to their own line, and to no other" {
-  tab = open_tab("/")
-  start_with(tab, [a, b])
+  tab = open_with([naadaan, dawa])
   tab.type("Your line", "kuchh aur baat")
   clear(tab, "Your line")
   tab.press("ctrl+z")
-  expect lines(tab) == [a, b, "kuchh aur baat"]
+  expect lines(tab) == [naadaan, dawa, "kuchh aur baat"]
 
   clear(tab, "Your line")
   tab.click(each("Line 1", "Remove this line"))
   tab.press_in("Your line", "ctrl+z")
   for _ in 0..2 {
-    expect lines(tab)[..2] == [a, b] and standings(tab)[..2] == ["Accepted", "Accepted"]
+    expect lines(tab)[..2] == [naadaan, dawa] and standings(tab)[..2] == ["Accepted", "Accepted"]
     tab.reload()
   }
 }
 
 test "Ctrl+Z doesn't put one poem's title in another's" {
-  tab = open_tab("/")
-  start_with(tab, [a])
-  tab.type("Title", "Dil")
+  tab = open_with([naadaan], title: "Dil")
   tab.click("Start a poem")
   tab.type("Title", "Draft")
   clear(tab, "Title")
@@ -46,13 +40,12 @@ test "Ctrl+Z doesn't put one poem's title in another's" {
 }
 
 test "Ctrl+Z doesn't join a line to one that was pasted over it" {
-  tab = open_tab("/")
-  start_with(tab, [a])
+  tab = open_with([naadaan])
   tab.click("Line 1")
   tab.press("ctrl+a")
-  tab.paste("Your line", "{b}\n{c}")
+  tab.paste("Your line", "{dawa}\n{mushtaaq}")
   tab.press("ctrl+z")
-  expect lines(tab) == [b, c, ""]
+  expect lines(tab) == [dawa, mushtaaq, ""]
 }
 
 // The ways in which the line's field comes to show something other than what she left in it.
@@ -130,12 +123,11 @@ test "she can type on at the end of a field that has come to show other words" {
   tab = open_blank_tab()
   if each(false, true) { tab.add_touch_screen() }
   tab.visit("/")
-  start_with(tab, [])
-  tab.paste("Your line", "{a}\n{b}")
+  start_with(tab, [], draft: "{naadaan}\n{dawa}")
   tab.press("?")
   tab.press("enter")
   tab.press("!")
-  expect lines(tab) == ["{a}?", "{b}!"]
+  expect lines(tab) == ["{naadaan}?", "{dawa}!"]
 
   field = each("Your line", "Title")
   tab.focus(field)

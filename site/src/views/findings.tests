@@ -1,5 +1,6 @@
 import test_tabs { BrowserTab, css, open_tab, role }
-import ../helpers { headline, meters, standings, start_with }
+import ../helpers { headline, meters, open_with, standings, start_with }
+import ../verses { naadaan, printed_naadaan }
 
 with test_tabs
 
@@ -8,7 +9,7 @@ fn remarks(tab: BrowserTab) -> List<Text> { tab.texts(css(".remarks li")) }
 // The poem's meter becomes x - = = / - = - = / u u =, and the second line is chosen.
 fn open_in_khafif() -> BrowserTab {
   tab = open_tab("/")
-  tab.type("Your line", "dil-e nādāñ tujhe huā kyā hai")
+  tab.type("Your line", printed_naadaan)
   tab.click("Accept this line")
   tab
 }
@@ -75,19 +76,12 @@ test "a rhythm that's not in the list is compared, and never called a stumble" {
   expect tab.texts(css(".foot-name")) == ["fa‘ūlun", "fa‘ūlun", "fa‘ūlun", "fa‘ūlun"]
 }
 
-fn open_with(line: Str) -> BrowserTab {
-  tab = open_tab("/")
-  tab.click("Start a poem")
-  tab.paste("Your line", line)
-  tab
-}
-
 test "a future verb leaves two meters open, until she says on its tile that it's clipped" {
   (line, nasal) = each(
     ("khaak ho jaaeNge ham tum ko khabar hone tak", "eN"),
     ("ḳhaak ho jā.eñge ham tum ko ḳhabar hone tak", "eñ"),
   )
-  tab = open_with(line)
+  tab = open_with([], draft: line)
   expect tab.texts(css(".reading h3"))
     == ["As Ramal musamman makhbūn mahzūf", "As Munsarih musamman matvī"]
   expect headline(tab) == "How do you say “ho”?"
@@ -98,25 +92,24 @@ test "a future verb leaves two meters open, until she says on its tile that it's
 }
 
 test "a future verb is clipped to suit the poem's meter, and the page says so" {
-  tab = open_with("aah ko chaahiye ik 'umr asar hone tak")
-  tab.click("Accept this line")
+  tab = open_with(["aah ko chaahiye ik 'umr asar hone tak"])
   tab.paste("Your line", "khaak ho jaaeNge ham tum ko khabar hone tak")
   expect headline(tab) == "It scans in Ramal musamman makhbūn mahzūf"
   expect remarks(tab)[0] == "Clipped “eN” in “jaaeNge”, “ge” in “jaaeNge”, “ko”"
 }
 
 test "a future verb is held or clipped with no question, where only one way fits" {
-  held = open_with("kis kis ko bataaeNge judaaii kaa sabab ham")
+  held = open_with([], draft: "kis kis ko bataaeNge judaaii kaa sabab ham")
   expect headline(held) == "It scans in Hazaj musamman akhrab makfūf"
   expect held.count(css(".doubtful[aria-label=\"eN long\"]")) == 1
-  clipped = open_with("uNgliyaaN uTTheNgii suukhe hue baaloN kii taraf")
+  clipped = open_with([], draft: "uNgliyaaN uTTheNgii suukhe hue baaloN kii taraf")
   expect headline(clipped) == "It scans in Ramal musamman makhbūn mahzūf"
   expect clipped.texts(css(".foot:nth-child(1) .long .verse")) == ["uNg", "yaaN", "uT"]
   expect clipped.is_visible("TheN short")
 }
 
 test "a nasal before g is said as a full n where the meter needs it" {
-  tab = open_with("guloñ meñ rañg bhare bād-e-nau-bahār chale")
+  tab = open_with([], draft: "guloñ meñ rañg bhare bād-e-nau-bahār chale")
   expect headline(tab) == "It scans in Mujtas musamman makhbūn mahzūf"
   expect tab.is_visible("rañ long") and tab.is_visible("g short")
   tab.type("Your line", "")
@@ -126,52 +119,46 @@ test "a nasal before g is said as a full n where the meter needs it" {
 }
 
 test "a line that needs a nasal said only through the nose says so" {
-  tab = open_with("uNgliyaaN uTTheNgii suukhe hue baaloN kii taraf")
+  tab = open_with([], draft: "uNgliyaaN uTTheNgii suukhe hue baaloN kii taraf")
   expect remarks(tab)[0] == "In one beat “uNg” in “uNgliyaaN”"
 }
 
 test "an ain after a long vowel can go uncounted, and the page says so" {
-  tab = open_with("ghazab kiyaa tire vaa'de pe e'tibaar kiyaa")
+  tab = open_with([], draft: "ghazab kiyaa tire vaa'de pe e'tibaar kiyaa")
   expect headline(tab) == "It scans in Mujtas musamman makhbūn mahzūf"
   expect tab.is_visible("vaa' long") and tab.is_visible("e' long")
   expect remarks(tab).has("In one beat “vaa'” in “vaa'de”, “e'” in “e'tibaar”")
 }
 
 test "subh ends in two sounds, however it's divided" {
-  tab = open_with(each("subh hotii hai shaam hotii hai", "sub-h hotii hai shaam hotii hai"))
+  tab = open_with([], draft: "{each("subh", "sub-h")} hotii hai shaam hotii hai")
   expect headline(tab) == "It scans in Khafīf musaddas makhbūn"
   expect tab.is_visible(role(:img, "sub long")) and tab.is_visible(role(:img, "h short"))
 }
 
 test "a last consonant that's hyphened off isn't drawn out to fill the poem's meter" {
-  tab = open_with("aa-khir is dard kii da-vaa kyaa hai")
-  tab.click("Accept this line")
+  tab = open_with(["aa-khir is dard kii da-vaa kyaa hai"])
   tab.paste("Your line", "ab ke is dard kii da-vaa {each("raN-g", "raNg")}")
   expect standings(tab)[..2] == ["Accepted", "Stops short"]
   expect not tab.is_visible("Accept this line")
 }
 
 test "the ye of jaayegaa can be clipped, but not the khe of dekhegaa" {
-  tab = open_tab("/")
-  start_with(tab, ["itnaa mat chaaho use vo be-vafaa ho jaa-egaa"])
+  tab = open_with(["itnaa mat chaaho use vo be-vafaa ho jaa-egaa"])
   verb = each("jaayegaa", "jaa-ye-gaa", "jaayega")
   tab.paste("Your line", "sar jhukaa-oge to patthar devtaa ho {verb}")
   expect headline(tab) == "It scans in Ramal musamman mahzūf"
   expect remarks(tab) == ["Clipped “to”, “ye” in “{verb}”"]
 
-  start_with(tab, [])
-  tab.paste("Your line", "vaqt achchhaa bhii aayegaa naasir")
+  start_with(tab, [], draft: "vaqt achchhaa bhii aayegaa naasir")
   expect headline(tab) == "It scans in Khafīf musaddas makhbūn"
 
-  start_with(tab, ["dil-e naa-daaN tu-jhe hu-aa kyaa hai"])
-  tab.paste("Your line", "vaqt achchhaa bhii dekhegaa naasir")
+  start_with(tab, [naadaan], draft: "vaqt achchhaa bhii dekhegaa naasir")
   expect headline(tab) == "It stumbles in 1 place" and tab.texts(css(".misfit .verse")) == ["khe"]
 }
 
 test "the eN of jaa-eN can go uncounted at the end, but not the teN of raateN" {
-  tab = open_tab("/")
-  start_with(tab, ["dil-e naa-daaN tu-jhe hu-aa kyaa hai"])
-  tab.paste("Your line", "is se pahle ki be-vafaa ho raateN")
+  tab = open_with([naadaan], draft: "is se pahle ki be-vafaa ho raateN")
   expect headline(tab) == "It stumbles in 1 place" and tab.texts(css(".misfit .verse")) == ["raa"]
 
   (verb, ending) =
@@ -197,8 +184,6 @@ test "an oN can go uncounted at the end too, and an eN at the pause" {
       "Allowance: a spare short at the pause “eN” in “uThaa-eN”",
     ),
   )
-  tab = open_tab("/")
-  start_with(tab, [])
-  tab.paste("Your line", line)
+  tab = open_with([], draft: line)
   expect headline(tab) == "It scans in {meter}" and remarks(tab).has(remark)
 }

@@ -1,10 +1,11 @@
 import json
 import test_tabs { BrowserTab, css, open_tab, role }
 import ../helpers {
-  add_meter, headline, lines, meters, notices, open_with_saved, standings, turn_to, write_dil,
+  add_meter, headline, lines, meters, notices, open_with, open_with_saved, standings, turn_to,
 }
 import ../rules/allowance { Allowance }
 import ../rules/notebook { Notebook, SavedLine, SavedMeter, SavedPoem }
+import ../verses { dawa, naadaan, printed_naadaan }
 
 with test_tabs
 
@@ -71,7 +72,7 @@ test "a deleted meter is no longer named, until the classical ones are restored"
 
 test "a line that leans on an allowance stops scanning when that's turned off" {
   tab = open_tab("/")
-  tab.type("Your line", "dil-e nādāñ tujhe huā kyā hai")
+  tab.type("Your line", printed_naadaan)
   tab.click("Accept this line")
   tab.click("Meters")
   tab.click("A short for a long")
@@ -119,8 +120,7 @@ test "adding a meter reopens no line of a poem that isn't open" {
 const khafif = "Khafīf musaddas makhbūn"
 
 test "she's told of lines that a change reopens in a poem that isn't open" {
-  tab = open_tab("/")
-  write_dil(tab)
+  tab = open_with([naadaan, dawa], title: "Dil")
   tab.click("Start a poem")
   tab.click("Meters")
   tab.click("Delete {khafif}")

@@ -1,31 +1,16 @@
 import json
 import test_tabs { BrowserTab, css, open_blank_tab, open_tab, role }
 import ../helpers {
-  headline, lines, meters, notices, standings, start_with, taught, teach, turn_to,
+  headings, headline, lines, listed, meters, notices, open_with, standings, start_with, taught,
+  teach, turn_to,
 }
 import ../rules/classical { classical }
 import ../rules/notebook { Notebook, SavedPoem }
+import ../verses { armaan, dawa, hazaaron, jaante, maajraa, mushtaaq, naadaan, ummiid }
 
 with test_tabs
 
-// These scan in Khafīf musaddas makhbūn.
-const a = "dil-e naa-daaN tu-jhe hu-aa kyaa hai"
-const b = "aakhir is dard ki dawa kya hai"
-const c = "ham haiN mushtaaq aur vo bezaar"
-const d = "yaa ilaahii ye maajraa kyaa hai"
-const e = "ham ko un se vafaa kii hai ummiid"
-const f = "jo nahiiN jaante vafaa kyaa hai"
-
-// These scan in Hazaj musamman sālim.
-const g = "hazaaron khwaahishen aisi ki har khwaahish pe dam nikle"
-const h = "bahut nikle mere armaan lekin phir bhi kam nikle"
-
 const example = "Iqbal: Beyond the stars"
-
-fn write_poem(tab: BrowserTab, title: Str, accepted: [Str]) {
-  start_with(tab, accepted)
-  tab.type("Title", title)
-}
 
 fn move_line(tab: BrowserTab, line: Int, to: Str) {
   tab.click("Line {line}")
@@ -33,16 +18,7 @@ fn move_line(tab: BrowserTab, line: Int, to: Str) {
   tab.click(role(:menuitem, to))
 }
 
-fn listed(tab: BrowserTab, menu: Str, items: Str) -> List<Text> {
-  tab.click(menu)
-  shown = tab.texts(css(items))
-  tab.press("escape")
-  shown
-}
-
 fn choices(tab: BrowserTab) -> List<Text> { listed(tab, "Move this couplet", "[role=menuitem]") }
-
-fn headings(tab: BrowserTab) -> List<Text> { listed(tab, "Notebook", "[role=menuitemradio]") }
 
 // The open poem has just these lines, and each that has words is accepted.
 fn expect_accepted(tab: BrowserTab, title: Str, texts: List<Text>) {
@@ -52,9 +28,8 @@ fn expect_accepted(tab: BrowserTab, title: Str, texts: List<Text>) {
 }
 
 fn open_dil_and_draft() -> BrowserTab {
-  tab = open_tab("/")
-  write_poem(tab, "Dil", [a, b])
-  write_poem(tab, "Draft", [d, c, e, f])
+  tab = open_with([naadaan, dawa], title: "Dil")
+  start_with(tab, [maajraa, mushtaaq, ummiid, jaante], title: "Draft")
   tab
 }
 
@@ -64,13 +39,13 @@ test "a couplet goes to the end of another poem, still accepted, and she stays w
   expect choices(tab) == [example, "Dil", "A new poem"]
   move_line(tab, 2, "Dil")
   expect notices(tab) == ["The couplet is moved to “Dil”."]
-  expect_accepted(tab, "Draft", [e, f, ""])
-  expect tab.value("Your line") == e
+  expect_accepted(tab, "Draft", [ummiid, jaante, ""])
+  expect tab.value("Your line") == ummiid
   turn_to(tab, "Dil")
-  expect_accepted(tab, "Dil", [a, b, d, c])
+  expect_accepted(tab, "Dil", [naadaan, dawa, maajraa, mushtaaq])
   expect choices(tab) == [example, "Draft", "A new poem"]
   tab.reload()
-  expect_accepted(tab, "Dil", [a, b, d, c])
+  expect_accepted(tab, "Dil", [naadaan, dawa, maajraa, mushtaaq])
 }
 
 test "a move is one step of Undo and of Redo, and a second tab shows each" {
@@ -80,14 +55,22 @@ test "a move is one step of Undo and of Redo, and a second tab shows each" {
   for step in ["", "Undo", "Redo"] {
     if step != "" { tab.click(step) }
     is_moved = step != "Undo"
-    if step == "Undo" { expect tab.value("Your line") == c }
+    if step == "Undo" { expect tab.value("Your line") == mushtaaq }
     for shown in [tab, other] {
-      expect_accepted(shown, "Draft", if is_moved { [e, f, ""] } else { [d, c, e, f, ""] })
+      expect_accepted(
+        shown,
+        "Draft",
+        if is_moved { [ummiid, jaante, ""] } else { [maajraa, mushtaaq, ummiid, jaante, ""] },
+      )
     }
 
     turn_to(tab, "Dil")
     for shown in [tab, other] {
-      expect_accepted(shown, "Dil", if is_moved { [a, b, d, c] } else { [a, b, ""] })
+      expect_accepted(
+        shown,
+        "Dil",
+        if is_moved { [naadaan, dawa, maajraa, mushtaaq] } else { [naadaan, dawa, ""] },
+      )
     }
 
     turn_to(tab, "Draft")
@@ -95,33 +78,31 @@ test "a move is one step of Undo and of Redo, and a second tab shows each" {
 }
 
 test "an empty line goes before a couplet that would begin on an even line" {
-  tab = open_tab("/")
-  write_poem(tab, "Dil", [a, b, c])
-  write_poem(tab, "Draft", [])
-  tab.paste("Your line", "{e}\n{f}")
+  tab = open_with([naadaan, dawa, mushtaaq], title: "Dil")
+  start_with(tab, [], title: "Draft", draft: "{ummiid}\n{jaante}")
   tab.click("Held: long")
   for _ in 0..2 { tab.click("Accept this line") }
   move_line(tab, 1, "Dil")
   turn_to(tab, "Dil")
-  expect_accepted(tab, "Dil", [a, b, c, "", e, f])
+  expect_accepted(tab, "Dil", [naadaan, dawa, mushtaaq, "", ummiid, jaante])
   tab.click("Recite")
-  expect tab.texts(css(".ends-couplet .words")) == [b, c, f]
+  expect tab.texts(css(".ends-couplet .words")) == [dawa, mushtaaq, jaante]
   tab.click("Copy")
-  expect tab.copied() == "{a}\n{b}\n\n{c}\n\n{e}\n{f}"
+  expect tab.copied() == "{naadaan}\n{dawa}\n\n{mushtaaq}\n\n{ummiid}\n{jaante}"
 }
 
 test "a couplet that stumbles can start a new poem, where it scans but isn't accepted" {
-  tab = open_tab("/")
-  write_poem(tab, "Dil", [a, b])
-  tab.paste("Your line", "{g}\n{h}")
+  tab = open_with([naadaan, dawa], title: "Dil", draft: "{hazaaron}\n{armaan}")
   expect standings(tab) == ["Accepted", "Accepted", "Stumbles", "Stumbles"]
   move_line(tab, 3, "A new poem")
   heading = "hazaaron khwaahishen aisi ki har kh…"
   expect notices(tab) == ["The couplet is moved to “{heading}”."]
-  expect_accepted(tab, "Dil", [a, b])
-  expect tab.value("Your line") == b and headings(tab) == [example, "Dil", heading]
+  expect_accepted(tab, "Dil", [naadaan, dawa])
+  expect tab.value("Your line") == dawa and headings(tab) == [example, "Dil", heading]
   turn_to(tab, heading)
-  expect tab.value("Title") == "" and lines(tab) == [g, h] and standings(tab) == ["Scans", "Scans"]
+  expect tab.value("Title") == ""
+    and lines(tab) == [hazaaron, armaan]
+    and standings(tab) == ["Scans", "Scans"]
   for line in ["Line 1", "Line 2"] {
     tab.click(line)
     expect headline(tab) == "It scans in Hazaj musamman sālim"
@@ -129,9 +110,7 @@ test "a couplet that stumbles can start a new poem, where it scans but isn't acc
 }
 
 test "her answers and her words read as spelled go too, and an emptied poem keeps its title" {
-  tab = open_tab("/")
-  write_poem(tab, "Dam", [])
-  tab.paste("Your line", "{g}\n{h}")
+  tab = open_with([], title: "Dam", draft: "{hazaaron}\n{armaan}")
   tab.click("pe short")
   tab.click("I say it clipped (short)")
   tab.click("Accept this line")
@@ -144,32 +123,30 @@ test "her answers and her words read as spelled go too, and an emptied poem keep
   expect meters(tab) == [] and tab.is_disabled("Move this couplet")
 
   turn_to(tab, headings(tab)[2])
-  expect_accepted(tab, "", [g, h])
+  expect_accepted(tab, "", [hazaaron, armaan])
   expect meters(tab) == ["Hazaj musamman sālim"] and tab.is_visible("You say “pe” clipped.")
   tab.click("Line 2")
   expect taught(tab) == ["“kam” is read as spelled."]
 }
 
 test "an empty line goes with its partner, but a couplet with no words can't be moved" {
-  tab = open_tab("/")
-  write_poem(tab, "Dil", [a, b])
+  tab = open_with([naadaan, dawa], title: "Dil")
   tab.type("Your line", " ")
   expect tab.is_disabled("Move this couplet")
   tab.click("Add a line")
   expect tab.is_disabled("Move this couplet")
   tab.type("Your line", "xyz")
   move_line(tab, 3, "A new poem")
-  expect lines(tab) == [a, b]
+  expect lines(tab) == [naadaan, dawa]
   turn_to(tab, "xyz")
   expect lines(tab) == ["", "xyz"]
 }
 
 test "a couplet in another meter is reopened, even if it outnumbers the poem's own, and she's told" {
   (couplet, told): (List<Str>, Text) =
-    each(([g, h], "2 lines that don’t"), ([g], "1 line that doesn’t"))
-  tab = open_tab("/")
-  write_poem(tab, "Dil", [a])
-  write_poem(tab, "Dam", couplet)
+    each(([hazaaron, armaan], "2 lines that don’t"), ([hazaaron], "1 line that doesn’t"))
+  tab = open_with([naadaan], title: "Dil")
+  start_with(tab, couplet, title: "Dam")
   move_line(tab, 1, "Dil")
   expect notices(tab) == [
     "The couplet is moved to “Dil”. That reopened {told} fit that poem’s meter. Undo takes it back.",
@@ -182,10 +159,8 @@ test "a couplet in another meter is reopened, even if it outnumbers the poem's o
 }
 
 test "a last line with no partner is moved by the keyboard alone" {
-  tab = open_tab("/")
-  write_poem(tab, "Scraps", [])
-  write_poem(tab, "Draft", [])
-  tab.paste("Your line", "{a}\n{b}\nxyz")
+  tab = open_with([], title: "Scraps")
+  start_with(tab, [], title: "Draft", draft: "{naadaan}\n{dawa}\nxyz")
   tab.press_in("Line 3", "enter")
   for _ in 0..20 {
     if not tab.is_focused("Move this couplet") { tab.press("tab") }
@@ -193,8 +168,8 @@ test "a last line with no partner is moved by the keyboard alone" {
 
   key = each("enter", "space")
   for pressed in [key, "down", key] { tab.press(pressed) }
-  expect lines(tab) == [a, b] and standings(tab) == ["Scans", "Scans"]
-  expect tab.is_focused("Your line") and tab.value("Your line") == b
+  expect lines(tab) == [naadaan, dawa] and standings(tab) == ["Scans", "Scans"]
+  expect tab.is_focused("Your line") and tab.value("Your line") == dawa
   turn_to(tab, "Scraps")
   expect lines(tab) == ["xyz"]
 }
@@ -207,7 +182,7 @@ test "on a phone, the menu fits with many long names, and a move doesn't raise t
   for _ in 0..40 { notebook.add_poem(SavedPoem { title: "W".repeat(40) }) }
   tab.store(:local, "notebook", json.encode(notebook))
   tab.visit("/")
-  tab.paste("Your line", "{a}\n{b}\nxyz")
+  tab.paste("Your line", "{naadaan}\n{dawa}\nxyz")
   tab.tap("Move this couplet")
   box = tab.bounding_box(role(:menu))
   expect box.x >= 0 and box.x + box.width <= 360 and box.y >= 0 and box.y + box.height <= 740

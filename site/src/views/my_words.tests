@@ -1,6 +1,6 @@
 import test_tabs { css, open_tab, role }
 import ../helpers {
-  headline, lines, my_words, notices, open_with_saved, standings, start_with, teach,
+  headline, lines, my_words, notices, open_with, open_with_saved, standings, teach,
 }
 
 with test_tabs
@@ -26,9 +26,7 @@ test "her words are listed alphabetically, and can be changed or forgotten" {
 }
 
 test "a way isn't looked up in turn, and forgetting it reopens the line that needed it" {
-  tab = open_tab("/")
-  start_with(tab, [])
-  tab.paste("Your line", "umeed ummeed")
+  tab = open_with([], draft: "umeed ummeed")
   teach(tab, "umeed", "ummeed")
   teach(tab, "ummeed", "u-miid")
   tab.type("Your line", "koi umeed bar nahi aati")

@@ -1,18 +1,11 @@
 import test_tabs { BrowserTab, css, open_tab }
-import ../helpers { fall_behind, headline, my_words, notices, standings, start_with, taught, teach }
+import ../helpers { fall_behind, headline, my_words, notices, open_with, standings, taught, teach }
+import ../verses { dawa, naadaan }
 
 with test_tabs
 
 const ask = "Is it only my spelling?"
 const khafif = "Khafīf musaddas makhbūn"
-const dawa = "aakhir is dard ki dawa kya hai"
-
-fn open_at(text: Str, after: [Str] = []) -> BrowserTab {
-  tab = open_tab("/")
-  start_with(tab, after)
-  tab.paste("Your line", text)
-  tab
-}
 
 fn shown(tab: BrowserTab) -> List<Text> { tab.texts(css(".offers li > div")) }
 
@@ -25,7 +18,7 @@ fn offers(tab: BrowserTab) -> List<Text> {
 fn offer(words: Str, meter: Str) -> Text { "Do you say {words}? Then it’s {meter}" }
 
 test "a word with an answer is left alone, and teaching it drops just that answer" {
-  tab = open_at("hum ko ab tak aashiqui ka wo zamana yaad hai")
+  tab = open_with([], draft: "hum ko ab tak aashiqui ka wo zamana yaad hai")
   for (tile, answer) in [("hai", "held (long)"), ("i", "clipped (short)")] {
     tab.click(css(".doubtful", text: tile))
     tab.click("I say it {answer}")
@@ -40,7 +33,7 @@ test "a word with an answer is left alone, and teaching it drops just that answe
 }
 
 test "offers come leftmost first, and change nothing until her yes" {
-  tab = open_at("hum hain mushtaq aur wo bezar", after: [dawa])
+  tab = open_with([dawa], draft: "hum hain mushtaq aur wo bezar")
   saved = tab.stored(:local, "notebook")
   expect offers(tab) == [offer("“hum” as huum", khafif), offer("“mushtaq” as mushtaaq", khafif)]
   expect standings(tab) == ["Accepted", "Stumbles"] and my_words(tab) == []
@@ -50,11 +43,11 @@ test "offers come leftmost first, and change nothing until her yes" {
 }
 
 test "she's told when there's no offer" {
-  expect offers(open_at("dil-e naa-daaN tu-jhe hu-aa kyaa hai aaj kal", after: [dawa])) == []
+  expect offers(open_with([dawa], draft: "{naadaan} aaj kal")) == []
 }
 
 test "a yes, which she can give by keyboard, teaches all of an offer's words in one step of Undo" {
-  tab = open_at("main bhi munh mein zaban rakhta hoon", after: [dawa])
+  tab = open_with([dawa], draft: "main bhi munh mein zaban rakhta hoon")
   tab.press_in(ask, "enter")
   expect shown(tab) == [offer("“munh” as muNh, and “zaban” as zabaan", khafif)]
   tab.press("tab")
@@ -66,7 +59,7 @@ test "a yes, which she can give by keyboard, teaches all of an offer's words in 
 }
 
 test "with no accepted line, an offer may be in any meter" {
-  tab = open_at("jab koi dusra nahi hota")
+  tab = open_with([], draft: "jab koi dusra nahi hota")
   expect offers(tab) == [
     offer("“dusra” as duusra", khafif),
     offer("“nahi” as naahi", "Hazaj musaddas akhrab maqbūz"),
@@ -77,10 +70,10 @@ test "with no accepted line, an offer may be in any meter" {
 test "nothing is offered that would reopen a line of the poem" {
   text = "varna ham bhi aadmi the kam ke"
   if each(true, false) {
-    expect offers(open_at(text, after: ["ishq ne Ghaalib nikamma kar diya"]))
+    expect offers(open_with(["ishq ne Ghaalib nikamma kar diya"], draft: text))
       == [offer("“kam” as kaam", "Ramal musaddas mahzūf")]
   } else {
-    expect not offers(open_at(text, after: ["kam nahi hai dard dil ka aaj bhi"]))
+    expect not offers(open_with(["kam nahi hai dard dil ka aaj bhi"], draft: text))
       .any(it => it.contains("kaam"))
   }
 }
@@ -88,7 +81,7 @@ test "nothing is offered that would reopen a line of the poem" {
 type Interruption = edit_and_put_back | choose_another | undo | other_tab
 
 test "the offers go when the line is edited, or anything else that they rest on changes" {
-  tab = open_at("hum hain mushtaq aur wo bezar", after: [dawa])
+  tab = open_with([dawa], draft: "hum hain mushtaq aur wo bezar")
   tab.click("Add a line")
   tab.paste("Your line", "jab koi dusra nahi hota")
   expect offers(tab).size == 1
@@ -103,7 +96,7 @@ test "the offers go when the line is edited, or anything else that they rest on 
 }
 
 test "a yes in a tab that's behind teaches nothing" {
-  tab = open_at("jab koi dusra nahi hota")
+  tab = open_with([], draft: "jab koi dusra nahi hota")
   other = open_tab("/", browser: "other")
   other.type("Your line", "hum hain mushtaq aur wo bezar")
   expect offers(tab).size == 2

@@ -1,5 +1,6 @@
 import test_tabs { BrowserTab, css, open_tab }
-import ../helpers { headline, meters, notices, standings, start_with }
+import ../helpers { headline, meters, notices, open_with, standings }
+import ../verses { dawa, naadaan }
 
 with test_tabs
 
@@ -90,9 +91,7 @@ test "a nasal or an ain that decides the meter is asked about, with its own reas
 
 // She's on her second line, and has said how she speaks the khir of aakhir.
 fn open_with_khir(manner: Str) -> BrowserTab {
-  tab = open_tab("/")
-  start_with(tab, ["dil-e naa-daaN tu-jhe hu-aa kyaa hai"])
-  tab.paste("Your line", "aakhir is dard ki dawa kya hai")
+  tab = open_with([naadaan], draft: dawa)
   tab.click("khir short")
   tab.click("I say it {manner}")
   tab

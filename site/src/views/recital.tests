@@ -1,8 +1,9 @@
 import json
 import test_tabs { BrowserTab, css, open_tab }
-import ../helpers { open_with_saved, start_with, teach }
+import ../helpers { open_with, open_with_saved, teach }
 import ../rules/classical { classical }
 import ../rules/notebook { Notebook, SavedLine, SavedPoem }
+import ../verses { dawa, jaante, mushtaaq, naadaan, ummiid }
 
 with test_tabs
 
@@ -51,9 +52,7 @@ test "the sheet and Copy keep a taught word as typed, with its rhythm over the w
       [long, clipped, long, short],
     ),
   )
-  tab = open_tab("/")
-  start_with(tab, [])
-  tab.paste("Your line", text)
+  tab = open_with([], draft: text)
   teach(tab, word, way)
   tab.click("Accept this line")
   tab.click("Recite")
@@ -67,13 +66,13 @@ test "the sheet and Copy keep a taught word as typed, with its rhythm over the w
   expect tab.copied() == text
 }
 
-fn notebook_of(texts: [Str]) -> Text {
+fn saved_text_of(texts: [Str]) -> Text {
   lines = texts.map(text => SavedLine { text, is_accepted: not text.is_blank() })
   json.encode(Notebook(classical(), SavedPoem { lines }))
 }
 
 fn recite(texts: [Str]) -> BrowserTab {
-  tab = open_with_saved(notebook_of(texts))
+  tab = open_with_saved(saved_text_of(texts))
   tab.click("Recite")
   tab
 }
@@ -94,12 +93,12 @@ fn sheet_of(tab: BrowserTab) -> List<Text> {
 }
 
 test "a ◆ parts two couplets though a line is empty, on screen and in print" {
-  (a, b) = ("dil-e naa-daaN tu-jhe hu-aa kyaa hai", "aakhir is dard ki dawa kya hai")
-  (c, e) = ("ham haiN mushtaaq aur vo bezaar", "ham ko un se vafaa kii hai ummiid")
-  f = "jo nahiiN jaante vafaa kyaa hai"
   (texts, sheet): (List<Text>, List<Text>) = each(
-    ([a, b, c, "", e, f], [a, b, "◆", c, "◆", e, f]),
-    ([a, "", "", "", "", f, ""], [a, "◆", f]),
+    (
+      [naadaan, dawa, mushtaaq, "", ummiid, jaante],
+      [naadaan, dawa, "◆", mushtaaq, "◆", ummiid, jaante],
+    ),
+    ([naadaan, "", "", "", "", jaante, ""], [naadaan, "◆", jaante]),
   )
   tab = recite(texts)
   expect sheet_of(tab) == sheet
@@ -116,7 +115,7 @@ test "whichever lines are empty, one ◆ stands between each two couplets that h
         if (pattern >> at) % 2 == 1 { "dil".repeat(at + 1) } else { " ".repeat(at % 3) }
       })
 
-      tab.store(:local, "notebook", notebook_of(texts))
+      tab.store(:local, "notebook", saved_text_of(texts))
       couplets = texts.chunks(2).map(pair => pair.filter(text => not text.is_blank()).join(" "))
       expect sheet_of(tab).join(" ") == couplets.filter(text => not text.is_empty()).join(" ◆ ")
     }

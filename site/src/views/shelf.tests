@@ -1,5 +1,6 @@
 import test_tabs { BrowserTab, css, open_tab }
-import ../helpers { fall_behind, notices, standings, turn_to, write_dil }
+import ../helpers { fall_behind, headings, notices, open_with, standings, turn_to }
+import ../verses { dawa, naadaan }
 
 with test_tabs
 
@@ -9,8 +10,7 @@ fn ask_to_delete(tab: BrowserTab) {
 }
 
 test "she's asked before a poem is deleted, and can decline, or undo it" {
-  tab = open_tab("/")
-  write_dil(tab)
+  tab = open_with([naadaan, dawa], title: "Dil")
   ask_to_delete(tab)
   expect tab.is_visible("Delete “Dil”?")
   expect tab.has_text(css("dialog"), "can’t be brought back once the page is closed")
@@ -24,13 +24,6 @@ test "she's asked before a poem is deleted, and can decline, or undo it" {
   expect tab.value("Title") == "Iqbal: Beyond the stars"
   tab.click("Undo")
   expect tab.value("Title") == "Dil" and standings(tab) == ["Accepted", "Accepted", "Empty"]
-}
-
-fn headings(tab: BrowserTab) -> List<Text> {
-  tab.click("Notebook")
-  shown = tab.texts(css("[role=menuitemradio]"))
-  tab.press("escape")
-  shown
 }
 
 test "only a poem with no title and no words goes without the question" {
@@ -69,8 +62,7 @@ test "whatever another tab does while she's being asked, her yes deletes nothing
   // A change that was undone before this tab heard of it has left no trace.
   if work == :write_and_undo and not is_heard { return }
 
-  tab = open_tab("/")
-  write_dil(tab)
+  tab = open_with([naadaan, dawa], title: "Dil")
   other = open_tab("/", browser: if is_heard { "tab" } else { "other" })
   if not is_heard {
     other.store(:local, "notebook", tab.stored(:local, "notebook"))

@@ -1,19 +1,16 @@
 import test_tabs { css, open_tab }
-import ../helpers { headline, meters, notices, standings, start_with, taught, teach, turn_to }
+import ../helpers {
+  headline, meters, notices, open_with, standings, start_with, taught, teach, turn_to,
+}
+import ../verses { armaan, dawa, hazaaron }
 
 with test_tabs
 
 const as_spelled = "Read it as spelled here"
 
 test "a taught word can be read as spelled in one place, through an edit and a reload" {
-  tab = open_tab("/")
-  start_with(tab, [
-    "hazaaron khwaahishen aisi ki har khwaahish pe dam nikle",
-    "bahut nikle mere armaan lekin phir bhi kam nikle",
-  ])
-  tab.type("Title", "Dam")
-  start_with(tab, [])
-  tab.paste("Your line", "varna ham bhi aadmi the kam ke")
+  tab = open_with([hazaaron, armaan], title: "Dam")
+  start_with(tab, [], draft: "varna ham bhi aadmi the kam ke")
   teach(tab, "kam", "kaam")
   expect headline(tab) == "It scans in Ramal musaddas mahzūf"
   expect notices(tab) == ["That reopened 1 line in “Dam”. Undo takes it back."]
@@ -37,10 +34,7 @@ test "a taught word can be read as spelled in one place, through an edit and a r
 }
 
 test "a switch that would take the poem to another meter reopens its line, in one step of Undo" {
-  tab = open_tab("/")
-  start_with(tab, [])
-  tab.type("Title", "Dard")
-  tab.paste("Your line", "aakhir is dard ki dawa kya hai")
+  tab = open_with([], title: "Dard", draft: dawa)
   teach(tab, "dawa", "daa-waa")
   tab.click("Accept this line")
   tab.click("Line 1")

@@ -1,7 +1,8 @@
 import test_tabs { css, open_tab, role }
 import ../helpers {
-  fall_behind, headline, lines, meters, notices, standings, start_with, taught, teach,
+  fall_behind, headline, lines, meters, notices, open_with, standings, start_with, taught, teach,
 }
+import ../verses { dawa, naadaan }
 
 with test_tabs
 
@@ -9,8 +10,7 @@ const nadan = "dil-e-nadan tujhe hua kya hai"
 const in_khafif = "It scans in Khafīf musaddas makhbūn"
 
 test "a way is refused with its reason, or else shown in syllables before it's saved" {
-  tab = open_tab("/")
-  start_with(tab, [])
+  tab = open_with([])
   expect tab.is_disabled("Teach a word")
   tab.paste("Your line", nadan)
   tab.click("Teach a word")
@@ -36,13 +36,10 @@ test "a way is refused with its reason, or else shown in syllables before it's s
 }
 
 test "after a reload, a taught word is read her way in another poem, and no other word is" {
-  tab = open_tab("/")
-  start_with(tab, [])
-  tab.paste("Your line", nadan)
+  tab = open_with([], draft: nadan)
   teach(tab, "nadan", "naa-daaN")
   tab.reload()
-  start_with(tab, [])
-  tab.paste("Your line", "Nadan, 'nadan' nadan-e dil nadani na-dan")
+  start_with(tab, [], draft: "Nadan, 'nadan' nadan-e dil nadani na-dan")
   expect tab.texts(css(".beat .verse")).filter(text => text != "").join(" ")
     == "naa daaN naa daaN naa daaN e dil na da ni na dan"
   expect taught(tab) == ["“Nadan”", "“nadan” (1 of 2)", "“nadan” (2 of 2)"].map(
@@ -55,18 +52,13 @@ test "a word can gain or lose syllables" {
     ("chale bhi aao ke gulshan ka karobar chale", "karobar", "kaar-o-baar", "Mujtas"),
     ("ham ko ma.alūm hai jannat kī haqīqat lekin", "ma.alūm", "ma'-luum", "Ramal"),
   )
-  tab = open_tab("/")
-  start_with(tab, [])
-  tab.paste("Your line", text)
+  tab = open_with([], draft: text)
   teach(tab, word, way)
   expect headline(tab) == "It scans in {meter} musamman makhbūn mahzūf"
 }
 
-const dawa = "aakhir is dard ki dawa kya hai"
-
 test "her way reopens the lines that leave the poem's meter, even if they're most of it" {
-  tab = open_tab("/")
-  start_with(tab, [dawa, "ab ke is dard ki dawa kya hai", "dil-e naa-daaN tu-jhe hu-aa kyaa hai"])
+  tab = open_with([dawa, "ab ke is dard ki dawa kya hai", naadaan])
   tab.click("Line 1")
   teach(tab, "dawa", "daa-waa")
   told = "That reopened 2 lines in “{dawa}”. Undo takes it back."
@@ -82,8 +74,7 @@ test "her way reopens the lines that leave the poem's meter, even if they're mos
 }
 
 test "a poem's only accepted line is reopened, and doesn't take the poem to another meter" {
-  tab = open_tab("/")
-  start_with(tab, [dawa])
+  tab = open_with([dawa])
   tab.click("Line 1")
   teach(tab, "dawa", "daa-waa")
   tab.reload()
