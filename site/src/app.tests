@@ -1,8 +1,30 @@
 import test_tabs { BrowserTab, css, open_blank_tab, open_tab }
-import ./helpers { headline, standings, teach }
-import ./verses { printed_naadaan }
+import ./helpers { headline, open_with, remarks, standings, start_with, teach }
+import ./verses { mushtaaq, printed_naadaan }
 
 with test_tabs
+
+test "README.md's first couplet is checked as it says" {
+  tab = open_with([], draft: mushtaaq)
+  expect headline(tab) == "How do you say “haiN”?"
+  tab.click("Clipped: short")
+  expect headline(tab) == "It scans in Khafīf musaddas makhbūn"
+  tab.click("Accept this line")
+  tab.type("Your line", "aakhir is dard kii daaruu kyaa hai")
+  expect headline(tab) == "It stumbles in 1 place"
+  expect remarks(tab) == ["Foot 2 “daa” in “daaruu” is long, where the pattern has short."]
+  tab.type("Your line", "aakhir is dard kii davaa kyaa hai")
+  expect headline(tab) == "It scans in Khafīf musaddas makhbūn"
+}
+
+test "README.md's ways round an ellipsis, a doubled word and the o of koh all work" {
+  tab = open_with([], draft: "ham haiN... mushtaaq aur vo bezaar")
+  expect headline(tab) == "How do you say “haiN”?"
+  start_with(tab, [], draft: "chupke chupke raat din aaNsuu bahaanaa yaad hai")
+  expect headline(tab) == "It scans in Ramal musamman mahzūf"
+  start_with(tab, ["huaa khema-zan kaarvaan-e-bahaar"], draft: "iram ban gayaa daaman-e-koh saar")
+  expect headline(tab) == "It scans in Mutaqārib musamman mahzūf"
+}
 
 test "a typed line is named, set out in feet, and still there after a reload" {
   tab = open_tab("/")

@@ -9,6 +9,11 @@ pub fn open_with_saved(text: Str) -> BrowserTab {
 
 pub fn headline(tab: BrowserTab) -> Text { tab.texts(css(".headline h2")).join(" | ") }
 
+pub fn remarks(tab: BrowserTab) -> List<Text> { tab.texts(css(".remarks li")) }
+
+// What the chosen line says of her answers.
+pub fn given(tab: BrowserTab) -> List<Text> { tab.texts(css(".given span")) }
+
 // How each line of the poem stands.
 pub fn standings(tab: BrowserTab) -> List<Text> { tab.texts(css(".standing")) }
 
@@ -34,6 +39,11 @@ pub fn listed(tab: BrowserTab, menu: Str, items: Str) -> List<Text> {
 
 // Her poems, as the Notebook menu names them.
 pub fn headings(tab: BrowserTab) -> List<Text> { listed(tab, "Notebook", "[role=menuitemradio]") }
+
+// Turns an allowance on or off. It leaves her under Check.
+pub fn switch_allowance(tab: BrowserTab, title: Str) {
+  for target in ["Meters", title, role(:tab, "Check")] { tab.click(target) }
+}
 
 pub fn turn_to(tab: BrowserTab, heading: Str) {
   tab.click("Notebook")

@@ -1,6 +1,8 @@
 import json
 import test_tabs { BrowserTab, css, open_tab, role, wait }
-import ./helpers { add_meter, fall_behind, headline, lines, meters, open_with_saved, standings }
+import ./helpers {
+  add_meter, fall_behind, given, headline, lines, meters, open_with_saved, standings,
+}
 
 with test_tabs
 
@@ -268,7 +270,7 @@ test "an answer from before consonants were joined stays on its syllable, howeve
   )
   for title in ["Dard", "Davaa", "Dil"] {
     expect tab.value("Your line") == "dar-d-e dil kii da-vaa na-hiiN ko-ii"
-    expect tab.texts(css(".given span")) == ["You say “hiiN” in “na-hiiN” held."]
+    expect given(tab) == ["You say “hiiN” in “na-hiiN” held."]
     tab.type("Title", title)
     tab.reload()
   }

@@ -27,7 +27,9 @@ test "a consonant may run on into a vowel, and has to before a link" {
 }
 
 expect weighed("dil o-jhal e-laan") == "? = ? = +"
+expect weighed("gul-o-bulbul o-jhal jaa-e-gaa jaaegaa") == "- ? = ? = = = ? ? = ? ?"
 expect weighed("parh sharh Tarh") == "= + +"
+expect weighed("sharh-e tarh-e subh-e vajh-e paRh-e mujh-e") == "= ? = ? = ? = ? - ? - ?"
 expect weighed("raNg-e gul") == "? ? ="
 expect weighed("subh-e gul") == "= ? ="
 expect weighed("haNsii muNh maaNg deNge she'r vidaa' ma'luum mujh") == "- ? = + = ? + - + = + ="

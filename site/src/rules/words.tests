@@ -7,6 +7,11 @@ test "spaces, punctuation and links part words" {
   expect texts_in(each("", " - ", "e", "-e-", "''", "?")) == []
 }
 
+test "an e or o parts words only where she has set it off" {
+  expect distinct_words("gul-o-bulbul o-jhal jaa-e-gaa jaaegaa").map(word => word.text)
+    == ["gul", "bulbul", "o-jhal", "jaa", "gaa", "jaaegaa"]
+}
+
 test "a word keeps the hyphens, dots and ains inside it, but not the quotes round it" {
   expect texts_in("na-dan ma.alūm she'r o-jhal jaae 'ishq sham' jaa.n")
     == ["na-dan", "ma.alūm", "she'r", "o-jhal", "jaae", "'ishq", "sham'", "jaa.n"]

@@ -1,10 +1,8 @@
 import test_tabs { BrowserTab, css, open_tab, role }
-import ../helpers { headline, meters, open_with, standings, start_with }
+import ../helpers { headline, meters, open_with, remarks, standings, start_with, switch_allowance }
 import ../verses { naadaan, printed_naadaan }
 
 with test_tabs
-
-fn remarks(tab: BrowserTab) -> List<Text> { tab.texts(css(".remarks li")) }
 
 // The poem's meter becomes x - = = / - = - = / u u =, and the second line is chosen.
 fn open_in_khafif() -> BrowserTab {
@@ -167,7 +165,7 @@ test "the eN of jaa-eN can go uncounted at the end, but not the teN of raateN" {
   tab.paste("Your line", "is se pahle ki be-vafaa ho {verb}")
   expect headline(tab) == "It scans in Khafīf musaddas makhbūn"
   expect remarks(tab).has("Allowance: a spare short at the end “{ending}” in “{verb}”")
-  for target in ["Meters", "A spare short at the end", "Check"] { tab.click(target) }
+  switch_allowance(tab, "A spare short at the end")
   expect headline(tab) == "It stumbles in 1 place"
 }
 

@@ -1,7 +1,8 @@
 import json
 import test_tabs { BrowserTab, css, open_tab, role }
 import ../helpers {
-  add_meter, headline, lines, meters, notices, open_with, open_with_saved, standings, turn_to,
+  add_meter, headline, lines, meters, notices, open_with, open_with_saved, standings,
+  switch_allowance, teach, turn_to,
 }
 import ../rules/allowance { Allowance }
 import ../rules/notebook { Notebook, SavedLine, SavedMeter, SavedPoem }
@@ -79,6 +80,26 @@ test "a line that leans on an allowance stops scanning when that's turned off" {
   expect not tab.is_checked("A short for a long") and tab.is_checked("One long for two shorts")
   tab.click(role(:tab, "Check"))
   expect standings(tab)[0] == "Not in the list" and meters(tab) == []
+}
+
+test "a reopened line waits for its meter through a title, a way for another line and a reload" {
+  tab = open_with([naadaan, dawa])
+  switch_allowance(tab, "A short for a long")
+  tab.type("Title", "Dil")
+  tab.click("Line 2")
+  teach(tab, "dawa", "da-vaa")
+  tab.reload()
+  expect standings(tab) == ["Stumbles", "Accepted", "Empty"]
+  switch_allowance(tab, "A short for a long")
+  expect standings(tab) == ["Accepted", "Accepted", "Empty"]
+}
+
+test "a reopened line stops waiting once she types in its poem" {
+  tab = open_with([naadaan, dawa])
+  switch_allowance(tab, "A short for a long")
+  tab.type("Your line", "ham")
+  switch_allowance(tab, "A short for a long")
+  expect standings(tab) == ["Scans", "Accepted", "Stops short"]
 }
 
 test "lines that one change reopened don't take the meter from an accepted line at the next" {

@@ -1,5 +1,5 @@
 import test_tabs { BrowserTab, css, open_tab }
-import ../helpers { headline, meters, notices, open_with, standings }
+import ../helpers { given, headline, meters, notices, open_with, remarks, standings, teach }
 import ../verses { dawa, naadaan }
 
 with test_tabs
@@ -103,8 +103,6 @@ fn press_after(tab: BrowserTab, before: Str, key: Str) {
   tab.press(key)
 }
 
-fn given(tab: BrowserTab) -> List<Text> { tab.texts(css(".given span")) }
-
 test "her answer stays while she corrects the next word, even through a reload" {
   tab = open_with_khir("kept apart (long)")
   press_after(tab, "aakhir i", "backspace")
@@ -150,4 +148,40 @@ test "her answer stays on its own word when she pastes a copy before it, and del
   for _ in 0.."aakhir ".size { tab.press("backspace") }
   expect tab.value("Your line") == "āh aakhir is dard ki dawa kya hai"
   expect given(tab) == ["You say “khir” in “aakhir” kept apart."] and notices(tab) == []
+}
+
+test "Undo brings back an answer that an edit ruled out, and Redo drops it with no notice" {
+  tab = open_with_khir("run on (short)")
+  press_after(tab, "aakhir i", "backspace")
+  expect notices(tab).size == 1
+  tab.click("Undo")
+  expect tab.value("Your line") == dawa and given(tab) == ["You say “khir” in “aakhir” run on."]
+  tab.click("Redo")
+  expect tab.value("Your line") == "aakhir s dard ki dawa kya hai"
+  expect given(tab) == [] and notices(tab) == []
+}
+
+test "teaching the next word can rule her answer out with no notice, and Undo brings it back" {
+  tab = open_with_khir("run on (short)")
+  teach(tab, "is", "kis")
+  expect given(tab) == [] and notices(tab) == [] and headline(tab) == "It stumbles in 1 place"
+  tab.click("Undo")
+  expect given(tab) == ["You say “khir” in “aakhir” run on."]
+  expect headline(tab) == "It scans in Khafīf musaddas makhbūn"
+}
+
+test "a ye that she holds makes its line stumble, even after a reload, until she forgets that" {
+  tab = open_with([naadaan], draft: "vaqt achchhaa bhii aayegaa naasir")
+  tab.click("ye short")
+  tab.click("I say it held (long)")
+  for _ in 0..2 {
+    expect headline(tab) == "It stumbles in 1 place"
+    expect remarks(tab)
+      == ["Foot 2 “ye” in “aayegaa” is long as you say it, where the pattern has short."]
+    tab.reload()
+    tab.click("Line 2")
+  }
+
+  tab.click("Forget my answers")
+  expect headline(tab) == "It scans in Khafīf musaddas makhbūn"
 }
