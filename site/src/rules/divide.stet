@@ -4,6 +4,7 @@ import ./letters {
   Letter, a_row_has_no_holes, heard_after, is_row, letters_of, parted, spans, spelling, typed_in,
   typed_under,
 }
+import ./links { is_link_beside_quotes }
 
 // A syllable's letters, of which there's always at least one.
 pub type Part = List<Letter>
@@ -102,19 +103,13 @@ fn quotes_in(word: [Letter]) -> List<Letter> {
 
   var found = List<Letter>(), start = 0
   for at in 1..word.size {
-    if not is_link_at(word, at) { continue }
+    if not is_link_beside_quotes(word, at) { continue }
     found += quotes_round(word[start..at])
     start = at + 1
   }
 
   found += quotes_round(word[start..])
   if found.is_empty() { quotes_round(word) } else { found }
-}
-
-fn is_link_at(word: [Letter], at: Size) -> Bool {
-  word[at].sound is "e" | "o"
-    and word[at - 1].kind == :divider
-    and (at == word.size - 1 or word[at + 1].kind == :divider)
 }
 
 fn quotes_round(letters: [Letter]) -> List<Letter> {

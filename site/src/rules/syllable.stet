@@ -1,6 +1,7 @@
 // Turns a typed line into syllables that can be scanned.
 import ./divide { Part, Word, hold, words_of }
 import ./letters { a_row_has_no_holes, is_row, spelling, typed_in, typed_under }
+import ./links { sounds_like_link }
 import ./sound { ShortBeat, Sound }
 import ./weigh { Doubt, Setting, weigh }
 
@@ -119,6 +120,7 @@ fn settings_in(word: Word) -> List<Setting> {
     word: spelled,
     starts_word: at == 0,
     ends_word: at == word.parts.size - 1,
+    sounds_like_link: sounds_like_link(word.parts, at),
     follows_long_vowel: at > 0 and word.parts[at - 1].last()?.kind == :long_vowel,
   })
 }

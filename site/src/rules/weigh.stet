@@ -25,6 +25,7 @@ pub data Setting {
   word: Text,
   starts_word: Bool,
   ends_word: Bool,
+  sounds_like_link: Bool,
   follows_long_vowel: Bool,
 }
 
@@ -43,11 +44,6 @@ const soft_starts: List<Text> = [
 // A word's last vowel is often typed single, as in karuuNga.
 const future_endings: List<Text> = ["eNge", "eNgi", "eNgii", "uuNga", "uuNgaa", "uuNgi", "uuNgii"]
 
-// The izaafat of dil-e, or the o that means "and". The o that begins o-jhal is neither.
-pub fn Setting.is_link(self) -> Bool {
-  spelling(@part) is "e" | "o" and (@ends_word or not @starts_word)
-}
-
 pub fn Setting.vowel_at(self) -> Size? { @part.find_where(letter => letter.is_vowel()) }
 
 pub fn Setting.closing_consonants(self) -> Size {
@@ -63,7 +59,7 @@ pub fn Setting.has_long_vowel(self, next: read Setting?) -> Bool {
     return vowel.kind == :long_vowel
   }
 
-  vowel.sound == "o" and (@ends_word or next is some(after) and after.is_link())
+  vowel.sound == "o" and (@ends_word or next is some(after) and after.sounds_like_link)
 }
 
 // The eN of jaaeNge, but not the deN of deNge, which is the whole of the verb's stem.
@@ -144,7 +140,7 @@ fn weigh_plainly(setting: Setting, next: read Setting?) -> Weighed {
     return Weighed { lengths: if is_one_consonant { [:short] } else { [] } }
   }
 
-  if setting.is_link() { return either(:link) }
+  if setting.sounds_like_link { return either(:link) }
   if setting.starts_word and setting.ends_word and weigh_whole_word(setting) is some(known) {
     return known
   }
@@ -178,7 +174,7 @@ fn with_long_vowel(setting: Setting) -> Text {
 fn weigh_letters(letters: Int, next: read Setting?) -> Weighed {
   (whole, grafted) = (length_of(letters), length_of(letters - 1))
   after = next else return firm(whole)
-  if after.is_link() { return firm(grafted) }
+  if after.sounds_like_link { return firm(grafted) }
   if after.vowel_at() != 0 or grafted == whole { return firm(whole) }
   Weighed { lengths: [whole, grafted], doubt: :grafting }
 }

@@ -1,7 +1,8 @@
 // Finds the words of a line that she can teach, and tells which are copies of one word.
 import unicode
 import ./divide { runs, unquoted }
-import ./letters { Letter, letters_of }
+import ./letters { letters_of }
+import ./links { is_typed_as_link }
 
 // A word as it's typed at the offset `from`, with no quotes, hyphens or dots round it.
 pub data TypedWord { from: Size, text: Text }
@@ -17,7 +18,7 @@ pub fn typed_words(line: Str, with_links: Bool = false) -> List<TypedWord> {
     pieces = runs(unquoted(run, line), line, apart_at: :divider)
     var start = 0
     for at in 0..=pieces.size {
-      if at < pieces.size and not is_link(pieces, at) { continue }
+      if at < pieces.size and not is_typed_as_link(pieces, at) { continue }
       if start < at {
         (from, last) = (pieces[start][0].from, pieces[at - 1])
         words.push(TypedWord { from, text: line[from..last[last.size - 1].to] })
@@ -39,11 +40,6 @@ pub fn distinct_words(line: Str) -> List<TypedWord> {
   var firsts = Map<Text, TypedWord>()
   for word in typed_words(line) { _ = firsts.get_or_insert(headword(word.text), word) }
   firsts.values()
-}
-
-// The o that begins o-jhal is no link.
-fn is_link(pieces: [List<Letter>], at: Size) -> Bool {
-  pieces[at] is [only] and only.sound is "e" | "o" and (at > 0 or pieces.size == 1)
 }
 
 // The one spelling of all the copies of a word, which differ only in the case of their first
