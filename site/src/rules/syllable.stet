@@ -2,8 +2,8 @@
 import ./divide { Part, Word, hold, words_of }
 import ./letters { a_row_has_no_holes, is_row, spelling, typed_in, typed_under }
 import ./links { sounds_like_link }
-import ./sound { ShortBeat, Sound }
-import ./weigh { Doubt, Setting, weigh }
+import ./sound { Sound }
+import ./weigh { Doubt, Setting, ending_of, weigh }
 
 // `text` is the poet's own, from the offset `from` in what's read. If the syllable is read as
 // overlong, its short part begins at `tail_at` in that text. Her answer is saved under its
@@ -92,7 +92,7 @@ fn syllable_at(settings: [Setting], at: Size, number: Int, line: Str) -> Syllabl
     number,
     ends_word: setting.ends_word,
     has_silent_i: setting.part.count(letter => letter.is_vowel()) > 1,
-    sound: Sound { lengths: weighed.lengths, when_short: short_beat(settings, at) },
+    sound: Sound { lengths: weighed.lengths, when_short: setting.short_beat() },
     doubt: weighed.doubt,
   }
 }
@@ -121,7 +121,7 @@ fn settings_in(word: Word) -> List<Setting> {
     starts_word: at == 0,
     ends_word: at == word.parts.size - 1,
     sounds_like_link: sounds_like_link(word.parts, at),
-    follows_long_vowel: at > 0 and word.parts[at - 1].last()?.kind == :long_vowel,
+    follows: if at == 0 { :other } else { ending_of(word.parts[at - 1]) },
   })
 }
 
@@ -155,17 +155,4 @@ fn is_new_join(setting: Setting, next: read Setting?) -> Bool {
     or tail_start(setting, next) != last.from
     or setting.may_have_full_n(next)
     or not weigh(setting, next).lengths.has(:overlong)
-}
-
-// The e of jaa-e and the eN of jaa-eN trail off a long syllable just as the r of yaar does.
-fn short_beat(settings: [Setting], at: Size) -> ShortBeat {
-  setting = settings[at]
-  if setting.starts_word or not setting.ends_word { return :short }
-  before = settings[at - 1]
-  if before.closing_consonants() > 0 or not before.has_long_vowel(setting) { return :short }
-  match spelling(setting.part) {
-    "e" | "ye" | "o" => :slight
-    "eN" | "yeN" | "oN" => :nasal
-    else => :short
-  }
 }

@@ -59,6 +59,8 @@ test "only a sound that trails off a long syllable is slight" {
   expect slight.map(it => it.from) == [4]
 }
 
+expect syllables_of("jaaN-e")[1].sound.when_short == :slight
+
 test "an overlong syllable is split where its short part begins" {
   tails = syllables_of("yaar dard āñkh dost shehr").map(it => "{it.text[it.tail_at..]}")
   expect tails == ["r", "d", "kh", "st", "r"]

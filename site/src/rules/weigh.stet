@@ -1,7 +1,7 @@
 // Works out which lengths a syllable may have, from its letters and its neighbors.
 import ./divide { Part }
 import ./letters { spelling }
-import ./sound { Length }
+import ./sound { Length, ShortBeat }
 
 // Why a syllable can be read in two ways.
 pub table Doubt | reason: Str {
@@ -19,14 +19,28 @@ pub table Doubt | reason: Str {
 
 pub data Weighed { lengths: List<Length>, doubt: Doubt? = none }
 
-// A syllable among its neighbors. `word` is the whole word's standard spelling.
+// How a syllable ends: as jaa does, as jaaN does, or in a short vowel or a consonant.
+pub type Ending = long_vowel | nasal_long_vowel | other
+
+pub fn ending_of(part: Part) -> Ending {
+  at = part.find_where(letter => letter.is_vowel()) else return :other
+  after = part[at + 1..]
+  if part[at].kind != :long_vowel or after.any(letter => letter.kind == :consonant) {
+    return :other
+  }
+
+  if after.is_empty() { :long_vowel } else { :nasal_long_vowel }
+}
+
+// A syllable among its neighbors. `word` is the whole word's standard spelling, and `follows` is
+// how the syllable before it in that word ends.
 pub data Setting {
   part: Part,
   word: Text,
   starts_word: Bool,
   ends_word: Bool,
   sounds_like_link: Bool,
-  follows_long_vowel: Bool,
+  follows: Ending,
 }
 
 const small_words: List<Text> = [
@@ -46,7 +60,7 @@ const future_endings: List<Text> = ["eNge", "eNgi", "eNgii", "uuNga", "uuNgaa", 
 
 pub fn Setting.vowel_at(self) -> Size? { @part.find_where(letter => letter.is_vowel()) }
 
-pub fn Setting.closing_consonants(self) -> Size {
+fn Setting.closing_consonants(self) -> Size {
   vowel = @vowel_at() else return 0
   @part[vowel..].count(letter => letter.kind == :consonant)
 }
@@ -72,7 +86,17 @@ fn Setting.starts_future_ending(self, next: read Setting?) -> Bool {
 
 // The ye of jaayegaa, which is the e of jaaegaa.
 fn Setting.is_glide(self) -> Bool {
-  @follows_long_vowel and not @ends_word and spelling(@part) == "ye"
+  @follows == :long_vowel and not @ends_word and spelling(@part) == "ye"
+}
+
+// The e of jaa-e and the eN of jaa-eN trail off a long syllable just as the r of yaar does.
+pub fn Setting.short_beat(self) -> ShortBeat {
+  if not @ends_word or @follows is not :long_vowel | :nasal_long_vowel { return :short }
+  match spelling(@part) {
+    "e" | "ye" | "o" => :slight
+    "eN" | "yeN" | "oN" => :nasal
+    else => :short
+  }
 }
 
 // The nasal of raNg or haNgaama, which has a short vowel before it and a g or k after it.
