@@ -241,7 +241,7 @@ pub fn Line.former_sounds(self) -> List<Sound> {
     sound = @sounds[at]
     Sound {
       lengths: sound.lengths.filter(length => length != :short or @syllables[at].doubt != :glide),
-      when_short: if sound.when_short == :nasal { :short } else { sound.when_short },
+      when_short: if sound.when_short == :short_or_slight { :short } else { sound.when_short },
     }
   })
 }

@@ -132,11 +132,11 @@ fn reach(allowance: Allowance, beat: Beat, places: [Place], from: Size) -> Size?
   left = places.size - from
   kind = places.get(from)?.kind
   match (allowance, beat) {
-    (:short_for_long, :short | :slight | :nasal) if kind == :either => from + 1
+    (:short_for_long, :short | :slight | :short_or_slight) if kind == :either => from + 1
     (:long_for_pair, :long) if kind == :pair_start and left >= 2 => from + 2
-    (:long_ending, :short | :nasal) if left == 1 and kind?.weight == :long => from + 1
-    (:spare_at_end, :slight | :nasal) if left == 0 => from
-    (:spare_at_pause, :slight | :nasal) if places.get(from - 1)?.ending == :pause => from
+    (:long_ending, :short | :short_or_slight) if left == 1 and kind?.weight == :long => from + 1
+    (:spare_at_end, :slight | :short_or_slight) if left == 0 => from
+    (:spare_at_pause, :slight | :short_or_slight) if places.get(from - 1)?.ending == :pause => from
     else => none
   }
 }

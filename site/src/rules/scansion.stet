@@ -29,11 +29,13 @@ pub spec fn is_fair(seat: Seat, places: [Place], allowed: [Allowance]) -> Bool {
     :long_for_pair => to == from + 2 and beat == :long and places[from].kind == :pair_start
     :long_ending => to == from + 1
       and to == places.size
-      and beat is :short | :nasal
+      and beat is :short | :short_or_slight
       and places[from].kind.weight == :long
-    :spare_at_end => to == from and to == places.size and beat is :slight | :nasal
-    :spare_at_pause =>
-      to == from and to > 0 and beat is :slight | :nasal and places[to - 1].ending == :pause
+    :spare_at_end => to == from and to == places.size and beat is :slight | :short_or_slight
+    :spare_at_pause => to == from
+      and to > 0
+      and beat is :slight | :short_or_slight
+      and places[to - 1].ending == :pause
   }
 }
 

@@ -12,13 +12,13 @@ pub table Length | label: Str {
 pub data Sound { lengths: List<Length>, when_short: ShortBeat = :short }
 
 // A beat is a syllable, or one of the two parts of an overlong one. A slight beat hangs on the one
-// before it, as the e of jaa-e does. It may go uncounted, and is too faint to be drawn out. A nasal
-// one, such as the eN of jaa-eN, can do either.
-pub table Beat | weight: Weight {
-  short        | :short
-  long         | :long
-  slight       | :short
-  nasal        | :short
+// before it, as the e of jaa-e does. It may go uncounted, and is too faint to be drawn out. The eN
+// of jaa-eN is short or slight, as the pattern needs, so it can do either.
+pub table Beat    | weight: Weight {
+  short           | :short
+  long            | :long
+  slight          | :short
+  short_or_slight | :short
 }
 
 pub type ShortBeat = Beat where it != :long

@@ -94,7 +94,7 @@ pub fn Setting.short_beat(self) -> ShortBeat {
   if not @ends_word or @follows is not :long_vowel | :nasal_long_vowel { return :short }
   match spelling(@part) {
     "e" | "ye" | "o" => :slight
-    "eN" | "yeN" | "oN" => :nasal
+    "eN" | "yeN" | "oN" => :short_or_slight
     else => :short
   }
 }
