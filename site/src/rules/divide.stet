@@ -1,7 +1,8 @@
 // Divides a line into words and syllables. The poet's own hyphens divide, unless they set off a
 // piece with no vowel. Where she leaves them out, each vowel takes the one consonant before it.
+import ./final_h { ends_like_subh, with_final_h }
 import ./letters {
-  Letter, a_row_has_no_holes, heard_after, is_row, letters_of, parted, spans, spelling, typed_in,
+  Letter, a_row_has_no_holes, heard_after, is_row, letters_of, spans, spelling, typed_in,
   typed_under,
 }
 import ./links { is_link_beside_quotes }
@@ -22,10 +23,6 @@ const nasal_words: List<Text> = [
 
 // In tumhaaraa and unheN, the h only breathes on the letter before it.
 const breathed_stems: List<Text> = ["tumh", "unh", "inh", "jinh"]
-
-// These end in two sounds, though mujh and dukh end in one. They're looked for in a syllable, to
-// find the subh of subhdam and pass over su-bhaav.
-const sounded_h_words: List<Text> = ["fath", "subh", "vajh"]
 
 // Each part is an unbroken row, and together they hold just these letters of the text, in order.
 pub spec fn hold(parts: [Part], typed: [Int], text: Str) -> Bool {
@@ -215,20 +212,4 @@ fn hear_final_nasal(edit word: Word, text: Str) {
   }
 }
 
-pub fn Word.has_sounded_h(self) -> Bool { @parts.any(part => has_sounded_h(part)) }
-
-fn has_sounded_h(part: [Letter]) -> Bool {
-  spelled = spelling(part)
-  sounded_h_words.any(word => spelled.ends_with(word))
-}
-
-fn with_final_h(part: [Letter], text: Str) -> Part {
-  proved require is_row(part, text)
-  claim is_row(result, text) and typed_under(result, text) == typed_under(part, text)
-
-  if not has_sounded_h(part) { return part }
-  last = part[part.size - 1]
-  apart = parted(last, text)
-  proof a_row_has_no_holes(apart, text, last.from, last.to)
-  part[..part.size - 1] + apart
-}
+pub fn Word.has_sounded_h(self) -> Bool { @parts.any(part => ends_like_subh(part)) }

@@ -1,6 +1,7 @@
 // Reads Roman Urdu as a row of sounds. There's no one way to spell it, so doubled vowels, macrons
 // and capitals are all read. The text is only pointed into, and never rewritten.
 import unicode
+import ./final_h { parts_rh_after }
 
 // A divider parts two syllables, and a gap parts two words. A nasal only colors its vowel, and adds
 // no length.
@@ -17,9 +18,6 @@ pub fn spelling(letters: [Letter]) -> Text { letters.map(letter => letter.sound)
 const apostrophes: List<Text> = ["'", "’", "‘", "ʿ", "ʾ", "`"]
 const dividers: List<Text> = ["-", ".", "·", "‐", "‑"]
 const nasals: List<Text> = ["ñ", "ṅ", "ṁ", "ṃ", "ṉ"]
-
-// A plain rh usually stands for the Rh of paRh, but sharh and tarh end in two sounds.
-const before_sounded_rh: List<Text> = ["sha", "ta"]
 
 // A letter or a digit of any script starts at this offset. The two apostrophes that Unicode calls
 // letters don't count, since a pair of them may only be quoting a name.
@@ -164,7 +162,7 @@ fn combine(before: read Letter?, first: Letter, second: Letter, text: Str) -> Le
     ("a" | "o", "u") if not starts_with_any(rest, "u") => (:long_vowel, "au")
     ("b" | "c" | "ch" | "d" | "g" | "j" | "k" | "p" | "R" | "s" | "t", "h") =>
       (:consonant, "{first.sound}h")
-    ("r", "h") if ends_with_any(text[..first.from], before_sounded_rh) => return none
+    ("r", "h") if parts_rh_after(text[..first.from]) => return none
     // Before a vowel these are nearly always two sounds, as in izhaar and sarhad.
     ("z" | "r", "h") if not starts_with_vowel(rest) => (:consonant, "{first.sound}h")
     // The khv of khvaab is one sound, but a plain one after a short vowel is two, as in likhvaa.
@@ -198,7 +196,7 @@ pub fn heard_after(before: [Letter], letter: Letter, text: Str) -> List<Letter> 
     return [Letter { ..letter, kind: :nasal, sound: "N" }]
   }
 
-  if letter.sound == "rh" and ends_with_any(spelling(before.last_items(3)), before_sounded_rh) {
+  if letter.sound == "rh" and parts_rh_after(spelling(before.last_items(3))) {
     return parted(letter, text)
   }
 
@@ -232,8 +230,4 @@ fn starts_with_vowel(text: Str) -> Bool { starts_with_any(text, "aeiouāīūēō
 
 fn starts_with_any(text: Str, choices: Str) -> Bool {
   not text.is_empty() and choices.contains(unicode.lower(text.first_chars(1)))
-}
-
-fn ends_with_any(text: Str, choices: [Str]) -> Bool {
-  choices.any(choice => text.last_bytes(choice.size).lower_ascii() == choice)
 }
