@@ -1,5 +1,5 @@
 import ./classical { classical }
-import ./helpers { prosody_of, ways_of }
+import ./helpers { accepted_line, prosody_of, ways_of }
 import ./line { Line, SavedAnswer }
 import ./notebook { SavedLine }
 import ./poem { Verse }
@@ -45,14 +45,14 @@ fn verses_in(notebook: Notebook, open: Size) -> List<Verse> {
 }
 
 fn accepted_poem(texts: [Str]) -> SavedPoem {
-  SavedPoem { lines: texts.map(text => SavedLine { text, is_accepted: true }) }
+  SavedPoem { lines: texts.map(text => accepted_line(text)) }
 }
 
 // In each poem, the lines that begin with na are saved as accepted, but are outnumbered.
 test "lines that wait for their meter take neither poem, and aren't accepted by being moved" {
   var notebook = Notebook(prosody_of(["= =", "- ="]), accepted_poem(["dam dam", "na dam"]))
   notebook.add_poem(accepted_poem(["dil dil", "gul gul", "kam kam", "na dil", "na gul", "na kam"]))
-  notebook.poems[1].lines.push(SavedLine { text: "gul dil", is_accepted: true })
+  notebook.poems[1].lines.push(accepted_line("gul dil"))
   (at, left, arrived): (Size, List<Bool>, List<Bool>) = each(
     (0, [true, false, false, false, true], [true, false, true, true]),
     (4, [true, true, true, false, true], [true, false, false, false]),

@@ -1,6 +1,6 @@
 // Divides a line into words and syllables. The poet's own hyphens divide, unless they set off a
 // piece with no vowel. Where she leaves them out, each vowel takes the one consonant before it.
-import ./final_h { ends_like_subh, with_final_h }
+import ./final_h { with_final_h }
 import ./letters {
   Letter, a_row_has_no_holes, heard_after, is_row, letters_of, spans, spelling, typed_in,
   typed_under,
@@ -185,6 +185,9 @@ fn is_silent(chunk: [Letter], at: Size) -> Bool {
     and spelling(chunk[at - 3..]).first_chars(6) is "duniya" | "dariya"
 }
 
+// Only a silent i shares its syllable with another vowel.
+pub fn has_silent_i(part: Part) -> Bool { part.count(letter => letter.is_vowel()) > 1 }
+
 // How many of these letters go with the vowel that follows them. Where khv is two sounds, it
 // divides between them.
 fn onset_size(before: [Letter]) -> Int {
@@ -211,5 +214,3 @@ fn hear_final_nasal(edit word: Word, text: Str) {
     part[part.size - 1] = Letter { ..part[part.size - 1], kind: :nasal, sound: "N" }
   }
 }
-
-pub fn Word.has_sounded_h(self) -> Bool { @parts.any(part => ends_like_subh(part)) }

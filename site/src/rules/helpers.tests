@@ -1,4 +1,6 @@
 import ./allowance { Allowance }
+import ./line { SavedAnswer }
+import ./notebook { Notebook, SavedLine }
 import ./pattern
 import ./prosody { Meter, Prosody }
 import ./sound { Length, Sound }
@@ -44,4 +46,13 @@ pub fn ways_of(pairs: Str) -> List<Way> {
     (word, said) = pair.cut('=')
     Way { word, said: said else panic("no way") }
   })
+}
+
+pub fn accepted_line(text: Str, answers: [SavedAnswer] = []) -> SavedLine {
+  SavedLine { text, answers, is_accepted: true }
+}
+
+// Which lines of the open poem she sees as accepted.
+pub fn accepted_in(notebook: Notebook) -> List<Bool> {
+  notebook.poem().verses.map(verse => verse.is_accepted)
 }

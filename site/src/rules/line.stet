@@ -235,17 +235,6 @@ fn with_answer(answers: [Answer], at: Int, length: Length?) -> List<Answer> {
   changed
 }
 
-// How the line was heard before a ye could be clipped, or a last eN go uncounted.
-pub fn Line.former_sounds(self) -> List<Sound> {
-  List.filled_by(@sounds.size, at => {
-    sound = @sounds[at]
-    Sound {
-      lengths: sound.lengths.filter(length => length != :short or @syllables[at].doubt != :glide),
-      when_short: if sound.when_short == :short_or_slight { :short } else { sound.when_short },
-    }
-  })
-}
-
 pub fn Line.origin_of(self, at: Size) -> Origin {
   @script.origin_of(@syllables[at].from, @syllables[at].text.size)
 }

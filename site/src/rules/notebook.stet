@@ -4,6 +4,7 @@ import json { Json }
 import unicode
 import ./allowance { Allowance }
 import ./line { Line, SavedAnswer }
+import ./older_saves { opened_poem }
 import ./pattern
 import ./poem {
   Poem, Verse, ends_with_couplet, follow, has_words, is_added, is_closed_up, is_empty_line, words,
@@ -278,7 +279,7 @@ pub fn Notebook.poem(self) -> Poem {
 }
 
 fn SavedPoem.under(self, prosody: Prosody, ways: [Way]) -> Poem {
-  Poem.restored(prosody, opened(@lines, ways), ways)
+  opened_poem(prosody, opened(@lines, ways), ways)
 }
 
 fn SavedLine.script(self, ways: [Way]) -> Script {

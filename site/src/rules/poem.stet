@@ -1,12 +1,11 @@
 // A poem's meter isn't stored. It's whichever of the listed meters fit every accepted line, and
 // there's always at least one.
-import ./divide { words_of }
 import ./line { Line }
+import ./older_saves { Uncorrected, uncorrected_among }
 import ./prosody { Meter, Prosody, fits }
 import ./scansion { can_scan }
 import ./script { Script }
 import ./sound { Length }
-import ./syllable { was_misread }
 import ./ways { Way }
 
 pub data Verse { line: Line, is_accepted: Bool = false }
@@ -24,7 +23,7 @@ pub spec fn follow(verses: [Verse], ways: [Way]) -> Bool {
   every verse in verses { verse.line.script.follows(ways) }
 }
 
-spec fn is_in_one_meter(verses: [Verse], prosody: Prosody) -> Bool {
+pub spec fn is_in_one_meter(verses: [Verse], prosody: Prosody) -> Bool {
   (every verse in verses { not verse.is_accepted })
     or any meter in prosody.meters { fits_accepted(meter, verses, prosody) }
 }
@@ -85,39 +84,11 @@ pub fn Poem.new(prosody: Prosody, verses: [Verse], ways: [Way] = []) -> Poem {
   Poem { prosody, ways, verses: settled }
 }
 
-// The poem as it's opened. Lines that wait for their meter may have come to fit another since they
-// were saved, but they don't take the poem from those that she saw as accepted then.
-pub fn Poem.restored(prosody: Prosody, verses: [Verse], ways: [Way]) -> Poem {
-  proved require follow(verses, ways)
-  claim result.prosody == prosody and result.ways == ways and words(result.verses) == words(verses)
-  claim every at in 0..verses.size {
-    result.verses[at].line == verses[at].line
-      and if result.verses[at].is_accepted { verses[at].is_accepted }
-  }
+// The same, but only these of the listed meters can keep a line accepted.
+pub fn Poem.in_one_of(meters: [Meter], prosody: Prosody, verses: [Verse], ways: [Way]) -> Poem {
+  proved require follow(verses, ways) and every meter in meters { prosody.meters.has(meter) }
 
-  claim if is_in_one_meter(verses, prosody) { result.verses == verses }
-
-  poem = Poem(prosody, verses, ways: ways)
-  if poem.verses == verses or verses.all(it => it.line.former_sounds() == it.line.sounds) {
-    return poem
-  }
-
-  former = former_meter(verses, prosody) else return poem
-  had = Prosody { ..prosody, meters: [former] }
-  Poem { prosody, ways, verses: Poem(had, verses, ways: ways).verses }
-}
-
-// The meter that was best by the lines' former sounds, unless none of them fitted any.
-fn former_meter(verses: [Verse], prosody: Prosody) -> Meter? {
-  claim if result is some(meter) { prosody.meters.has(meter) }
-
-  ranked = prosody.meters.map(meter => {
-    fitted = verses.filter(verse => fits(verse.line.former_sounds(), meter, prosody.allowed))
-    (meter, rank(fitted, meter, prosody))
-  })
-
-  (best, (count, _, _)) = try ranked.max_by(it => it.1)
-  if count > 0 { best } else { none }
+  Poem { prosody, ways, verses: Poem(Prosody { ..prosody, meters }, verses, ways: ways).verses }
 }
 
 // The poem once the list has become this one.
@@ -141,8 +112,7 @@ pub fn Poem.retaught(self, ways: [Way]) -> Poem {
   // Her ways never move it to another meter.
   claim keeps_a_meter(@verses, result.verses, @prosody)
 
-  had = Prosody { ..@prosody, meters: @meters() }
-  Poem { prosody: @prosody, ways, verses: Poem(had, reread(@verses, ways), ways: ways).verses }
+  Poem.in_one_of(@meters(), @prosody, reread(@verses, ways), ways)
 }
 
 pub fn reread(verses: [Verse], ways: [Way]) -> List<Verse> {
@@ -169,19 +139,20 @@ fn best_meter(verses: [Verse], prosody: Prosody) -> Meter? {
     prosody.meters.is_empty()
   }
 
-  prosody.meters.max_by(meter => rank(verses, meter, prosody))
+  prosody.meters.max_by(meter => support_for(meter, verses, prosody))
 }
 
-// A saved line may have been accepted under a reading that has since been corrected, so in a tie
-// it's the one to give way. The oldest such reading had one sound at the end of subh.
-fn rank(verses: [Verse], meter: Meter, prosody: Prosody) -> (Int, Int, Int) {
-  claim result.0 == kept_by(meter, verses, prosody)
+// The best meter keeps the most lines accepted. Any tie is broken for the sake of older saves, even
+// after a change to the list, since a line doesn't say when it was accepted.
+pub data Support { kept: Int, tie_break: Uncorrected }
+
+Support is Ordered
+
+pub fn support_for(meter: Meter, verses: [Verse], prosody: Prosody) -> Support {
+  claim result.kept == kept_by(meter, verses, prosody)
 
   held = verses.filter(verse => holds(verse, meter, prosody))
-  sure = held.filter(verse => not was_misread(verse.line.script.spoken))
-  surer =
-    sure.filter(verse => not words_of(verse.line.script.spoken).any(word => word.has_sounded_h()))
-  (held.size, sure.size, surer.size)
+  Support { kept: held.size, tie_break: uncorrected_among(held) }
 }
 
 fn holds(verse: Verse, meter: Meter, prosody: Prosody) -> Bool {

@@ -1,7 +1,8 @@
 // Turns a typed line into syllables that can be scanned.
-import ./divide { Part, Word, hold, words_of }
-import ./letters { a_row_has_no_holes, is_row, spelling, typed_in, typed_under }
+import ./divide { Word, has_silent_i, hold, words_of }
+import ./letters { a_row_has_no_holes, is_row, typed_in, typed_under }
 import ./links { sounds_like_link }
+import ./older_saves { numbering_of }
 import ./sound { Sound }
 import ./weigh { Doubt, Setting, ending_of, weigh }
 
@@ -51,28 +52,12 @@ pub fn syllables_of(line: Str) -> List<Syllable> {
       == settings.map(setting => setting.part)[..at].flat_map(part => typed_under(part, line))
     invariant have_own_numbers(syllables) and every it in syllables { it.number < counted }
 
-    (pieces, own) = pieces_in(settings[at].part)
-    syllables.push(syllable_at(settings, at, counted + own, line))
-    counted += pieces
+    numbering = numbering_of(settings[at].part)
+    syllables.push(syllable_at(settings, at, counted + numbering.own, line))
+    counted += numbering.taken
   }
 
   syllables
-}
-
-// How many numbers a syllable takes up, and which of them is its own. Saved notebooks count each
-// piece that she hyphens off, since those were once syllables. A joined syllable goes by the number
-// of a piece with no vowel, which could never be answered for. So an answer that was given for the
-// raN of raN-g isn't taken for one about the whole.
-fn pieces_in(part: Part) -> (Int, Int) {
-  claim 0 <= result.1 < result.0
-
-  vowel = part.find_where(letter => letter.is_vowel()) else return (1, 0)
-  joins = part.count(letter => letter.joins)
-  join =
-    part[..vowel].find_last_where(letter => letter.joins) else return (joins + 1, min(joins, 1))
-
-  // The silent i of d-uniyaa was a syllable too.
-  (joins + if join == vowel - 1 and spelling(part[join..]) is "duni" | "dari" { 2 } else { 1 }, 0)
 }
 
 fn syllable_at(settings: [Setting], at: Size, number: Int, line: Str) -> Syllable {
@@ -91,13 +76,13 @@ fn syllable_at(settings: [Setting], at: Size, number: Int, line: Str) -> Syllabl
     tail_at: (tail_start(setting, next) else to) - from,
     number,
     ends_word: setting.ends_word,
-    has_silent_i: setting.part.count(letter => letter.is_vowel()) > 1,
+    has_silent_i: has_silent_i(setting.part),
     sound: Sound { lengths: weighed.lengths, when_short: setting.short_beat() },
     doubt: weighed.doubt,
   }
 }
 
-fn settings_of(line: Str) -> List<Setting> {
+pub fn settings_of(line: Str) -> List<Setting> {
   claim hold(result.map(setting => setting.part), typed_in(line, 0, line.size), line)
 
   var settings = List<Setting>()
@@ -126,33 +111,8 @@ fn settings_in(word: Word) -> List<Setting> {
 }
 
 // The long part takes one consonant after a short vowel, as in dar|d, and none in yaa|r or raN|g.
-fn tail_start(setting: Setting, next: read Setting?) -> Size? {
+pub fn tail_start(setting: Setting, next: read Setting?) -> Size? {
   closing = setting.part[try setting.vowel_at()..].filter(letter => letter.kind == :consonant)
   is_long_already = setting.has_long_vowel(next) or setting.may_have_full_n(next)
   closing.get(if is_long_already { 0 } else { 1 })?.from
-}
-
-// Whether the line had another rhythm when each khv was one sound, and each piece a syllable.
-pub fn was_misread(line: Str) -> Bool {
-  settings = settings_of(line)
-  any at, setting in settings {
-    has_parted_khv(setting, settings.get(at + 1)) or is_new_join(setting, settings.get(at + 1))
-  }
-}
-
-fn has_parted_khv(setting: Setting, next: read Setting?) -> Bool {
-  letters = if next is some(after) { setting.part + after.part } else { setting.part }
-  any at in 1..letters.size {
-    spelling(letters[at - 1..=at]) == "khv" and letters[at - 1].to == letters[at].from
-  }
-}
-
-// Joining made no difference to dar-d or yaa-r, whose last consonant was a short already.
-fn is_new_join(setting: Setting, next: read Setting?) -> Bool {
-  join = setting.part.first_where(letter => letter.joins) else return false
-  last = setting.part[setting.part.size - 1]
-  join.to != last.from
-    or tail_start(setting, next) != last.from
-    or setting.may_have_full_n(next)
-    or not weigh(setting, next).lengths.has(:overlong)
 }

@@ -95,9 +95,3 @@ test "the syllables hold every letter that was typed, unchanged and in order" (
 fn only_letters(text: Str) -> List<Char> {
   text.char_list().filter(c => c is not '-' | '.' | ' ' | '\'')
 }
-
-expect was_misread(each("di-l", "dar-d-e", "raN-g", "k-yaa", "do-s-t", "dos-t", "likhvaa", "likhv"))
-
-expect not was_misread(
-  each("", "dil-e", "dar-d", "yaa-r ab", "likh-vaa", "likh vo", "khvaab", "k-h")
-)
