@@ -114,4 +114,7 @@ test "the chosen line is placed in its couplet" {
   tab = open_tab("/")
   tab.click("Line 3")
   expect tab.texts(css(".desk .eyebrow")) == ["Couplet 2, first line"]
+  tab.click("Line 2")
+  expect tab.texts(css(".desk .eyebrow")) == ["Couplet 1, second line"]
+  expect tab.texts(css(".second-line .line-number")) == ["2", "4"]
 }

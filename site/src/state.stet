@@ -5,10 +5,11 @@ import widgets/dialog
 import widgets/toasts
 import ./rules/change { Change, apply, changes_reading, spares_words }
 import ./rules/classical { classical }
+import ./rules/couplets { couplet_start }
 import ./rules/examples
 import ./rules/notebook { Notebook, SavedPoem }
 import ./rules/offer { Offer, offers_for }
-import ./rules/poem { couplet_start, has_words }
+import ./rules/poem { has_words }
 import ./rules/prosody { Prosody }
 import ./rules/sound { Length }
 import ./rules/verdict { judge, nearest_meters }

@@ -1,5 +1,6 @@
 // A poem's meter isn't stored. It's whichever of the listed meters fit every accepted line, and
 // there's always at least one.
+import ./couplets { couplet_end, couplet_start, starts_couplet }
 import ./line { Line }
 import ./older_saves { Uncorrected, uncorrected_among }
 import ./prosody { Meter, Prosody, fits }
@@ -295,16 +296,12 @@ pub fn Poem.remove(edit self, at: Size) {
   _ = @verses.remove(at)
 }
 
-// Lines 1 and 2 are a couplet, as are 3 and 4, and so on.
-pub fn couplet_start(at: Size) -> Size { at - at % 2 }
-
-// The couplet that holds this line. A last line with no partner is one by itself.
+// The couplet that holds this line.
 pub fn Poem.couplet_at(self, at: Size) -> [Verse] {
   require at < @verses.size
   claim result == @verses[at / 2 * 2..min(at / 2 * 2 + 2, @verses.size)]
 
-  start = couplet_start(at)
-  @verses[start..min(start + 2, @verses.size)]
+  @verses[couplet_start(at)..couplet_end(at, @verses.size)]
 }
 
 pub fn has_words(verses: [Verse]) -> Bool {
@@ -323,8 +320,7 @@ pub fn Poem.remove_couplet(edit self, at: Size) {
   claim @prosody == old @prosody and @ways == old @ways
   claim is_closed_up(old @verses, at, @verses)
 
-  start = couplet_start(at)
-  @verses.remove_range(start, start + @couplet_at(at).size)
+  @verses.remove_range(couplet_start(at), couplet_end(at, @verses.size))
   if @verses.is_empty() { @insert(0, "") }
 }
 
@@ -350,7 +346,7 @@ pub fn Poem.add_couplet(edit self, couplet: [Verse]) {
   }
 
   @verses.truncate(written_size(@verses))
-  if @verses.size % 2 == 1 { @insert(@verses.size, "") }
+  if not starts_couplet(@verses.size) { @insert(@verses.size, "") }
 
   spec above = @verses
   for index, verse in couplet {

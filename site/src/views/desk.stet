@@ -1,5 +1,6 @@
 // The line that's being worked on.
 import icons { Icon }
+import ../rules/couplets { couplet_number, starts_couplet }
 import ../rules/drafting { Draft, draft_of, rhythm_of }
 import ../rules/verdict { Comparison }
 import ../rules/wording { answers_given }
@@ -14,10 +15,10 @@ import ./taught { TaughtWords }
 import ./teaching { TeachMenu }
 
 pub view Desk() {
+  which = if starts_couplet(state.at) { "first" } else { "second" }
+
   <section class="panel desk" aria-label="The chosen line">
-    <label class="eyebrow" for="line">
-      "Couplet {state.at / 2 + 1}, {if state.at % 2 == 0 { "first" } else { "second" }} line"
-    </label>
+    <label class="eyebrow" for="line">"Couplet {couplet_number(state.at)}, {which} line"</label>
     <LineField on.enter={go_on()}/>
     <Findings line={state.verse.line} verdict={state.verdict}/>
     if state.verdict is :scans(..) | :stumbles(..) | :unlisted { <Legend/> }

@@ -2,6 +2,7 @@
 import icons { Icon }
 import widgets/toasts
 import ../rules/chart { weights_in }
+import ../rules/couplets { written_couplets }
 import ../rules/line { Line }
 import ../rules/pieces { Piece, pieces_of }
 import ../rules/scansion { Placing }
@@ -11,6 +12,7 @@ import ./status { status_of }
 
 pub view Recital() {
   var shows_marks = true
+  live couplets = written_couplets(state.poem.verses.map(verse => verse.line.text))
   live written = state.poem.verses.filter(verse => not verse.line.text.is_blank())
   live accepted = @written.count(verse => verse.is_accepted)
 
@@ -25,7 +27,9 @@ pub view Recital() {
       <label>
         <input type="checkbox" role="switch" checked={edit @shows_marks}/>"Mark the rhythm"
       </label>
-      <button class="end" on.click={copy_poem()}><Icon name={icons.clipboard_copy}/>"Copy"</button>
+      <button class="end" on.click={copy_poem(@couplets)}>
+        <Icon name={icons.clipboard_copy}/>"Copy"
+      </button>
       <button on.click={Window.print()}><Icon name={icons.printer}/>"Print"</button>
     </div>
     <header>
@@ -36,7 +40,11 @@ pub view Recital() {
       }
     </header>
     <ol>
-      for index in 0..state.poem.verses.size { <Row index={index}/> }
+      for couplet in @couplets key couplet[0] {
+        for index in couplet {
+          <Row index={index} ends_couplet={couplet.last() == index}/>
+        }
+      }
     </ol>
     <p class="tally">
       if @accepted == @written.size {
@@ -52,15 +60,11 @@ pub view Recital() {
 }
 
 // Only an accepted line with one meter has a reading that's settled enough to mark.
-view Row(index: Size) {
+view Row(index: Size, ends_couplet: Bool) {
   verse = state.poem.verses.get(index) else return
   verdict = state.verdicts.get(index) else return
 
-  if verse.line.text.is_blank() { return }
-
-  is_next_empty = state.poem.verses.get(index + 1) is some(next) and next.line.text.is_blank()
-
-  <li class.ends-couplet={index % 2 == 1 or is_next_empty}>
+  <li class.ends-couplet={ends_couplet}>
     if verse.is_accepted and verdict is :scans([only], _) {
       <MarkedLine line={verse.line} placings={only.placings}/>
     } else {
@@ -118,14 +122,11 @@ fn is_clipped(line: Line, at: Size, placing: Placing) -> Bool {
   line.syllables.get(at)?.sound.lengths.first() != placing.length
 }
 
-action copy_poem() {
+action copy_poem(couplets: List<List<Size>>) {
   skip if running
 
-  couplets = state.poem.verses
-    .map(verse => verse.line.text)
-    .chunks(2)
-    .map(pair => pair.filter(text => not text.is_blank()).join("\n"))
-  if await Clipboard.write(couplets.filter(text => not text.is_empty()).join("\n\n")) {
+  texts = couplets.map(couplet => couplet.map(at => state.poem.verses[at].line.text).join("\n"))
+  if await Clipboard.write(texts.join("\n\n")) {
     toasts.show("Copied, just as you typed it.", kind: :success)
   } else {
     toasts.show("This browser wouldn’t copy it.", kind: :error)

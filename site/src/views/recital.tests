@@ -19,7 +19,7 @@ test "the sheet has her words just as typed, marked once they're accepted" {
   tab.click("Recite")
   expect tab.texts(css(".words")) == [first, second, "ham haiñ"]
   expect tab.texts(css(".words .clipped")) == ["e", "ḳhir"]
-  expect tab.texts(css(".ends-couplet .words")) == [second]
+  expect tab.texts(css(".ends-couplet .words")) == [second, "ham haiñ"]
   expect tab.texts(css(".said-short")) == ["Dil", "e", "tu", "hu", "ḳhir", "da"]
   expect tab.texts(css(".said-overlong")) == ["dard"]
   expect tab.is_visible("Khafīf musaddas makhbūn") and tab.is_visible("Lines accepted: 2 of 3.")

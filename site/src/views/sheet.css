@@ -7,7 +7,7 @@ h3, p { margin: 0 }
 
 .lines { margin: 0 -0.5rem; padding: 0; list-style: none }
 .lines li { margin: 0 }
-.lines li:nth-child(even):not(:last-child) { margin-bottom: 0.5rem; padding-bottom: 0.5rem; border-bottom: 1px dotted var(--gold-line) }
+.lines .second-line:not(:last-child) { margin-bottom: 0.5rem; padding-bottom: 0.5rem; border-bottom: 1px dotted var(--gold-line) }
 
 .lines button {
   display: grid;

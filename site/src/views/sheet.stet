@@ -1,5 +1,6 @@
 // The whole poem, in couplets, with the meter that it carries.
 import icons { Icon }
+import ../rules/couplets { starts_couplet }
 import ../state
 import ./focus { return_to_line }
 import ./marks { Rhythm }
@@ -32,7 +33,7 @@ view Row(index: Size) {
   verdict = state.verdicts.get(index) else return
   status = status_of(verdict, verse.is_accepted)
 
-  <li>
+  <li class.second-line={not starts_couplet(index)}>
     <button
       class="plain"
       aria-label="Line {index + 1}"
