@@ -96,8 +96,10 @@ fn change_reading(made: Change) -> ignorable Bool {
 fn save(made: Change, field: Field?) -> ignorable Bool {
   before = Snapshot { notebook: @notebook, chosen: @at }
   var changed = copy @notebook
-  apply(edit changed, made)
+  ruled_out = apply(edit changed, made)
+  loss = loss_notice(@verse.line, ruled_out)
   if not replace_notebook(changed, taken_back_by: "Undo") { return false }
+  if loss is some(notice) { toasts.show(notice, kind: :warning) }
 
   if field is none and not spares_words(made) { note_shuffle() }
   if changed != before.notebook and made is not :open_poem(_) {
@@ -188,14 +190,7 @@ pub fn choose(index: Size) {
 }
 
 pub fn write(text: Str, after_caret: Size) {
-  (from, line, below) = (@at, @verse.line, @poem.verses.size - @at - 1)
-  field: Field? = if text.has('\n') { none } else { :line }
-  if not save(:line(from, :write(text, after_caret)), field) { return }
-
-  written = @poem.verses[from..@poem.verses.size - below].map(it => it.line)
-  if loss_notice(line, line.answers_lost(written, after_caret)) is some(notice) {
-    toasts.show(notice, kind: :warning)
-  }
+  save(:line(@at, :write(text, after_caret)), if text.has('\n') { none } else { :line })
 }
 
 pub fn answer(syllable: Size, length: Length?) { change(:line(@at, :answer(syllable, length))) }

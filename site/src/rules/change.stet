@@ -1,10 +1,13 @@
 // Every change that the page can make to the notebook, and what each may do to her words.
+import ./line { Answer }
 import ./notebook { Notebook, SavedPoem, are_moved, differ_only_in_acceptance, words_in }
 import ./poem { Poem, words }
 import ./prosody { Prosody }
 import ./sound { Length }
 import ./ways { Way, with_taught }
 
+// Writing gives the field's whole text. `after_caret` is how many of its bytes come after the
+// caret, and so weren't changed, which tells which of two like words she has typed or deleted.
 pub type LineChange =
   | write(text: Text, after_caret: Size)
   | answer(syllable: Size, length: Length?)
@@ -34,7 +37,8 @@ pub spec fn changes_reading(change: Change) -> Bool {
   change is :teach(_) | :forget_way(_) | :line(_, :switch_word(..))
 }
 
-pub fn apply(edit notebook: Notebook, change: Change) {
+// If she has written, it returns the answers on that line that she has to be told are ruled out.
+pub fn apply(edit notebook: Notebook, change: Change) -> ignorable List<Answer> {
   spec before = (old notebook).words()
   spec open = old notebook.open
   claim match change {
@@ -96,9 +100,10 @@ pub fn apply(edit notebook: Notebook, change: Change) {
   match change {
     :line(at, made) => {
       var poem = notebook.poem()
-      if at >= poem.verses.size { return }
-      change_line(edit poem, at, made)
+      if at >= poem.verses.size { return [] }
+      ruled_out = change_line(edit poem, at, made)
       notebook.keep(poem)
+      return ruled_out
     }
     :move_couplet(at, to) => notebook.move_couplet(at, to)
     :set_title(title) => notebook.poems[notebook.open].title = title
@@ -109,6 +114,8 @@ pub fn apply(edit notebook: Notebook, change: Change) {
     :teach(taught) => notebook.change_ways(with_taught(notebook.ways, taught))
     :forget_way(word) => notebook.change_ways(notebook.ways.filter(way => way.word != word))
   }
+
+  []
 }
 
 // Writing puts just what she typed in place of that one line, and removing takes away just that
@@ -149,7 +156,7 @@ proof fn blank_lines_show_nothing(lines: [Str]) {
   if lines.last() is some(last) { blank_lines_show_nothing(lines[..lines.size - 1]) }
 }
 
-fn change_line(edit poem: Poem, at: Size, change: LineChange) {
+fn change_line(edit poem: Poem, at: Size, change: LineChange) -> List<Answer> {
   require at < poem.verses.size
   claim is_faithful(
     change,
@@ -179,20 +186,22 @@ fn change_line(edit poem: Poem, at: Size, change: LineChange) {
   }
 
   match change {
-    :write(text, after_caret) => write(edit poem, at, text, after_caret)
+    :write(text, after_caret) => return write(edit poem, at, text, after_caret)
     :answer(syllable, length) => poem.answer(at, syllable, length)
     :forget_answers => forget_answers(edit poem, at)
     :switch_word(from, is_as_spelled) => poem.switch_word(at, from, is_as_spelled)
     :accept => if poem.accept(at) and poem.verses[at..].all(later => later.is_accepted) {
-      poem.insert(poem.verses.size, "")
+      poem.add_empty_line()
     }
     :reopen => poem.reopen(at)
-    :add_line => poem.insert(poem.verses.size, "")
+    :add_line => poem.add_empty_line()
     :remove => poem.remove(at)
   }
+
+  []
 }
 
-fn write(edit poem: Poem, at: Size, text: Str, after_caret: Size) {
+fn write(edit poem: Poem, at: Size, text: Str, after_caret: Size) -> List<Answer> {
   require at < poem.verses.size
   spec before = old poem.verses
   spec end = at + lines_in(text).size

@@ -178,7 +178,7 @@ test "whatever she changes round a word, its answer stays if its syllable can ha
   broken = List.filled_by(spots.size, at => before[..at] + ["{after[at]}\ngul "] + before[at + 1..])
   for pieces in [after] + broken {
     var notebook = copy answered
-    apply(edit notebook, :line(0, :write(pieces.join(""), 0)))
+    ruled_out = apply(edit notebook, :line(0, :write(pieces.join(""), 0)))
     verses = notebook.poem().verses
     syllables = verses.flat_map(verse => verse.line.syllables)
     given = answers_in(answered.poem().verses)
@@ -190,8 +190,7 @@ test "whatever she changes round a word, its answer stays if its syllable can ha
 
     // She's told of just the rest.
     line = answered.poem().verses[0].line
-    lost = line.answers_lost(verses.map(verse => verse.line), 0)
-    expect lost.map(it => (line.syllables[it.at].text, it.length))
+    expect ruled_out.map(it => (line.syllables[it.at].text, it.length))
       == given.filter(it => not kept.has(it))
   }
 }

@@ -1,5 +1,5 @@
 import ./allowance { Allowance }
-import ./line { SavedAnswer }
+import ./line { Line, SavedAnswer }
 import ./notebook { Notebook, SavedLine }
 import ./pattern
 import ./prosody { Meter, Prosody }
@@ -30,6 +30,8 @@ pub fn symbols_of(sounds: [Sound]) -> Text {
 
   symbols.join(" ")
 }
+
+pub fn symbols_in(line: Line) -> Text { symbols_of(line.sounds) }
 
 // A list whose meters are named A, B, C and so on, with every allowance in force.
 pub fn prosody_of(notations: [Str]) -> Prosody {

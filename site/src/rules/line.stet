@@ -1,10 +1,8 @@
 // A line as the poet typed it, with what she has said about how it's spoken.
-import ./edits { Untouched, carried_to, untouched_words }
 import ./script { Origin, Script }
 import ./sound { Length, Sound }
 import ./syllable { Syllable, have_own_numbers, hold_every_letter, syllables_of }
 import ./ways { Way }
-import ./words { typed_words }
 
 // She says the syllable at this position with this length.
 pub data Answer { at: Int, length: Length }
@@ -56,11 +54,11 @@ spec fn agree(answers: [Answer]) -> Bool {
 pub fn Line.new(text: Str, ways: [Way] = [], answers: [Answer] = []) -> Line {
   claim result.text == text and result.script.follows(ways)
 
-  read_from(Script(text, ways: ways), answers)
+  Line.read_from(Script(text, ways: ways), answers)
 }
 
 // Answers that the spelling rules out are dropped, and so is one that contradicts an earlier.
-fn read_from(script: Script, answers: [Answer]) -> Line {
+pub fn Line.read_from(script: Script, answers: [Answer]) -> Line {
   claim result.script == script
   claim if answers.is_empty() {
     result.sounds == result.syllables.map(syllable => syllable.sound)
@@ -211,7 +209,7 @@ pub fn Line.answered(self, at: Int, length: Length?) -> Line {
   }
 
   is_doubtful = @syllables.get(at) is some(syllable) and syllable.is_doubtful()
-  line = read_from(@script, with_answer(@answers, at, if is_doubtful { length } else { none }))
+  line = Line.read_from(@script, with_answer(@answers, at, if is_doubtful { length } else { none }))
   prove every other in 0..@sounds.size {
     if other != at { line.sounds[other] == @sounds[other] }
   } by {
@@ -256,113 +254,29 @@ pub fn Line.reread(self, script: Script) -> Line {
   }
 
   if script == @script { return self }
-  fresh = read_from(script, [])
+  fresh = Line.read_from(script, [])
   if @answers.is_empty() { return fresh }
-  read_from(script, @answers.filter_map(given => Answer {
+  Line.read_from(script, @answers.filter_map(given => Answer {
     ..given,
-    at: try @found_in(fresh, given.at, 0),
+    at: try fresh.find_by_origin(self, given.at, 0),
   }))
 }
 
-// Where a syllable is in the other line, whose text has its word `shift` further on.
-fn Line.found_in(self, other: Line, at: Int, shift: Int) -> Size? {
-  require 0 <= at < @syllables.size
+// Which syllable stands for the same typed letters as one of the other line's, if those are now
+// `shift` further on in her text.
+pub fn Line.find_by_origin(self, other: Line, at: Int, shift: Int) -> Size? {
+  require 0 <= at < other.syllables.size
   claim if result is some(found) {
-    found < other.syllables.size
-      and other.syllables[found].text == @syllables[at].text
-      and if shift == 0 { other.origin_of(found) == @origin_of(at) }
+    found < @syllables.size
+      and @syllables[found].text == other.syllables[at].text
+      and if shift == 0 { @origin_of(found) == other.origin_of(at) }
   }
 
-  was = @origin_of(at)
+  was = other.origin_of(at)
   origin = Origin { ..was, from: was.from + shift, to: was.to + shift }
-  for found, syllable in other.syllables {
-    if syllable.text == @syllables[at].text and other.origin_of(found) == origin { return found }
+  for found, syllable in @syllables {
+    if syllable.text == other.syllables[at].text and @origin_of(found) == origin { return found }
   }
 
   none
-}
-
-// The lines that an edit puts in place of this one. Each word that she hasn't touched keeps its
-// answers, where they're still possible, and her choice to read it as spelled.
-pub fn Line.rewritten(self, texts: [Str], ways: [Way] = [], after_caret: Size = 0) -> List<Line> {
-  require not texts.is_empty()
-  claim result.size == texts.size
-  claim every index, line in result { line.text == texts[index] and line.script.follows(ways) }
-  claim every line in result { inherits(line, self) }
-
-  has_choices = not @answers.is_empty() or not @script.as_spelled.is_empty()
-  untouched = if has_choices { untouched_words(@text, texts, after_caret) } else { [] }
-  List.filled_by(texts.size, index => @carried_into(texts[index], ways, index, untouched))
-}
-
-// An answer never lands on a syllable that's spelled differently from the one it was given for.
-spec fn inherits(line: Line, before: Line) -> Bool {
-  every answer in line.answers {
-    any given in before.answers {
-      given.length == answer.length
-        and before.syllables[given.at].text == line.syllables[answer.at].text
-    }
-  }
-}
-
-fn Line.carried_into(self, text: Str, ways: [Way], index: Size, untouched: [Untouched]) -> Line {
-  claim result.text == text and result.script.follows(ways) and inherits(result, self)
-
-  here = untouched.filter(it => it.line == index)
-  fresh = read_from(Script(text, ways: ways, as_spelled: carried_choices(@script, text, here)), [])
-  if @answers.is_empty() { return fresh }
-  read_from(fresh.script, @answers.filter_map(given => {
-    at = match @word_at(given.at, untouched) {
-      some(word) => if word.line == index { @found_in(fresh, given.at, word.shift) } else { none }
-      none => if index == 0 { @left_in(fresh, given.at, here) } else { none }
-    }
-
-    Answer { ..given, at: try at }
-  }))
-}
-
-// Her answers on untouched words that are missing from the lines that took this one's place.
-pub fn Line.answers_lost(self, lines: [Line], after_caret: Size) -> List<Answer> {
-  require not lines.is_empty()
-
-  if @answers.is_empty() { return [] }
-  untouched = untouched_words(@text, lines.map(line => line.text), after_caret)
-  @answers.filter(given => {
-    word = @word_at(given.at, untouched) else return false
-    at = @found_in(lines[word.line], given.at, word.shift) else return true
-    lines[word.line].answer_at(at) != given.length
-  })
-}
-
-// A word that has been run into its neighbor is no longer the one that she chose for.
-fn carried_choices(script: Script, text: Str, untouched: [Untouched]) -> List<Size> {
-  if script.as_spelled.is_empty() { return [] }
-  words = typed_words(text)
-  untouched.filter(it => script.as_spelled.has(it.word.from)).filter_map(kept => {
-    words.first_where(
-      it => it.from == kept.word.from + kept.shift and it.text == kept.word.text
-    )?.from
-  })
-}
-
-// The word that has this syllable, if it's one of these.
-fn Line.word_at(self, at: Int, untouched: [Untouched]) -> Untouched? {
-  require 0 <= at < @syllables.size
-
-  from = @origin_of(at).from
-  untouched.first_where(it => it.held(from))
-}
-
-// In a word that she has touched, a syllable keeps its answer if it's before or after the part that
-// she changed, unless that has settled its doubt.
-fn Line.left_in(self, other: Line, at: Int, untouched: [Untouched]) -> Size? {
-  require 0 <= at < @syllables.size
-  claim if result is some(found) {
-    found < other.syllables.size and other.syllables[found].text == @syllables[at].text
-  }
-
-  found = try carried_to(at, @syllables.map(it => it.text), other.syllables.map(it => it.text))
-  if @syllables[at].is_doubtful() and not other.syllables[found].is_doubtful() { return none }
-  from = other.origin_of(found).from
-  if untouched.any(it => it.held(from - it.shift)) { none } else { found }
 }

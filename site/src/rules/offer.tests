@@ -159,7 +159,8 @@ test "the search finds just what trying every set of changes finds" (
   prosody = prosody_of([notations[0], notations[1]])
   var poem = poem_of(text, prosody: prosody).retaught(taught)
   if accepted is some((respelled, syllable, length)) {
-    poem.insert(1, Line(text, ways: taught + one.first_items(respelled % 3)).script.spoken)
+    poem.add_empty_line()
+    poem.rewrite(1, [Line(text, ways: taught + one.first_items(respelled % 3)).script.spoken])
     poem.answer(1, syllable % 8, length)
     _ = poem.accept(1)
   }

@@ -1,7 +1,8 @@
 // A poem's meter isn't stored. It's whichever of the listed meters fit every accepted line, and
 // there's always at least one.
 import ./couplets { couplet_end, couplet_start, starts_couplet }
-import ./line { Line }
+import ./edits { edited }
+import ./line { Answer, Line }
 import ./older_saves { Uncorrected, uncorrected_among }
 import ./prosody { Meter, Prosody, fits }
 import ./scansion { can_scan }
@@ -255,8 +256,13 @@ pub fn Poem.switch_word(edit self, at: Size, from: Size, is_as_spelled: Bool) {
 }
 
 // This is the only way in which a line's words change, and they become just what she typed, which
-// may be several lines.
-pub fn Poem.rewrite(edit self, at: Size, texts: [Str], after_caret: Size = 0) {
+// may be several lines. Returns the answers that she has to be told are ruled out.
+pub fn Poem.rewrite(
+  edit self,
+  at: Size,
+  texts: [Str],
+  after_caret: Size = 0,
+) -> ignorable List<Answer> {
   require at < @verses.size, not texts.is_empty()
   spec before = old @verses
   spec end = at + texts.size
@@ -274,19 +280,20 @@ pub fn Poem.rewrite(edit self, at: Size, texts: [Str], after_caret: Size = 0) {
     }
   }
 
-  lines = @verses[at].line.rewritten(texts, ways: @ways, after_caret: after_caret)
-  var written = lines.map(line => Verse { line })
+  made = edited(@verses[at].line, texts, ways: @ways, after_caret: after_caret)
+  var written = made.lines.map(line => Verse { line })
   if texts.find(@verses[at].line.text) is some(own) { written[own] = @verses[at] }
   @verses = @verses[..at] + written + @verses[at + 1..]
+  made.ruled_out
 }
 
-pub fn Poem.insert(edit self, at: Size, text: Str) {
-  require at <= @verses.size
-  claim words(@verses) == words(old @verses[..at]) + [text] + words(old @verses[at..])
-  claim @verses.without(at) == old @verses and @prosody == old @prosody and @ways == old @ways
-  claim not @verses[at].is_accepted
+pub fn Poem.add_empty_line(edit self) {
+  spec last = (old @verses).size
+  claim words(@verses) == words(old @verses) + [""]
+  claim @verses[..last] == old @verses and @prosody == old @prosody and @ways == old @ways
+  claim not @verses[last].is_accepted
 
-  @verses.insert(at, Verse { line: Line(text, ways: @ways) })
+  @verses.push(Verse { line: Line("", ways: @ways) })
 }
 
 pub fn Poem.remove(edit self, at: Size) {
@@ -321,7 +328,7 @@ pub fn Poem.remove_couplet(edit self, at: Size) {
   claim is_closed_up(old @verses, at, @verses)
 
   @verses.remove_range(couplet_start(at), couplet_end(at, @verses.size))
-  if @verses.is_empty() { @insert(0, "") }
+  if @verses.is_empty() { @add_empty_line() }
 }
 
 // The couplet that held this line has gone, and all the rest are as they were.
@@ -346,7 +353,7 @@ pub fn Poem.add_couplet(edit self, couplet: [Verse]) {
   }
 
   @verses.truncate(written_size(@verses))
-  if not starts_couplet(@verses.size) { @insert(@verses.size, "") }
+  if not starts_couplet(@verses.size) { @add_empty_line() }
 
   spec above = @verses
   for index, verse in couplet {

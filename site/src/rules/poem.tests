@@ -58,7 +58,8 @@ test "her way keeps as many lines as one of the poem's own meters can, and never
 test "a line that's typed or added is read her way too" {
   var poem = poem_of(["dil"], ["="]).retaught(ways_of("kam=kaam"))
   poem.rewrite(0, ["kam se"])
-  poem.insert(1, "Kam")
+  poem.add_empty_line()
+  poem.rewrite(1, ["Kam"])
   expect poem.verses.map(verse => verse.line.script.spoken) == ["kaam se", "kaam"]
 }
 

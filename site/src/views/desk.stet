@@ -48,6 +48,12 @@ pub view Desk() {
 }
 
 view LineField(on.enter) {
+  // Her typing ends at the caret, so the text after it is as it was. That lets her answers stay on
+  // the right one of two like words.
+  fn write(text: Str, caret: Int?) {
+    state.write(text, after_caret: text.size - (caret else text.size))
+  }
+
   <textarea
     id="line"
     key={state.line_key}
@@ -59,7 +65,7 @@ view LineField(on.enter) {
     autocapitalize="none"
     autocomplete="off"
     value={state.verse.line.text}
-    on.input={state.write(value, value.size - (event.selection?.1 else value.size))}
+    on.input={write(value, event.selection?.1)}
     on.keydown.enter.prevent={on.enter()}
   ></textarea>
 }
