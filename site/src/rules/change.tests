@@ -81,7 +81,7 @@ fn saved_poem(title: Str, drawn: [Drawn]) -> SavedPoem {
     text: line.sort.text,
     answers: if line.is_answered { [SavedAnswer { at: 0, length: :short }] } else { [] },
     as_spelled: if line.is_as_spelled { [0] } else { [] },
-    is_accepted: line.is_accepted,
+    is_accepted_or_waiting: line.is_accepted,
   })
 
   SavedPoem { title, note: "About {title}", lines }

@@ -51,7 +51,7 @@ pub fn ways_of(pairs: Str) -> List<Way> {
 }
 
 pub fn accepted_line(text: Str, answers: [SavedAnswer] = []) -> SavedLine {
-  SavedLine { text, answers, is_accepted: true }
+  SavedLine { text, answers, is_accepted_or_waiting: true }
 }
 
 // Which lines of the open poem she sees as accepted.

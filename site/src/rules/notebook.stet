@@ -14,12 +14,17 @@ import ./script { Script }
 import ./ways { Way }
 
 // `as_spelled` has the offset of each taught word that she has read as it's spelled.
+//
+// A line that a change to the list has reopened is waiting. She sees it as open, but it's saved as
+// an accepted line is, and so is accepted again if its meter comes back.
 pub data SavedLine {
   text: Text,
   answers: List<SavedAnswer> = [],
   as_spelled: List<Size> = [],
-  is_accepted: Bool = false,
+  is_accepted_or_waiting: Bool = false,
 }
+
+SavedLine is Json { is_accepted_or_waiting as "is_accepted" }
 
 pub data SavedPoem { title: Text = "", note: Text = "", lines: List<SavedLine> = [] }
 pub data SavedMeter { name: Text, notation: Text }
@@ -104,22 +109,34 @@ pub fn Notebook.change_list(edit self, prosody: Prosody) {
   @set_prosody(prosody)
 }
 
-// A line that a change reopens is still saved as accepted, so that it comes back with its meter.
-// That's given up where such lines would take the meter away from one that she sees as accepted.
+// Each line that the change reopens waits, unless such lines would take the meter away from one
+// that she sees as accepted.
 fn SavedPoem.relisted(self, before: Prosody, after: Prosody, ways: [Way]) -> SavedPoem {
   claim differ_only_in_acceptance(self, result) and words_in(result) == words_in(self)
   claim if result.under(after, ways) returns now {
     stay_accepted(@under(before, ways).relisted(after).verses, now.verses)
   }
 
-  kept = @under(before, ways).relisted(after).verses
-  if are_kept(kept, @under(after, ways).verses) { return self }
+  now = @under(before, ways).relisted(after)
+  if are_kept(now.verses, @under(after, ways).verses) { return self }
+
+  settled = @with_waiting(now, _ => false)
+  prove not @lines.is_empty() and now.verses.size == @lines.size
+  prove if opened(settled.lines, ways) returns verses { verses == now.verses }
+  settled
+}
+
+// `shown` is the poem as she sees it.
+fn SavedPoem.is_waiting(self, shown: Poem, at: Size) -> Bool {
+  @lines[at].is_accepted_or_waiting and not shown.verses[at].is_accepted
+}
+
+// The lines that she sees as accepted are saved so. Of the rest, just those that are picked wait.
+fn SavedPoem.with_waiting(self, shown: Poem, waits: fn(Size) -> Bool) -> SavedPoem {
   lines = List.filled_by(@lines.size, at => {
-    SavedLine { ..@lines[at], is_accepted: kept[at].is_accepted }
+    SavedLine { ..@lines[at], is_accepted_or_waiting: shown.verses[at].is_accepted or waits(at) }
   })
 
-  prove not @lines.is_empty() and kept.size == @lines.size
-  prove if opened(lines, ways) returns verses { verses == kept }
   SavedPoem { ..self, lines }
 }
 
@@ -153,8 +170,8 @@ spec fn opens_retaught(
   }
 }
 
-// A line that her way reopens is saved as open, or it could set another meter. One that the list
-// had reopened still waits for its meter, if it's read as it was and that changes nothing now.
+// A line that her way reopens doesn't wait, or it could set another meter. One that was waiting
+// still does if it's read as it was, unless such lines would change what she sees.
 fn SavedPoem.retaught(self, prosody: Prosody, before: [Way], after: [Way]) -> SavedPoem {
   claim result.title == @title and result.note == @note and words_in(result) == words_in(self)
   claim opens_retaught(self, result, prosody, before, after)
@@ -163,24 +180,10 @@ fn SavedPoem.retaught(self, prosody: Prosody, before: [Way], after: [Way]) -> Sa
   now = was.retaught(after)
   if now.verses == was.verses and @under(prosody, after) == now { return self }
 
-  lines = saved_lines(now.verses)
-  prove if opened(lines, after) returns verses { verses == now.verses }
-  waiting = SavedPoem {
-    ..self,
-    lines: List.filled_by(lines.size, at => {
-      is_as_it_was = not was.verses[at].is_accepted and was.verses[at] == now.verses[at]
-      SavedLine {
-        ..lines[at],
-        is_accepted: lines[at].is_accepted or is_as_it_was and @lines[at].is_accepted,
-      }
-    }),
-  }
-
-  if waiting.lines != lines and waiting.under(prosody, after) == now {
-    waiting
-  } else {
-    SavedPoem { ..self, lines }
-  }
+  settled = @holding(now)
+  waiting =
+    settled.with_waiting(now, at => @is_waiting(was, at) and now.verses[at] == was.verses[at])
+  if waiting != settled and waiting.under(prosody, after) == now { waiting } else { settled }
 }
 
 pub spec fn differ_only_in_acceptance(one: SavedPoem, other: SavedPoem) -> Bool {
@@ -294,7 +297,7 @@ spec fn records(lines: [SavedLine], verses: [Verse]) -> Bool {
     saved.text == verses[at].line.text
       and saved.answers == verses[at].line.saved_answers()
       and saved.as_spelled == verses[at].line.script.as_spelled
-      and saved.is_accepted == verses[at].is_accepted
+      and saved.is_accepted_or_waiting == verses[at].is_accepted
   }
 }
 
@@ -308,18 +311,19 @@ fn opened(lines: [SavedLine], ways: [Way]) -> List<Verse> {
 
   claim every at, saved in lines {
     result[at].line == Line.restored(saved.script(ways), saved.answers)
-      and result[at].is_accepted == saved.is_accepted
+      and result[at].is_accepted == saved.is_accepted_or_waiting
   }
 
   if lines.is_empty() { return [Verse { line: Line("", ways: ways) }] }
   lines.map(saved => {
-    Verse { line: Line.restored(saved.script(ways), saved.answers), is_accepted: saved.is_accepted }
+    Verse {
+      line: Line.restored(saved.script(ways), saved.answers),
+      is_accepted: saved.is_accepted_or_waiting,
+    }
   })
 }
 
 pub fn Notebook.keep(edit self, poem: Poem) {
-  claim @poems[@open].lines.map(saved => saved.text) == poem.verses.map(verse => verse.line.text)
-  claim @open == old @open and @poems.without(@open) == (old @poems).without(@open)
   claim @holds(poem)
   claim self == Notebook {
     ..old self,
@@ -329,20 +333,25 @@ pub fn Notebook.keep(edit self, poem: Poem) {
     }),
   }
 
-  @poems[@open].lines = saved_lines(poem.verses)
+  @poems[@open] = @poems[@open].holding(poem)
 }
 
-fn saved_lines(verses: [Verse]) -> List<SavedLine> {
-  claim records(result, verses)
+// Saves the lines as she sees them, so none is left waiting.
+fn SavedPoem.holding(self, poem: Poem) -> SavedPoem {
+  claim result.title == @title and result.note == @note and records(result.lines, poem.verses)
+  claim if not poem.verses.is_empty() {
+    words_in(result) == words(poem.verses)
+      and if result.under(poem.prosody, poem.ways) returns now { now == poem }
+  }
 
-  verses.map(verse => {
-    SavedLine {
-      text: verse.line.text,
-      answers: verse.line.saved_answers(),
-      as_spelled: verse.line.script.as_spelled,
-      is_accepted: verse.is_accepted,
-    }
+  lines = poem.verses.map(verse => SavedLine {
+    text: verse.line.text,
+    answers: verse.line.saved_answers(),
+    as_spelled: verse.line.script.as_spelled,
+    is_accepted_or_waiting: verse.is_accepted,
   })
+
+  SavedPoem { ..self, lines }
 }
 
 // Opens the new poem too.
@@ -406,14 +415,6 @@ pub fn Notebook.move_couplet(edit self, at: Size, to: Size) {
   source.remove_couplet(at)
   @poems[to] = @poems[to].holding(target)
   @poems[@open] = @poems[@open].holding(source)
-}
-
-fn SavedPoem.holding(self, poem: Poem) -> SavedPoem {
-  require not poem.verses.is_empty()
-  claim result.title == @title and result.note == @note and words_in(result) == words(poem.verses)
-  claim if result.under(poem.prosody, poem.ways) returns now { now == poem }
-
-  SavedPoem { ..self, lines: saved_lines(poem.verses) }
 }
 
 pub spec fn can_move(poems: [[Text]], from: Size, at: Size, to: Size) -> Bool {

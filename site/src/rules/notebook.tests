@@ -13,8 +13,11 @@ test "a poem comes back from JSON with its words, answers and accepted lines" {
   expect notebook.prosody() == classical()
 }
 
+expect json.encode(accepted_line("dil"))
+  == `{"text":"dil","answers":[],"as_spelled":[],"is_accepted":true}`
+
 test "a line that's saved as accepted, but doesn't scan, is opened again" {
-  lines: List<SavedLine> = [SavedLine { text: "dil dil", is_accepted: true }]
+  lines: List<SavedLine> = [accepted_line("dil dil")]
   expect not Notebook(classical(), SavedPoem { lines }).poem().has_meter()
 }
 

@@ -165,9 +165,9 @@ test "she's told of lines that a change reopens in a poem that isn't open" {
 // one that isn't, and one that was reopened already. A poem with nothing to lose comes before them.
 fn open_with_poems(titles: [Str]) -> BrowserTab {
   saved = [
-    SavedLine { text: "na dil gul", is_accepted: true },
-    SavedLine { text: "na gul", is_accepted: true },
-    SavedLine { text: "na dil", is_accepted: true },
+    SavedLine { text: "na dil gul", is_accepted_or_waiting: true },
+    SavedLine { text: "na gul", is_accepted_or_waiting: true },
+    SavedLine { text: "na dil", is_accepted_or_waiting: true },
     SavedLine { text: "na dam" },
   ]
   untouched = SavedPoem { title: "Draft", lines: saved[3..] }

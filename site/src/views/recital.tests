@@ -67,7 +67,7 @@ test "the sheet and Copy keep a taught word as typed, with its rhythm over the w
 }
 
 fn saved_text_of(texts: [Str]) -> Text {
-  lines = texts.map(text => SavedLine { text, is_accepted: not text.is_blank() })
+  lines = texts.map(text => SavedLine { text, is_accepted_or_waiting: not text.is_blank() })
   json.encode(Notebook(classical(), SavedPoem { lines }))
 }
 
