@@ -7,6 +7,7 @@ with test_tabs
 test "README.md's first couplet is checked as it says" {
   tab = open_with([], draft: mushtaaq)
   expect headline(tab) == "How do you say “haiN”?"
+  expect tab.has_text(css(".headline"), "The line fits 2 meters")
   tab.click("Clipped: short")
   expect headline(tab) == "It scans in Khafīf musaddas makhbūn"
   tab.click("Accept this line")
